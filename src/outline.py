@@ -1,0 +1,186 @@
+"""The Python side of outline.stet: finds a file's functions, and what's written in each."""
+import ast
+import io
+import re
+import tokenize
+import warnings
+from importlib.util import decode_source
+
+from stet import Body, Comment, Function, Message, Name, Outline, Unparsable
+
+# The parser warns about things like "\d", which are no concern of someone who's searching.
+warnings.simplefilter("ignore")
+
+FUNCTIONS = (ast.FunctionDef, ast.AsyncFunctionDef)
+
+# The placeholders of % and str.format. Any string may have them, since logging fills them in later.
+PLACEHOLDER = re.compile(
+    r"%(?:\(\w+\))?[-+#0]?[\d*]*(?:\.[\d*]+)?[sdrifgexXa]"
+    r"|\{[\w.\[\]]*(?:![rsa])?(?::[^{}]*)?\}"
+)
+
+
+def outline(source: bytes) -> Outline:
+    try:
+        text = decode_source(source)
+        tree = ast.parse(text)
+        tokens = tokenize.generate_tokens(io.StringIO(text).readline)
+        comments = {token.start[0]: token for token in tokens if token.type == tokenize.COMMENT}
+    except SyntaxError as error:
+        raise Unparsable(f"line {error.lineno}: {error.msg}" if error.lineno else error.msg)
+    except (RecursionError, MemoryError):
+        raise Unparsable("it's nested too deeply")
+    except (ValueError, LookupError, tokenize.TokenError) as error:
+        raise Unparsable(encodable(str(error)))
+
+    reader = Reader(tree)
+    share_out_comments(comments, text.split("\n"), reader.functions, reader.module)
+    return Outline([scope.as_function() for scope in reader.functions], reader.module.body)
+
+
+class Scope:
+    """A module, a class or a function. What's written in a class counts for the scope around it."""
+
+    def __init__(self, node, parent=None):
+        self.node = node
+        self.path = parent.path + [node.name] if parent else []
+        self.body = parent.body if isinstance(node, ast.ClassDef) else Body([], [], [])
+
+    def as_function(self):
+        return Function(self.node.name, self.path[:-1], self.node.lineno, self.body)
+
+
+class Reader:
+    """Walks a tree in source order. It keeps its own stack, since a long chain of + is very deep."""
+
+    def __init__(self, tree):
+        self.module = Scope(tree)
+        self.functions = []
+        pending = [(child, self.module) for child in reversed(read_docstring(self.module))]
+        while pending:
+            node, scope = pending.pop()
+            if isinstance(node, (*FUNCTIONS, ast.ClassDef)):
+                scope = Scope(node, scope)
+                children = read_docstring(scope)
+                if isinstance(node, FUNCTIONS):
+                    self.functions.append(scope)
+            else:
+                children = self.read(node, scope)
+            pending.extend((child, scope) for child in reversed(children))
+
+    def read(self, node, scope):
+        """Notes what one node says, and returns the nodes in it that are still to be read."""
+        if (parts := message_parts(node)) is not None:
+            pieces = message_pieces(parts)
+            if any(char.isalnum() for piece in pieces for char in piece):
+                scope.body.messages.append(Message(pieces, node.lineno))
+            return [part for part in parts if not isinstance(part, str)]
+
+        if name := identifier(node):
+            scope.body.names.append(Name(name, node.lineno))
+        keys = keys_in(node)
+        scope.body.names.extend(Name(key.value, key.lineno) for key in keys)
+        return [child for child in ast.iter_child_nodes(node) if child not in keys]
+
+
+def read_docstring(scope):
+    """Notes the scope's docstring, and returns its other children."""
+    children = list(ast.iter_child_nodes(scope.node))
+    if (text := ast.get_docstring(scope.node, clean=False)) is not None:
+        docstring = scope.node.body[0]
+        line = getattr(scope.node, "lineno", docstring.lineno)
+        scope.body.comments.append(Comment(encodable(text), line, docstring.end_lineno))
+        children.remove(docstring)
+    return children
+
+
+def identifier(node):
+    match node:
+        case ast.Name(id=name) | ast.Attribute(attr=name) | ast.arg(arg=name) | ast.keyword(arg=name):
+            return name
+
+
+def is_string(node):
+    return isinstance(node, ast.Constant) and isinstance(node.value, str)
+
+
+def keys_in(node):
+    """Returns the strings that only name something, as in row["total"], and so aren't messages."""
+    match node:
+        case ast.Subscript(slice=key) | ast.Call(func=ast.Attribute(attr="get"), args=[key, *_]):
+            keys = [key]
+        case ast.Dict(keys=keys):
+            pass
+        case _:
+            return ()
+    return dict.fromkeys(key for key in keys if is_string(key) and key.value.isidentifier())
+
+
+def message_parts(node):
+    """Returns the texts and the values' nodes that make up a string, or None if it isn't one."""
+    match node:
+        case ast.Call(func=ast.Name(id="print"), args=[_, _, *_]):
+            pending = [part for value in node.args for part in (" ", value)][1:] + node.keywords
+        case ast.BinOp(op=ast.Add()) | ast.JoinedStr() | ast.Constant(value=str()):
+            pending = [node]
+        case _:
+            return None
+
+    parts = []
+    pending.reverse()
+    while pending:
+        match part := pending.pop():
+            case ast.BinOp(op=ast.Add()):
+                pending += [part.right, part.left]
+            case ast.JoinedStr():
+                pending += reversed(part.values)
+            case ast.FormattedValue():
+                parts.append(part.value)
+            case _:
+                parts.append(part.value if is_string(part) else part)
+    return parts
+
+
+def message_pieces(parts):
+    pieces = [[]]
+    for part in parts:
+        if isinstance(part, str):
+            first, *rest = PLACEHOLDER.split(encodable(part))
+            pieces[-1].append(first)
+            pieces.extend([piece] for piece in rest)
+        elif not isinstance(part, ast.keyword):
+            pieces.append([])
+    return ["".join(piece) for piece in pieces]
+
+
+def encodable(text):
+    """Replaces lone surrogates, which a Python string can hold and UTF-8 can't."""
+    return text.encode("utf-8", "replace").decode("utf-8")
+
+
+def share_out_comments(comments, lines, functions, module):
+    """Gives each run of comment lines to the function that it's in, or directly above."""
+    indents = {
+        line: token.start[1] for line, token in comments.items() if token.line.lstrip().startswith("#")
+    }
+    owners = {}
+    for scope in functions:  # An inner function comes after its outer one, and takes its lines over.
+        node = scope.node
+        first, last = min(each.lineno for each in [node, *node.decorator_list]), node.end_lineno
+        while indents.get(first - 1) == node.col_offset:
+            first -= 1
+        while last < len(lines) and (indents.get(last + 1, 0) > node.col_offset or not lines[last].strip()):
+            last += 1
+        owners.update(dict.fromkeys(range(first, last + 1), scope))
+
+    runs = []
+    for line in comments:
+        if line in indents and line - 1 in indents and owners.get(line) is owners.get(line - 1):
+            runs[-1].append(line)
+        else:
+            runs.append([line])
+
+    for run in runs:
+        owner = owners.get(run[0], module)
+        text = "\n".join(comments[line].string.lstrip("#").strip() for line in run)
+        owner.body.comments.append(Comment(text, run[0], max(run[-1], getattr(owner.node, "lineno", 1))))

@@ -1,0 +1,39 @@
+// What Python's ast and tokenize find in one source file. outline.py answers the port. It gets the
+// file's bytes, has no access to any files, and never runs the code.
+
+pub type Line = Int where it >= 1
+
+// An identifier, or a string that's used as a key.
+pub data Name { text: Text, line: Line }
+
+// A comment or a docstring. One that introduces a function reaches as far as its `def` line.
+pub data Comment { text: Text, line: Line, last_line: Line }
+
+// A string that a person might see. A value is filled in between each piece and the next, so
+// f"Order {id} is late" has the pieces "Order " and " is late".
+pub data Message { pieces: List<Text>, line: Line }
+
+// What's written in a function, leaving out the functions and classes inside it.
+pub data Body { names: List<Name> = [], comments: List<Comment> = [], messages: List<Message> = [] }
+
+pub data Function {
+  name: Text,
+  owners: List<Text> = [],  // the classes and functions around it, outermost first
+  line: Line,
+  body: Body,
+}
+
+pub data Outline {
+  functions: List<Function>,
+  outside: Body,  // what isn't in any function
+}
+
+pub data Unparsable { why: Text }
+
+pub port Python {
+  outline(source: [u8]) readonly -> Outline fails Unparsable
+}
+
+pub fn Function.full_name(self) -> Text { (@owners + [@name]).join(".") }
+
+pub fn Message.text(self) -> Text { @pieces.join("\{…}") }

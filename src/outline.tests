@@ -1,0 +1,97 @@
+fn body_of(statements: Str) -> Body {
+  Python.outline("def f():\n  {statements}\n").functions[0].body
+}
+
+test "functions are found at any depth, and keep what's written in them" {
+  found = Python.outline("""
+    limit = 3
+    class Cart:
+        async def total(self, tax):
+            def rounded(cents):
+                return cents
+            return self.price(rate=tax)
+    """)
+  expect found.functions.map(each => (each.full_name(), each.line))
+    == [("Cart.total", 3), ("Cart.total.rounded", 4)]
+  expect found.functions[0].body.names.map(name => name.text)
+    == ["self", "tax", "price", "self", "rate", "tax"]
+  expect found.outside.names == [Name { text: "limit", line: 1 }]
+}
+
+test "a message has a gap wherever a value is filled in" {
+  code = each(
+    `log(f"Order {id:>5} is late")`,
+    `log("Order %s is late", id)`,
+    `log("Order %(id)05d is late" % values)`,
+    `log("Order {0.id!r} is late".format(order))`,
+    `log("Order " + str(id) + " is " "late")`,
+    `print("Order", id, "is late", file=log)`,
+  )
+  expect body_of(code).messages == [Message { pieces: ["Order ", " is late"], line: 2 }]
+}
+
+test "a percent sign alone leaves no gap" {
+  expect body_of(`log("100% done")`).messages[0].text() == "100% done"
+}
+
+test "keys are names and not messages" {
+  body = body_of(`return {"net": row["total"], "Amount due": row.get("tax", "unknown")}`)
+  expect body.messages.map(message => message.text()) == ["Amount due", "unknown"]
+  expect body.names.map(name => name.text) == ["net", "total", "row", "tax", "get", "row"]
+}
+
+test "a comment belongs to the function that it's in, or directly above" {
+  found = Python.outline("""
+    # Licence
+
+    # Above
+    # first
+    @cached
+    def first():
+        'Docstring'
+        x = "# not a comment"  # Beside
+
+        # After
+    # Above second
+    def second(): pass
+    y = 1  # Outside
+    """)
+  expect found.functions[0].body.comments == [
+    Comment { text: "Docstring", line: 6, last_line: 7 },
+    Comment { text: "Above\nfirst", line: 3, last_line: 6 },
+    Comment { text: "Beside", line: 8, last_line: 8 },
+    Comment { text: "After", line: 10, last_line: 10 },
+  ]
+  expect found.functions[1].body.comments.map(comment => comment.text) == ["Above second"]
+  expect found.outside.comments.map(comment => comment.text) == ["Licence", "Outside"]
+}
+
+test "a file's own encoding and line endings are followed" {
+  found = Python.outline(concat(["# coding: latin-1\r\ndef f():\r  log('caf", [0xe9], "')\r"]))
+  expect found.functions[0].body.messages == [Message { pieces: ["café"], line: 3 }]
+  expect body_of(`log("bad \ud800")`).messages[0].text() == "bad ?"
+}
+
+test "what Python can't parse is refused with a reason" {
+  expect Python.outline("x = 1\ndef (") fails Unparsable { why: "line 2: invalid syntax" }
+  source = each(
+    concat(["x = 1\n\nx = '", [0xff], "'"]),
+    concat(["x = ", [0]]),
+    concat(["# coding: nonsense"]),
+    concat(["# coding: hex"]),
+    concat(["x = ", "-".repeat(100_000), "1"]),
+    concat(["x = 1", " + 1".repeat(100_000)]),
+  )
+  expect Python.outline(source) fails Unparsable { .. }
+}
+
+test "a long chain of additions is read" {
+  expect body_of("return 'a'" + " + x".repeat(1500)).names.size == 1500
+}
+
+test "a damaged file is read or refused" (position: u16, byte: u8) {
+  var source =
+    copy "# a\nclass A:\n  def f(s, x):\n    'b'\n    print(f'c \{x}', s['d'])  # e\n".bytes
+  source[Int(position) % source.size] = byte
+  _ = Python.outline(source) catch Unparsable(_) { return }
+}
