@@ -1,0 +1,31 @@
+// The reasons that a function can be listed for. Points are whole numbers, so that the printed ones
+// add up exactly.
+import ./outline { Line }
+
+pub type Points = Int where it >= 1
+
+pub data Reason { points: Points, why: Why }
+
+pub type Why = word(SharedWord)
+
+pub data SharedWord {
+  word: Text,  // as the ticket has it
+  sighting: Sighting,
+  function_count: Size,  // how many functions have the word
+}
+
+// Where a function has a word.
+pub data Sighting { written: Text, place: Place, line: Line }
+
+// A word says more about a function in some places than in others. The places inside the body count
+// for less in a long function, which has many words by chance.
+pub table Place | weight: F64 | is_in_body: Bool | label: Str {
+  name          | 3.0         | false            | "its name"
+  message       | 2.0         | true             | "a message"
+  comment       | 1.8         | true             | "a comment"
+  owner         | 1.5         | false            | "the name of what it's part of"
+  code          | 1.2         | true             | "its code"
+  file          | 0.8         | false            | "its file's name"
+}
+
+pub fn total(reasons: [Reason]) -> Int { reasons.sum(reason => reason.points) }
