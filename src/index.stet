@@ -1,0 +1,95 @@
+// Which functions have each word, and what sharing a word with a ticket is worth.
+import ./codebase { Codebase, File }
+import ./outline { Function, Line }
+import ./reasons { Place, Reason, SharedWord, Sighting }
+import ./words
+
+// A function with more words than this is long.
+const usual_word_count = 40.0
+
+type Posting { function: Size, sighting: Sighting, weight: F64 }
+
+pub type Index { function_count: Size, by_stem: Map<Text, List<Posting>> }
+
+type Passage { text: Text, place: Place, line: Line }
+
+fn passages(function: Function, file: File) -> List<Passage> {
+  line = function.line
+  var found: List<Passage> = [Passage { text: function.name, place: :name, line }]
+  for owner in function.owners { found.push(Passage { text: owner, place: :owner, line }) }
+  if file.module().last() is some(text) { found.push(Passage { text, place: :file, line }) }
+
+  body = function.body
+  found += body.messages.map(it => Passage { text: it.text(), place: :message, line: it.line })
+  found += body.comments.map(it => Passage { text: it.text, place: :comment, line: it.line })
+  found += body.names.map(it => Passage { text: it.text, place: :code, line: it.line })
+  found
+}
+
+fn sightings(function: Function, file: File) -> List<(Text, Sighting)> {
+  var found = List<(Text, Sighting)>()
+  for passage in passages(function, file) {
+    for word in words.split(passage.text) {
+      if not words.is_meaningful(word) { continue }
+      written = if passage.place is :message | :comment { word } else { passage.text }
+      found.push((words.stem(word), Sighting { written, place: passage.place, line: passage.line }))
+    }
+  }
+
+  found
+}
+
+fn weight_of(sighting: Sighting, word_count: Size) -> F64 {
+  length = max(F64(word_count) / usual_word_count, 1.0)
+  sighting.place.weight / (if sighting.place.is_in_body { length.pow(0.3) } else { 1.0 })
+}
+
+pub fn Index.new(codebase: Codebase) -> Index {
+  var by_stem = Map<Text, List<Posting>>()
+  for function, entry in codebase.entries {
+    found = sightings(entry.function, codebase.files[entry.file])
+
+    // A word counts once in a function, at the place where it counts most.
+    for (stem, sighting) in found {
+      weight = weight_of(sighting, found.size)
+      edit postings = by_stem.get_or_insert(stem, [])
+      if postings.last() is some(earlier) and earlier.function == function {
+        if earlier.weight >= weight { continue }
+        _ = postings.pop()
+      }
+
+      postings.push(Posting { function, sighting, weight })
+    }
+  }
+
+  Index { function_count: codebase.entries.size, by_stem }
+}
+
+// Returns the points for a word that `sharing` of the functions have, before its place is weighed.
+fn Index.rarity(self, sharing: Size) -> F64 {
+  10.0 * (1.0 + F64(@function_count) / F64(sharing)).ln()
+}
+
+// Rounds up, so that anything that matches is worth a point.
+fn whole_points(points: F64) -> Int {
+  points.ceil().to_int() else panic("points come from the logarithm of a count")
+}
+
+// Returns the words of the ticket that each function has, with the most telling first.
+pub fn Index.shared_words(self, ticket: Str) -> List<List<Reason>> {
+  var evidence = List.filled(@function_count, List<Reason>()), seen = Set<Text>()
+  for word in words.split(ticket) {
+    stem = words.stem(word)
+    if not words.is_meaningful(word) or seen.has(stem) { continue }
+    seen.add(stem)
+    postings = @by_stem.get(stem) else continue
+    for posting in postings {
+      points = whole_points(@rarity(postings.size) * posting.weight)
+      shared = SharedWord { word, sighting: posting.sighting, function_count: postings.size }
+      evidence[posting.function].push(Reason { points, why: :word(shared) })
+    }
+  }
+
+  for edit reasons in evidence { reasons.sort_by(reason => -reason.points) }
+  evidence
+}
