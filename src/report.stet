@@ -1,0 +1,47 @@
+// Words the answer for a person.
+import printf
+import ./codebase { Codebase }
+import ./ranking { Finding }
+import ./reasons { SharedWord, Why }
+
+fn describe_word(shared: SharedWord) -> Text {
+  sighting = shared.sighting
+  spelling = if sighting.written == shared.word { "" } else { " as {sighting.written}" }
+  line = if sighting.place.is_in_body { "line {sighting.line}, " } else { "" }
+  spread = "in {shared.function_count.with_noun("function", "functions")}"
+  "word \"{shared.word}\" in {sighting.place.label}{spelling} ({line}{spread})"
+}
+
+fn describe(why: Why) -> Text {
+  match why {
+    :word(shared) => describe_word(shared)
+  }
+}
+
+fn describe_function(codebase: Codebase, function: Size) -> Text {
+  entry = codebase.entries[function]
+  "{entry.function.full_name()} ({codebase.files[entry.file].path}:{entry.function.line})"
+}
+
+pub fn answer(codebase: Codebase, findings: [Finding], skipped_count: Size) -> Text {
+  var lines = List<Text>()
+  for at, finding in findings {
+    lines.push("{at + 1}. {describe_function(codebase, finding.function)}  score {finding.score}")
+    for reason in finding.reasons {
+      lines.push("  {"+{reason.points}".pad_start(5)}  {describe(reason.why)}")
+    }
+
+    lines.push("")
+  }
+
+  functions = codebase.entries.size.with_noun("function", "functions")
+  if findings.is_empty() { lines.push("No function matches this ticket.") }
+  lines.push("Searched {functions} in {codebase.files.size.with_noun("file", "files")}.")
+  if skipped_count > 0 {
+    skipped = skipped_count.with_noun("file or folder", "files or folders")
+    lines.push("This answer may be incomplete: {skipped} couldn't be searched.")
+  }
+
+  // Tickets and source may hold anything, and mustn't be able to steer the terminal.
+  lines.map(line => printf.replace_control_chars(line) + "\n").join("")
+}

@@ -1,0 +1,57 @@
+// Finds and reads a tool's Python files. This is the only module that touches the disk.
+import io
+import ./codebase { Codebase }
+import ./outline { Python, Unparsable }
+
+// A file or a folder that should have been searched, and couldn't be.
+pub data Skipped { path: Text, why: Text }
+
+pub data Sources { codebase: Codebase = Codebase.new(), skipped: List<Skipped> = [] }
+
+fn last_name(path: Str) -> Str { path.cut_last('/').1 else path }
+
+// Hidden folders and installed packages aren't the tool's own code.
+fn is_own_folder(path: Str) -> Bool {
+  name = last_name(path)
+  not name.starts_with(".") and name is not "site-packages" | "node_modules" | "__pycache__"
+}
+
+fn is_python(path: Str) -> Bool {
+  path.ends_with(".py") and not last_name(path).starts_with(".")
+}
+
+// A test repeats the tool's words and messages, but is never what a user ran into.
+fn is_test(path: Str) -> Bool {
+  name = last_name(path)
+  name.starts_with("test_") or name.ends_with("_test.py") or name is "tests.py" | "conftest.py"
+}
+
+fn Sources.skip(edit self, path: Str, why: Str) { @skipped.push(Skipped { path, why }) }
+
+fn Sources.add(edit self, name: Str, file: Path) {
+  source = io.read(file) catch e { return @skip(name, "{e.reason}") }
+  outline = Python.outline(source) catch Unparsable(e) { return @skip(name, e.why) }
+  @codebase.add(name, outline)
+}
+
+// Reads all the Python files below a folder, or just one file.
+pub fn read(top: Path, with_tests: Bool) -> Sources {
+  var sources = Sources {}
+  if io.stat(top)?.kind == :file {
+    sources.add(last_name("{top}"), top)
+    return sources
+  }
+
+  entries = io.walk(top, is_own_folder, on_failure: (below, e) => sources.skip(below, "{e.reason}"))
+  for entry in entries {
+    if not is_python(entry.name) or (is_test(entry.name) and not with_tests) { continue }
+    match entry.stat.kind {
+      :file => sources.add(entry.name, entry.path)
+      :folder => {}
+      :link => sources.skip(entry.name, "it's a link")
+      else => sources.skip(entry.name, "it isn't a regular file")
+    }
+  }
+
+  sources
+}
