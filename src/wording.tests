@@ -1,0 +1,75 @@
+// An underscore is a gap.
+fn pattern(text: Str) -> Pattern {
+  var pieces = List<Text>()
+  for piece in text.split('_') { pieces.push(piece) }
+  Pattern(Message { pieces, line: 1 })
+}
+
+fn extent(quote: Str, message: Str) -> Extent? {
+  Phrase(quote).fit_quoted(pattern(message))?.extent
+}
+
+test "a quote is the message, however it's typed and whatever was filled in" {
+  (quote, message) = each(
+    ("printer is\n  OFFLINE", "Printer is offline."),
+    ("Can’t reach Paypal", "Can't reach PayPal"),
+    ("Declined", "Declined"),
+    ("Not now", "Not now!"),
+    ("Order 17 not found", "Order _ not found"),
+    ("Order not found", "Order _ not found"),
+    ("Cannot open /srv/files/2027/a.csv", "Cannot open _"),
+    ("Error 504", "Error _"),
+    ("Missing postcode", "Missing _"),
+    ("Declined: the card has expired", "Declined: _"),
+    ("Only 3 items left", "Only _ item_ left"),
+    ("Ann's order is late", "_'s order is late"),
+    ("发票17不存在", "发票_不存在"),
+  )
+  expect extent(quote, message) == :same
+}
+
+test "a quote may have more than the message, or less" {
+  expect extent("ValueError: order 17 not found (code 5)", "Order _ not found") == :within_phrase
+  expect extent("Please try again", "Saving failed. Please try again.") == :within_message
+  expect extent("Invoice 17 cannot be printed", "Invoice _ cannot be printed, as it's void")
+    == :within_message
+}
+
+test "sharing words isn't quoting" {
+  (quote, message) = each(
+    ("Printer is offline", "Offline is printer"),
+    ("Printer is offline", "Printer is not offline"),
+    ("Printers are offline", "Printer is offline"),
+    ("Printer is offline", "printer"),
+    ("printer", "Printer is offline"),
+    ("Order 17 not found", "Order 18 not found"),
+    ("Invoice total cannot be negative", "Invoice _"),
+    ("Invoice total wrong", "Sending invoice total _ to the server"),
+    ("Total is not right", "_ is not _"),
+    ("Refund failed", "re_"),
+    ("Anything at all", "_: _"),
+    ("", "_"),
+  )
+  expect extent(quote, message) is none
+}
+
+test "a pasted message needs four words, close together" {
+  ticket = Phrase("The order is late. It says order 17 was not found, and the printer is offline")
+  expect ticket.fit_pasted(pattern("Order _ was not found"))?.supplied == [6, 8, 9, 10]
+  expect ticket.fit_pasted(pattern("Printer is offline")) is none
+  expect ticket.fit_pasted(pattern("The order _ is offline")) is none
+}
+
+type Token = order | late | tax | value
+
+test "any message of two words or more fits whatever it prints" (
+  tokens: List<(Token, List<Token>)>,
+) {
+  var message = "Order failed", printed = "Order failed"
+  for (token, filling) in tokens {
+    message += if token == :value { " _" } else { " {token.name}" }
+    printed += " " + if token == :value { filling.map(it => it.name).join(" ") } else { token.name }
+  }
+
+  expect extent(printed, message) == :same
+}
