@@ -36,6 +36,24 @@ test "a ticket is an argument or standard input, and the source a folder or a fi
   })
 }
 
+test "a quoted message comes first, with the points that put it there" with scenarios {
+  with_tool(() => {
+    expect run_command("tool", input: `Voiding a refund says "is offline"`).stdout == """
+      1. print_invoice (billing.py:1)  score 125
+          +50  quoted message "The printer is offline" (line 3)
+          +22  word "offline" in a message (line 3, in 1 function)
+          +53  for a quote, to put it above every function without one
+
+      2. refund (billing.py:5)  score 53
+          +33  word "refund" in its name (in 1 function)
+          +20  word "voiding" in a comment as voids (line 6, in 1 function)
+
+      Searched 2 functions in 1 file.
+
+      """
+  })
+}
+
 test "a ticket with no matching words gets an empty answer" with scenarios {
   with_tool(() => {
     stdout = "No function matches this ticket.\nSearched 2 functions in 1 file.\n"

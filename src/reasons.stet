@@ -1,12 +1,15 @@
 // The reasons that a function can be listed for. Points are whole numbers, so that the printed ones
 // add up exactly.
-import ./outline { Line }
+import ./outline { Line, Message }
 
 pub type Points = Int where it >= 1
 
 pub data Reason { points: Points, why: Why }
 
-pub type Why = word(SharedWord)
+pub type Why =
+  | word(SharedWord)
+  | quote(Message)
+  | lead  // the best score among the functions with no quote, which each one with a quote is given
 
 pub data SharedWord {
   word: Text,  // as the ticket has it
@@ -29,3 +32,5 @@ pub table Place | weight: F64 | is_in_body: Bool | label: Str {
 }
 
 pub fn total(reasons: [Reason]) -> Int { reasons.sum(reason => reason.points) }
+
+pub fn has_quote(reasons: [Reason]) -> Bool { reasons.any(reason => reason.why is :quote(_)) }

@@ -1,5 +1,6 @@
 // Words the answer for a person.
 import printf
+import unicode
 import ./codebase { Codebase }
 import ./ranking { Finding }
 import ./reasons { SharedWord, Why }
@@ -12,9 +13,13 @@ fn describe_word(shared: SharedWord) -> Text {
   "word \"{shared.word}\" in {sighting.place.label}{spelling} ({line}{spread})"
 }
 
+fn one_line(text: Str) -> Text { unicode.truncate(unicode.words(text).join(" "), 100) }
+
 fn describe(why: Why) -> Text {
   match why {
     :word(shared) => describe_word(shared)
+    :quote(message) => "quoted message \"{one_line(message.text())}\" (line {message.line})"
+    :lead => "for a quote, to put it above every function without one"
   }
 }
 
