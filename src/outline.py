@@ -2,16 +2,22 @@
 import ast
 import io
 import re
+import sys
 import tokenize
 import warnings
 from importlib.util import decode_source
 
-from stet import Body, Comment, Function, Message, Name, Outline, Unparsable
+from stet import Body, Comment, Function, Message, Name, Outline, Target, Unparsable, Use
 
 # The parser warns about things like "\d", which are no concern of someone who's searching.
 warnings.simplefilter("ignore")
 
 FUNCTIONS = (ast.FunctionDef, ast.AsyncFunctionDef)
+
+# A call such as x.append() is far likelier to be on one of these than on a class of the tool's.
+BUILT_IN_MEMBERS = {
+    name for kind in (str, bytes, list, dict, set, io.TextIOWrapper, re.Match) for name in dir(kind)
+}
 
 # The placeholders of % and str.format. Any string may have them, since logging fills them in later.
 PLACEHOLDER = re.compile(
@@ -43,11 +49,98 @@ class Scope:
 
     def __init__(self, node, parent=None):
         self.node = node
+        self.parent = parent
         self.path = parent.path + [node.name] if parent else []
         self.body = parent.body if isinstance(node, ast.ClassDef) else Body([], [], [])
+        self.defined = set()
+        self.variables = set()
+        self.imports = {}
+        self.star_imports = []
+        self.callees = []
 
     def as_function(self):
-        return Function(self.node.name, self.path[:-1], self.node.lineno, self.body)
+        is_method = isinstance(self.parent.node, ast.ClassDef)
+        calls = self.uses(self.callees)
+        return Function(self.node.name, self.path[:-1], self.node.lineno, is_method, self.body, calls)
+
+    def outwards(self):
+        scope = self
+        while scope:
+            yield scope
+            scope = scope.parent
+
+    def note(self, node):
+        """Notes a name that the node binds, or what it calls."""
+        match node:
+            case ast.Call(func=callee):
+                self.callees.append(callee)
+            case ast.Name(id=name, ctx=ast.Store()) | ast.arg(arg=name):
+                self.variables.add(name)
+            case ast.Import():
+                for alias in node.names:
+                    module = alias.name if alias.asname else alias.name.partition(".")[0]
+                    self.imports[alias.asname or module] = module
+            case ast.ImportFrom():
+                prefix = "." * node.level + (f"{node.module}." if node.module else "")
+                for alias in node.names:
+                    if alias.name == "*":
+                        self.star_imports.append(prefix)
+                    else:
+                        self.imports[alias.asname or alias.name] = prefix + alias.name
+
+    def uses(self, nodes):
+        """Returns the first use of each name. Call it after the walk, when every name is bound."""
+        first_uses = {}
+        for node in nodes:
+            first_uses.setdefault(tuple(dotted(node)), node.lineno)
+        uses = (Use(self.targets(names), line) for names, line in first_uses.items())
+        return [use for use in uses if use.targets]
+
+    def targets(self, names):
+        head, *rest = names
+        members = [Target.member(rest[-1])] if rest and rest[-1] not in BUILT_IN_MEMBERS else []
+        owner = next((each for each in self.outwards() if isinstance(each.node, ast.ClassDef)), None)
+        if owner and rest and head in ("self", "cls", "super()"):
+            bases = (dotted(base) + rest for base in owner.node.bases)
+            inherited = [target for names in bases for target in owner.parent.look_up(names, [])]
+            if head == "super()":
+                return inherited
+            return [Target.own(".".join(owner.path + rest)), *inherited, *members]
+        return self.look_up(names, members)
+
+    def look_up(self, names, members):
+        """Follows Python's rules of scope. `members` is what's left if the name is some object's."""
+        head, *rest = names
+        for scope in self.outwards():
+            if scope is not self and isinstance(scope.node, ast.ClassDef):
+                continue
+            if head in scope.imports:
+                full_name = ".".join([scope.imports[head], *rest])
+                package, *below = full_name.split(".")
+                is_object = len(below) > 1 and package not in sys.stdlib_module_names
+                return [Target.imported(full_name), *(members if is_object else [])]
+            if head in scope.defined:
+                return [Target.own(".".join([*scope.path, *names])), *members]
+            if head in scope.variables:
+                return members
+        stars = scope.star_imports if head.isidentifier() else []
+        return [Target.imported(prefix + ".".join(names)) for prefix in stars] + members
+
+
+def dotted(node):
+    """Returns the names in a.b.c. The first is "?" if it's some other expression."""
+    names = []
+    while isinstance(node, ast.Attribute):
+        names.append(node.attr)
+        node = node.value
+    match node:
+        case ast.Name(id=head):
+            pass
+        case ast.Call(func=ast.Name(id="super")):
+            head = "super()"
+        case _:
+            head = "?"
+    return [head, *reversed(names)]
 
 
 class Reader:
@@ -60,11 +153,14 @@ class Reader:
         while pending:
             node, scope = pending.pop()
             if isinstance(node, (*FUNCTIONS, ast.ClassDef)):
+                scope.defined.add(node.name)
                 scope = Scope(node, scope)
+                scope.callees += node.decorator_list
                 children = read_docstring(scope)
                 if isinstance(node, FUNCTIONS):
                     self.functions.append(scope)
             else:
+                scope.note(node)
                 children = self.read(node, scope)
             pending.extend((child, scope) for child in reversed(children))
 

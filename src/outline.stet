@@ -16,11 +16,22 @@ pub data Message { pieces: List<Text>, line: Line }
 // What's written in a function, leaving out the functions and classes inside it.
 pub data Body { names: List<Name> = [], comments: List<Comment> = [], messages: List<Message> = [] }
 
+// Where a name that's used may be defined.
+pub type Target =
+  | own(Text)       // in this file, as in Cart.total
+  | imported(Text)  // as the import has it, as in shop.cart.Cart.total or ..cart.Cart.total
+  | member(Text)    // in the class of an object whose type isn't known
+
+// `targets` has the likeliest first.
+pub data Use { targets: List<Target>, line: Line }
+
 pub data Function {
   name: Text,
   owners: List<Text> = [],  // the classes and functions around it, outermost first
   line: Line,
+  is_method: Bool,
   body: Body,
+  calls: List<Use>,
 }
 
 pub data Outline {

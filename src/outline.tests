@@ -66,6 +66,37 @@ test "a comment belongs to the function that it's in, or directly above" {
   expect found.outside.comments.map(comment => comment.text) == ["Licence", "Outside"]
 }
 
+test "a call says where its function may be defined" {
+  found = Python.outline("""
+    import json, shop.tax as tax
+    from ..mail import send as post, outbox
+    from money import *
+    def helper(): pass
+    class Cart(tax.Taxed):
+        def helper(self): pass
+        @post
+        def total(self, shadowed):
+            helper(); helper()
+            tax.rate(); json.load(); cents()
+            self.add_up(); super().total()
+            outbox.empty(); shadowed().weigh(); shadowed.append(1)
+    def shadowed(): pass
+    """)
+  expected: List<List<Target>> = [
+    [:imported("..mail.send")],
+    [:own("helper")],
+    [:imported("shop.tax.rate"), :member("rate")],
+    [:imported("json.load")],
+    [:imported("money.cents")],
+    [:own("Cart.add_up"), :imported("shop.tax.Taxed.add_up"), :member("add_up")],
+    [:imported("shop.tax.Taxed.total")],
+    [:imported("money.super")],
+    [:imported("..mail.outbox.empty"), :member("empty")],
+    [:member("weigh")],
+  ]
+  expect found.functions[2].calls.map(call => call.targets) == expected
+}
+
 test "a file's own encoding and line endings are followed" {
   found = Python.outline(concat(["# coding: latin-1\r\ndef f():\r  log('caf", [0xe9], "')\r"]))
   expect found.functions[0].body.messages == [Message { pieces: ["café"], line: 3 }]
