@@ -15,10 +15,13 @@ pub fn Codebase.add(edit self, path: Str, take outline: Outline) {
   @files.push(File { path, outside })
 }
 
+pub fn File.path_parts(self) -> List<Text> {
+  @path.trim_suffix(".py").split('/').map(part => copy part)
+}
+
 // Returns the parts of the name that the file is imported by, such as billing and tax.
 pub fn File.module(self) -> List<Text> {
-  var parts = List<Text>()
-  for part in @path.trim_suffix(".py").split('/') { parts.push(part) }
+  var parts = @path_parts()
   if parts.last() == "__init__" { _ = parts.pop() }
   parts
 }
