@@ -26,7 +26,7 @@ pub fn Directory.add(edit self, file: Size, name: Str, id: Size) {
   // Any run of the path will do, since a package often passes on the names in its modules.
   for start in 0..max(module.size, 1) {
     for end in min(start + 1, module.size)..=module.size {
-      @imported.get_or_insert(module[start..end] + parts, []).push(Definition { file, id })
+      @imported.get_or_insert(module[start..end] + parts[..], []).push(Definition { file, id })
     }
   }
 }

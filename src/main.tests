@@ -54,6 +54,22 @@ test "a quoted message comes first, with the points that put it there" with scen
   })
 }
 
+test "a function is listed for a call, with the link that it came by" with scenarios {
+  with_tool(() => {
+    write_file("tool/menu.py", "from billing import *\ndef undo(): refund()\ndef drop(): refund()")
+    expect run_command("tool voiding -n 2").stdout == """
+      1. refund (billing.py:5)  score 29
+          +29  word "voiding" in a comment as voids (line 6, in 1 function)
+
+      2. undo (menu.py:2)  score 4
+           +4  calls refund (billing.py:5), divided among 2 callers
+
+      Searched 4 functions in 2 files.
+
+      """
+  })
+}
+
 test "a ticket with no matching words gets an empty answer" with scenarios {
   with_tool(() => {
     stdout = "No function matches this ticket.\nSearched 2 functions in 1 file.\n"

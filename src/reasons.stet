@@ -9,12 +9,25 @@ pub data Reason { points: Points, why: Why }
 pub type Why =
   | word(SharedWord)
   | quote(Message)
+  | link(Link)
   | lead  // the best score among the functions with no quote, which each one with a quote is given
 
 pub data SharedWord {
   word: Text,  // as the ticket has it
   sighting: Sighting,
   function_count: Size,  // how many functions have the word
+}
+
+// A call between the function and another that matches the ticket.
+pub data Link {
+  direction: Direction,
+  other: Size,
+  caller_count: Size,  // how many functions call the one that's called
+}
+
+pub table Direction | label: Str {
+  calls             | "calls"
+  called_by         | "called by"
 }
 
 // Where a function has a word.

@@ -3,7 +3,7 @@ import printf
 import unicode
 import ./codebase { Codebase }
 import ./ranking { Finding }
-import ./reasons { SharedWord, Why }
+import ./reasons { Link, SharedWord, Why }
 
 fn describe_word(shared: SharedWord) -> Text {
   sighting = shared.sighting
@@ -15,10 +15,16 @@ fn describe_word(shared: SharedWord) -> Text {
 
 fn one_line(text: Str) -> Text { unicode.truncate(unicode.words(text).join(" "), 100) }
 
-fn describe(why: Why) -> Text {
+fn describe_link(codebase: Codebase, link: Link) -> Text {
+  text = "{link.direction.label} {describe_function(codebase, link.other)}"
+  if link.caller_count == 1 { text } else { "{text}, divided among {link.caller_count} callers" }
+}
+
+fn describe(codebase: Codebase, why: Why) -> Text {
   match why {
     :word(shared) => describe_word(shared)
     :quote(message) => "quoted message \"{one_line(message.text())}\" (line {message.line})"
+    :link(link) => describe_link(codebase, link)
     :lead => "for a quote, to put it above every function without one"
   }
 }
@@ -33,7 +39,7 @@ pub fn answer(codebase: Codebase, findings: [Finding], skipped_count: Size) -> T
   for at, finding in findings {
     lines.push("{at + 1}. {describe_function(codebase, finding.function)}  score {finding.score}")
     for reason in finding.reasons {
-      lines.push("  {"+{reason.points}".pad_start(5)}  {describe(reason.why)}")
+      lines.push("  {"+{reason.points}".pad_start(5)}  {describe(codebase, reason.why)}")
     }
 
     lines.push("")
