@@ -1,18 +1,48 @@
 // The outlines of all of a tool's files. Elsewhere, a function is known by its position in here.
-import ./outline { Body, Function, Outline }
-
-pub data File { path: Text, outside: Body }
-pub data Entry { file: Size, function: Function }
-
-pub type Codebase { pub readonly files: List<File> = [], pub readonly entries: List<Entry> = [] }
-
-pub fn Codebase.new() -> Codebase { Codebase {} }
+import ./directory { Directory }
+import ./outline { Body, Constant, Function, Message, Outline }
 
 // `path` starts at the top of the source folder, as in billing/tax.py.
-pub fn Codebase.add(edit self, path: Str, take outline: Outline) {
-  Outline { functions, outside } = take outline
-  for function in take functions { @entries.push(Entry { file: @files.size, function }) }
-  @files.push(File { path, outside })
+pub data File { path: Text, constants: List<Constant>, outside: Body }
+pub data Entry { file: Size, function: Function }
+
+pub type Codebase { pub readonly files: List<File>, pub readonly entries: List<Entry> }
+
+// Takes each file's path and outline.
+pub fn Codebase.new(take outlines: List<(Text, Outline)>) -> Codebase {
+  var files = List<File>(), entries = List<Entry>()
+  for (path, outline) in take outlines {
+    Outline { functions, constants, outside } = take outline
+    for function in take functions { entries.push(Entry { file: files.size, function }) }
+    files.push(File { path, constants, outside })
+  }
+
+  add_constant_messages(edit entries, files)
+  Codebase { files, entries }
+}
+
+// A message that's kept in a constant counts as part of each function that uses the constant.
+fn add_constant_messages(edit entries: [Entry], files: [File]) {
+  var directory = Directory(files), constants = List<read Constant>()
+  for at, file in files {
+    for constant in file.constants {
+      directory.add(at, constant.name, constants.size)
+      constants.push(constant)
+    }
+  }
+
+  for edit entry in entries {
+    for use in entry.function.reads {
+      constant = constants[directory.find(use, entry.file) else continue]
+      for message in constant.messages {
+        entry.function.body.messages.push(Message {
+          ..message,
+          line: use.line,
+          constant: constant.name,
+        })
+      }
+    }
+  }
 }
 
 pub fn File.path_parts(self) -> List<Text> {

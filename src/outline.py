@@ -7,7 +7,7 @@ import tokenize
 import warnings
 from importlib.util import decode_source
 
-from stet import Body, Comment, Function, Message, Name, Outline, Target, Unparsable, Use
+from stet import Body, Comment, Constant, Function, Message, Name, Outline, Target, Unparsable, Use
 
 # The parser warns about things like "\d", which are no concern of someone who's searching.
 warnings.simplefilter("ignore")
@@ -41,7 +41,8 @@ def outline(source: bytes) -> Outline:
 
     reader = Reader(tree)
     share_out_comments(comments, text.split("\n"), reader.functions, reader.module)
-    return Outline([scope.as_function() for scope in reader.functions], reader.module.body)
+    functions = [scope.as_function() for scope in reader.functions]
+    return Outline(functions, reader.constants(), reader.module.body)
 
 
 class Scope:
@@ -57,11 +58,16 @@ class Scope:
         self.imports = {}
         self.star_imports = []
         self.callees = []
+        self.assignments = []
+        self.reads = []
+        self.inside_reads = set()
 
     def as_function(self):
         is_method = isinstance(self.parent.node, ast.ClassDef)
-        calls = self.uses(self.callees)
-        return Function(self.node.name, self.path[:-1], self.node.lineno, is_method, self.body, calls)
+        calls = uses(self.callees, dotted, self.targets)
+        reads = uses(self.reads, dotted_with_keys, self.constant_targets)
+        node = self.node
+        return Function(node.name, self.path[:-1], node.lineno, is_method, self.body, calls, reads)
 
     def outwards(self):
         scope = self
@@ -70,12 +76,22 @@ class Scope:
             scope = scope.parent
 
     def note(self, node):
-        """Notes a name that the node binds, or what it calls."""
+        """Notes a name that the node binds or reads, or what it calls."""
         match node:
             case ast.Call(func=callee):
                 self.callees.append(callee)
+                if (lookup := as_lookup(node)) is not None:
+                    self.note_read(node, node.func, lookup[0])
+            case ast.Name(ctx=ast.Load()):
+                self.note_read(node)
+            case ast.Attribute(ctx=ast.Load()) | ast.Subscript(ctx=ast.Load()):
+                if (lookup := as_lookup(node)) is not None:
+                    self.note_read(node, lookup[0])
             case ast.Name(id=name, ctx=ast.Store()) | ast.arg(arg=name):
-                self.variables.add(name)
+                (self.variables if isinstance(self.node, FUNCTIONS) else self.defined).add(name)
+            case ast.Assign(targets=[ast.Name(id=name), *_]) | ast.AnnAssign(target=ast.Name(id=name)):
+                if node.value and not isinstance(self.node, FUNCTIONS):
+                    self.assignments.append((name, node.value))
             case ast.Import():
                 for alias in node.names:
                     module = alias.name if alias.asname else alias.name.partition(".")[0]
@@ -88,17 +104,21 @@ class Scope:
                     else:
                         self.imports[alias.asname or alias.name] = prefix + alias.name
 
-    def uses(self, nodes):
-        """Returns the first use of each name. Call it after the walk, when every name is bound."""
-        first_uses = {}
-        for node in nodes:
-            first_uses.setdefault(tuple(dotted(node)), node.lineno)
-        uses = (Use(self.targets(names), line) for names, line in first_uses.items())
-        return [use for use in uses if use.targets]
+    def note_read(self, node, *inner):
+        """Notes a.b.c, but not the a.b in it, which the walk comes to later."""
+        if node not in self.inside_reads:
+            self.reads.append(node)
+        self.inside_reads.update(inner)
 
-    def targets(self, names):
+    def constant_targets(self, names):
+        """In ERRORS.late.format, the constant is the longest beginning that's defined."""
+        beginnings = (names[:size] for size in range(len(names), 0, -1))
+        return [target for each in beginnings for target in self.targets(each, guess_members=False)]
+
+    def targets(self, names, guess_members=True):
         head, *rest = names
-        members = [Target.member(rest[-1])] if rest and rest[-1] not in BUILT_IN_MEMBERS else []
+        may_be_member = guess_members and rest and rest[-1] not in BUILT_IN_MEMBERS
+        members = [Target.member(rest[-1])] if may_be_member else []
         owner = next((each for each in self.outwards() if isinstance(each.node, ast.ClassDef)), None)
         if owner and rest and head in ("self", "cls", "super()"):
             bases = (dotted(base) + rest for base in owner.node.bases)
@@ -127,6 +147,40 @@ class Scope:
         return [Target.imported(prefix + ".".join(names)) for prefix in stars] + members
 
 
+def uses(nodes, names_of, targets_of):
+    """Returns the first use of each name. Call it after the walk, when every name is bound."""
+    first_lines = {}
+    for node in nodes:
+        first_lines.setdefault(tuple(names_of(node)), node.lineno)
+    found = (Use(targets_of(names), line) for names, line in first_lines.items())
+    return [use for use in found if use.targets]
+
+
+def key_name(node):
+    if isinstance(node, ast.Constant) and isinstance(node.value, (str, int)):
+        return encodable(str(node.value)).replace(".", " ")
+
+
+def as_lookup(node):
+    """Returns the a and the "b" of a.b, a["b"] or a.get("b"), or None for anything else."""
+    match node:
+        case ast.Attribute(value=container, attr=name):
+            return container, name
+        case ast.Subscript(value=container, slice=key) | ast.Call(
+            func=ast.Attribute(value=container, attr="get"), args=[key, *_]
+        ):
+            name = key_name(key)
+            return None if name is None else (container, name)
+
+
+def dotted_with_keys(node):
+    keys = []
+    while (lookup := as_lookup(node)) is not None:
+        node, key = lookup
+        keys.append(key)
+    return dotted(node) + keys[::-1]
+
+
 def dotted(node):
     """Returns the names in a.b.c. The first is "?" if it's some other expression."""
     names = []
@@ -149,6 +203,8 @@ class Reader:
     def __init__(self, tree):
         self.module = Scope(tree)
         self.functions = []
+        self.classes = []
+        self.messages = {}
         pending = [(child, self.module) for child in reversed(read_docstring(self.module))]
         while pending:
             node, scope = pending.pop()
@@ -157,8 +213,7 @@ class Reader:
                 scope = Scope(node, scope)
                 scope.callees += node.decorator_list
                 children = read_docstring(scope)
-                if isinstance(node, FUNCTIONS):
-                    self.functions.append(scope)
+                (self.functions if isinstance(node, FUNCTIONS) else self.classes).append(scope)
             else:
                 scope.note(node)
                 children = self.read(node, scope)
@@ -169,7 +224,8 @@ class Reader:
         if (parts := message_parts(node)) is not None:
             pieces = message_pieces(parts)
             if any(char.isalnum() for piece in pieces for char in piece):
-                scope.body.messages.append(Message(pieces, node.lineno))
+                self.messages[node] = Message(pieces, node.lineno)
+                scope.body.messages.append(self.messages[node])
             return [part for part in parts if not isinstance(part, str)]
 
         if name := identifier(node):
@@ -177,6 +233,30 @@ class Reader:
         keys = keys_in(node)
         scope.body.names.extend(Name(key.value, key.lineno) for key in keys)
         return [child for child in ast.iter_child_nodes(node) if child not in keys]
+
+    def constants(self):
+        pending = []
+        for scope in [self.module, *self.classes]:
+            pending += [(scope.path + [name], [value]) for name, value in scope.assignments]
+            if is_exception(scope.node):
+                pending.append((scope.path, [value for _, value in scope.assignments]))
+
+        constants = []
+        for path, values in pending:  # The entries of a dict join the end of the list.
+            nodes = (node for value in values for node in ast.walk(value))
+            if messages := [self.messages[node] for node in nodes if node in self.messages]:
+                constants.append(Constant(".".join(path), messages))
+                if isinstance(values[0], ast.Dict):
+                    entries = zip(map(key_name, values[0].keys), values[0].values)
+                    pending += [(path + [key], [value]) for key, value in entries if key is not None]
+        return constants
+
+
+def is_exception(node):
+    if not isinstance(node, ast.ClassDef):
+        return False
+    names = [node.name, *(dotted(base)[-1] for base in node.bases)]
+    return any(name.endswith(("Error", "Exception")) for name in names)
 
 
 def read_docstring(scope):

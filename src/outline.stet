@@ -11,7 +11,11 @@ pub data Comment { text: Text, line: Line, last_line: Line }
 
 // A string that a person might see. A value is filled in between each piece and the next, so
 // f"Order {id} is late" has the pieces "Order " and " is late".
-pub data Message { pieces: List<Text>, line: Line }
+pub data Message {
+  pieces: List<Text>,
+  line: Line,
+  constant: Text? = none,  // the constant that's used on that line, if the message is kept in one
+}
 
 // What's written in a function, leaving out the functions and classes inside it.
 pub data Body { names: List<Name> = [], comments: List<Comment> = [], messages: List<Message> = [] }
@@ -32,10 +36,16 @@ pub data Function {
   is_method: Bool,
   body: Body,
   calls: List<Use>,
+  reads: List<Use>,  // the names that may be constants
 }
+
+// A variable of a module or a class that holds messages. Each entry of a dict is also one, with a
+// name such as ERRORS.late, and so is an exception class that has any.
+pub data Constant { name: Text, messages: List<Message> }
 
 pub data Outline {
   functions: List<Function>,
+  constants: List<Constant>,
   outside: Body,  // what isn't in any function
 }
 

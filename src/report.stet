@@ -2,6 +2,7 @@
 import printf
 import unicode
 import ./codebase { Codebase }
+import ./outline { Message }
 import ./ranking { Finding }
 import ./reasons { Link, SharedWord, Why }
 
@@ -15,6 +16,11 @@ fn describe_word(shared: SharedWord) -> Text {
 
 fn one_line(text: Str) -> Text { unicode.truncate(unicode.words(text).join(" "), 100) }
 
+fn describe_quote(message: Message) -> Text {
+  origin = if message.constant is some(name) { ", from {name}" } else { "" }
+  "quoted message \"{one_line(message.text())}\" (line {message.line}{origin})"
+}
+
 fn describe_link(codebase: Codebase, link: Link) -> Text {
   text = "{link.direction.label} {describe_function(codebase, link.other)}"
   if link.caller_count == 1 { text } else { "{text}, divided among {link.caller_count} callers" }
@@ -23,7 +29,7 @@ fn describe_link(codebase: Codebase, link: Link) -> Text {
 fn describe(codebase: Codebase, why: Why) -> Text {
   match why {
     :word(shared) => describe_word(shared)
-    :quote(message) => "quoted message \"{one_line(message.text())}\" (line {message.line})"
+    :quote(message) => describe_quote(message)
     :link(link) => describe_link(codebase, link)
     :lead => "for a quote, to put it above every function without one"
   }

@@ -3,9 +3,7 @@ import ./codebase { Codebase }
 import ./outline { Python }
 
 pub fn codebase_of(files: [(Str, Str)]) -> Codebase {
-  var codebase = Codebase.new()
-  for (path, source) in files { codebase.add(path, Python.outline(source)) }
-  codebase
+  Codebase(files.map(((path, source)) => (copy path, Python.outline(source))))
 }
 
 pub fn one_file(source: Str) -> Codebase { codebase_of([("app.py", source)]) }

@@ -1,12 +1,14 @@
 // Finds and reads a tool's Python files. This is the only module that touches the disk.
 import io
 import ./codebase { Codebase }
-import ./outline { Python, Unparsable }
+import ./outline { Outline, Python, Unparsable }
 
 // A file or a folder that should have been searched, and couldn't be.
 pub data Skipped { path: Text, why: Text }
 
-pub data Sources { codebase: Codebase = Codebase.new(), skipped: List<Skipped> = [] }
+pub data Sources { codebase: Codebase, skipped: List<Skipped> }
+
+type Progress { outlines: List<(Text, Outline)> = [], skipped: List<Skipped> = [] }
 
 fn last_name(path: Str) -> Str { path.cut_last('/').1 else path }
 
@@ -26,32 +28,36 @@ fn is_test(path: Str) -> Bool {
   name.starts_with("test_") or name.ends_with("_test.py") or name is "tests.py" | "conftest.py"
 }
 
-fn Sources.skip(edit self, path: Str, why: Str) { @skipped.push(Skipped { path, why }) }
+fn Progress.skip(edit self, path: Str, why: Str) { @skipped.push(Skipped { path, why }) }
 
-fn Sources.add(edit self, name: Str, file: Path) {
+fn Progress.add(edit self, name: Str, file: Path) {
   source = io.read(file) catch e { return @skip(name, "{e.reason}") }
   outline = Python.outline(source) catch Unparsable(e) { return @skip(name, e.why) }
-  @codebase.add(name, outline)
+  @outlines.push((name, outline))
+}
+
+fn Progress.add_folder(edit self, top: Path, with_tests: Bool) {
+  entries = io.walk(top, is_own_folder, on_failure: (below, e) => @skip(below, "{e.reason}"))
+  for entry in entries {
+    if not is_python(entry.name) or (is_test(entry.name) and not with_tests) { continue }
+    match entry.stat.kind {
+      :file => @add(entry.name, entry.path)
+      :folder => {}
+      :link => @skip(entry.name, "it's a link")
+      else => @skip(entry.name, "it isn't a regular file")
+    }
+  }
 }
 
 // Reads all the Python files below a folder, or just one file.
 pub fn read(top: Path, with_tests: Bool) -> Sources {
-  var sources = Sources {}
+  var progress = Progress {}
   if io.stat(top)?.kind == :file {
-    sources.add(last_name("{top}"), top)
-    return sources
+    progress.add(last_name("{top}"), top)
+  } else {
+    progress.add_folder(top, with_tests)
   }
 
-  entries = io.walk(top, is_own_folder, on_failure: (below, e) => sources.skip(below, "{e.reason}"))
-  for entry in entries {
-    if not is_python(entry.name) or (is_test(entry.name) and not with_tests) { continue }
-    match entry.stat.kind {
-      :file => sources.add(entry.name, entry.path)
-      :folder => {}
-      :link => sources.skip(entry.name, "it's a link")
-      else => sources.skip(entry.name, "it isn't a regular file")
-    }
-  }
-
-  sources
+  Progress { outlines, skipped } = take progress
+  Sources { codebase: Codebase(outlines), skipped }
 }

@@ -1,0 +1,34 @@
+import ./samples { codebase_of }
+
+const texts = """
+  LATE = "Order is late"
+  ERRORS = \{"lost": "Order is lost", 404: "No such order"}
+  class Labels:
+      PAY: str = "Pay now"
+      SAVE = "Save"
+  class Declined(ValueError):
+      detail = "Card declined"
+  """
+
+fn messages_of(expression: Str) -> List<Message> {
+  source = "import texts\nfrom texts import LATE, ERRORS\nclass Form(texts.Labels):\n"
+    + "  def f(self, key): return {expression}"
+  codebase_of([("app.py", source), ("texts.py", texts)]).entries[0].function.body.messages
+}
+
+test "a function contains the messages of the constants that it uses" {
+  expect messages_of("LATE") == [Message { pieces: ["Order is late"], line: 4, constant: "LATE" }]
+  (expression, expected) = each(
+    ("texts.LATE.upper()", "Order is late"),
+    (`ERRORS["lost"]`, "Order is lost"),
+    ("ERRORS.get(404)", "No such order"),
+    ("ERRORS[key]", "Order is lost; No such order"),
+    ("texts.Labels.PAY", "Pay now"),
+    ("self.SAVE", "Save"),
+    ("texts.Declined()", "Card declined"),
+    ("texts.Labels()", ""),
+    ("key.LATE", ""),
+    ("[LATE for LATE in key]", ""),
+  )
+  expect messages_of(expression).map(message => message.text()).join("; ") == expected
+}
