@@ -1,0 +1,168 @@
+"""Follows the names that a function uses, as far as one file can tell."""
+import ast
+import io
+import re
+import sys
+
+from stet import Body, Function, Target, Use
+
+from .strings import encodable
+
+FUNCTIONS = (ast.FunctionDef, ast.AsyncFunctionDef)
+
+# A call such as x.append() is far likelier to be on one of these than on a class of the tool's.
+BUILT_IN_MEMBERS = {
+    name for kind in (str, bytes, list, dict, set, io.TextIOWrapper, re.Match) for name in dir(kind)
+}
+
+
+class Scope:
+    """A module, a class or a function. What's written in a class counts for the scope around it."""
+
+    def __init__(self, node, parent=None):
+        self.node = node
+        self.parent = parent
+        self.path = parent.path + [node.name] if parent else []
+        self.body = parent.body if isinstance(node, ast.ClassDef) else Body([], [], [])
+        self.defined = set()
+        self.variables = set()
+        self.imports = {}
+        self.star_imports = []
+        self.callees = []
+        self.assignments = []
+        self.reads = []
+        self.inside_reads = set()
+
+    def as_function(self):
+        is_method = isinstance(self.parent.node, ast.ClassDef)
+        calls = uses(self.callees, dotted, self.targets)
+        reads = uses(self.reads, dotted_with_keys, self.constant_targets)
+        node = self.node
+        return Function(node.name, self.path[:-1], node.lineno, is_method, self.body, calls, reads)
+
+    def outwards(self):
+        scope = self
+        while scope:
+            yield scope
+            scope = scope.parent
+
+    def note(self, node):
+        """Notes a name that the node binds or reads, or what it calls."""
+        match node:
+            case ast.Call(func=callee):
+                self.callees.append(callee)
+                if (lookup := as_lookup(node)) is not None:
+                    self.note_read(node, node.func, lookup[0])
+            case ast.Name(ctx=ast.Load()):
+                self.note_read(node)
+            case ast.Attribute(ctx=ast.Load()) | ast.Subscript(ctx=ast.Load()):
+                if (lookup := as_lookup(node)) is not None:
+                    self.note_read(node, lookup[0])
+            case ast.Name(id=name, ctx=ast.Store()) | ast.arg(arg=name):
+                (self.variables if isinstance(self.node, FUNCTIONS) else self.defined).add(name)
+            case ast.Assign(targets=[ast.Name(id=name), *_]) | ast.AnnAssign(target=ast.Name(id=name)):
+                if node.value and not isinstance(self.node, FUNCTIONS):
+                    self.assignments.append((name, node.value))
+            case ast.Import():
+                for alias in node.names:
+                    module = alias.name if alias.asname else alias.name.partition(".")[0]
+                    self.imports[alias.asname or module] = module
+            case ast.ImportFrom():
+                prefix = "." * node.level + (f"{node.module}." if node.module else "")
+                for alias in node.names:
+                    if alias.name == "*":
+                        self.star_imports.append(prefix)
+                    else:
+                        self.imports[alias.asname or alias.name] = prefix + alias.name
+
+    def note_read(self, node, *inner):
+        """Notes a.b.c, but not the a.b in it, which the walk comes to later."""
+        if node not in self.inside_reads:
+            self.reads.append(node)
+        self.inside_reads.update(inner)
+
+    def constant_targets(self, names):
+        """In ERRORS.late.format, the constant is the longest beginning that's defined."""
+        beginnings = (names[:size] for size in range(len(names), 0, -1))
+        return [target for each in beginnings for target in self.targets(each, guess_members=False)]
+
+    def targets(self, names, guess_members=True):
+        head, *rest = names
+        may_be_member = guess_members and rest and rest[-1] not in BUILT_IN_MEMBERS
+        members = [Target.member(rest[-1])] if may_be_member else []
+        owner = next((each for each in self.outwards() if isinstance(each.node, ast.ClassDef)), None)
+        if owner and rest and head in ("self", "cls", "super()"):
+            bases = (dotted(base) + rest for base in owner.node.bases)
+            inherited = [target for names in bases for target in owner.parent.look_up(names, [])]
+            if head == "super()":
+                return inherited
+            return [Target.own(".".join(owner.path + rest)), *inherited, *members]
+        return self.look_up(names, members)
+
+    def look_up(self, names, members):
+        """Follows Python's rules of scope. `members` is what's left if the name is some object's."""
+        head, *rest = names
+        for scope in self.outwards():
+            if scope is not self and isinstance(scope.node, ast.ClassDef):
+                continue
+            if head in scope.imports:
+                full_name = ".".join([scope.imports[head], *rest])
+                package, *below = full_name.split(".")
+                is_object = len(below) > 1 and package not in sys.stdlib_module_names
+                return [Target.imported(full_name), *(members if is_object else [])]
+            if head in scope.defined:
+                return [Target.own(".".join([*scope.path, *names])), *members]
+            if head in scope.variables:
+                return members
+        stars = scope.star_imports if head.isidentifier() else []
+        return [Target.imported(prefix + ".".join(names)) for prefix in stars] + members
+
+
+def uses(nodes, names_of, targets_of):
+    """Returns the first use of each name. Call it after the walk, when every name is bound."""
+    first_lines = {}
+    for node in nodes:
+        first_lines.setdefault(tuple(names_of(node)), node.lineno)
+    found = (Use(targets_of(names), line) for names, line in first_lines.items())
+    return [use for use in found if use.targets]
+
+
+def key_name(node):
+    if isinstance(node, ast.Constant) and isinstance(node.value, (str, int)):
+        return encodable(str(node.value)).replace(".", " ")
+
+
+def as_lookup(node):
+    """Returns the a and the "b" of a.b, a["b"] or a.get("b"), or None for anything else."""
+    match node:
+        case ast.Attribute(value=container, attr=name):
+            return container, name
+        case ast.Subscript(value=container, slice=key) | ast.Call(
+            func=ast.Attribute(value=container, attr="get"), args=[key, *_]
+        ):
+            name = key_name(key)
+            return None if name is None else (container, name)
+
+
+def dotted_with_keys(node):
+    keys = []
+    while (lookup := as_lookup(node)) is not None:
+        node, key = lookup
+        keys.append(key)
+    return dotted(node) + keys[::-1]
+
+
+def dotted(node):
+    """Returns the names in a.b.c. The first is "?" if it's some other expression."""
+    names = []
+    while isinstance(node, ast.Attribute):
+        names.append(node.attr)
+        node = node.value
+    match node:
+        case ast.Name(id=head):
+            pass
+        case ast.Call(func=ast.Name(id="super")):
+            head = "super()"
+        case _:
+            head = "?"
+    return [head, *reversed(names)]
