@@ -1,11 +1,15 @@
 // Which functions have each word, and what sharing a word with a ticket is worth.
+import ./abbreviations { Glossary }
 import ./codebase { Codebase, File }
 import ./outline { Function, Line }
-import ./reasons { Place, Reason, SharedWord, Sighting }
+import ./reasons { Meaning, Place, Reason, SharedWord, Sighting }
 import ./words
 
 // A function with more words than this is long.
 const usual_word_count = 40.0
+
+// What an abbreviation stands for is a guess, so it counts for less than the word written out.
+const abbreviation_weight = 0.8
 
 type Posting { function: Size, sighting: Sighting, weight: F64 }
 
@@ -26,13 +30,24 @@ fn passages(function: Function, file: File) -> List<Passage> {
   found
 }
 
-fn sightings(function: Function, file: File) -> List<(Text, Sighting)> {
+fn sightings(
+  function: Function,
+  file: File,
+  meaning_of: fn(Str) -> Meaning?,
+) -> List<(Text, Sighting)> {
   var found = List<(Text, Sighting)>()
   for passage in passages(function, file) {
     for word in words.split(passage.text) {
       if not words.is_meaningful(word) { continue }
-      written = if passage.place is :message | :comment { word } else { passage.text }
-      found.push((words.stem(word), Sighting { written, place: passage.place, line: passage.line }))
+      is_prose = passage.place is :message | :comment
+      written = if is_prose { word } else { passage.text }
+      sighting = Sighting { written, place: passage.place, line: passage.line }
+      found.push((words.stem(word), sighting))
+      if not is_prose and meaning_of(word) is some(meaning) {
+        for long in words.split(meaning.long) {
+          found.push((words.stem(long), Sighting { ..sighting, short_for: meaning }))
+        }
+      }
     }
   }
 
@@ -41,13 +56,20 @@ fn sightings(function: Function, file: File) -> List<(Text, Sighting)> {
 
 fn weight_of(sighting: Sighting, word_count: Size) -> F64 {
   length = max(F64(word_count) / usual_word_count, 1.0)
-  sighting.place.weight / (if sighting.place.is_in_body { length.pow(0.3) } else { 1.0 })
+  certainty = if sighting.short_for is none { 1.0 } else { abbreviation_weight }
+  sighting.place.weight * certainty
+    / (if sighting.place.is_in_body { length.pow(0.3) } else { 1.0 })
 }
 
 pub fn Index.new(codebase: Codebase) -> Index {
+  glossary = Glossary(codebase)
   var by_stem = Map<Text, List<Posting>>()
   for function, entry in codebase.entries {
-    found = sightings(entry.function, codebase.files[entry.file])
+    found = sightings(
+      entry.function,
+      codebase.files[entry.file],
+      word => glossary.meaning(word, function, entry.file),
+    )
 
     // A word counts once in a function, at the place where it counts most.
     for (stem, sighting) in found {

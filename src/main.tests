@@ -70,6 +70,20 @@ test "a function is listed for a call, with the link that it came by" with scena
   })
 }
 
+test "an abbreviation is matched, with the comment that it was learned from" with scenarios {
+  with_tool(() => {
+    write_file("tool/limits.py", "MAX_QTY = 9  # the largest quantity")
+    write_file("tool/stock.py", "def set_qty(): pass")
+    expect run_command("tool quantities").stdout == """
+      1. set_qty (stock.py:1)  score 34
+          +34  word "quantities" in its name as set_qty (in 1 function), short for "quantity" by limits.py:1
+
+      Searched 3 functions in 3 files.
+
+      """
+  })
+}
+
 test "a ticket with no matching words gets an empty answer" with scenarios {
   with_tool(() => {
     stdout = "No function matches this ticket.\nSearched 2 functions in 1 file.\n"

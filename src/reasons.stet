@@ -31,7 +31,15 @@ pub table Direction | label: Str {
 }
 
 // Where a function has a word.
-pub data Sighting { written: Text, place: Place, line: Line }
+pub data Sighting {
+  written: Text,
+  place: Place,
+  line: Line,
+  short_for: Meaning? = none,  // if what's written is an abbreviation
+}
+
+// What an abbreviation stands for, and the comment that it was learned from.
+pub data Meaning { long: Text, file: Size, line: Line }
 
 // A word says more about a function in some places than in others. The places inside the body count
 // for less in a long function, which has many words by chance.

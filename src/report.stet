@@ -6,12 +6,14 @@ import ./outline { Message }
 import ./ranking { Finding }
 import ./reasons { Link, SharedWord, Why }
 
-fn describe_word(shared: SharedWord) -> Text {
+fn describe_word(codebase: Codebase, shared: SharedWord) -> Text {
   sighting = shared.sighting
   spelling = if sighting.written == shared.word { "" } else { " as {sighting.written}" }
   line = if sighting.place.is_in_body { "line {sighting.line}, " } else { "" }
   spread = "in {shared.function_count.with_noun("function", "functions")}"
-  "word \"{shared.word}\" in {sighting.place.label}{spelling} ({line}{spread})"
+  text = "word \"{shared.word}\" in {sighting.place.label}{spelling} ({line}{spread})"
+  meaning = sighting.short_for else return text
+  "{text}, short for \"{meaning.long}\" by {codebase.files[meaning.file].path}:{meaning.line}"
 }
 
 fn one_line(text: Str) -> Text { unicode.truncate(unicode.words(text).join(" "), 100) }
@@ -28,7 +30,7 @@ fn describe_link(codebase: Codebase, link: Link) -> Text {
 
 fn describe(codebase: Codebase, why: Why) -> Text {
   match why {
-    :word(shared) => describe_word(shared)
+    :word(shared) => describe_word(codebase, shared)
     :quote(message) => describe_quote(message)
     :link(link) => describe_link(codebase, link)
     :lead => "for a quote, to put it above every function without one"

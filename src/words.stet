@@ -112,7 +112,7 @@ fn without(word: Str, ending: Str, min_size: Int) -> Str? {
   if rest.size >= min_size and has_vowel(rest) { rest } else { none }
 }
 
-fn singular(word: Str) -> Str {
+pub fn singular(word: Str) -> Str {
   is_plural = word.size > 3 and not ["ss", "us", "sis"].any(ending => word.ends_with(ending))
   if is_plural { word.trim_suffix("s") } else { word }
 }
