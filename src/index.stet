@@ -1,6 +1,7 @@
 // Which functions have each word, and what sharing a word with a ticket is worth.
 import ./abbreviations { Glossary }
 import ./codebase { Codebase, File }
+import ./compounds { Vocabulary }
 import ./outline { Function, Line }
 import ./reasons { Meaning, Place, Reason, SharedWord, Sighting }
 import ./words
@@ -30,28 +31,38 @@ fn passages(function: Function, file: File) -> List<Passage> {
   found
 }
 
-fn sightings(
-  function: Function,
-  file: File,
+// The words of one function, by their stems. `word_count` leaves out the ones that were derived.
+type Sightings { by_stem: List<(Text, Sighting)> = [], word_count: Size = 0 }
+
+fn Sightings.add(edit self, word: Str, sighting: Sighting) {
+  if words.is_meaningful(word) { @by_stem.push((words.stem(word), sighting)) }
+}
+
+fn Sightings.add_passage(
+  edit self,
+  passage: Passage,
+  vocabulary: Vocabulary,
   meaning_of: fn(Str) -> Meaning?,
-) -> List<(Text, Sighting)> {
-  var found = List<(Text, Sighting)>()
-  for passage in passages(function, file) {
-    for word in words.split(passage.text) {
-      if not words.is_meaningful(word) { continue }
-      is_prose = passage.place is :message | :comment
-      written = if is_prose { word } else { passage.text }
-      sighting = Sighting { written, place: passage.place, line: passage.line }
-      found.push((words.stem(word), sighting))
-      if not is_prose and meaning_of(word) is some(meaning) {
-        for long in words.split(meaning.long) {
-          found.push((words.stem(long), Sighting { ..sighting, short_for: meaning }))
-        }
-      }
+) {
+  parts = words.split(passage.text)
+  @word_count += parts.count(word => words.is_meaningful(word))
+  sighting = Sighting { written: passage.text, place: passage.place, line: passage.line }
+  if passage.place is :message | :comment {
+    for word in parts {
+      @add(word, Sighting { written: word, place: passage.place, line: passage.line })
     }
+
+    return
   }
 
-  found
+  for word in compounds.joined(parts) { @add(word, sighting) }
+  for word in parts + parts.flat_map(part => vocabulary.halves(part)) {
+    @add(word, sighting)
+    meaning = meaning_of(word) else continue
+    for long in words.split(meaning.long) {
+      @add(long, Sighting { ..sighting, short_for: meaning })
+    }
+  }
 }
 
 fn weight_of(sighting: Sighting, word_count: Size) -> F64 {
@@ -63,17 +74,17 @@ fn weight_of(sighting: Sighting, word_count: Size) -> F64 {
 
 pub fn Index.new(codebase: Codebase) -> Index {
   glossary = Glossary(codebase)
+  vocabulary = Vocabulary(codebase)
   var by_stem = Map<Text, List<Posting>>()
   for function, entry in codebase.entries {
-    found = sightings(
-      entry.function,
-      codebase.files[entry.file],
-      word => glossary.meaning(word, function, entry.file),
-    )
+    var found = Sightings {}
+    for passage in passages(entry.function, codebase.files[entry.file]) {
+      found.add_passage(passage, vocabulary, word => glossary.meaning(word, function, entry.file))
+    }
 
     // A word counts once in a function, at the place where it counts most.
-    for (stem, sighting) in found {
-      weight = weight_of(sighting, found.size)
+    for (stem, sighting) in found.by_stem {
+      weight = weight_of(sighting, found.word_count)
       edit postings = by_stem.get_or_insert(stem, [])
       if postings.last() is some(earlier) and earlier.function == function {
         if earlier.weight >= weight { continue }
@@ -100,7 +111,7 @@ fn whole_points(points: F64) -> Int {
 // Returns the words of the ticket that each function has, with the most telling first.
 pub fn Index.shared_words(self, ticket: Str) -> List<List<Reason>> {
   var evidence = List.filled(@function_count, List<Reason>()), seen = Set<Text>()
-  for word in words.split(ticket) {
+  for word in compounds.ticket_words(ticket) {
     stem = words.stem(word)
     if not words.is_meaningful(word) or seen.has(stem) { continue }
     seen.add(stem)

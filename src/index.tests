@@ -39,3 +39,14 @@ test "a class's name and a file's name count for the functions in them" {
 test "filler matches nothing" {
   expect points("def get_it(): log('Please try again')", "Please get it, I tried again") == [0]
 }
+
+test "words match whether or not they're run together" {
+  (name, ticket) = each(
+    ("sendinvoice", "invoices"),
+    ("log_in", "login"),
+    ("PayPalClient", "paypal"),
+    ("paypal_client", "PayPal"),
+    ("checkout", "I can't check out"),
+  )
+  expect points("def {name}(): pass\ndef other(): send(invoice)", ticket)[0] > 0
+}
