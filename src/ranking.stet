@@ -11,8 +11,34 @@ pub type Finding {
   claim @score == @reasons.sum(reason => reason.points)
   claim @reasons.size > 0
 
+pub spec fn is_quoted(reasons: [Reason]) -> Bool {
+  any reason in reasons { reason.why is :quote(_) }
+}
+
+// Each finding with a quote comes before each one without, and has a higher score.
+pub spec fn quotes_come_first(findings: [Finding]) -> Bool {
+  every i in 0..findings.size {
+    every j in 0..findings.size {
+      if is_quoted(findings[i].reasons) and not is_quoted(findings[j].reasons) {
+        i < j and findings[i].score > findings[j].score
+      }
+    }
+  }
+}
+
+// The function is listed, or else the list is full of others that have quotes.
+pub spec fn is_not_crowded_out(function: Int, findings: [Finding], limit: Int) -> Bool {
+  (any finding in findings { finding.function == function and is_quoted(finding.reasons) })
+    or (findings.size == limit and every finding in findings { is_quoted(finding.reasons) })
+}
+
 // Returns the best score among the functions that have no quote.
 fn best_unquoted(evidence: [List<Reason>]) -> Int {
+  claim result >= 0
+  claim every reasons in evidence {
+    is_quoted(reasons) or reasons.sum(reason => reason.points) <= result
+  }
+
   var best = 0
   for reasons in evidence {
     if not has_quote(reasons) { best = max(best, total(reasons)) }
@@ -24,20 +50,78 @@ fn best_unquoted(evidence: [List<Reason>]) -> Int {
 // No fixed bonus could beat every number of shared words. So a function with a quote is given the
 // best score of those without, as a reason of its own, and its other reasons put it ahead.
 fn finding_for(function: Size, take reasons: List<Reason>, lead: Int) -> Finding {
+  require not reasons.is_empty()
+  claim result.function == function and is_quoted(result.reasons) == is_quoted(old reasons)
+  claim if is_quoted(old reasons) {
+    result.score > lead
+  } else {
+    result.score == (old reasons).sum(reason => reason.points)
+  }
+
   if has_quote(reasons) and lead > 0 { reasons.push(Reason { points: lead, why: :lead }) }
   Finding { function, score: total(reasons), reasons }
 }
 
-// `evidence` has the reasons for each function. Of two with the same score, the earlier comes
-// first.
-pub fn rank(evidence: [List<Reason>], limit: Limit) -> List<Finding> {
-  lead = best_unquoted(evidence)
+// The findings with quotes are exactly those that score more than `lead`.
+spec fn splits_at(lead: Int, findings: [Finding]) -> Bool {
+  every finding in findings { is_quoted(finding.reasons) == (finding.score > lead) }
+}
+
+fn findings_for(evidence: [List<Reason>], lead: Int) -> List<Finding> {
+  proved require every reasons in evidence {
+    is_quoted(reasons) or reasons.sum(reason => reason.points) <= lead
+  }
+
+  claim splits_at(lead, result)
+  claim result.is_empty() == every reasons in evidence { reasons.is_empty() }
+  claim every function, reasons in evidence {
+    if is_quoted(reasons) {
+      any finding in result { finding.function == function and finding.score > lead }
+    }
+  }
+
   var findings = List<Finding>()
   for function, reasons in evidence {
     if not reasons.is_empty() { findings.push(finding_for(function, reasons, lead)) }
   }
 
+  findings
+}
+
+fn highest(take findings: List<Finding>, limit: Limit) -> List<Finding> {
+  claim result.size == min(limit, (old findings).size)
+  claim every kept in result {
+    any finding in old findings { identical(finding, kept) }
+  }
+
+  claim every i in 0..result.size {
+    every j in i..result.size { result[i].score >= result[j].score }
+  }
+
+  // Nothing is left out while there's room, or for something with a lower score.
+  claim every finding in old findings {
+    (any kept in result { identical(finding, kept) })
+      or (result.size == limit and every kept in result { kept.score >= finding.score })
+  }
+
   findings.sort_with((a, b) => a.score > b.score)
   findings.truncate(limit)
+  findings
+}
+
+// `evidence` has the reasons for each function. Of two with the same score, the earlier comes
+// first.
+pub fn rank(evidence: [List<Reason>], limit: Limit) -> List<Finding> {
+  claim result.is_empty() == every reasons in evidence { reasons.is_empty() }
+  claim result.size <= limit
+    and every i in 1..result.size { result[i - 1].score >= result[i].score }
+  claim quotes_come_first(result)
+  claim every function, reasons in evidence {
+    if is_quoted(reasons) { is_not_crowded_out(function, result, limit) }
+  }
+
+  lead = best_unquoted(evidence)
+  findings = highest(findings_for(evidence, lead), limit)
+  prove splits_at(lead, findings)
   findings
 }

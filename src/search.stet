@@ -20,6 +20,16 @@ fn weigh(
   callers: [List<Size>],
   limit: Limit,
 ) -> List<Finding> {
+  require quoted.size == shared.size
+  claim result.is_empty() == every function in 0..quoted.size {
+    quoted[function].is_empty() and shared[function].is_empty()
+  }
+
+  claim ranking.quotes_come_first(result)
+  claim every function, reasons in quoted {
+    if ranking.is_quoted(reasons) { ranking.is_not_crowded_out(function, result, limit) }
+  }
+
   direct = merged(quoted, shared)
   ranking.rank(merged(direct, links.spread(direct, callers)), limit)
 }
