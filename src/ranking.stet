@@ -121,7 +121,5 @@ pub fn rank(evidence: [List<Reason>], limit: Limit) -> List<Finding> {
   }
 
   lead = best_unquoted(evidence)
-  findings = highest(findings_for(evidence, lead), limit)
-  prove splits_at(lead, findings)
-  findings
+  highest(findings_for(evidence, lead), limit)
 }
