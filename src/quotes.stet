@@ -91,7 +91,8 @@ pub fn quoted_messages(codebase: Codebase, ticket: Str) -> List<List<Reason>> {
   }
 
   // A ticket's own prose can match a message by chance, so it never competes with a real quote.
-  if evidence.all(reasons => reasons.is_empty()) {
+  // But a single word in marks is often a button, or a value in a message that was pasted.
+  if evidence.all(reasons => reasons.all(reason => reason.points == points_per_word)) {
     whole = Phrase(ticket)
     credit(edit evidence, whole, matches(candidates, pattern => whole.fit_pasted(pattern)))
   }

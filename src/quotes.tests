@@ -42,6 +42,12 @@ test "quoting a message twice counts once" {
   expect points(`"The card was declined" and again "the card was declined!"`) == [0, 100, 0, 0]
 }
 
+test "a quoted value doesn't hide the pasted message that it's in" {
+  codebase = one_file("def a(name): log(f'The field \{name!r} is required')\ndef b(): ask('email')")
+  found = quoted_messages(codebase, "ValueError: The field 'email' is required")
+  expect found.map(reasons => total(reasons)) == [100, 25]
+}
+
 test "a message needs no quotation marks, unless another one has them" {
   expect points(`I click "Buy" and get: The card was declined`) == [0, 100, 0, 0]
   expect points(`The card was declined, I think. It says "no reply"`) == [0, 0, 0, 50]
