@@ -1,0 +1,31 @@
+#!/usr/bin/env python3
+"""Searches 10,000 functions that all use one helper, with a short ticket and with a pasted log."""
+import os
+import subprocess
+
+os.mkdir("tool")
+with open("tool/common.py", "w") as file:
+    file.write('def log(text):\n    """Writes a line to the audit trail."""\n')
+for module in range(100):
+    with open(f"tool/part{module}.py", "w") as file:
+        file.write("from common import log\n")
+        for step in range(100):
+            file.write(f"""
+def step_{step}(inv):
+    # Checks the invoice and its totals.
+    log(f"Invoice {{inv}} failed check {module * 100 + step} of the totals")
+    return step_{(step + 1) % 100}(inv)
+""")
+
+
+def listed(ticket):
+    run = subprocess.run([os.environ["PROGRAM"], "tool"], input=ticket, stdout=subprocess.PIPE, text=True, check=True)
+    assert run.stdout.endswith("Searched 10,001 functions in 101 files.\n"), run.stdout
+    return [line.split("  score")[0] for line in run.stdout.splitlines() if line[:1].isdigit()]
+
+
+assert listed("The audit trail is empty") == ["1. log (common.py:1)"]
+
+pasted_log = "".join(f"12:00:{line % 60} worker {line} saw invoice 'A{line}'\n" for line in range(2000))
+found = listed(pasted_log + 'and then "Invoice A-7 failed check 4200 of the totals"')
+assert found[0] == "1. step_0 (part42.py:3)", found
