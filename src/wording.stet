@@ -114,10 +114,13 @@ fn Phrase.is_convinced_by(self, fit: Fit) -> Bool {
 }
 
 fn Phrase.fit_as(self, pattern: Pattern, extent: Extent) -> Fit? {
-  // These two tests only save time, by ruling out most messages before they're lined up.
+  // These tests only save time, by ruling out most messages before they're lined up.
   parts = pattern.parts
   if extent == :within_message {
-    if parts.size * 2 <= @words.size { return none }
+    shared = parts.count(
+      part => part is :word(own) | :beginning(own) | :ending(own) and @distinct.has(own)
+    )
+    if shared < 2 or shared * 2 <= @words.size { return none }
   } else if parts.any(part => part is :word(own) and not @distinct.has(own)) {
     return none
   }
