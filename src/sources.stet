@@ -18,6 +18,16 @@ fn is_own_folder(path: Str) -> Bool {
   not name.starts_with(".") and name is not "site-packages" | "node_modules" | "__pycache__"
 }
 
+fn is_virtual_environment(top: Path, below: Str) -> Bool {
+  // A folder that can't be looked into is reported when the walk tries to enter it.
+  io.exists(top.inside("{below}/pyvenv.cfg") else return false) catch _ { false }
+}
+
+// Links aren't followed, but one with no extension may well lead to a package.
+fn may_be_linked_folder(entry: io.WalkEntry) -> Bool {
+  entry.stat.kind == :link and is_own_folder(entry.name) and not last_name(entry.name).has('.')
+}
+
 fn is_python(path: Str) -> Bool {
   path.ends_with(".py") and not last_name(path).starts_with(".")
 }
@@ -37,9 +47,14 @@ fn Progress.add(edit self, name: Str, file: Path) {
 }
 
 fn Progress.add_folder(edit self, top: Path, with_tests: Bool) {
-  entries = io.walk(top, is_own_folder, on_failure: (below, e) => @skip(below, "{e.reason}"))
+  entries = io.walk(
+    top,
+    below => is_own_folder(below) and not is_virtual_environment(top, below),
+    on_failure: (below, e) => @skip(below, "{e.reason}"),
+  )
   for entry in entries {
-    if not is_python(entry.name) or (is_test(entry.name) and not with_tests) { continue }
+    if not is_python(entry.name) and not may_be_linked_folder(entry) { continue }
+    if is_test(entry.name) and not with_tests { continue }
     match entry.stat.kind {
       :file => @add(entry.name, entry.path)
       :folder => {}

@@ -36,7 +36,13 @@ test "$(ls -A tool)" = billing.py
 mkfifo tool/pipe.py
 echo 'def refund_outside(): pass' > outside.py
 ln -s ../outside.py tool/link.py
+mkdir shared tool/env
+ln -s ../shared tool/shared
+touch tool/env/pyvenv.cfg
+ln -s /bin/sh tool/env/python
 expect_exit 1 tool refund
+expect_text err "skipped shared: it's a link"
+test "$(wc -l < err)" -eq 3
 expect_text err "skipped pipe.py: it isn't a regular file"
 expect_text err "skipped link.py: it's a link"
 expect_text out 'Searched 1 function in 1 file.'
