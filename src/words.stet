@@ -66,16 +66,16 @@ pub fn split_ignoring_case(text: Str) -> List<Text> { split_at(text, at_capitals
 pub fn is_number(word: Str) -> Bool { word.bytes.all(byte => byte.is_digit()) }
 
 const filler = Set.of(split("""
-  a about after again all also am an and another any anyone anything are arent as at be because been
-  before being both but by can cannot cant could couldnt dear did didnt do does doesnt doing dont
-  each either even ever every for from get gets getting go goes going got had has hasnt have havent
-  having he hello her here hi him his how however i if im in into is isnt it its ive just keeps me
-  might more most much must my no nor not nothing now of off on only or other our out over please
-  really regards said same say saying says seem seems self she should shouldnt since so some someone
-  something still such than thank thanks that thats the their them then there theres these they this
-  those though to today too tried tries try trying until up us very was wasnt we went were werent
-  what whats when whenever where whether which while who why will with wont would wouldnt yesterday
-  yet you your
+  a about after again all also always am an and another any anyone anything are arent as at be
+  because been before being both but by can cannot cant could couldnt dear did didnt do does doesnt
+  doing dont each either even ever every for from get gets getting go goes going got had has hasnt
+  have havent having he hello her here hi him his how however i if im in into is isnt it its ive
+  just keeps me might more most much must my never no nor not nothing now of off on only or other
+  our out over please really regards said same say saying says seem seems self she should shouldnt
+  since so some someone something still such than thank thanks that thats the their them then there
+  theres these they this those though to today too tried tries try trying until up us very was wasnt
+  we went were werent what whats when whenever where whether which while who why will with wont
+  would wouldnt yesterday yet you your
   """))
 
 // Returns whether a word can say anything about which function is meant. Short numbers are usually
