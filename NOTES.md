@@ -3,6 +3,10 @@
 ## Open questions about the spec
 - How exact is "exactly quoted"? People retype messages, and programs fill values into them. So case,
   spacing and punctuation are ignored, and a placeholder stands for any words.
+- Should code outside any function be listed? The spec ranks functions, so it isn't. A message that
+  only a script's top level prints isn't found.
+- Should tests be searched? They repeat the tool's messages without being the cause of anything, so
+  test_*.py, *_test.py, tests.py and conftest.py are left out unless `--tests` is given.
 
 ## Rules that must always hold
 1. A function that contains a message I quoted always ranks above those that merely share my words,
@@ -12,3 +16,34 @@
 4. A helper that everything uses doesn't rise, or lift its callers, just because everything uses it.
 5. If part of the source couldn't be searched, I'm told which part.
 6. The source is only read. It's never run or changed.
+
+## Other rules
+Source
+- Hidden files and folders, virtual environments, site-packages and node_modules are left out silently.
+- Links aren't followed. One that ends in .py, or has no extension, is reported as skipped.
+- A file is parsed by the Python that the program was built with. Newer syntax gets it skipped.
+- A lambda is part of the function around it. A nested function is listed by itself.
+
+Words
+- Filler such as "please" or "not", single letters and numbers under three digits match nothing.
+- English endings are ignored, as are case and accents. There are no synonyms, and no mending of typos.
+- A word counts once for a function, and for less in the body of a long one.
+- An abbreviation is a word's beginning, its first letter and some consonants, or some words' initials,
+  within two lines of a comment that has them. A function's own meaning wins, then its file's, and then
+  the commonest.
+- Functions with the same score are listed by path, and then by line.
+
+Quotes
+- Double, single, curly and angled marks and backticks all quote. Of nested quotes, the outer one counts.
+- A quote may be a whole message, have more around it, or be two or more words of one. A single word
+  only counts as a quote if it's the whole message.
+- A message that's just a piece of another that fits the quote counts only as words. So does one that's
+  mostly placeholders, if another fits better.
+- A whole message of four words or more needs no marks, unless a quote of two words or more has matched.
+- A message in a constant belongs to each function that uses the constant. If a dict's key isn't
+  written out, the function has all of its messages.
+- A docstring isn't a message, and nor is a key such as the one in `row["total"]`.
+
+Calls
+- A method of an object whose class isn't known is linked only if one class has it, in the whole source
+  or else in the caller's file. A function that's passed along and not called isn't linked.

@@ -1,0 +1,2 @@
+def log(event, subject):
+    print(event, subject)
