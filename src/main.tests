@@ -1,4 +1,5 @@
 // These tests run the real main, with the real Python, on a simulated disk.
+import file_details
 import server/scenarios { CommandResult, run_command, write_file }
 
 const billing = """
@@ -101,6 +102,34 @@ test "a file that can't be parsed is named, and the rest are searched" with scen
       stdout: "No function matches this ticket.\nSearched 2 functions in 1 file.\n"
         + "This answer may be incomplete: 1 file or folder couldn't be searched.\n",
       stderr: "ticketfinder: skipped old.py: line 1: invalid syntax\n",
+    }
+  })
+}
+
+test "each file and folder that can't be read is named, and the rest are searched" with scenarios {
+  with_tool(() => {
+    write_file("tool/payroll.py", "def void(): pass")
+    write_file("tool/private/keys.py", "def void(): pass")
+    file_details.chmod("tool/payroll.py", 0)
+    file_details.chmod("tool/private", 0)
+    expect run_command("tool 'voiding invoices'") == CommandResult {
+      exit_code: 1,
+      stdout: voiding_answer
+        + "This answer may be incomplete: 2 files or folders couldn't be searched.\n",
+      stderr: "ticketfinder: skipped private: access is denied\n"
+        + "ticketfinder: skipped payroll.py: access is denied\n",
+    }
+  })
+}
+
+test "a skipped file is named even if nothing is left to search" with scenarios {
+  with_tool(() => {
+    write_file("old/a.py", "def coffee(:\n")
+    source = each("old", "old/a.py")
+    expect run_command("{source} coffee") == CommandResult {
+      exit_code: 2,
+      stderr: "ticketfinder: skipped a.py: line 1: invalid syntax\n"
+        + "ticketfinder: {source} has no Python file that can be searched\n",
     }
   })
 }

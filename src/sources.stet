@@ -38,6 +38,10 @@ fn is_test(path: Str) -> Bool {
   name.starts_with("test_") or name.ends_with("_test.py") or name is "tests.py" | "conftest.py"
 }
 
+fn is_source(entry: io.WalkEntry, with_tests: Bool) -> Bool {
+  may_be_linked_folder(entry) or (is_python(entry.name) and (with_tests or not is_test(entry.name)))
+}
+
 fn Progress.skip(edit self, path: Str, why: Str) { @skipped.push(Skipped { path, why }) }
 
 fn Progress.add(edit self, name: Str, file: Path) {
@@ -53,8 +57,7 @@ fn Progress.add_folder(edit self, top: Path, with_tests: Bool) {
     on_failure: (below, e) => @skip(below, "{e.reason}"),
   )
   for entry in entries {
-    if not is_python(entry.name) and not may_be_linked_folder(entry) { continue }
-    if is_test(entry.name) and not with_tests { continue }
+    if not is_source(entry, with_tests) { continue }
     match entry.stat.kind {
       :file => @add(entry.name, entry.path)
       :folder => {}

@@ -1,0 +1,123 @@
+import file_details
+import system { FakeDisk }
+
+with Fs, Disk, FileInfo, FileControl = FakeDisk.new()
+
+fn searched(found: Sources) -> List<Text> { found.codebase.files.map(file => file.path) }
+
+fn reported(found: Sources) -> List<Text> {
+  found.skipped.map(skipped => "{skipped.path}: {skipped.why}").sorted()
+}
+
+fn in_tool(name: Str) -> Path {
+  top: Path = "tool"
+  top.inside(name) else panic("a test's names are plain")
+}
+
+fn add_file(name: Str, source: Str = "def f(): pass") { Fs.write_file("tool/{name}", source) }
+
+table Folder | prefix: Str {
+  top        | ""
+  near       | "billing/"
+  deep       | "billing/tax/rates/"
+  dotted     | "test_v1.py/"
+}
+
+type Item =
+  | good
+  | broken
+  | locked_file
+  | locked_folder
+  | linked_file
+  | linked_folder
+  | test_file
+  | environment
+  | not_source
+
+type Items = List<(Folder, Item)> where it.size <= 24
+
+test "all of a tool is either searched or reported, and nothing else is" (
+  items: Items,
+  with_tests: Bool,
+) {
+  for folder in Folder.all { add_file("{folder.prefix}notes.txt") }
+  var to_search = List<Text>(), to_report = List<Text>()
+  for at, (folder, item) in items {
+    name = "{folder.prefix}part{at}"
+    match item {
+      :good => {
+        add_file("{name}.py")
+        to_search.push("{name}.py")
+      }
+      :broken => {
+        add_file("{name}.py", "def (")
+        to_report.push("{name}.py: line 1: invalid syntax")
+      }
+      :locked_file => {
+        add_file("{name}.py")
+        file_details.chmod(in_tool("{name}.py"), 0)
+        to_report.push("{name}.py: access is denied")
+      }
+      :locked_folder => {
+        add_file("{name}/inner.py")
+        file_details.chmod(in_tool(name), 0)
+        to_report.push("{name}: access is denied")
+      }
+      :linked_file => {
+        file_details.make_symlink("notes.txt", in_tool("{name}.py"))
+        to_report.push("{name}.py: it's a link")
+      }
+      :linked_folder => {
+        file_details.make_symlink("/tmp", in_tool(name))
+        to_report.push("{name}: it's a link")
+      }
+      :test_file => {
+        add_file("{name}_test.py")
+        if with_tests { to_search.push("{name}_test.py") }
+      }
+      :environment => for inner in ["pyvenv.cfg", "bin/activate.py"] { add_file("{name}/{inner}") }
+      :not_source => for inner in [".git", "site-packages", "node_modules", "__pycache__"] {
+        add_file("{name}/{inner}/a.py")
+      }
+    }
+  }
+
+  found = read("tool", with_tests)
+  expect searched(found) == to_search.sorted()
+  expect reported(found) == to_report.sorted()
+  expect found.codebase.entries.size == to_search.size
+}
+
+test "a folder that can be listed but not entered, or the reverse, is reported" {
+  add_file("a.py")
+  add_file("billing/tax.py")
+  file_details.chmod("tool/billing", each(0o400, 0o100))
+  found = read("tool", false)
+  expect searched(found) == ["a.py"]
+  expect reported(found) == ["billing: access is denied"]
+}
+
+test "whichever call to the disk fails, no file is lost without a word" {
+  names = ["a.py", "billing/b.py", "billing/tax/c.py"]
+  for name in names { add_file(name) }
+  Fs.failing_calls = [each(0..40)]
+  found = read("tool", false) catch io.Error(_) { return }
+  for name in names {
+    expect searched(found).has(name) != found.skipped.any(skipped => name.starts_with(skipped.path))
+  }
+}
+
+test "each kind of test file is left out unless it's asked for, or is the source itself" {
+  name = each("test_a.py", "a_test.py", "tests.py", "conftest.py")
+  add_file(name)
+  expect searched(read("tool", false)) == []
+  expect searched(read("tool", true)) == [name]
+  expect searched(read(in_tool(name), false)) == [name]
+}
+
+test "a linked folder is reported even if it's named like a test" {
+  add_file("a.py")
+  file_details.make_symlink("/tmp", "tool/test_bench")
+  file_details.make_symlink("a.py", "tool/test_a.py")
+  expect reported(read("tool", false)) == ["test_bench: it's a link"]
+}
