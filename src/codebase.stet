@@ -10,6 +10,9 @@ pub type Codebase { pub readonly files: List<File>, pub readonly entries: List<E
 
 // Takes each file's path and outline.
 pub fn Codebase.new(take outlines: List<(Text, Outline)>) -> Codebase {
+  claim result.files.size == (old outlines).size
+  claim every at, file in result.files { file.path == (old outlines)[at].0 }
+
   var files = List<File>(), entries = List<Entry>()
   for (path, outline) in take outlines {
     Outline { functions, constants, outside } = take outline

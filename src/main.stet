@@ -10,6 +10,10 @@ import ./report
 import ./search { search }
 import ./sources
 
+// The source is only read. It's never run or changed.
+claim never uses files except [files.read]
+claim never uses programs
+
 // Ranks the functions most likely to lie behind a help desk ticket.
 data Options {
   source: cli.File,  // the tool's folder, or one Python file
@@ -24,9 +28,20 @@ fn complain(message: Str) {
   io.print_error("ticketfinder: {system.unquoted_line(message)}")
 }
 
+fn report_skipped(skipped: sources.Skipped) { complain("skipped {skipped.path}: {skipped.why}") }
+
 fn run(options: Options) -> u8 {
+  // All that was skipped is named, even if there's no answer, and the exit code isn't 0.
+  claim after sources.read returned source {
+    every skipped in source.skipped { report_skipped(skipped) called }
+  }
+
+  claim if succeeds and result == 0 {
+    any sources.read returned source { source.skipped.is_empty() }
+  }
+
   found = sources.read(options.source.path(), options.tests)
-  for skipped in found.skipped { complain("skipped {skipped.path}: {skipped.why}") }
+  for skipped in found.skipped { report_skipped(skipped) }
   if found.codebase.files.is_empty() {
     complain("{options.source.text()} has no Python file that can be searched")
     return 2

@@ -42,15 +42,50 @@ fn is_source(entry: io.WalkEntry, with_tests: Bool) -> Bool {
   may_be_linked_folder(entry) or (is_python(entry.name) and (with_tests or not is_test(entry.name)))
 }
 
+spec fn Progress.accounts_for(self, path: Str) -> Bool {
+  (any each in @outlines { each.0 == path }) or any each in @skipped { each.path == path }
+}
+
+// The file is searched, or else it's reported.
+pub spec fn Sources.accounts_for(self, path: Str) -> Bool {
+  (any file in @codebase.files { file.path == path }) or any each in @skipped { each.path == path }
+}
+
 fn Progress.skip(edit self, path: Str, why: Str) { @skipped.push(Skipped { path, why }) }
 
 fn Progress.add(edit self, name: Str, file: Path) {
+  claim @accounts_for(name)
+  claim every path: Text {
+    if (old self).accounts_for(path) { @accounts_for(path) }
+  }
+
   source = io.read(file) catch e { return @skip(name, "{e.reason}") }
   outline = Python.outline(source) catch Unparsable(e) { return @skip(name, e.why) }
   @outlines.push((name, outline))
 }
 
+// What a user expects to be searched. This is kept apart from `is_source`, which it checks.
+pub spec fn is_expected(entry: io.WalkEntry, with_tests: Bool) -> Bool {
+  name = entry.name.cut_last('/').1 else entry.name
+  is_test_name = name.starts_with("test_")
+    or name.ends_with("_test.py")
+    or name == "tests.py"
+    or name == "conftest.py"
+  entry.stat.kind != :folder
+    and entry.name.ends_with(".py")
+    and not name.starts_with(".")
+    and (with_tests or not is_test_name)
+}
+
 fn Progress.add_folder(edit self, top: Path, with_tests: Bool) {
+  claim if succeeds {
+    every io.walk returned listed {
+      every entry in listed {
+        if is_expected(entry, with_tests) { @accounts_for(entry.name) }
+      }
+    }
+  }
+
   entries = io.walk(
     top,
     below => is_own_folder(below) and not is_virtual_environment(top, below),
@@ -69,6 +104,14 @@ fn Progress.add_folder(edit self, top: Path, with_tests: Bool) {
 
 // Reads all the Python files below a folder, or just one file.
 pub fn read(top: Path, with_tests: Bool) -> Sources {
+  claim if succeeds {
+    every io.walk returned listed {
+      every entry in listed {
+        if is_expected(entry, with_tests) { result.accounts_for(entry.name) }
+      }
+    }
+  }
+
   var progress = Progress {}
   if io.stat(top)?.kind == :file {
     progress.add(last_name("{top}"), top)
