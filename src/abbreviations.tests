@@ -48,3 +48,7 @@ test "the nearest meaning wins, and then the commonest" {
   expect glossary.meaning("inv", 4, 1)?.long == "investor"
   expect glossary.meaning("inv", 5, 2) == Meaning { long: "invoice", file: 1, line: 1 }
 }
+
+test "a comment may be ruled off with Arabic's stretching stroke" {
+  expect learned("def f(inv): pass  # \u{640}\u{640}\u{640} invoice", "inv") == "invoice"
+}

@@ -30,6 +30,8 @@ table starts_word(before: Kind, here: Kind, after: Kind, at_capitals: Bool) -> B
 }
 
 fn split_at(text: Str, at_capitals: Bool) -> List<Text> {
+  claim every word in result { not word.is_empty() }
+
   chars = text.char_list()
   kinds = chars.map(c => kind_of(c))
   var found = List<Text>(), before = Kind.separator
@@ -54,7 +56,12 @@ fn split_at(text: Str, at_capitals: Bool) -> List<Text> {
     before = here
   }
 
-  found.map(word => if word.is_ascii() { word.lower_ascii() } else { text_search.fold(word) })
+  var folded =
+    found.map(word => if word.is_ascii() { word.lower_ascii() } else { text_search.fold(word) })
+
+  // Arabic's stretching stroke is a letter, and folding leaves nothing of it.
+  folded.retain(word => not word.is_empty())
+  folded
 }
 
 // Returns the words in lower case, without accents or apostrophes. Compound names come apart.
@@ -78,10 +85,16 @@ const filler = Set.of(split("""
   would wouldnt yesterday yet you your
   """))
 
+fn is_single_letter(word: Str) -> Bool {
+  word.char_count() == 1 and word.char_list().all(c => kind_of(c) != :ideograph)
+}
+
 // Returns whether a word can say anything about which function is meant. Short numbers are usually
 // amounts or dates, while longer ones may be error codes.
 pub fn is_meaningful(word: Str) -> Bool {
-  word.size >= (if is_number(word) { 3 } else { 2 }) and not filler.has(word)
+  word.size >= (if is_number(word) { 3 } else { 2 })
+    and not is_single_letter(word)
+    and not filler.has(word)
 }
 
 table regular_form(word: Str) -> Str? {

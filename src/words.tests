@@ -46,3 +46,12 @@ test "filler and short numbers mean nothing" {
 test "any text can be split and stemmed" (text: Text) {
   for word in split(text) { expect not stem(word).is_empty() }
 }
+
+test "no character makes an empty word" {
+  characters = List.filled_by(0x20000, code => Char.of(u32(code)) else ' ')
+  expect characters.filter(c => split("{c}").has("")) == []
+}
+
+test "a single letter means nothing in any alphabet, but an ideograph is a word" {
+  expect split("x é я в λ на 票").filter(word => is_meaningful(word)) == ["на", "票"]
+}
