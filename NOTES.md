@@ -34,7 +34,9 @@ Words
 - Functions with the same score are listed by path, and then by line.
 
 Quotes
-- Double, single, curly and angled marks and backticks all quote. Of nested quotes, the outer one counts.
+- These marks quote, even if doubled: `" “ ” „ « » 「 」 『 』`, `' ‘ ’ ‚`, `‹ ›` and backticks. A quote has to
+  be closed, by any mark of its group. Those in `users' page`, `5" label` and `Home » Orders` start none.
+- Of nested quotes, the outer one counts.
 - A quote may be a whole message, have more around it, or be two or more words of one. A single word
   only counts as a quote if it's the whole message.
 - A message that's just a piece of another that fits the quote counts only as words. So does one that's

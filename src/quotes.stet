@@ -7,14 +7,27 @@ import ./words
 
 const points_per_word = 25
 
-type Mark = double | single | backtick
+type Mark = double | single | single_angle | backtick
 
 // People and their mail programs mix straight and curly marks, so neither says which end it's at.
 table mark_of(c: Char) -> Mark? {
-  '"' or '“' or '”' or '„' or '«' or '»' or '「' or '」' => :double
-  '\'' or '‘' or '’' => :single
-  '`'                => :backtick
-  else               => none
+  '"' or '“' or '”' or '„' or '«' or '»' or '「' or '」' or '『' or '』' => :double
+  '\'' or '‘' or '’' or '‚' => :single
+  '‹' or '›'                => :single_angle
+  '`'                       => :backtick
+  else                      => none
+}
+
+fn looks_like_start(before: Char, after: Char) -> Bool {
+  (before.is_space() or before is '(' | '[')
+    and not (after.is_space() or after is '.' | ',' | ';' | ')' | '!' | '?')
+}
+
+// The marks in `the users' page`, `a 5" label` and `Home » Orders` don't start anything.
+fn may_start(before: Char, c: Char, after: Char) -> Bool {
+  if mark_of(c) == :single { return not words.continues_word(before) }
+  if c is '»' | '›' { return not after.is_space() }
+  not (c is '"' | '”' and before.is_digit()) or words.is_word_char(after)
 }
 
 // Returns what's in quotation marks. A quote inside another is left as part of it.
@@ -25,16 +38,17 @@ fn quoted_texts(ticket: Str) -> List<Text> {
     mark = mark_of(c) else continue
     before = chars.get(at - 1) else ' '
     after = chars.get(at + 1) else ' '
-    if mark == :single and words.is_word_char(before) and words.is_word_char(after) { continue }
+    if mark == :single and words.continues_word(before) and words.continues_word(after) { continue }
 
-    looks_like_start = (before.is_space() or before is '(' | '[')
-      and not (after.is_space() or after is '.' | ',' | ';' | ')' | '!' | '?')
-    if not looks_like_start and open.find_last_where(each => each.0 == mark) is some(depth) {
+    // Marks are doubled by people who type ''this'', and by exports to CSV.
+    follows_start = open.last()?.1 == at - 1 and words.is_word_char(after)
+    is_start = follows_start or looks_like_start(before, after)
+    if not is_start and open.find_last_where(each => each.0 == mark) is some(depth) {
       start = open[depth].1
       open.truncate(depth)
       while spans.last() is some(inner) and inner.0 > start { _ = spans.pop() }
       spans.push((start, at))
-    } else if mark != :single or not words.is_word_char(before) {
+    } else if may_start(before, c, after) {
       open.push((mark, at))
     }
   }

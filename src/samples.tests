@@ -7,3 +7,22 @@ pub fn codebase_of(files: [(Str, Str)]) -> Codebase {
 }
 
 pub fn one_file(source: Str) -> Codebase { codebase_of([("app.py", source)]) }
+
+// The ways to begin and end a quote.
+pub const quotation_marks: List<(Text, Text)> = [
+  ("\"", "\""),
+  ("“", "”"),
+  ("”", "”"),
+  ("„", "“"),
+  ("“", "\""),
+  ("«", "»"),
+  ("»", "«"),
+  ("「", "」"),
+  ("『", "』"),
+  ("'", "'"),
+  ("‘", "’"),
+  ("‚", "‘"),
+  ("‹", "›"),
+  ("`", "`"),
+  ("```", "```"),
+]

@@ -20,6 +20,9 @@ fn kind_of(c: Char) -> Kind {
 
 pub fn is_word_char(c: Char) -> Bool { kind_of(c) != :separator }
 
+// Returns whether the character's neighbor may be part of the same word.
+pub fn continues_word(c: Char) -> Bool { kind_of(c) is not :separator | :ideograph }
+
 // Chinese and Japanese have no spaces, so each of their characters is a word.
 table starts_word(before: Kind, here: Kind, after: Kind, at_capitals: Bool) -> Bool {
   :digit           | :digit           | _      | _    => false
