@@ -36,7 +36,8 @@ Words
 Quotes
 - These marks quote, even if doubled: `" “ ” „ « » 「 」 『 』`, `' ‘ ’ ‚`, `‹ ›` and backticks. A quote has to
   be closed, by any mark of its group. Those in `users' page`, `5" label` and `Home » Orders` start none.
-- Of nested quotes, the outer one counts.
+- Of nested quotes, the outer one counts. So does an innermost one, for a function with no other quote,
+  unless its words are all in or next to a message that the outer one matched, and so may be a value.
 - A quote may be a whole message, have more around it, or be two or more words of one. A single word
   only counts as a quote if it's the whole message.
 - A message that's just a piece of another that fits the quote counts only as words. So does one that's

@@ -30,10 +30,18 @@ fn may_start(before: Char, c: Char, after: Char) -> Bool {
   not (c is '"' | '”' and before.is_digit()) or words.is_word_char(after)
 }
 
+// `inner` has the innermost quotes in the text.
+type Quote { text: Text, inner: List<Text> }
+
+// The positions of a quote's marks.
+type Span { start: Size, end: Size }
+
+fn Span.text_in(self, chars: [Char]) -> Text { chars[@start + 1..@end].map(c => "{c}").join("") }
+
 // Returns what's in quotation marks. A quote inside another is left as part of it.
-fn quoted_texts(ticket: Str) -> List<Text> {
+fn quotes_in(ticket: Str) -> List<Quote> {
   chars = ticket.char_list()
-  var open = List<(Mark, Size)>(), spans = List<(Size, Size)>()
+  var open = List<(Mark, Size)>(), spans = List<(Span, List<Span>)>()
   for at, c in chars {
     mark = mark_of(c) else continue
     before = chars.get(at - 1) else ' '
@@ -46,14 +54,18 @@ fn quoted_texts(ticket: Str) -> List<Text> {
     if not is_start and open.find_last_where(each => each.0 == mark) is some(depth) {
       start = open[depth].1
       open.truncate(depth)
-      while spans.last() is some(inner) and inner.0 > start { _ = spans.pop() }
-      spans.push((start, at))
+      inside = spans.split_off(spans.partition_point(((span, _)) => span.start < start))
+      innermost = inside.flat_map(((span, inner)) => if inner.is_empty() { [span] } else { inner })
+      spans.push((Span { start, end: at }, innermost))
     } else if may_start(before, c, after) {
       open.push((mark, at))
     }
   }
 
-  spans.map(((start, end)) => chars[start + 1..end].map(c => "{c}").join(""))
+  spans.map(((span, inner)) => Quote {
+    text: span.text_in(chars),
+    inner: inner.map(each => each.text_in(chars)),
+  })
 }
 
 type Candidate { function: Size, message: read Message, pattern: Pattern }
@@ -74,21 +86,59 @@ fn gives_way(fit: Fit, phrase: Phrase, rivals: Set<List<Size>>) -> Bool {
   rivals.any(rival => rival.size > count and fit.supplied.all(position => rival.has(position)))
 }
 
-// Gives each function one reason for the phrase, from its message that fits best.
-fn credit(edit evidence: [List<Reason>], phrase: Phrase, take found: List<Match>) {
+// Returns the matches that count as quotes, with the best first.
+fn standing(phrase: Phrase, take found: List<Match>) -> List<Match> {
   rivals = Set.of(found.map(each => each.fit.supplied))
+  found.retain(each => not gives_way(each.fit, phrase, rivals))
   found.sort_by(each => -each.fit.supplied.size)
+  found
+}
+
+fn quoted_by(phrase: Phrase, candidates: [Candidate]) -> List<Match> {
+  standing(phrase, matches(candidates, pattern => phrase.fit_quoted(pattern)))
+}
+
+fn pasted_in(phrase: Phrase, candidates: [Candidate]) -> List<Match> {
+  standing(phrase, matches(candidates, pattern => phrase.fit_pasted(pattern)))
+}
+
+// Gives each function one reason, from the first of its matches.
+fn credit(edit evidence: [List<Reason>], found: [Match]) {
   var credited = Set<Size>()
   for each in found {
-    if credited.has(each.function) or gives_way(each.fit, phrase, rivals) { continue }
+    if credited.has(each.function) { continue }
     credited.add(each.function)
     points = points_per_word * each.fit.supplied.size
     evidence[each.function].push(Reason { points, why: :quote(each.message) })
   }
 }
 
-// Returns the messages of each function that the ticket quotes.
-pub fn quoted_messages(codebase: Codebase, ticket: Str) -> List<List<Reason>> {
+// Returns the words that belong to the messages in a phrase, counting one on each side as a value.
+fn explained_words(phrase: Phrase, found: [Match]) -> Set<Text> {
+  if found.any(each => each.fit.extent != :within_phrase) { return Set.of(phrase.words) }
+  var explained = Set<Text>()
+  for each in found {
+    [first, .., last] = each.fit.supplied else panic("a message within a phrase has two words")
+    explained.extend(phrase.words[max(first - 1, 0)..min(last + 2, phrase.words.size)])
+  }
+
+  explained
+}
+
+// Merges the quotes that have the same words. One with a colon can fit more messages.
+fn distinct(quotes: [Quote]) -> List<Quote> {
+  var by_words = Map<List<Text>, Quote>()
+  for quote in quotes {
+    edit kept =
+      by_words.get_or_insert(Phrase(quote.text).words, Quote { text: quote.text, inner: [] })
+    if quote.text.has(':') { kept.text = quote.text }
+    kept.inner += quote.inner
+  }
+
+  by_words.values()
+}
+
+fn candidates_in(codebase: Codebase) -> List<Candidate> {
   var candidates = List<Candidate>()
   for function, entry in codebase.entries {
     for message in entry.function.body.messages {
@@ -96,19 +146,33 @@ pub fn quoted_messages(codebase: Codebase, ticket: Str) -> List<List<Reason>> {
     }
   }
 
-  var evidence = List.filled(codebase.entries.size, List<Reason>()), seen = Set<List<Text>>()
-  for text in quoted_texts(ticket) {
-    phrase = Phrase(text)
-    if seen.has(phrase.words) { continue }
-    seen.add(phrase.words)
-    credit(edit evidence, phrase, matches(candidates, pattern => phrase.fit_quoted(pattern)))
+  candidates
+}
+
+// Returns the messages of each function that the ticket quotes.
+pub fn quoted_messages(codebase: Codebase, ticket: Str) -> List<List<Reason>> {
+  candidates = candidates_in(codebase)
+  var evidence = List.filled(codebase.entries.size, List<Reason>()), unexplained = Set<Text>()
+  for quote in distinct(quotes_in(ticket)) {
+    phrase = Phrase(quote.text)
+    found = quoted_by(phrase, candidates)
+    credit(edit evidence, found)
+    explained = explained_words(phrase, found)
+    unexplained.extend(
+      quote.inner.filter(text => not Phrase(text).words.all(word => explained.has(word)))
+    )
   }
 
   // A ticket's own prose can match a message by chance, so it never competes with a real quote.
   // But a single word in marks is often a button, or a value in a message that was pasted.
   if evidence.all(reasons => reasons.all(reason => reason.points == points_per_word)) {
-    whole = Phrase(ticket)
-    credit(edit evidence, whole, matches(candidates, pattern => whole.fit_pasted(pattern)))
+    credit(edit evidence, pasted_in(Phrase(ticket), candidates))
+  }
+
+  // A ticket may quote a customer, who quotes the message.
+  for text in unexplained {
+    found = quoted_by(Phrase(text), candidates).filter(each => evidence[each.function].is_empty())
+    credit(edit evidence, found)
   }
 
   evidence

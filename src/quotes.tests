@@ -1,6 +1,8 @@
 import ./reasons { total }
 import ./samples { one_file, quotation_marks }
 
+fn quoted_texts(ticket: Str) -> List<Text> { quotes_in(ticket).map(quote => quote.text) }
+
 test "any kind of quotation mark makes a quote" {
   (start, end) = each(quotation_marks)
   found = quoted_texts("The users' page isn't up: {start}Can't log in{end}.")
@@ -53,6 +55,11 @@ test "every quote is found, however many there are and whatever is between them"
   expect quoted_texts(ticket).filter(text => not text.is_empty()) == expected
 }
 
+test "a quote keeps the innermost ones in it" {
+  found = quotes_in("'a' \"b 'c' 'd `e` `f`' g\" 'h'")
+  expect found.map(quote => quote.inner.join(" ")) == ["", "c e f", ""]
+}
+
 test "any text can be searched for quotes" (ticket: Text) {
   for text in quoted_texts(ticket) { expect ticket.contains(text) }
 }
@@ -89,4 +96,50 @@ test "a quoted value doesn't hide the pasted message that it's in" {
 test "a message needs no quotation marks, unless another one has them" {
   expect points(`I click "Buy" and get: The card was declined`) == [0, 100, 0, 0]
   expect points(`The card was declined, I think. It says "no reply"`) == [0, 0, 0, 50]
+}
+
+const form = """
+  def pay(): log("Declined")
+  def button(): label("Save order")
+  def check(name): log(f"Unknown field \{name!r}"); log(f"\{name!r} is required")
+  def ask(): prompt("email")
+  def refuse(why): log(f"Refused: \{why}")
+  """
+
+fn form_points(ticket: Str) -> List<Int> {
+  quoted_messages(one_file(form), ticket).map(found => total(found))
+}
+
+test "a message is found in a quote inside another" {
+  expect form_points(`Ann wrote: "it says 'Declined' when I pay"`) == [25, 0, 0, 0, 0]
+  expect form_points(`"I click Save order and get 'Declined'"`) == [25, 50, 0, 0, 0]
+  expect form_points(`"It says Declined", I mean "It says 'Declined'"`) == [25, 0, 0, 0, 0]
+  expect form_points(`Since the '90s it says "Declined" on the users' page`) == [25, 0, 0, 0, 0]
+}
+
+test "an inner quote adds nothing if it's a value in a message, or was found already" {
+  ticket = each(
+    `"Unknown field of the kind 'email'"`,
+    `"ValueError: Unknown field 'email' (line 7)"`,
+    `"ValueError: 'email' is required (line 7)"`,
+    `Ann wrote: "it says 'Unknown field post code' again"`,
+  )
+  expect form_points(ticket) == [0, 0, 50, 0, 0]
+}
+
+test "a quote isn't lost because it's also there without its colon" {
+  expect form_points(`"Refused, no such card", I mean "Refused: no such card"`)[4] == 25
+  expect form_points(`"Refused: no such card", or "Refused, no such card"`)[4] == 25
+}
+
+test "a function gets a reason for each quote, from its message that fits best" {
+  expect form_points(`"Unknown field zip" and "zip is required"`)[2] == 100
+  codebase = one_file("def a(e): log(f'Payment failed: \{e}'); log('Payment failed: no reply')")
+  expect total(quoted_messages(codebase, `"Payment failed: no reply"`)[0]) == 100
+}
+
+test "a message gives way to a closer one once its values are over half of the quote" {
+  codebase = one_file("def a(e): log(f'Cannot open \{e}')\ndef b(e): log(f'Cannot open file \{e}')")
+  (ticket, expected) = each((`"Cannot open file a"`, [50, 75]), (`"Cannot open file a b"`, [0, 75]))
+  expect quoted_messages(codebase, ticket).map(found => total(found)) == expected
 }
