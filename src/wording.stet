@@ -4,7 +4,7 @@ import ./outline { Message }
 import ./words
 
 // A word that touches a gap may be only part of what was printed, as in "{n} item{plural}".
-type Part = word(Text) | beginning(Text) | ending(Text) | gap
+type Part = word(Text) | beginning(Text) | middle(Text) | ending(Text) | gap
 
 pub type Pattern { parts: List<Part> }
 
@@ -23,23 +23,32 @@ pub fn Phrase.new(text: Str) -> Phrase {
   Phrase { distinct: Set.of(found), words: found, has_colon: text.has(':') }
 }
 
+fn part_for(word: Str, follows_gap: Bool, precedes_gap: Bool) -> Part {
+  match (follows_gap, precedes_gap) {
+    (false, false) => :word(word)
+    (false, true) => :beginning(word)
+    (true, true) => :middle(word)
+    (true, false) => :ending(word)
+  }
+}
+
 pub fn Pattern.new(message: Message) -> Pattern {
   var parts = List<Part>()
   for at, piece in message.pieces {
     if at > 0 { parts.push(:gap) }
-    chars = piece.trim_prefix("'").char_list()
+    chars = piece.char_list().filter(c => c is not '\'' | '’')
     touches_before = at > 0 and chars.first() is some(first) and words.is_word_char(first)
     touches_after =
       at < message.pieces.size - 1 and chars.last() is some(last) and words.is_word_char(last)
     found = words.split_ignoring_case(piece)
     for position, word in found {
-      if position == 0 and touches_before {
-        parts.push(:ending(word))
-      } else if position == found.size - 1 and touches_after {
-        parts.push(:beginning(word))
-      } else {
-        parts.push(:word(word))
-      }
+      parts.push(
+        part_for(
+          word,
+          position == 0 and touches_before,
+          position == found.size - 1 and touches_after,
+        )
+      )
     }
   }
 
@@ -56,6 +65,17 @@ fn keep_better(edit best: List<Size>?, other: [Size]) {
   best = copy other
 }
 
+// A gap may be empty, and one word may pass through several parts, as "reopened" does in
+// "re{verb}ed".
+fn needs_no_word(part: Part, previous: Str) -> Bool {
+  match part {
+    :gap => true
+    :middle(own) => previous.contains(own)
+    :ending(own) => previous.ends_with(own)
+    :word(_) | :beginning(_) => false
+  }
+}
+
 // Lines all of the phrase up with all of the parts, or with any stretch of them, and returns the
 // positions that the parts supply.
 fn line_up(phrase: [Text], parts: [Part], any_stretch: Bool) -> List<Size>? {
@@ -63,8 +83,11 @@ fn line_up(phrase: [Text], parts: [Part], any_stretch: Bool) -> List<Size>? {
   var reached = List<List<Size>?>.filled(parts.size + 1, if any_stretch { some([]) } else { none })
   reached[0] = some([])
   for position in 0..=phrase.size {
+    previous = phrase.get(position - 1) else ""
     for at, part in parts {
-      if part is :gap and reached[at] is some(way) { keep_better(edit reached[at + 1], copy way) }
+      if needs_no_word(part, previous) and reached[at] is some(way) {
+        keep_better(edit reached[at + 1], copy way)
+      }
     }
 
     word = phrase.get(position) else break
@@ -73,9 +96,10 @@ fn line_up(phrase: [Text], parts: [Part], any_stretch: Bool) -> List<Size>? {
       way = reached[at] else continue
       match part {
         :gap => keep_better(edit next[at], way)
-        :word(own) | :beginning(own) | :ending(own) if word == own =>
+        :word(own) | :beginning(own) | :middle(own) | :ending(own) if word == own =>
           keep_better(edit next[at + 1], way + [position])
         :beginning(own) if word.starts_with(own) => keep_better(edit next[at + 1], way)
+        :middle(own) if word.contains(own) => keep_better(edit next[at + 1], way)
         :ending(own) if word.ends_with(own) => keep_better(edit next[at + 1], way)
         else => {}
       }
@@ -118,7 +142,8 @@ fn Phrase.fit_as(self, pattern: Pattern, extent: Extent) -> Fit? {
   parts = pattern.parts
   if extent == :within_message {
     shared = parts.count(
-      part => part is :word(own) | :beginning(own) | :ending(own) and @distinct.has(own)
+      part => part is :word(own) | :beginning(own) | :middle(own) | :ending(own)
+        and @distinct.has(own)
     )
     if shared < 2 or shared * 2 <= @words.size { return none }
   } else if parts.any(part => part is :word(own) and not @distinct.has(own)) {

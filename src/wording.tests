@@ -23,6 +23,10 @@ test "a quote is the message, however it's typed and whatever was filled in" {
     ("Declined: the card has expired", "Declined: _"),
     ("Only 3 items left", "Only _ item_ left"),
     ("Ann's order is late", "_'s order is late"),
+    ("Ann’s order is late", "_’s order is late"),
+    ("Impossible d'ouvrir le fichier", "Impossible d'_ le fichier"),
+    ("No converter pdftotext exists", "No converter _to_ exists"),
+    ("Order not reopened today", "Order not re_ed today"),
     ("发票17不存在", "发票_不存在"),
   )
   expect extent(quote, message) == :same
@@ -72,4 +76,37 @@ test "any message of two words or more fits whatever it prints" (
   }
 
   expect extent(printed, message) == :same
+}
+
+table Scrap        | text: Str {
+  word             | "tax"
+  capital          | "Re"
+  number           | "17"
+  space            | " "
+  comma            | ","
+  apostrophe       | "'"
+  curly_apostrophe | "’"
+  accented         | "É"
+  ideograph        | "票"
+}
+
+type Piece = own(Scrap) | value(List<Scrap>)
+
+test "a message fits what it prints, however its values run into its words" (pieces: List<Piece>) {
+  var message = "Order ", printed = "Order "
+  for piece in pieces {
+    match piece {
+      :own(scrap) => {
+        message += scrap.text
+        printed += scrap.text
+      }
+      :value(scraps) => {
+        message += "_"
+        printed += scraps.map(scrap => scrap.text).join("")
+      }
+    }
+  }
+
+  expect extent("{printed} failed", "{message} failed") == :same
+  expect extent("Error: {printed} failed again", "{message} failed") == :within_phrase
 }
