@@ -44,7 +44,10 @@ Quotes
   mostly placeholders, if another fits better.
 - A whole message of four words or more needs no marks, unless a quote of two words or more has matched.
 - A message in a constant belongs to each function that uses the constant. If a dict's key isn't
-  written out, the function has all of its messages.
+  written out, the function has all of its messages. A constant that's assigned twice has both values.
+  One that's built from other constants has only its own text, and not theirs.
+- Placeholders are those of f-strings, `%` and `str.format`, and the values in a `+` or a `print`. A
+  terminal's colors are ignored. Other markup, such as HTML or a Template's `$name`, counts as words.
 - A docstring isn't a message, and nor is a key such as the one in `row["total"]`.
 
 Calls

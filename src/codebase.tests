@@ -8,6 +8,12 @@ const texts = """
       SAVE = "Save"
   class Declined(ValueError):
       detail = "Card declined"
+  FULL = NO_ROOM = "Disk is full"
+  OPEN, LOW = "Tray is open", "Toner is low"
+  if windows: HINT = \{"open": "Use the menu", "close": "Use the cross"}
+  else: HINT = \{"open": "Use the dock"}
+  USAGE = "Name a file"
+  USAGE += "Or a folder"
   """
 
 fn messages_of(expression: Str) -> List<Message> {
@@ -26,6 +32,10 @@ test "a function contains the messages of the constants that it uses" {
     ("texts.Labels.PAY", "Pay now"),
     ("self.SAVE", "Save"),
     ("texts.Declined()", "Card declined"),
+    ("texts.NO_ROOM", "Disk is full"),
+    ("texts.LOW", "Toner is low"),
+    (`texts.HINT["open"]`, "Use the menu; Use the dock"),
+    ("texts.USAGE", "Name a file; Or a folder"),
     ("texts.Labels()", ""),
     ("key.LATE", ""),
     ("[LATE for LATE in key]", ""),

@@ -73,19 +73,28 @@ class Reader:
     def constants(self):
         pending = []
         for scope in [self.module, *self.classes]:
-            pending += [(scope.path + [name], [value]) for name, value in scope.assignments]
+            pending += [(scope.path + [name], values) for name, values in scope.assignments.items()]
             if is_exception(scope.node):
-                pending.append((scope.path, [value for _, value in scope.assignments]))
+                pending.append((scope.path, [value for values in scope.assignments.values() for value in values]))
 
         constants = []
         for path, values in pending:  # The entries of a dict join the end of the list.
             nodes = (node for value in values for node in ast.walk(value))
             if messages := [self.messages[node] for node in nodes if node in self.messages]:
                 constants.append(Constant(".".join(path), messages))
-                if isinstance(values[0], ast.Dict):
-                    entries = zip(map(key_name, values[0].keys), values[0].values)
-                    pending += [(path + [key], [value]) for key, value in entries if key is not None]
+                pending += [(path + [key], inner) for key, inner in entries_in(values).items()]
         return constants
+
+
+def entries_in(nodes):
+    """Returns the values that each key has, in those of the nodes that are dicts."""
+    entries = {}
+    for node in nodes:
+        if isinstance(node, ast.Dict):
+            for key, value in zip(map(key_name, node.keys), node.values):
+                if key is not None:
+                    entries.setdefault(key, []).append(value)
+    return entries
 
 
 def identifier(node):

@@ -30,6 +30,15 @@ test "a message has a gap wherever a value is filled in" {
   expect body_of(code).messages == [Message { pieces: ["Order ", " is late"], line: 2 }]
 }
 
+test "each of Python's conversions leaves a gap" {
+  conversion = each("s d i u o x X e E f F g G c r a ld -8.2f".words().list())
+  expect body_of("log('Order %{conversion} is late')").messages[0].pieces == ["Order ", " is late"]
+}
+
+test "a terminal's colors aren't part of a message" {
+  expect body_of(`print("\033[1;31mPayment failed\033[0m")`).messages[0].text() == "Payment failed"
+}
+
 test "a percent sign alone leaves no gap" {
   expect body_of(`log("100% done")`).messages[0].text() == "100% done"
 }

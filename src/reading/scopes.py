@@ -29,7 +29,7 @@ class Scope:
         self.imports = {}
         self.star_imports = []
         self.callees = []
-        self.assignments = []
+        self.assignments = {}
         self.reads = []
         self.inside_reads = set()
 
@@ -60,9 +60,11 @@ class Scope:
                     self.note_read(node, lookup[0])
             case ast.Name(id=name, ctx=ast.Store()) | ast.arg(arg=name):
                 (self.variables if isinstance(self.node, FUNCTIONS) else self.defined).add(name)
-            case ast.Assign(targets=[ast.Name(id=name), *_]) | ast.AnnAssign(target=ast.Name(id=name)):
-                if node.value and not isinstance(self.node, FUNCTIONS):
-                    self.assignments.append((name, node.value))
+            case ast.Assign():
+                for target in node.targets:
+                    self.note_assignment(target, node.value)
+            case ast.AnnAssign() | ast.AugAssign() if node.value:
+                self.note_assignment(node.target, node.value)
             case ast.Import():
                 for alias in node.names:
                     module = alias.name if alias.asname else alias.name.partition(".")[0]
@@ -74,6 +76,15 @@ class Scope:
                         self.star_imports.append(prefix)
                     else:
                         self.imports[alias.asname or alias.name] = prefix + alias.name
+
+    def note_assignment(self, target, value):
+        """Keeps each value that a constant is given, since an `if` may choose between them."""
+        match target, value:
+            case ast.Name(id=name), _ if not isinstance(self.node, FUNCTIONS):
+                self.assignments.setdefault(name, []).append(value)
+            case ast.Tuple(elts=targets), ast.Tuple(elts=values) if len(targets) == len(values):
+                for pair in zip(targets, values):
+                    self.note_assignment(*pair)
 
     def note_read(self, node, *inner):
         """Notes a.b.c, but not the a.b in it, which the walk comes to later."""

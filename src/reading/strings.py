@@ -4,9 +4,12 @@ import re
 
 # The placeholders of % and str.format. Any string may have them, since logging fills them in later.
 PLACEHOLDER = re.compile(
-    r"%(?:\(\w+\))?[-+#0]?[\d*]*(?:\.[\d*]+)?[sdrifgexXa]"
+    r"%(?:\(\w+\))?[-+#0]?[\d*]*(?:\.[\d*]+)?[hlL]?[sdiuoxXeEfFgGcra]"
     r"|\{[\w.\[\]]*(?:![rsa])?(?::[^{}]*)?\}"
 )
+
+# A terminal's colors, which nobody sees as text.
+COLOR = re.compile(r"\x1b\[[\d;]*m")
 
 
 def is_string(node):
@@ -54,7 +57,7 @@ def message_pieces(parts):
     pieces = [[]]
     for part in parts:
         if isinstance(part, str):
-            first, *rest = PLACEHOLDER.split(encodable(part))
+            first, *rest = PLACEHOLDER.split(COLOR.sub("", encodable(part)))
             pieces[-1].append(first)
             pieces.extend([piece] for piece in rest)
         elif not isinstance(part, ast.keyword):
