@@ -2,7 +2,9 @@
 
 ## Open questions about the spec
 - How exact is "exactly quoted"? People retype messages, and programs fill values into them. So case,
-  spacing and punctuation are ignored, and a placeholder stands for any words.
+  spacing and punctuation are ignored, and a placeholder stands for any words, as long as the quote has
+  enough of the message's own. README.md gives the limits, under "What counts as a quote". They leave out
+  some true quotes, such as "Missing post code" for `Missing {field}`, to keep out chance ones.
 - Should code outside any function be listed? The spec ranks functions, so it isn't. A message that
   only a script's top level prints isn't found.
 - Should tests be searched? They repeat the tool's messages without being the cause of anything, so
@@ -10,7 +12,7 @@
 
 ## Rules that must always hold
 1. A function that contains a message I quoted always ranks above those that merely share my words,
-   and is never cut from the list to make room for one of them.
+   and is never cut from the list to make room for one of them. README.md says which quotes count.
 2. Each score is the sum of the reasons listed under it.
 3. If nothing in my ticket matches, I'm told so, and get no guesses.
 4. A helper that everything uses doesn't rise, or lift its callers, just because everything uses it.
@@ -38,11 +40,6 @@ Quotes
   be closed, by any mark of its group. Those in `users' page`, `5" label` and `Home » Orders` start none.
 - Of nested quotes, the outer one counts. So does an innermost one, for a function with no other quote,
   unless its words are all in or next to a message that the outer one matched, and so may be a value.
-- A quote may be a whole message, have more around it, or be two or more words of one. A single word
-  only counts as a quote if it's the whole message.
-- A message that's just a piece of another that fits the quote counts only as words. So does one that's
-  mostly placeholders, if another fits better.
-- A whole message of four words or more needs no marks, unless a quote of two words or more has matched.
 - A message in a constant belongs to each function that uses the constant. If a dict's key isn't
   written out, the function has all of its messages. A constant that's assigned twice has both values.
   One that's built from other constants has only its own text, and not theirs.

@@ -50,6 +50,26 @@ for 30,000 lines, and about 25 seconds for Python's own library of 21,000 functi
 NOTES.md has the details. Python's `ast` and `tokenize` read the source (src/outline.py), in a
 sandbox with no access to your files. The rest is in Stet, starting at src/search.stet.
 
+## What counts as a quote
+Case, accents, spacing and punctuation are ignored, and a placeholder stands for any words. But a message
+such as `Invoice {id}` would then fit any sentence that begins that way. So a quote needs enough of the
+message's *own words*: those that are written in the source, and appear whole in the quote. A *telling*
+word is one that isn't filler, a single letter or a short number.
+
+| In the ticket | Own words that it needs | Counts | Doesn't |
+|-|-|-|-|
+| A whole message with no values | Any | "No" | |
+| A whole message with values | Three, or two with a telling one | "The post code is missing" for `{x} is missing` | "No such postcode" for `No such {x}` |
+| The same, if the quote has a colon, or at most two words besides numbers | One telling one will do | "Missing postcode" for `Missing {x}` | "Missing post code" |
+| A whole message with more around it | Three, or two with a telling one | "Error: no paper" for `No paper` | "Error: declined" for `Declined` |
+| Part of a message, with no values | Three, or two with a telling one | "no paper" for `There is no paper` | "is no" |
+| Part of a message, with values | Three, and over half of the quote | "Order 17 failed to" for `Order {x} failed to ship` | "Order 17 failed" |
+| A whole message without quotation marks | Four, with two telling ones, and at least half of the words from the first to the last | The order is late | It is too late |
+
+A message then gives way if another has the same words of the quote as its own, and more. It never does if
+it's the whole quote, and has two own words or more that make up at least half of it. One without quotation
+marks only counts if no outer quote has matched two own words. What isn't a quote still counts as words.
+
 ## What's proved, and what's tested
 Proved, whatever words, quotes and calls were found:
 - Each function listed with a quote comes before each one without, and has a higher score. A function

@@ -122,6 +122,7 @@ fn Phrase.count_meaningful(self, supplied: [Size]) -> Size {
 }
 
 // A message that's mostly gaps, or a scrap such as "is not", fits many phrases by chance.
+// README.md gives these limits, under "What counts as a quote".
 fn Phrase.is_convinced_by(self, fit: Fit) -> Bool {
   count = fit.supplied.size
   has_substance = count >= 3 or @count_meaningful(fit.supplied) > 0

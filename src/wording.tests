@@ -57,6 +57,49 @@ test "sharing words isn't quoting" {
   expect extent(quote, message) is none
 }
 
+// README.md gives these limits, under "What counts as a quote". Each is tried from both sides.
+test extent {
+  // The whole message.
+  "No", "No"                                         => :same
+  "Missing postcode", "Missing _"                    => :same
+  "Missing post code", "Missing _"                   => none
+  "Missing row 17.5", "Missing _"                    => :same
+  "Missing: post code", "Missing _"                  => :same
+  "No: postcode", "No _"                             => none
+  "No such postcode", "No such _"                    => none
+  "There is no post code", "There is no _"           => :same
+  "The post code is missing", "_ is missing"         => :same
+  "3 items", "_ item_"                               => none
+
+  // More than the message.
+  "Error: no paper", "No paper"                      => :within_phrase
+  "Error: declined", "Declined"                      => none
+  "Error: not now", "Not now"                        => none
+  "Error: please try again", "Please try again"      => :within_phrase
+
+  // Part of the message.
+  "no paper", "There is no paper left"               => :within_message
+  "is no", "There is no paper left"                  => none
+  "There is no", "There is no paper left"            => :within_message
+  "Order 17 failed", "Order _ failed to ship"        => none
+  "Order 17 B failed to", "Order _ failed to ship"   => :within_message
+  "Order 17 B 2 failed to", "Order _ failed to ship" => none
+  "Order 17 ship", "Order _ ship 17 boxes"           => none
+  "Order to ship 2 failed to", "Order _ failed to ship it" => none
+}
+
+fn is_pasted(ticket: Str, message: Str) -> Bool {
+  Phrase(ticket).fit_pasted(pattern(message)) is not none
+}
+
+test is_pasted {
+  "I get the order is late again", "The order is late" => true
+  "I get it is too late again", "It is too late"       => false
+  "The order a b c d is late", "The order _ is late"   => true
+  "The order a b c d e is late", "The order _ is late" => false
+  "The order is late", "The order is late today"       => false
+}
+
 test "a pasted message needs four words, close together" {
   ticket = Phrase("The order is late. It says order 17 was not found, and the printer is offline")
   expect ticket.fit_pasted(pattern("Order _ was not found"))?.supplied == [6, 8, 9, 10]
