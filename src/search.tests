@@ -1,6 +1,6 @@
 // Tries the rules on generated tools, all the way from Python source to the printed answer.
 import ./report
-import ./samples { one_file }
+import ./samples { codebase_of, one_file, quotation_marks }
 
 type Word = invoice | printer | refund | total | offline | stock
 type Callee = Int where 0 <= it < 6
@@ -35,6 +35,72 @@ test "the function with the quote is first, whatever the others share" (
   message = spelled([quote.0, quote.1], " ")
   source = source_of(sketches) + "def planted(): raise Exception('{message}')"
   expect answer(source, "{spelled(prose, " ")} \"{message}\"", limit).starts_with("1. planted ")
+}
+
+// The ways for a function to have a message, which is HEAD, a value and TAIL.
+table Form | outside: Str                    | statement: Str {
+  plain    | ""                              | `raise Exception("HEAD VALUE TAIL")`
+  f_string | ""                              | `log(f"HEAD {x!r} TAIL.")`
+  percent  | ""                              | `log("HEAD %s TAIL", x)`
+  format   | ""                              | `return "HEAD {0} TAIL".format(x)`
+  added    | ""                              | `log("HEAD " + str(x) + " TAIL")`
+  printed  | ""                              | `print("HEAD", x, "TAIL")`
+  lambda   | ""                              | `return lambda: f"HEAD {x} TAIL"`
+  constant | `TEXT = "HEAD {} TAIL"`         | `log(texts.TEXT.format(x))`
+  entry    | `TEXTS = {"k": "HEAD %s TAIL"}` | `log(texts.TEXTS["k"] % x)`
+}
+
+type Few = Int where 0 <= it <= 12
+type Sketches = List<Sketch> where it.size <= 6
+type Files = List<Sketches> where it.size <= 4
+
+// Where something is among others of its kind.
+data Among { before: Few, after: Few }
+
+fn Among.place(self, item: Str, other: fn(Int) -> Text) -> Text {
+  List
+    .filled_by(@before + 1 + @after, at => if at == @before { copy item } else { other(at) })
+    .join("")
+}
+
+test "a quoted message is first, wherever it is in the source and the ticket, and however it's written" (
+  files: Files,
+  file: Few,
+  form: Form,
+  message: (Word, List<Word>, Word),
+  messages: Among,
+  quotes: Among,
+  marks: u8,
+  prose: List<Word>,
+  limit: Limit,
+) {
+  (head, value, tail) = (message.0.name, spelled(message.1, " "), message.2.name)
+  statements = messages.place("  {form.statement}\n", at => "  log('Step {at} is done')\n")
+  var sources = files.map(sketches => source_of(sketches))
+  sources.insert(file % (sources.size + 1), "import texts\ndef planted(x):\n{statements}")
+  sources.push("def HEAD_TAIL_{spelled(prose, "_")}(): pass")
+  var named = List.filled_by(sources.size, at => ("part{at}.py", copy sources[at]))
+  named.push(("texts.py", form.outside))
+  for edit each in named {
+    each.1 = each.1.replace("HEAD", head).replace("VALUE", value).replace("TAIL", tail)
+  }
+
+  (start, end) = quotation_marks[marks % quotation_marks.size]
+  quote = " {start}{head.upper_ascii()} {value} {tail}{end},"
+  ticket = spelled(prose, " ") + quotes.place(quote, at => " \"Button {at}\",")
+  codebase = codebase_of(named.map(((path, source)) => (path[..], source[..])))
+  printed = report.answer(codebase, search(codebase, ticket, limit), 0)
+  expect printed.starts_with("1. planted ")
+  expect printed.lines()[1].contains("quoted message") and printed.count("quoted message") == 1
+}
+
+test "hundreds of quoted messages all come before a function that has all their words" {
+  names = List.filled_by(300, at => "{1000 + at}")
+  source = "def fault_{names.join("_")}(): pass\n"
+    + names.map(name => "def f{name}(): log('Fault {name}')\n").join("")
+  ticket = names.map(name => "\"Fault {name}\"").join(", ")
+  listed = search(one_file(source), ticket, 999).map(finding => Int(finding.function))
+  expect listed == List.filled_by(300, at => at + 1) + [0]
 }
 
 test "each printed score is the sum of the printed reasons" (
