@@ -64,6 +64,14 @@ test "constructors and methods are followed, unless several classes could be mea
     == ["app.py:Base.check", "app.py:Mail.__init__", "app.py:Phone.ring"]
 }
 
+test "of several classes with a method, the one in the caller's file is meant" {
+  codebase = codebase_of([
+    ("mail.py", "class Mail:\n  def send(self): pass"),
+    ("phone.py", "class Phone:\n  def send(self): pass\ndef main(other): other.send()"),
+  ])
+  expect called_by_main(codebase) == ["phone.py:Phone.send"]
+}
+
 test "a caller counts once, and never for itself" {
   source = "import app\ndef a(): a(); b(); app.b()\ndef b(): a()"
   expect callers(one_file(source)) == [[1], [0]]

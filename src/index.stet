@@ -110,6 +110,13 @@ fn whole_points(points: F64) -> Int {
 
 // Returns the words of the ticket that each function has, with the most telling first.
 pub fn Index.shared_words(self, ticket: Str) -> List<List<Reason>> {
+  // Sharing a word never passes for a quote, and no word is made up.
+  claim every reasons in result {
+    every reason in reasons {
+      reason.why is :word(found) and compounds.ticket_words(ticket).has(found.word)
+    }
+  }
+
   var evidence = List.filled(@function_count, List<Reason>()), seen = Set<Text>()
   for word in compounds.ticket_words(ticket) {
     stem = words.stem(word)

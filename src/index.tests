@@ -23,6 +23,11 @@ test "repeating a word gains nothing, in the ticket or in the source" {
   expect points("def tax(): pass\ndef taxes(tax): log('tax', tax)", "tax taxes TAX") == [21, 21]
 }
 
+test "a word counts where it's worth most, even if it's seen elsewhere first" {
+  expect points("class Tax:\n  def first(self): log('tax')\n  def second(self): tax()", "tax")
+    == [14, 11]
+}
+
 test "a word counts for less in the body of a long function" {
   source = "def short(): tax()\ndef long(): tax(" + "other_thing, ".repeat(400) + ")"
   expect points(source, "tax") == [9, 5]

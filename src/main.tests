@@ -71,6 +71,23 @@ test "a function is listed for a call, with the link that it came by" with scena
   })
 }
 
+test "a quote's points cross a call, but its lead doesn't" with scenarios {
+  with_tool(() => {
+    write_file("tool/card.py", "NO = 'Not now'\ndef charge(): log(NO)\ndef pay(): charge()")
+    expect run_command("tool", input: `It says "not now"`).stdout == """
+      1. charge (card.py:2)  score 65
+          +50  quoted message "Not now" (line 2, from NO)
+          +15  for a quote, to put it above every function without one
+
+      2. pay (card.py:3)  score 15
+          +15  calls charge (card.py:2)
+
+      Searched 4 functions in 2 files.
+
+      """
+  })
+}
+
 test "an abbreviation is matched, with the comment that it was learned from" with scenarios {
   with_tool(() => {
     write_file("tool/limits.py", "MAX_QTY = 9  # the largest quantity")

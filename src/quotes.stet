@@ -151,6 +151,10 @@ fn candidates_in(codebase: Codebase) -> List<Candidate> {
 
 // Returns the messages of each function that the ticket quotes.
 pub fn quoted_messages(codebase: Codebase, ticket: Str) -> List<List<Reason>> {
+  claim every reasons in result {
+    every reason in reasons { reason.why is :quote(_) }
+  }
+
   candidates = candidates_in(codebase)
   var evidence = List.filled(codebase.entries.size, List<Reason>()), unexplained = Set<Text>()
   for quote in distinct(quotes_in(ticket)) {

@@ -32,6 +32,13 @@ pub spec fn is_not_crowded_out(function: Int, findings: [Finding], limit: Int) -
     or (findings.size == limit and every finding in findings { is_quoted(finding.reasons) })
 }
 
+// The finding has these reasons, and perhaps the lead after them.
+pub spec fn Finding.is_made_of(self, reasons: [Reason]) -> Bool {
+  reasons.is_prefix_of(@reasons)
+    and @reasons.size <= reasons.size + 1
+    and every at in reasons.size..@reasons.size { @reasons[at].why == :lead }
+}
+
 // Returns the best score among the functions that have no quote.
 fn best_unquoted(evidence: [List<Reason>]) -> Int {
   claim result >= 0
@@ -52,6 +59,7 @@ fn best_unquoted(evidence: [List<Reason>]) -> Int {
 fn finding_for(function: Size, take reasons: List<Reason>, lead: Int) -> Finding {
   require not reasons.is_empty()
   claim result.function == function and is_quoted(result.reasons) == is_quoted(old reasons)
+  claim result.is_made_of(old reasons)
   claim if is_quoted(old reasons) {
     result.score > lead
   } else {
@@ -73,6 +81,10 @@ fn findings_for(evidence: [List<Reason>], lead: Int) -> List<Finding> {
   }
 
   claim splits_at(lead, result)
+  claim every finding in result {
+    finding.function < evidence.size and finding.is_made_of(evidence[finding.function])
+  }
+
   claim result.is_empty() == every reasons in evidence { reasons.is_empty() }
   claim every function, reasons in evidence {
     if is_quoted(reasons) {
@@ -115,6 +127,10 @@ pub fn rank(evidence: [List<Reason>], limit: Limit) -> List<Finding> {
   claim result.is_empty() == every reasons in evidence { reasons.is_empty() }
   claim result.size <= limit
     and every i in 1..result.size { result[i - 1].score >= result[i].score }
+  claim every finding in result {
+    finding.function < evidence.size and finding.is_made_of(evidence[finding.function])
+  }
+
   claim quotes_come_first(result)
   claim every function, reasons in evidence {
     if is_quoted(reasons) { is_not_crowded_out(function, result, limit) }

@@ -52,6 +52,8 @@ pub table Place | weight: F64 | is_in_body: Bool | label: Str {
   file          | 0.8         | false            | "its file's name"
 }
 
+pub spec fn points_in(reasons: [Reason]) -> Int { reasons.sum(reason => reason.points) }
+
 pub fn total(reasons: [Reason]) -> Int { reasons.sum(reason => reason.points) }
 
 pub fn has_quote(reasons: [Reason]) -> Bool { reasons.any(reason => reason.why is :quote(_)) }

@@ -5,7 +5,7 @@ import ./index { Index }
 import ./links
 import ./quotes
 import ./ranking { Finding, Limit }
-import ./reasons { Reason }
+import ./reasons { Reason, points_in }
 
 // Returns each function's reasons from both lists.
 fn merged(first: [List<Reason>], second: [List<Reason>]) -> List<List<Reason>> {
@@ -21,6 +21,14 @@ fn weigh(
   limit: Limit,
 ) -> List<Finding> {
   require quoted.size == shared.size
+  proved require every reasons in quoted {
+    every reason in reasons { reason.why is :quote(_) }
+  }
+
+  proved require every reasons in shared {
+    every reason in reasons { reason.why is :word(_) }
+  }
+
   claim result.is_empty() == every function in 0..quoted.size {
     quoted[function].is_empty() and shared[function].is_empty()
   }
@@ -28,6 +36,26 @@ fn weigh(
   claim ranking.quotes_come_first(result)
   claim every function, reasons in quoted {
     if ranking.is_quoted(reasons) { ranking.is_not_crowded_out(function, result, limit) }
+  }
+
+  // A listed function keeps all of its reasons.
+  claim if links.spread(merged(quoted, shared), callers) returns linked {
+    every each in result {
+      each.is_made_of(quoted[each.function] + shared[each.function] + linked[each.function])
+    }
+  }
+
+  // A link is a share of the other function's quotes and words, so it shrinks as a helper's callers
+  // grow.
+  claim every finding in result {
+    every reason in finding.reasons {
+      if reason.why is :link(link) {
+        links.is_call(finding.function, link, callers)
+          and link.other < quoted.size
+          and reason.points
+            == links.due(points_in(quoted[link.other] + shared[link.other]), link.caller_count)
+      }
+    }
   }
 
   direct = merged(quoted, shared)

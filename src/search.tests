@@ -110,11 +110,52 @@ test "each printed score is the sum of the printed reasons" (
 ) {
   printed = answer(source_of(sketches), "{spelled(prose, " ")} '{quote.name}'", 99)
   for block in printed.split_text("\n\n") {
+    if block.contains("Searched ") { continue }
     lines = block.lines()
-    score = lines[0].cut_text("  score ").1 else continue
+    score = lines[0].cut_text("  score ").1 else panic("it has no score")
     points = lines[1..].map(line => line.words().first()?.to_int() else panic("it has no points"))
     expect score.to_int() == points.sum()
   }
+}
+
+// Returns what a function matches by itself.
+fn own_score(findings: [Finding], function: Int) -> Int {
+  finding = findings.first_where(each => each.function == function) else return 0
+  finding.reasons.filter(reason => reason.why is :word(_) | :quote(_)).sum(reason => reason.points)
+}
+
+fn is_calling(sketches: [Sketch], caller: Int, callee: Int) -> Bool {
+  caller != callee and sketches[caller].calls.any(call => call % sketches.size == callee)
+}
+
+test "links are worth what README.md says, for quotes as well as words" (
+  sketches: Sketches,
+  prose: List<Word>,
+  quote: Word,
+) {
+  findings = search(one_file(source_of(sketches)), "{spelled(prose, " ")} '{quote.name}'", 99)
+  functions = List.filled_by(sketches.size, at => at)
+  for function in functions {
+    var shares = List.filled(sketches.size, 0)
+    for other in functions {
+      for (caller, callee) in [(function, other), (other, function)] {
+        if not is_calling(sketches, caller, callee) { continue }
+        caller_count = functions.count(each => is_calling(sketches, each, callee))
+        shares[other] = max(shares[other], own_score(findings, other) * 3 / 10 / caller_count)
+      }
+    }
+
+    listed = findings.filter(each => each.function == function).flat_map(each => each.reasons)
+    expect listed.filter(reason => reason.why is :link(_)).map(reason => Int(reason.points))
+      == shares.filter(points => points > 0).sorted().reversed().first_items(3)
+  }
+}
+
+test "a helper that everything uses isn't listed for its callers' words, nor they for its" {
+  source = "def audit(): pass  # Leaves a trail.\n"
+    + List.filled_by(40, at => "def refund{at}(): audit()\n").join("")
+  expect not answer(source, "refund", 99).contains("audit")
+  expect not answer(source, "trail", 99).contains("refund")
 }
 
 test "the answer is empty exactly when no word is shared" (
