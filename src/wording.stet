@@ -1,5 +1,7 @@
 // Decides whether some quoted words are one of the program's messages. Case, spacing and
 // punctuation are ignored, and a gap in the message stands for any words.
+part lining, proofs/wording
+
 import ./outline { Message }
 import ./words
 
@@ -9,16 +11,58 @@ type Part = word(Text) | beginning(Text) | middle(Text) | ending(Text) | gap
 pub type Pattern { parts: List<Part> }
 
 pub type Phrase { pub readonly words: List<Text>, distinct: Set<Text>, has_colon: Bool }
+  claim every word in @words { @distinct.has(word) }
 
 // `supplied` has the positions of the phrase's words that are the message's own, and not in a gap.
 pub data Fit { supplied: List<Size>, extent: Extent }
+
+// The phrase is the whole message, and at least half of it is the message's own words.
+pub spec fn Fit.is_whole(self, word_count: Int) -> Bool {
+  @extent == :same
+    and (@supplied.size == word_count or (@supplied.size >= 2 and @supplied.size * 2 >= word_count))
+}
 
 pub type Extent =
   | same            // the phrase is the message, from end to end
   | within_phrase   // as when a handler has added "Error:"
   | within_message  // as when someone quotes just one sentence
 
+// The first `part_count` parts can print the first `word_count` words, or would with the beginning
+// of a gap that comes next.
+spec fn prints(parts: [Part], part_count: Int, phrase: [Text], word_count: Int) -> Bool {
+  decreases part_count + word_count
+
+  if not (0 <= part_count <= parts.size and 0 <= word_count <= phrase.size) { return false }
+  if word_count > 0
+      and parts.get(part_count) is some(:gap)
+      and prints(parts, part_count, phrase, word_count - 1) {
+    return true
+  }
+
+  if part_count == 0 { return word_count == 0 }
+  match parts[part_count - 1] {
+    :gap => prints(parts, part_count - 1, phrase, word_count)
+    :word(own) | :beginning(own) | :middle(own) | :ending(own) => word_count > 0
+      and phrase[word_count - 1] == own
+      and prints(parts, part_count - 1, phrase, word_count - 1)
+  }
+}
+
+spec fn own_count(parts: [Part]) -> Int { parts.count(part => part is not :gap) }
+
+// The phrase is the whole message, word for word. If it has values, then the message's own words
+// are at least three, and at least half of it. These are the quotes that rule 1 is proved for.
+pub spec fn is_exact(phrase: [Text], pattern: Pattern) -> Bool {
+  opaque
+  own = own_count(pattern.parts)
+  prints(pattern.parts, pattern.parts.size, phrase, phrase.size)
+    and own > 0
+    and (own == phrase.size or (own >= 3 and own * 2 >= phrase.size))
+}
+
 pub fn Phrase.new(text: Str) -> Phrase {
+  claim result.words == words.split_ignoring_case(text)
+
   found = words.split_ignoring_case(text)
   Phrase { distinct: Set.of(found), words: found, has_colon: text.has(':') }
 }
@@ -32,89 +76,40 @@ fn part_for(word: Str, follows_gap: Bool, precedes_gap: Bool) -> Part {
   }
 }
 
+// Returns the parts for one piece of a message, which may have a gap at either end.
+fn parts_of(piece: Str, follows_gap: Bool, precedes_gap: Bool) -> List<Part> {
+  claim if not follows_gap and not precedes_gap { spells(result, words.split_ignoring_case(piece)) }
+
+  chars = piece.char_list().filter(c => c is not '\'' | '’')
+  touches_before = follows_gap and chars.first() is some(first) and words.is_word_char(first)
+  touches_after = precedes_gap and chars.last() is some(last) and words.is_word_char(last)
+  found = words.split_ignoring_case(piece)
+  List.filled_by(
+    found.size,
+    at => part_for(found[at], at == 0 and touches_before, at == found.size - 1 and touches_after),
+  )
+}
+
 pub fn Pattern.new(message: Message) -> Pattern {
+  // A message with no gaps is quoted exactly by anything that has just its words.
+  claim if message.pieces is [only]
+      and words.split_ignoring_case(only) returns own
+      and own.size > 0 {
+    is_exact(own, result)
+  }
+
   var parts = List<Part>()
   for at, piece in message.pieces {
-    if at > 0 { parts.push(:gap) }
-    chars = piece.char_list().filter(c => c is not '\'' | '’')
-    touches_before = at > 0 and chars.first() is some(first) and words.is_word_char(first)
-    touches_after =
-      at < message.pieces.size - 1 and chars.last() is some(last) and words.is_word_char(last)
-    found = words.split_ignoring_case(piece)
-    for position, word in found {
-      parts.push(
-        part_for(
-          word,
-          position == 0 and touches_before,
-          position == found.size - 1 and touches_after,
-        )
-      )
+    invariant if at == 0 { parts.is_empty() }
+    invariant if at == 1 and message.pieces is [only] {
+      spells(parts, words.split_ignoring_case(only))
     }
+
+    if at > 0 { parts.push(:gap) }
+    parts += parts_of(piece, at > 0, at < message.pieces.size - 1)
   }
 
   Pattern { parts }
-}
-
-// Of two ways to line a phrase up, prefers the one with more words, and then the one that starts
-// later, which has less in its gaps.
-fn keep_better(edit best: List<Size>?, other: [Size]) {
-  if best is some(kept) and (kept.size, kept.first() else 0) >= (other.size, other.first() else 0) {
-    return
-  }
-
-  best = copy other
-}
-
-// A gap may be empty, and one word may pass through several parts, as "reopened" does in
-// "re{verb}ed".
-fn needs_no_word(part: Part, previous: Str) -> Bool {
-  match part {
-    :gap => true
-    :middle(own) => previous.contains(own)
-    :ending(own) => previous.ends_with(own)
-    :word(_) | :beginning(_) => false
-  }
-}
-
-// Lines all of the phrase up with all of the parts, or with any stretch of them, and returns the
-// positions that the parts supply.
-fn line_up(phrase: [Text], parts: [Part], any_stretch: Bool) -> List<Size>? {
-  // reached[n] is the best way for the words so far to get through the first n parts.
-  var reached = List<List<Size>?>.filled(parts.size + 1, if any_stretch { some([]) } else { none })
-  reached[0] = some([])
-  for position in 0..=phrase.size {
-    previous = phrase.get(position - 1) else ""
-    for at, part in parts {
-      if needs_no_word(part, previous) and reached[at] is some(way) {
-        keep_better(edit reached[at + 1], copy way)
-      }
-    }
-
-    word = phrase.get(position) else break
-    var next = List<List<Size>?>.filled(parts.size + 1, none)
-    for at, part in parts {
-      way = reached[at] else continue
-      match part {
-        :gap => keep_better(edit next[at], way)
-        :word(own) | :beginning(own) | :middle(own) | :ending(own) if word == own =>
-          keep_better(edit next[at + 1], way + [position])
-        :beginning(own) if word.starts_with(own) => keep_better(edit next[at + 1], way)
-        :middle(own) if word.contains(own) => keep_better(edit next[at + 1], way)
-        :ending(own) if word.ends_with(own) => keep_better(edit next[at + 1], way)
-        else => {}
-      }
-    }
-
-    reached = next
-  }
-
-  if not any_stretch { return reached[parts.size] }
-  var best: List<Size>? = none
-  for way in reached {
-    if way is some(found) { keep_better(edit best, found) }
-  }
-
-  best
 }
 
 fn Phrase.count_meaningful(self, supplied: [Size]) -> Size {
@@ -139,6 +134,11 @@ fn Phrase.is_convinced_by(self, fit: Fit) -> Bool {
 }
 
 fn Phrase.fit_as(self, pattern: Pattern, extent: Extent) -> Fit? {
+  claim if result is some(found) { found.supplied.size <= @words.size }
+  claim if extent == :same and is_exact(@words, pattern) {
+    result is some(found) and found.is_whole(@words.size)
+  }
+
   // These tests only save time, by ruling out most messages before they're lined up.
   parts = pattern.parts
   if extent == :within_message {
@@ -163,6 +163,9 @@ fn Phrase.fit_as(self, pattern: Pattern, extent: Extent) -> Fit? {
 
 // Returns how a phrase that was in quotation marks fits a message, if it does.
 pub fn Phrase.fit_quoted(self, pattern: Pattern) -> Fit? {
+  claim if result is some(found) { found.supplied.size <= @words.size }
+  claim if is_exact(@words, pattern) { result is some(found) and found.is_whole(@words.size) }
+
   @fit_as(pattern, :same)
     else @fit_as(pattern, :within_phrase)
     else @fit_as(pattern, :within_message)
