@@ -1,8 +1,9 @@
 // Finds the messages that a ticket quotes, and the functions that contain them.
 import ./codebase { Codebase }
 import ./outline { Message }
+import ./ranking { is_quoted }
 import ./reasons { Reason }
-import ./wording { Fit, Pattern, Phrase }
+import ./wording { Fit, Pattern, Phrase, is_exact }
 import ./words
 
 const points_per_word = 25
@@ -31,7 +32,7 @@ fn may_start(before: Char, c: Char, after: Char) -> Bool {
 }
 
 // `inner` has the innermost quotes in the text.
-type Quote { text: Text, inner: List<Text> }
+pub data Quote { text: Text, phrase: Phrase, inner: List<Text> }
 
 // The positions of a quote's marks.
 type Span { start: Size, end: Size }
@@ -39,7 +40,7 @@ type Span { start: Size, end: Size }
 fn Span.text_in(self, chars: [Char]) -> Text { chars[@start + 1..@end].map(c => "{c}").join("") }
 
 // Returns what's in quotation marks. A quote inside another is left as part of it.
-fn quotes_in(ticket: Str) -> List<Quote> {
+pub fn quotes_in(ticket: Str) -> List<Quote> {
   chars = ticket.char_list()
   var open = List<(Mark, Size)>(), spans = List<(Span, List<Span>)>()
   for at, c in chars {
@@ -62,14 +63,18 @@ fn quotes_in(ticket: Str) -> List<Quote> {
     }
   }
 
-  spans.map(((span, inner)) => Quote {
-    text: span.text_in(chars),
-    inner: inner.map(each => each.text_in(chars)),
+  spans.map(((span, inner)) => {
+    text = span.text_in(chars)
+    Quote { phrase: Phrase(text), text, inner: inner.map(each => each.text_in(chars)) }
   })
 }
 
 type Candidate { function: Size, message: read Message, pattern: Pattern }
 type Match { function: Size, message: Message, fit: Fit }
+
+spec fn has_match(found: [Match], function: Int) -> Bool {
+  any each in found { each.function == function }
+}
 
 fn matches(candidates: [Candidate], fit_of: fn(Pattern) -> Fit?) -> List<Match> {
   candidates.filter_map(candidate => {
@@ -88,6 +93,12 @@ fn gives_way(fit: Fit, phrase: Phrase, rivals: Set<List<Size>>) -> Bool {
 
 // Returns the matches that count as quotes, with the best first.
 fn standing(phrase: Phrase, take found: List<Match>) -> List<Match> {
+  claim if every each in old found { each.fit.supplied.size <= phrase.words.size } {
+    every each in old found {
+      if each.fit.is_whole(phrase.words.size) { has_match(result, each.function) }
+    }
+  }
+
   rivals = Set.of(found.map(each => each.fit.supplied))
   found.retain(each => not gives_way(each.fit, phrase, rivals))
   found.sort_by(each => -each.fit.supplied.size)
@@ -95,6 +106,10 @@ fn standing(phrase: Phrase, take found: List<Match>) -> List<Match> {
 }
 
 fn quoted_by(phrase: Phrase, candidates: [Candidate]) -> List<Match> {
+  claim every each in candidates {
+    if is_exact(phrase.words, each.pattern) { has_match(result, each.function) }
+  }
+
   standing(phrase, matches(candidates, pattern => phrase.fit_quoted(pattern)))
 }
 
@@ -102,10 +117,28 @@ fn pasted_in(phrase: Phrase, candidates: [Candidate]) -> List<Match> {
   standing(phrase, matches(candidates, pattern => phrase.fit_pasted(pattern)))
 }
 
+spec fn has_only_quotes(evidence: [List<Reason>]) -> Bool {
+  every reasons in evidence {
+    every reason in reasons { reason.why is :quote(_) }
+  }
+}
+
 // Gives each function one reason, from the first of its matches.
 fn credit(edit evidence: [List<Reason>], found: [Match]) {
+  claim every function, reasons in evidence {
+    is_quoted(reasons) == (is_quoted((old evidence)[function]) or has_match(found, function))
+  }
+
+  claim if has_only_quotes(old evidence) { has_only_quotes(evidence) }
+
   var credited = Set<Size>()
-  for each in found {
+  for at, each in found {
+    invariant every function in credited { has_match(found[..at], function) }
+    invariant every function, reasons in evidence {
+      is_quoted(reasons)
+        == (is_quoted((old evidence)[function]) or has_match(found[..at], function))
+    }
+
     if credited.has(each.function) { continue }
     credited.add(each.function)
     points = points_per_word * each.fit.supplied.size
@@ -127,11 +160,17 @@ fn explained_words(phrase: Phrase, found: [Match]) -> Set<Text> {
 
 // Merges the quotes that have the same words. One with a colon can fit more messages.
 fn distinct(quotes: [Quote]) -> List<Quote> {
+  claim every quote in quotes {
+    any kept in result { kept.phrase.words == quote.phrase.words }
+  }
+
   var by_words = Map<List<Text>, Quote>()
-  for quote in quotes {
-    edit kept =
-      by_words.get_or_insert(Phrase(quote.text).words, Quote { text: quote.text, inner: [] })
-    if quote.text.has(':') { kept.text = quote.text }
+  for at, quote in quotes {
+    invariant every key, each in by_words { each.phrase.words == key }
+    invariant every each in quotes[..at] { by_words.has(each.phrase.words) }
+
+    edit kept = by_words.get_or_insert(quote.phrase.words, Quote { ..quote, inner: [] })
+    if quote.text.has(':') { kept = Quote { ..quote, inner: kept.inner } }
     kept.inner += quote.inner
   }
 
@@ -139,6 +178,14 @@ fn distinct(quotes: [Quote]) -> List<Quote> {
 }
 
 fn candidates_in(codebase: Codebase) -> List<Candidate> {
+  claim every function, entry in codebase.entries {
+    every message in entry.function.body.messages {
+      any each in result {
+        each.function == function and each.pattern == Pattern(message)
+      }
+    }
+  }
+
   var candidates = List<Candidate>()
   for function, entry in codebase.entries {
     for message in entry.function.body.messages {
@@ -149,19 +196,39 @@ fn candidates_in(codebase: Codebase) -> List<Candidate> {
   candidates
 }
 
+spec fn credits_all(evidence: [List<Reason>], quotes: [Quote], candidates: [Candidate]) -> Bool {
+  every quote in quotes {
+    every each in candidates {
+      if is_exact(quote.phrase.words, each.pattern) and each.function < evidence.size {
+        is_quoted(evidence[each.function])
+      }
+    }
+  }
+}
+
 // Returns the messages of each function that the ticket quotes.
 pub fn quoted_messages(codebase: Codebase, ticket: Str) -> List<List<Reason>> {
-  claim every reasons in result {
-    every reason in reasons { reason.why is :quote(_) }
+  claim has_only_quotes(result)
+
+  // No quote and no message is passed over.
+  claim result.size == codebase.entries.size
+  claim every quote in quotes_in(ticket) {
+    every function, entry in codebase.entries {
+      every message in entry.function.body.messages {
+        if is_exact(quote.phrase.words, Pattern(message)) { is_quoted(result[function]) }
+      }
+    }
   }
 
   candidates = candidates_in(codebase)
   var evidence = List.filled(codebase.entries.size, List<Reason>()), unexplained = Set<Text>()
-  for quote in distinct(quotes_in(ticket)) {
-    phrase = Phrase(quote.text)
-    found = quoted_by(phrase, candidates)
+  quotes = distinct(quotes_in(ticket))
+  for at, quote in quotes {
+    invariant credits_all(evidence, quotes[..at], candidates)
+
+    found = quoted_by(quote.phrase, candidates)
     credit(edit evidence, found)
-    explained = explained_words(phrase, found)
+    explained = explained_words(quote.phrase, found)
     unexplained.extend(
       quote.inner.filter(text => not Phrase(text).words.all(word => explained.has(word)))
     )
@@ -175,6 +242,8 @@ pub fn quoted_messages(codebase: Codebase, ticket: Str) -> List<List<Reason>> {
 
   // A ticket may quote a customer, who quotes the message.
   for text in unexplained {
+    invariant credits_all(evidence, quotes, candidates)
+
     found = quoted_by(Phrase(text), candidates).filter(each => evidence[each.function].is_empty())
     credit(edit evidence, found)
   }

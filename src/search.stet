@@ -6,6 +6,7 @@ import ./links
 import ./quotes
 import ./ranking { Finding, Limit }
 import ./reasons { Reason, points_in }
+import ./wording { Pattern, is_exact }
 
 // Returns each function's reasons from both lists.
 fn merged(first: [List<Reason>], second: [List<Reason>]) -> List<List<Reason>> {
@@ -63,6 +64,20 @@ fn weigh(
 }
 
 pub fn search(codebase: Codebase, ticket: Str, limit: Limit) -> List<Finding> {
+  claim ranking.quotes_come_first(result)
+
+  // A function with an exactly quoted message is listed for it, unless others with quotes fill the
+  // list.
+  claim every quote in quotes.quotes_in(ticket) {
+    every function, entry in codebase.entries {
+      every message in entry.function.body.messages {
+        if is_exact(quote.phrase.words, Pattern(message)) {
+          ranking.is_not_crowded_out(function, result, limit)
+        }
+      }
+    }
+  }
+
   quoted = quotes.quoted_messages(codebase, ticket)
   shared = Index(codebase).shared_words(ticket)
   weigh(quoted, shared, calls.callers(codebase), limit)
