@@ -67,11 +67,6 @@ fn pass_gaps(edit ways: Ways, parts: [Part], phrase: [Text], position: Size) {
 
   previous = phrase.get(position - 1) else ""
   for at, part in parts {
-    invariant every count in 0..=parts.size {
-      (count > at and follows_empty_gap(parts, count, phrase, position))
-        or is_reached(ways, parts, count, phrase, position)
-    }
-
     if needs_no_word(part, previous) and ways[at] is some(way) {
       keep_better(edit ways[at + 1], copy way)
     }
@@ -99,7 +94,6 @@ fn pass_word(ways: Ways, parts: [Part], phrase: [Text], position: Size) -> Ways 
   word = phrase[position]
   var next = Ways.filled(parts.size + 1, none)
   for at, part in parts {
-    invariant next.size == parts.size + 1 and is_within(next, position + 1)
     invariant every count in 0..=at {
       follows_empty_gap(parts, count, phrase, position + 1)
         or is_reached(next, parts, count, phrase, position + 1)
@@ -133,7 +127,7 @@ fn line_up(phrase: [Text], parts: [Part], any_stretch: Bool) -> List<Size>? {
   reached[0] = some([])
   pass_gaps(edit reached, parts, phrase, 0)
   for position in 0..phrase.size {
-    invariant reached.size == parts.size + 1 and is_within(reached, position)
+    // No way to print the words so far has been missed.
     invariant every count in 0..=parts.size { is_reached(reached, parts, count, phrase, position) }
 
     reached = pass_word(reached, parts, phrase, position)

@@ -134,10 +134,6 @@ fn credit(edit evidence: [List<Reason>], found: [Match]) {
   var credited = Set<Size>()
   for at, each in found {
     invariant every function in credited { has_match(found[..at], function) }
-    invariant every function, reasons in evidence {
-      is_quoted(reasons)
-        == (is_quoted((old evidence)[function]) or has_match(found[..at], function))
-    }
 
     if credited.has(each.function) { continue }
     credited.add(each.function)

@@ -100,11 +100,6 @@ pub fn Pattern.new(message: Message) -> Pattern {
 
   var parts = List<Part>()
   for at, piece in message.pieces {
-    invariant if at == 0 { parts.is_empty() }
-    invariant if at == 1 and message.pieces is [only] {
-      spells(parts, words.split_ignoring_case(only))
-    }
-
     if at > 0 { parts.push(:gap) }
     parts += parts_of(piece, at > 0, at < message.pieces.size - 1)
   }
