@@ -37,6 +37,14 @@ test "a ticket is an argument or standard input, and the source a folder or a fi
   })
 }
 
+test "five functions are listed, unless more are asked for" with scenarios {
+  with_tool(() => {
+    for at in 0..8 { write_file("tool/part{at}.py", "def coffee(): pass") }
+    expect run_command("tool coffee").stdout.count("  score ") == 5
+    expect run_command("tool coffee -n 7").stdout.count("  score ") == 7
+  })
+}
+
 test "a quoted message comes first, with the points that put it there" with scenarios {
   with_tool(() => {
     expect run_command("tool", input: `Voiding a refund says "is offline"`).stdout == """

@@ -170,6 +170,37 @@ test "the answer is empty exactly when no word is shared" (
   expect printed.starts_with("No function matches") == not is_shared
 }
 
+// Returns fifty copies of the text, in which NUMBER counts up from 100.
+fn fifty(text: Str) -> Text {
+  List.filled_by(50, at => text.replace("NUMBER", "{100 + at}")).join("")
+}
+
+test "every shared word is found, however long the function and the ticket are" {
+  statement = each("log('NUMBER')", "pass  # NUMBER", "x_NUMBER()", "row['x_NUMBER']")
+  printed = answer("def f():\n" + fifty("  {statement}\n"), fifty("NUMBER "), 1)
+  expect printed.count("  word ") == 50
+}
+
+test "every function with the word is listed, while there's room" {
+  expect answer(fifty("def refund_NUMBER(): pass\n"), "refund", 99).count("  score ") == 50
+}
+
+test "every call is followed, however many a function makes" {
+  source = fifty("def step_NUMBER(): pass\n") + "def refund():\n" + fifty("  step_NUMBER()\n")
+  expect answer(source, "refund", 99).count("called by refund") == 50
+}
+
+test "every constant's message is found, however many a function uses" {
+  source = fifty("CODE_NUMBER = 'NUMBER'\n") + "def f():\n" + fifty("  log(CODE_NUMBER)\n")
+  expect answer(source, fifty("then it says 'NUMBER', "), 1).count("quoted message") == 50
+}
+
+test "every quote inside another finds its function" {
+  source = fifty("def step_NUMBER(): log('NUMBER')\n")
+  complaint = fifty("then it says 'NUMBER', ")
+  expect answer(source, "Ann wrote: \"{complaint}and stops\"", 99).count("quoted message") == 50
+}
+
 test "any ticket gets an answer" (ticket: Text) {
   expect answer("def pay(e): log(f'Payment \{e}s failed')", ticket, 5)
     .contains("Searched 1 function")
