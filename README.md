@@ -71,14 +71,41 @@ it's the whole quote, and has two own words or more that make up at least half o
 marks only counts if no outer quote has matched two own words. What isn't a quote still counts as words.
 
 ## What's proved, and what's tested
-Proved, whatever words, quotes and calls were found:
-- Each function listed with a quote comes before each one without, and has a higher score. A function
-  in which a quote was found is listed, unless the list is full of others with quotes.
-- Each score is the sum of its reasons, and the list is in order of score.
-- The list is empty exactly when no word and no quote was found.
+The proofs start from what Python found in each file. Finding functions, messages, constants and calls,
+splitting text into words, and all printing are only tested.
 
-Only tested: finding those words, quotes, abbreviations and calls, how many points each is worth
-(including the discount for helpers), reporting skipped files, and printing. The first rule, the sums
-and the empty answer are also tested from generated source to the printed text.
+**Quotes come first.**
+- Proved: each function listed with a quote comes before each one without, and has a higher score. A
+  function with an exactly quoted message is listed with a quote, unless the list is full of others with
+  quotes. That holds for every message of every function, and every outermost quote that was found.
+- In that proof, an exact quote is the whole message, word for word. If values are filled in, each is
+  made of whole words, and the message's own words are at least three and at least half of the quote.
+- Only tested: pairing up the quotation marks, finding a message's placeholders, the other quotes in the
+  table above, quotes inside quotes, and that a phrase which doesn't fit isn't taken for a quote.
 
-Checked at run time: the program can only read the source that you name, and can't write any file.
+**Scores add up.**
+- Proved: each score is the sum of its reasons, the list is in order of score, and a listed function has
+  all the reasons that were found for it.
+- Only tested: how many points a word or a quote is worth, and that the printed numbers add up too.
+
+**No match, no guesses.**
+- Proved: the list is empty exactly when no word and no quote was found.
+- Only tested: finding the shared words, with their endings, compounds and abbreviations.
+
+**Helpers are discounted.**
+- Proved: each link is one of the calls that were found. It's worth 30% of the other function's points for
+  words and quotes, divided by the number of callers and rounded down. A listed function has up to three.
+  It lacks one to a neighbor only if that's worth under a point, or it has three that are as strong.
+- Only tested: working out who calls whom, and so the number of callers.
+
+**What's skipped is named.**
+- Proved: each .py file that the walk of the folder lists is either searched or counted as skipped, apart
+  from hidden files and tests that weren't asked for. All that's skipped is passed on to be printed, and
+  the exit code is then not 0.
+- Only tested: which folders the walk enters, and that a linked folder, or one that it can't enter, is
+  counted as skipped.
+
+**The source is only read.**
+- Checked by the compiler: the Stet code changes no file and starts no program.
+- Checked at run time: it can only read the source that you name, and Python is kept in its sandbox.
+- Only tested: that Python parses the source without running it.
