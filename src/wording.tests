@@ -107,6 +107,11 @@ test "a pasted message needs four words, close together" {
   expect ticket.fit_pasted(pattern("The order _ is offline")) is none
 }
 
+test "a pasted message is found even if the ticket uses its last word again" {
+  ticket = "Could not reach printer HP4 today. I have to get all of this done today"
+  expect is_pasted(ticket, "Could not reach printer _ today")
+}
+
 type Token = order | late | tax | value
 
 test "any message of two words or more fits whatever it prints" (
