@@ -126,6 +126,21 @@ test "any message of two words or more fits whatever it prints" (
   expect extent(printed, message) == :same
 }
 
+// The message's words, which its user may well repeat.
+type Echo = order | was | found | was_not_found | order_and_more | more
+
+fn prose_of(echoes: [Echo]) -> Text {
+  echoes.map(echo => echo.name.replace("more", "a b c d e")).join(" ")
+}
+
+test "a pasted message is found, whatever is written before it and after it" (
+  before: List<Echo>,
+  after: List<Echo>,
+) {
+  message = each("Order _ was not found", "Order _ was _ not _ found", "_ order _ was not found _")
+  expect is_pasted("{prose_of(before)} {message.replace("_", "17")} {prose_of(after)}", message)
+}
+
 table Scrap        | text: Str {
   word             | "tax"
   capital          | "Re"
