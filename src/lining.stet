@@ -142,3 +142,21 @@ fn line_up(phrase: [Text], parts: [Part], any_stretch: Bool) -> List<Size>? {
 
   best
 }
+
+// Returns the positions that the parts supply at the last place in the phrase that `is_wanted`
+// accepts. Each place is judged as soon as it ends, since later words may stretch it.
+fn find_last(phrase: [Text], message: [Part], is_wanted: fn([Size]) -> Bool) -> List<Size>? {
+  parts = [Part.gap] + message + [Part.gap]
+  var reached = Ways.filled(parts.size + 1, none), found: List<Size>? = none
+  reached[0] = some([])
+  pass_gaps(edit reached, parts, phrase, 0)
+  for position in 0..phrase.size {
+    invariant every count in 0..=parts.size { is_reached(reached, parts, count, phrase, position) }
+
+    reached = pass_word(reached, parts, phrase, position)
+    pass_gaps(edit reached, parts, phrase, position + 1)
+    if reached[parts.size] is some(way) and is_wanted(way) { found = way }
+  }
+
+  found
+}

@@ -128,6 +128,10 @@ fn Phrase.is_convinced_by(self, fit: Fit) -> Bool {
   }
 }
 
+fn Phrase.lacks_a_word_of(self, pattern: Pattern) -> Bool {
+  pattern.parts.any(part => part is :word(own) and not @distinct.has(own))
+}
+
 fn Phrase.fit_as(self, pattern: Pattern, extent: Extent) -> Fit? {
   claim if result is some(found) { found.supplied.size <= @words.size }
   claim if extent == :same and is_exact(@words, pattern) {
@@ -142,7 +146,7 @@ fn Phrase.fit_as(self, pattern: Pattern, extent: Extent) -> Fit? {
         and @distinct.has(own)
     )
     if shared < 2 or shared * 2 <= @words.size { return none }
-  } else if parts.any(part => part is :word(own) and not @distinct.has(own)) {
+  } else if @lacks_a_word_of(pattern) {
     return none
   }
 
@@ -166,12 +170,15 @@ pub fn Phrase.fit_quoted(self, pattern: Pattern) -> Fit? {
     else @fit_as(pattern, :within_message)
 }
 
-// Returns where a whole message was pasted into a text. With no quotation marks to point it out, it
-// takes more words, and closer together.
+// With no quotation marks to point a message out, it takes more words, and closer together.
+fn Phrase.stands_out(self, supplied: [Size]) -> Bool {
+  [first, .., last] = supplied else return false
+  supplied.size >= 4 and last - first < supplied.size * 2 and @count_meaningful(supplied) >= 2
+}
+
+// Returns where a whole message was pasted into a text.
 pub fn Phrase.fit_pasted(self, pattern: Pattern) -> Fit? {
-  fit = try @fit_as(pattern, :within_phrase)
-  [first, .., last] = fit.supplied else return none
-  count = fit.supplied.size
-  is_clear = count >= 4 and @count_meaningful(fit.supplied) >= 2 and last - first < count * 2
-  if is_clear { fit } else { none }
+  if @lacks_a_word_of(pattern) { return none }
+  supplied = try find_last(@words, pattern.parts, each => @stands_out(each))
+  Fit { supplied, extent: :within_phrase }
 }
