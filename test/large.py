@@ -13,13 +13,14 @@ for module in range(100):
             file.write(f"""
 def step_{step}(inv):
     # Checks the invoice and its totals.
-    log(f"Invoice {{inv}} failed check {module * 100 + step} of the totals")
+    log(f"Invoice {{inv}} failed check {module * 100 + step} of the totals", "error")
     return step_{(step + 1) % 100}(inv)
 """)
 
 
 def listed(ticket):
-    run = subprocess.run([os.environ["PROGRAM"], "tool"], input=ticket, stdout=subprocess.PIPE, text=True, check=True)
+    command = [os.environ["PROGRAM"], "tool"]
+    run = subprocess.run(command, input=ticket, stdout=subprocess.PIPE, text=True, check=True, timeout=60)
     assert run.stdout.endswith("Searched 10,001 functions in 101 files.\n"), run.stdout
     return [line.split("  score")[0] for line in run.stdout.splitlines() if line[:1].isdigit()]
 
@@ -28,4 +29,9 @@ assert listed("The audit trail is empty") == ["1. log (common.py:1)"]
 
 pasted_log = "".join(f"12:00:{line % 60} worker {line} saw invoice 'A{line}'\n" for line in range(2000))
 found = listed(pasted_log + 'and then "Invoice A-7 failed check 4200 of the totals"')
+assert found[0] == "1. step_0 (part42.py:3)", found
+
+# Every function has the string "error", and so does every line of this log.
+noisy_log = "".join(f"12:00:{line % 60} error in worker A{line % 50}\n" for line in range(30_000))
+found = listed(noisy_log + "Invoice A-7 failed check 4200 of the totals")
 assert found[0] == "1. step_0 (part42.py:3)", found
