@@ -31,7 +31,9 @@ pasted_log = "".join(f"12:00:{line % 60} worker {line} saw invoice 'A{line}'\n" 
 found = listed(pasted_log + 'and then "Invoice A-7 failed check 4200 of the totals"')
 assert found[0] == "1. step_0 (part42.py:3)", found
 
-# Every function has the string "error", and so does every line of this log.
+# Every function has the string "error", and so does every line of this log, however it's marked.
 noisy_log = "".join(f"12:00:{line % 60} error in worker A{line % 50}\n" for line in range(30_000))
-found = listed(noisy_log + "Invoice A-7 failed check 4200 of the totals")
-assert found[0] == "1. step_0 (part42.py:3)", found
+noisy_log += "Invoice A-7 failed check 4200 of the totals"
+for ticket in [noisy_log, f"```\n{noisy_log}\n```", f'Ann wrote: "see `{noisy_log}` above"']:
+    found = listed(ticket)
+    assert found[0] == "1. step_0 (part42.py:3)", found
