@@ -132,6 +132,7 @@ fn line_up(phrase: [Text], parts: [Part], any_stretch: Bool) -> List<Size>? {
 
     reached = pass_word(reached, parts, phrase, position)
     pass_gaps(edit reached, parts, phrase, position + 1)
+    if reached.all(way => way is none) { return none }
   }
 
   if not any_stretch { return reached[parts.size] }

@@ -128,6 +128,8 @@ fn Phrase.is_convinced_by(self, fit: Fit) -> Bool {
   }
 }
 
+fn Pattern.word_count(self) -> Size { @parts.count(part => part is not :gap) }
+
 fn Phrase.lacks_a_word_of(self, pattern: Pattern) -> Bool {
   pattern.parts.any(part => part is :word(own) and not @distinct.has(own))
 }
@@ -146,7 +148,7 @@ fn Phrase.fit_as(self, pattern: Pattern, extent: Extent) -> Fit? {
         and @distinct.has(own)
     )
     if shared < 2 or shared * 2 <= @words.size { return none }
-  } else if @lacks_a_word_of(pattern) {
+  } else if @lacks_a_word_of(pattern) or (extent == :within_phrase and pattern.word_count() < 2) {
     return none
   }
 
@@ -170,15 +172,18 @@ pub fn Phrase.fit_quoted(self, pattern: Pattern) -> Fit? {
     else @fit_as(pattern, :within_message)
 }
 
+const min_pasted_words = 4
+
 // With no quotation marks to point a message out, it takes more words, and closer together.
 fn Phrase.stands_out(self, supplied: [Size]) -> Bool {
   [first, .., last] = supplied else return false
-  supplied.size >= 4 and last - first < supplied.size * 2 and @count_meaningful(supplied) >= 2
+  count = supplied.size
+  count >= min_pasted_words and last - first < count * 2 and @count_meaningful(supplied) >= 2
 }
 
 // Returns where a whole message was pasted into a text.
 pub fn Phrase.fit_pasted(self, pattern: Pattern) -> Fit? {
-  if @lacks_a_word_of(pattern) { return none }
+  if pattern.word_count() < min_pasted_words or @lacks_a_word_of(pattern) { return none }
   supplied = try find_last(@words, pattern.parts, each => @stands_out(each))
   Fit { supplied, extent: :within_phrase }
 }
