@@ -87,6 +87,10 @@ test "quoting a message twice counts once" {
   expect points(`"The card was declined" and again "the card was declined!"`) == [0, 100, 0, 0]
 }
 
+test "a message counts once, even if it's quoted with different values" {
+  expect points(`"Payment failed: code 7", then "Payment failed: code 8"`) == [50, 0, 0, 0]
+}
+
 test "a quoted value doesn't hide the pasted message that it's in" {
   codebase = one_file("def a(name): log(f'The field \{name!r} is required')\ndef b(): ask('email')")
   found = quoted_messages(codebase, "ValueError: The field 'email' is required")
