@@ -91,6 +91,22 @@ test "a message counts once, even if it's quoted with different values" {
   expect points(`"Payment failed: code 7", then "Payment failed: code 8"`) == [50, 0, 0, 0]
 }
 
+table Retelling | text: Str                                     | points: Int {
+  whole         | "Order VALUE failed to ship on time"          | 150
+  prefixed      | "Error VALUE: order 1 failed to ship on time" | 150
+  beginning     | "Order VALUE failed to ship"                  | 100
+  ending        | "ship on time"                                | 75
+}
+
+test "a message is worth its fullest quote, however often it's quoted" (retold: List<Retelling>) {
+  var ticket = ""
+  for at, each in retold { ticket += "\"{each.text.replace("VALUE", "{at}")}\", " }
+  found =
+    quoted_messages(one_file("def f(x): log(f'Order \{x} failed to ship on time')"), ticket)[0]
+  expect found.size <= 1
+  expect total(found) == (retold.map(each => each.points).max() else 0)
+}
+
 test "a quoted value doesn't hide the pasted message that it's in" {
   codebase = one_file("def a(name): log(f'The field \{name!r} is required')\ndef b(): ask('email')")
   found = quoted_messages(codebase, "ValueError: The field 'email' is required")
