@@ -123,6 +123,21 @@ spec fn has_only_quotes(evidence: [List<Reason>]) -> Bool {
   }
 }
 
+// A message is one reason however often it's quoted, and is worth its fullest quote.
+fn add_quote(edit reasons: List<Reason>, found: Match) {
+  claim is_quoted(reasons)
+  claim if every reason in old reasons { reason.why is :quote(_) } {
+    every reason in reasons { reason.why is :quote(_) }
+  }
+
+  reason = Reason { points: points_per_word * found.fit.supplied.size, why: :quote(found.message) }
+  if reasons.find_where(each => each.why == reason.why) is some(at) {
+    if reasons[at].points < reason.points { reasons[at] = reason }
+  } else {
+    reasons.push(reason)
+  }
+}
+
 // Gives each function one reason, from the first of its matches.
 fn credit(edit evidence: [List<Reason>], found: [Match]) {
   claim every function, reasons in evidence {
@@ -137,8 +152,7 @@ fn credit(edit evidence: [List<Reason>], found: [Match]) {
 
     if credited.has(each.function) { continue }
     credited.add(each.function)
-    points = points_per_word * each.fit.supplied.size
-    evidence[each.function].push(Reason { points, why: :quote(each.message) })
+    add_quote(edit evidence[each.function], each)
   }
 }
 
