@@ -42,3 +42,21 @@ test "a function contains the messages of the constants that it uses" {
   )
   expect messages_of(expression).map(message => message.text()).join("; ") == expected
 }
+
+// Returns the messages of the last function in the first file.
+fn messages_in(files: [(Str, Str)]) -> Text {
+  last = codebase_of(files).entries.last_where(entry => entry.file == 0) else panic("it has none")
+  last.function.body.messages.map(message => message.text()).join("; ")
+}
+
+test "a function has the entry that it reads, and not the others" {
+  settings = `SETTINGS = {"timeout": 30, "get": "Cannot fetch", "post": "Cannot save"}` + "\n"
+  expect messages_in([("app.py", settings + "def wait(): sleep(SETTINGS['timeout'])")]) == ""
+  expect messages_in([("app.py", settings + "def fail(verb): log(SETTINGS.get(verb))")])
+    == "Cannot fetch; Cannot save"
+}
+
+test "a function has an entry that was added to the dict later" {
+  source = "ERRORS = \{}\nERRORS['late'] = 'Order is late'\ndef f(): log(ERRORS['late'])"
+  expect messages_in([("app.py", source)]) == "Order is late"
+}
