@@ -60,3 +60,72 @@ test "a function has an entry that was added to the dict later" {
   source = "ERRORS = \{}\nERRORS['late'] = 'Order is late'\ndef f(): log(ERRORS['late'])"
   expect messages_in([("app.py", source)]) == "Order is late"
 }
+
+// A dict's keys, some of which are also the names of its methods.
+table Key | code: Str {
+  late    | `"late"`
+  get     | `"get"`
+  items   | `"items"`
+  number  | "404"
+  named   | "Code.LOST"
+}
+
+// How an entry gets into the dict. Those that are `initial` are in its first value.
+table Entering | code: Str {
+  initial      | ""
+  assigned     | "TABLE[KEY] = VALUE"
+  updated      | "TABLE.update(\{KEY: VALUE})"
+  merged       | "TABLE |= \{KEY: VALUE}"
+}
+
+table Reading | code: Str                  | is_of_all: Bool {
+  indexed     | "log(TABLE[KEY])"          | false
+  got         | "log(TABLE.get(KEY))"      | false
+  formatted   | "TABLE[KEY].format(other)" | false
+  any_indexed | "log(TABLE[other])"        | true
+  any_got     | "log(TABLE.get(other))"    | true
+  looped      | "log(*TABLE.items())"      | true
+}
+
+data Row { key: Key, entering: Entering, is_message: Bool }
+
+test "a function has just the messages that it can read from a dict" (
+  first: Row,
+  others: List<Row>,
+  reading: Reading,
+) {
+  var initial = "", statements = "", expected = List<Text>()
+  for at, row in [first] + others {
+    value = if row.is_message { "'Text {at}'" } else { "{at}" }
+    if row.entering == :initial { initial += "{row.key.code}: {value}, " }
+    statements += row.entering.code.replace("KEY", row.key.code).replace("VALUE", value) + "\n"
+    if row.is_message and (reading.is_of_all or row.key == first.key) { expected.push("Text {at}") }
+  }
+
+  function = "def f(other): " + reading.code.replace("KEY", first.key.code)
+  value = each("\{ROWS}", "dict(\{ROWS})").replace("ROWS", initial)
+  found = messages_in([("app.py", "TABLE = {value}\n{statements}{function}")])
+  expect found.split_text("; ").filter(text => not text.is_empty()).sorted().join("; ")
+    == expected.sorted().join("; ")
+}
+
+test "a named part of any constant has its own messages, and storing one doesn't read any" {
+  source = """
+    class Declined(Exception):
+        code = 402
+        detail = "Card declined"
+    STATE = dict(count=0, late="Order is late", lost="Order is lost")
+    TIPS = ["Use the menu"]
+    TIPS.append("Use the dock")
+    def f():
+    """
+  (statement, expected) = each(
+    ("return Declined.code", ""),
+    ("return Declined.detail", "Card declined"),
+    ("return STATE['lost']", "Order is lost"),
+    ("STATE['count'] += 1", ""),
+    ("del STATE['late']", ""),
+    ("return TIPS[1]", "Use the menu; Use the dock"),
+  )
+  expect messages_in([("app.py", "{source} {statement}")]) == expected
+}
