@@ -44,9 +44,11 @@ Quotes
 - A message counts once for a function, at its fullest quote, however often the ticket repeats it.
 - Of nested quotes, the outer one counts. So does an innermost one, for a function with no other quote,
   unless its words are all in or next to a message that the outer one matched, and so may be a value.
-- A message in a constant belongs to each function that uses the constant. If a dict's key isn't
-  written out, the function has all of its messages. A constant that's assigned twice has both values.
-  One that's built from other constants has only its own text, and not theirs.
+- A message in a constant belongs to each function that uses the constant. A constant that's assigned
+  twice has both values, and has what's added to it outside any function. One that's built from other
+  constants has only its own text, and not theirs.
+- A function that reads a dict by a literal key, or by one in capitals such as `Code.LATE`, has just that
+  entry. With any other key, and with a list, it has all of the messages.
 - Placeholders are those of f-strings, `%` and `str.format`, and the values in a `+` or a `print`. A
   terminal's colors are ignored. Other markup, such as HTML or a Template's `$name`, counts as words.
 - A docstring isn't a message, and nor is a key such as the one in `row["total"]`.

@@ -71,29 +71,41 @@ class Reader:
         return [child for child in ast.iter_child_nodes(node) if child not in keys]
 
     def constants(self):
-        pending = []
+        pending, constants = [], []
         for scope in [self.module, *self.classes]:
             pending += [(scope.path + [name], values) for name, values in scope.assignments.items()]
             if is_exception(scope.node):
-                pending.append((scope.path, [value for values in scope.assignments.values() for value in values]))
+                values = [value for values in scope.assignments.values() for value in values]
+                if messages := self.messages_in(values):
+                    constants.append(Constant(".".join(scope.path), messages))
 
-        constants = []
         for path, values in pending:  # The entries of a dict join the end of the list.
-            nodes = (node for value in values for node in ast.walk(value))
-            if messages := [self.messages[node] for node in nodes if node in self.messages]:
+            messages = self.messages_in(values)
+            if messages or len(path) > 1:
                 constants.append(Constant(".".join(path), messages))
+            if messages:
                 pending += [(path + [key], inner) for key, inner in entries_in(values).items()]
         return constants
+
+    def messages_in(self, values):
+        nodes = (node for value in values for node in ast.walk(value))
+        return [self.messages[node] for node in nodes if node in self.messages]
 
 
 def entries_in(nodes):
     """Returns the values that each key has, in those of the nodes that are dicts."""
     entries = {}
     for node in nodes:
-        if isinstance(node, ast.Dict):
-            for key, value in zip(map(key_name, node.keys), node.values):
-                if key is not None:
-                    entries.setdefault(key, []).append(value)
+        match node:
+            case ast.Dict():
+                pairs = [(key_name(key), [value]) for key, value in zip(node.keys, node.values)]
+            case ast.Call(func=ast.Name(id="dict")):
+                pairs = [*entries_in(node.args).items(), *((each.arg, [each.value]) for each in node.keywords)]
+            case _:
+                pairs = []
+        for key, values in pairs:
+            if key is not None:
+                entries.setdefault(key, []).extend(values)
     return entries
 
 

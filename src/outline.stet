@@ -40,7 +40,8 @@ pub data Function {
 }
 
 // A variable of a module or a class that holds messages. Each entry of a dict is also one, with a
-// name such as ERRORS.late, and so is an exception class that has any.
+// name such as ERRORS.late, and so is an exception class that has any. A part with no messages is
+// still listed, so that reading it isn't taken for reading the whole.
 pub data Constant { name: Text, messages: List<Message> }
 
 pub data Outline {

@@ -9,6 +9,7 @@ from stet import Body, Function, Target, Use
 from .strings import encodable
 
 FUNCTIONS = (ast.FunctionDef, ast.AsyncFunctionDef)
+DICT_METHODS = set(dir(dict))
 
 # A call such as x.append() is far likelier to be on one of these than on a class of the tool's.
 BUILT_IN_MEMBERS = {
@@ -32,6 +33,7 @@ class Scope:
         self.assignments = {}
         self.reads = []
         self.inside_reads = set()
+        self.dict_methods = set()
 
     def as_function(self):
         is_method = isinstance(self.parent.node, ast.ClassDef)
@@ -51,13 +53,15 @@ class Scope:
         match node:
             case ast.Call(func=callee):
                 self.callees.append(callee)
-                if (lookup := as_lookup(node)) is not None:
-                    self.note_read(node, node.func, lookup[0])
+                if isinstance(callee, ast.Attribute):
+                    self.note_method_call(node, callee.value, callee.attr)
             case ast.Name(ctx=ast.Load()):
                 self.note_read(node)
-            case ast.Attribute(ctx=ast.Load()) | ast.Subscript(ctx=ast.Load()):
+            case ast.Attribute() | ast.Subscript() if node not in self.dict_methods:
                 if (lookup := as_lookup(node)) is not None:
-                    self.note_read(node, lookup[0])
+                    self.inside_reads.add(lookup[0])
+                    if isinstance(node.ctx, ast.Load):
+                        self.note_read(node)
             case ast.Name(id=name, ctx=ast.Store()) | ast.arg(arg=name):
                 (self.variables if isinstance(self.node, FUNCTIONS) else self.defined).add(name)
             case ast.Assign():
@@ -77,20 +81,30 @@ class Scope:
                     else:
                         self.imports[alias.asname or alias.name] = prefix + alias.name
 
+    def note_method_call(self, call, container, method):
+        if method in DICT_METHODS:  # ERRORS.items() doesn't read an entry that's named "items".
+            self.dict_methods.add(call.func)
+        if as_lookup(call) is not None:
+            self.inside_reads.add(container)
+            self.note_read(call)
+        elif method in ("update", "append", "extend"):
+            self.note_assignment(container, ast.Call(ast.Name("dict"), call.args, call.keywords))
+
     def note_assignment(self, target, value):
         """Keeps each value that a constant is given, since an `if` may choose between them."""
         match target, value:
             case ast.Name(id=name), _ if not isinstance(self.node, FUNCTIONS):
                 self.assignments.setdefault(name, []).append(value)
+            case ast.Subscript(value=container, slice=key), _:
+                self.note_assignment(container, ast.Dict([key], [value]))
             case ast.Tuple(elts=targets), ast.Tuple(elts=values) if len(targets) == len(values):
                 for pair in zip(targets, values):
                     self.note_assignment(*pair)
 
-    def note_read(self, node, *inner):
+    def note_read(self, node):
         """Notes a.b.c, but not the a.b in it, which the walk comes to later."""
         if node not in self.inside_reads:
             self.reads.append(node)
-        self.inside_reads.update(inner)
 
     def constant_targets(self, names):
         """In ERRORS.late.format, the constant is the longest beginning that's defined."""
@@ -139,8 +153,12 @@ def uses(nodes, names_of, targets_of):
 
 
 def key_name(node):
-    if isinstance(node, ast.Constant) and isinstance(node.value, (str, int)):
-        return encodable(str(node.value)).replace(".", " ")
+    """Returns a key that's written out, as a literal or as a name in capitals, or else None."""
+    match node:
+        case ast.Constant(value=str() | int() as value):
+            return encodable(str(value)).replace(".", " ")
+        case ast.Name(id=name) | ast.Attribute(attr=name) if name.isupper():
+            return name
 
 
 def as_lookup(node):
