@@ -129,3 +129,11 @@ test "a named part of any constant has its own messages, and storing one doesn't
   )
   expect messages_in([("app.py", "{source} {statement}")]) == expected
 }
+
+test "a constant is found as a method's default, and as the fallback for an import" {
+  source = each(
+    "class Form:\n  LATE = 'Order is late'\n  def f(self, text=LATE): log(text)",
+    "try: from local import LATE\nexcept ImportError: LATE = 'Order is late'\ndef f(): log(LATE)",
+  )
+  expect messages_in([("app.py", source)]) == "Order is late"
+}
