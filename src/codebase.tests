@@ -137,3 +137,35 @@ test "a constant is found as a method's default, and as the fallback for an impo
   )
   expect messages_in([("app.py", source)]) == "Order is late"
 }
+
+// A method that mentions `text`, and whose `text` Python would give it.
+table Mention  | parameters: Str | statement: Str                        | sees: Str {
+  plain        | ""              | "log(text)"                           | "Module"
+  attribute    | ""              | "log(self.text)"                      | "Class"
+  as_default   | "shown=text"    | "pass"                                | "Class"
+  own_default  | "*, text=text"  | "log(text)"                           | "Class"
+  parameter    | "text"          | "log(text)"                           | ""
+  local        | ""              | "text = 1; log(text)"                 | ""
+  declared     | ""              | "global text; log(text); text = None" | "Module"
+  in_lambda    | ""              | "log(lambda: text)"                   | "Module"
+  lambda_value | ""              | "log(lambda text=text: 1)"            | "Module"
+  in_loop      | ""              | "log([text for x in self])"           | "Module"
+  loop_source  | ""              | "log(\{text for text in text})"       | "Module"
+  in_class     | ""              | "class Inner: label = text"           | "Module"
+}
+
+// A statement with a `text` of its own, which hides nothing from the rest of the method.
+table Bystander | statement: Str {
+  in_lambda     | "sorted(self, key=lambda text: text)"
+  in_list       | "[text for text in self]"
+  in_dict       | "\{text: 1 for _, text in self}"
+  in_generator  | "any(text for row in self for text in row)"
+}
+
+test "a name means what it does in Python" (mention: Mention, bystanders: List<Bystander>) {
+  definition = each("text = 'Module'", "try: from local import text\nexcept: text = 'Module'")
+  statements = bystanders.map(it => it.statement) + [mention.statement]
+  source = "{definition}\nclass Form:\n  text = 'Class'\n  def f(self, {mention.parameters}):\n"
+    + statements.map(statement => "    {statement}\n").join("")
+  expect messages_in([("app.py", source)]) == mention.sees
+}
