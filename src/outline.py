@@ -6,7 +6,7 @@ import warnings
 from importlib.util import decode_source
 
 from reading.comments import read_docstring, share_out_comments
-from reading.scopes import FUNCTIONS, Scope, dotted, key_name
+from reading.scopes import DEFINITIONS, FUNCTIONS, SCOPES, Scope, dotted, header_of, key_name
 from reading.strings import encodable, keys_in, message_parts, message_pieces
 from stet import Constant, Message, Name, Outline, Unparsable
 
@@ -41,19 +41,30 @@ class Reader:
         self.functions = []
         self.classes = []
         self.messages = {}
+        self.headers = {}
         pending = [(child, self.module) for child in reversed(read_docstring(self.module))]
         while pending:
             node, scope = pending.pop()
-            if isinstance(node, (*FUNCTIONS, ast.ClassDef)):
-                scope.defined.add(node.name)
+            scope = self.headers.pop(node, scope)
+            if isinstance(node, SCOPES):
                 scope = Scope(node, scope)
-                scope.callees += node.decorator_list
-                children = read_docstring(scope)
-                (self.functions if isinstance(node, FUNCTIONS) else self.classes).append(scope)
+                children = self.enter(node, scope)
             else:
                 scope.note(node)
                 children = self.read(node, scope)
             pending.extend((child, scope) for child in reversed(children))
+
+    def enter(self, node, scope):
+        """Notes a new scope, and returns the nodes in it."""
+        header = scope.header()
+        self.headers.update(dict.fromkeys(header_of(node), header))
+        if not isinstance(node, DEFINITIONS):
+            return list(ast.iter_child_nodes(node))
+
+        scope.parent.defined.add(node.name)
+        scope.mentions.callees += [(decorator, header) for decorator in node.decorator_list]
+        (self.functions if isinstance(node, FUNCTIONS) else self.classes).append(scope)
+        return read_docstring(scope)
 
     def read(self, node, scope):
         """Notes what one node says, and returns the nodes in it that are still to be read."""

@@ -1,5 +1,6 @@
 """Follows the names that a function uses, as far as one file can tell."""
 import ast
+import copy
 import io
 import re
 import sys
@@ -9,6 +10,9 @@ from stet import Body, Function, Target, Use
 from .strings import encodable
 
 FUNCTIONS = (ast.FunctionDef, ast.AsyncFunctionDef)
+DEFINITIONS = (*FUNCTIONS, ast.ClassDef)
+SCOPES = (*DEFINITIONS, ast.Lambda, ast.ListComp, ast.SetComp, ast.DictComp, ast.GeneratorExp)
+
 DICT_METHODS = set(dir(dict))
 
 # A call such as x.append() is far likelier to be on one of these than on a class of the tool's.
@@ -17,28 +21,47 @@ BUILT_IN_MEMBERS = {
 }
 
 
-class Scope:
-    """A module, a class or a function. What's written in a class counts for the scope around it."""
+class Mentions:
+    """What one function calls and reads, each with the scope that its name is looked up in."""
 
-    def __init__(self, node, parent=None):
-        self.node = node
-        self.parent = parent
-        self.path = parent.path + [node.name] if parent else []
-        self.body = parent.body if isinstance(node, ast.ClassDef) else Body([], [], [])
-        self.defined = set()
-        self.variables = set()
-        self.imports = {}
-        self.star_imports = []
+    def __init__(self):
         self.callees = []
-        self.assignments = {}
         self.reads = []
         self.inside_reads = set()
         self.dict_methods = set()
 
+
+class Scope:
+    """Where names are bound. What's written in any but a function counts for the scope around it."""
+
+    def __init__(self, node, parent=None):
+        self.node = node
+        self.parent = parent
+        self.path = parent.path if parent else []
+        if isinstance(node, DEFINITIONS):
+            self.path = self.path + [node.name]
+        if parent is None or isinstance(node, FUNCTIONS):
+            self.body, self.mentions = Body([], [], []), Mentions()
+        else:
+            self.body, self.mentions = parent.body, parent.mentions
+        self.has_constants = isinstance(node, (ast.Module, ast.ClassDef))
+        self.defined = set()
+        self.variables = set()
+        self.globals = set()
+        self.imports = {}
+        self.star_imports = []
+        self.assignments = {}
+
+    def header(self):
+        """Returns the scope of a default or a decorator, which counts for this one but is outside it."""
+        header = copy.copy(self.parent)
+        header.body, header.mentions = self.body, self.mentions
+        return header
+
     def as_function(self):
         is_method = isinstance(self.parent.node, ast.ClassDef)
-        calls = uses(self.callees, dotted, self.targets)
-        reads = uses(self.reads, dotted_with_keys, self.constant_targets)
+        calls = uses(self.mentions.callees, dotted, Scope.targets)
+        reads = uses(self.mentions.reads, dotted_with_keys, Scope.constant_targets)
         node = self.node
         return Function(node.name, self.path[:-1], node.lineno, is_method, self.body, calls, reads)
 
@@ -52,18 +75,20 @@ class Scope:
         """Notes a name that the node binds or reads, or what it calls."""
         match node:
             case ast.Call(func=callee):
-                self.callees.append(callee)
+                self.mentions.callees.append((callee, self))
                 if isinstance(callee, ast.Attribute):
                     self.note_method_call(node, callee.value, callee.attr)
             case ast.Name(ctx=ast.Load()):
                 self.note_read(node)
-            case ast.Attribute() | ast.Subscript() if node not in self.dict_methods:
+            case ast.Attribute() | ast.Subscript() if node not in self.mentions.dict_methods:
                 if (lookup := as_lookup(node)) is not None:
-                    self.inside_reads.add(lookup[0])
+                    self.mentions.inside_reads.add(lookup[0])
                     if isinstance(node.ctx, ast.Load):
                         self.note_read(node)
             case ast.Name(id=name, ctx=ast.Store()) | ast.arg(arg=name):
-                (self.variables if isinstance(self.node, FUNCTIONS) else self.defined).add(name)
+                (self.defined if self.has_constants else self.variables).add(name)
+            case ast.Global():
+                self.globals.update(node.names)
             case ast.Assign():
                 for target in node.targets:
                     self.note_assignment(target, node.value)
@@ -83,9 +108,9 @@ class Scope:
 
     def note_method_call(self, call, container, method):
         if method in DICT_METHODS:  # ERRORS.items() doesn't read an entry that's named "items".
-            self.dict_methods.add(call.func)
+            self.mentions.dict_methods.add(call.func)
         if as_lookup(call) is not None:
-            self.inside_reads.add(container)
+            self.mentions.inside_reads.add(container)
             self.note_read(call)
         elif method in ("update", "append", "extend"):
             self.note_assignment(container, ast.Call(ast.Name("dict"), call.args, call.keywords))
@@ -93,7 +118,7 @@ class Scope:
     def note_assignment(self, target, value):
         """Keeps each value that a constant is given, since an `if` may choose between them."""
         match target, value:
-            case ast.Name(id=name), _ if not isinstance(self.node, FUNCTIONS):
+            case ast.Name(id=name), _ if self.has_constants:
                 self.assignments.setdefault(name, []).append(value)
             case ast.Subscript(value=container, slice=key), _:
                 self.note_assignment(container, ast.Dict([key], [value]))
@@ -103,8 +128,8 @@ class Scope:
 
     def note_read(self, node):
         """Notes a.b.c, but not the a.b in it, which the walk comes to later."""
-        if node not in self.inside_reads:
-            self.reads.append(node)
+        if node not in self.mentions.inside_reads:
+            self.mentions.reads.append((node, self))
 
     def constant_targets(self, names):
         """In ERRORS.late.format, the constant is the longest beginning that's defined."""
@@ -130,26 +155,42 @@ class Scope:
         for scope in self.outwards():
             if scope is not self and isinstance(scope.node, ast.ClassDef):
                 continue
-            if head in scope.imports:
+            own = [Target.own(".".join([*scope.path, *names]))] if head in scope.defined else []
+            if head in scope.imports:  # If it's defined here too, that's for when the import fails.
                 full_name = ".".join([scope.imports[head], *rest])
                 package, *below = full_name.split(".")
                 is_object = len(below) > 1 and package not in sys.stdlib_module_names
-                return [Target.imported(full_name), *(members if is_object else [])]
-            if head in scope.defined:
-                return [Target.own(".".join([*scope.path, *names])), *members]
-            if head in scope.variables:
+                return [Target.imported(full_name), *own, *(members if is_object else [])]
+            if own:
+                return own + members
+            if head in scope.variables and head not in scope.globals:
                 return members
         stars = scope.star_imports if head.isidentifier() else []
         return [Target.imported(prefix + ".".join(names)) for prefix in stars] + members
 
 
-def uses(nodes, names_of, targets_of):
+def header_of(node):
+    """Returns the parts of a scope's node that Python works out before it enters the scope."""
+    match node:
+        case ast.ClassDef():
+            return [*node.decorator_list, *node.bases, *node.keywords]
+        case ast.FunctionDef() | ast.AsyncFunctionDef() | ast.Lambda():
+            defaults = filter(None, [*node.args.defaults, *node.args.kw_defaults])
+            return [*getattr(node, "decorator_list", []), *defaults]
+        case _:
+            return [node.generators[0].iter]
+
+
+def uses(mentioned, names_of, targets_of):
     """Returns the first use of each name. Call it after the walk, when every name is bound."""
     first_lines = {}
-    for node in nodes:
-        first_lines.setdefault(tuple(names_of(node)), node.lineno)
-    found = (Use(targets_of(names), line) for names, line in first_lines.items())
-    return [use for use in found if use.targets]
+    for node, scope in mentioned:
+        first_lines.setdefault((scope, tuple(names_of(node))), node.lineno)
+    found = {}
+    for (scope, names), line in first_lines.items():
+        if targets := targets_of(scope, names):
+            found.setdefault(repr(targets), Use(targets, line))
+    return list(found.values())
 
 
 def key_name(node):
