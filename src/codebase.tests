@@ -169,3 +169,21 @@ test "a name means what it does in Python" (mention: Mention, bystanders: List<B
     + statements.map(statement => "    {statement}\n").join("")
   expect messages_in([("app.py", source)]) == mention.sees
 }
+
+test "a constant is found through a module that passes it on, or a grandparent class" {
+  late = "LATE = 'Order is late'"
+  app = ("app.py", "from common import LATE\ndef f(): log(LATE)")
+  expect messages_in([app, ("common.py", "from texts import *"), ("texts.py", late)])
+    == "Order is late"
+  classes = "class A: {late}\nclass B(A): pass\nclass C(B):\n  def f(self): log(self.LATE)"
+  expect messages_in([("app.py", classes)]) == "Order is late"
+}
+
+test "a constant isn't taken from another package's module of the same name" {
+  found = messages_in([
+    ("shop/app.py", "from .texts import LATE\ndef f(): log(LATE)"),
+    ("shop/texts.py", "LATE = load()"),
+    ("stock/texts.py", "LATE = 'Delivery is late'"),
+  ])
+  expect found == ""
+}

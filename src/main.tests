@@ -96,6 +96,15 @@ test "a quote's points cross a call, but its lead doesn't" with scenarios {
   })
 }
 
+test "a package that's the source may import from itself by its name" with scenarios {
+  with_tool(() => {
+    write_file("tool/__init__.py", "NO = 'Not now'")
+    write_file("tool/card.py", "from tool import NO\ndef charge(): log(NO)")
+    source = each("tool", "tool/", "./tool")
+    expect run_command(source, input: `It says "not now"`).stdout.starts_with("1. charge ")
+  })
+}
+
 test "an abbreviation is matched, with the comment that it was learned from" with scenarios {
   with_tool(() => {
     write_file("tool/limits.py", "MAX_QTY = 9  # the largest quantity")
