@@ -1,3 +1,4 @@
+import ./calls
 import ./samples { codebase_of }
 
 const texts = """
@@ -186,4 +187,51 @@ test "a constant isn't taken from another package's module of the same name" {
     ("stock/texts.py", "LATE = 'Delivery is late'"),
   ])
   expect found == ""
+}
+
+// How a module passes on the class that the one before it has under the name FROM.
+table Relay | code: Str                                   | passes_as: Str {
+  absolute  | "from shop.BEFORE import FROM"              | "FROM"
+  relative  | "from .BEFORE import FROM"                  | "FROM"
+  renamed   | "from .BEFORE import FROM as new"           | "new"
+  starred   | "from os import *\nfrom .BEFORE import *"   | "FROM"
+  guarded   | "try: from .BEFORE import FROM\nexcept: FROM = None" | "FROM"
+  circular  | "from .BEFORE import *\nfrom .app import *" | "FROM"
+  derived   | "from . import BEFORE\nclass Sub(Mixin, BEFORE.FROM): pass" | "Sub"
+}
+
+type Relays = List<Relay> where it.size <= 5
+
+test "a constant and a call reach their definition, however many steps away it is" (
+  relays: Relays,
+) {
+  var files = List<(Text, Text)>(), name = "Base"
+  for (package, text) in [("shop", "Order is late"), ("stock", "Delivery is late")] {
+    files.push(("{package}/step0.py", "class Base:\n  LATE = '{text}'\n  def check(self): pass"))
+  }
+
+  for at, relay in relays {
+    code = relay.code.replace("BEFORE", "step{at}").replace("FROM", name)
+    name = relay.passes_as.replace("FROM", name)
+    files.push(("shop/step{at + 1}.py", code))
+    files.push(("stock/step{at + 1}.py", "class {name}:\n  LATE = 'No'\n  def check(self): pass"))
+  }
+
+  user =
+    each("def f(): NAME.check(NAME.LATE)", "class A(NAME):\n def f(self): self.check(self.LATE)")
+  app = "from .step{relays.size} import {name}\n{user.replace("NAME", name)}"
+  files.insert(0, ("shop/app.py", app))
+  codebase = codebase_of(files.map(((path, source)) => (path[..], source[..])))
+  expect codebase.entries[0].function.body.messages.map(it => it.text()) == ["Order is late"]
+  expect calls.callers(codebase).find([0]) == 1
+}
+
+test "names that are defined by each other lead nowhere" {
+  source = each(
+    "class A(B): pass\nclass B(A): pass",
+    "class A(A.first, A.second): pass",
+    "from app.A.inner import A",
+    "from app import *",
+  )
+  expect messages_in([("app.py", "{source}\ndef f(): log(A.LATE)")]) == ""
 }
