@@ -53,6 +53,10 @@ Quotes
   terminal's colors are ignored. Other markup, such as HTML or a Template's `$name`, counts as words.
 - A docstring isn't a message, and nor is a key such as the one in `row["total"]`.
 
-Calls
+Calls and constants
+- A name is followed through the modules that import it and the classes that inherit it. An import
+  matches any module whose path ends the same way, so a library's `mail.send` may be taken for the tool's.
+- If the source is a package that imports from its own `__init__.py` by name, give it by that name, and
+  not as `.`.
 - A method of an object whose class isn't known is linked only if one class has it, in the whole source
   or else in the caller's file. A function that's passed along and not called isn't linked.

@@ -3,7 +3,7 @@ import ./codebase { Codebase }
 import ./directory { Directory }
 
 fn directory_of(codebase: Codebase) -> Directory {
-  var directory = Directory(codebase.files)
+  var directory = Directory(codebase.files, codebase.package)
   for id, entry in codebase.entries {
     function = entry.function
     directory.add(entry.file, function.full_name(), id)

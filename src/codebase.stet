@@ -1,32 +1,36 @@
 // The outlines of all of a tool's files. Elsewhere, a function is known by its position in here.
 import ./directory { Directory }
-import ./outline { Body, Constant, Function, Message, Outline }
+import ./outline { Alias, Body, Constant, Function, Message, Outline }
 
 // `path` starts at the top of the source folder, as in billing/tax.py.
-pub data File { path: Text, constants: List<Constant>, outside: Body }
+pub data File { path: Text, constants: List<Constant>, aliases: List<Alias>, outside: Body }
 pub data Entry { file: Size, function: Function }
 
-pub type Codebase { pub readonly files: List<File>, pub readonly entries: List<Entry> }
+pub type Codebase {
+  pub readonly package: Text,  // the source folder's name, which its own imports may begin with
+  pub readonly files: List<File>,
+  pub readonly entries: List<Entry>,
+}
 
 // Takes each file's path and outline.
-pub fn Codebase.new(take outlines: List<(Text, Outline)>) -> Codebase {
+pub fn Codebase.new(take outlines: List<(Text, Outline)>, package: Str = "") -> Codebase {
   claim result.files.size == (old outlines).size
   claim every at, file in result.files { file.path == (old outlines)[at].0 }
 
   var files = List<File>(), entries = List<Entry>()
   for (path, outline) in take outlines {
-    Outline { functions, constants, outside } = take outline
+    Outline { functions, constants, aliases, outside } = take outline
     for function in take functions { entries.push(Entry { file: files.size, function }) }
-    files.push(File { path, constants, outside })
+    files.push(File { path, constants, aliases, outside })
   }
 
-  add_constant_messages(edit entries, files)
-  Codebase { files, entries }
+  add_constant_messages(edit entries, files, package)
+  Codebase { package, files, entries }
 }
 
 // A message that's kept in a constant counts as part of each function that uses the constant.
-fn add_constant_messages(edit entries: [Entry], files: [File]) {
-  var directory = Directory(files), constants = List<read Constant>()
+fn add_constant_messages(edit entries: [Entry], files: [File], package: Str) {
+  var directory = Directory(files, package), constants = List<read Constant>()
   for at, file in files {
     for constant in file.constants {
       directory.add(at, constant.name, constants.size)

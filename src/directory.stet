@@ -7,12 +7,31 @@ type Definition { file: Size, id: Size }
 
 pub type Directory {
   files: [File],
+  package: Text,
+  modules: Map<List<Text>, List<Size>> = Map(),  // the files whose modules' names end like this
+  aliases: Map<(Size, Text), List<Target>> = Map(),
   own: Map<(Size, Text), Size> = Map(),
   imported: Map<List<Text>, List<Definition>> = Map(),
   members: Map<Text, List<Definition>> = Map(),
 }
 
-pub fn Directory.new(files: [File]) -> Directory { Directory { files } }
+pub fn Directory.new(files: [File], package: Str) -> Directory {
+  var directory = Directory { files, package }
+  for at, file in files {
+    module = directory.module_of(at)
+    for start in 0..module.size {
+      directory.modules.get_or_insert(module[start..], []).push(at)
+    }
+
+    for alias in file.aliases {
+      directory.aliases.get_or_insert((at, alias.name), []).extend(alias.targets)
+    }
+  }
+
+  directory
+}
+
+fn Directory.module_of(self, file: Size) -> List<Text> { [@package] + @files[file].module() }
 
 fn split_dots(name: Str) -> List<Text> { name.split('.').map(part => copy part) }
 
@@ -20,12 +39,12 @@ fn split_dots(name: Str) -> List<Text> { name.split('.').map(part => copy part) 
 // one.
 pub fn Directory.add(edit self, file: Size, name: Str, id: Size) {
   @own[(file, name)] = id
-  module = @files[file].module()
+  module = @module_of(file)
   parts = split_dots(name)
 
-  // Any run of the path will do, since a package often passes on the names in its modules.
-  for start in 0..max(module.size, 1) {
-    for end in min(start + 1, module.size)..=module.size {
+  // Any run of the path will do, since a package may pass its modules' names on as it runs.
+  for start in 0..module.size {
+    for end in start + 1..=module.size {
       @imported.get_or_insert(module[start..end] + parts[..], []).push(Definition { file, id })
     }
   }
@@ -35,37 +54,72 @@ pub fn Directory.add_member(edit self, file: Size, name: Str, id: Size) {
   @members.get_or_insert(name, []).push(Definition { file, id })
 }
 
-// Turns a relative import into one that starts at the top of the source.
-fn absolute(name: Str, importer: File) -> List<Text> {
+// Turns a relative import into one that starts with the source folder's name.
+fn Directory.absolute(self, name: Str, importer: Size) -> List<Text> {
   dots = name.skip(0, ".")
   parts = split_dots(name[dots..])
   if dots == 0 { return parts }
-  path = importer.path_parts()
+  path = [@package] + @files[importer].path_parts()
   path[..max(path.size - dots, 0)] + parts
 }
 
 // Prefers the module that the import names over one inside it, and then the importer's neighbor.
-fn Directory.fitness(
-  self,
-  definition: Definition,
-  name: [Text],
-  importer: File,
-) -> (Bool, Int, Int) {
-  module = @files[definition.file].module()
-  nearby = importer.path_parts()
+fn Directory.fitness(self, file: Size, name: [Text], importer: Size) -> (Bool, Int, Int) {
+  module = @files[file].module()
+  nearby = @files[importer].path_parts()
   var shared = 0
   while module.get(shared) is some(part) and nearby.get(shared) == part { shared += 1 }
-  is_named = module.last() is some(last) and name[..name.size - 1].has(last)
+  is_named = name[..name.size - 1].has(module.last() else @package)
   (is_named, shared, -module.size)
 }
 
-fn Directory.find_imported(self, name: Str, importer: File) -> Size? {
-  parts = absolute(name, importer)
+// The aliases that one search has followed, each with its file and the name that came after it.
+// They may well go round in a circle.
+type Followed = Set<(Size, Text, Text)>
+
+fn joined(name: Str, rest: [Text]) -> Text {
+  if rest.is_empty() or name.ends_with(".") {
+    name + rest.join(".")
+  } else {
+    "{name}.{rest.join(".")}"
+  }
+}
+
+// Finds what a file defines, or has imported, or what one of its classes inherits.
+fn Directory.find_own(self, name: Str, file: Size, edit followed: Followed) -> Size? {
+  if @own.get((file, name)) is some(id) { return id }
+  parts = split_dots(name)
+  for size in reverse 0..parts.size + 1 {
+    (alias, rest) = (parts[..size].join("."), parts[size..])
+    targets = @aliases.get((file, alias)) else continue
+    step: (Size, Text, Text) = (file, alias, rest.first() else "")
+    if followed.has(step) { return none }
+    followed.add(step)
+    return @find_first(targets, rest, file, edit followed)
+  }
+
+  none
+}
+
+fn Directory.find_imported(self, name: Str, importer: Size, edit followed: Followed) -> Size? {
+  parts = @absolute(name, importer)
 
   // The source may be one package of a larger tree, whose name begins each import.
-  for start in 0..max(parts.size - 1, 1) {
-    found = @imported.get(parts[start..]) else continue
-    return found.max_by(each => (@fitness(each, parts, importer), each.id))?.id
+  for start in 0..parts.size - 1 {
+    var is_in_source = false
+    for end in reverse start + 1..parts.size {
+      files = @modules.get(parts[start..end]) else continue
+      file = files.max_by(each => (@fitness(each, parts, importer), each)) else continue
+      if @find_own(parts[end..].join("."), file, edit followed) is some(id) { return id }
+      if end - start > 1 { is_in_source = true }
+    }
+
+    if @imported.get(parts[start..]) is some(found) {
+      return found.max_by(each => (@fitness(each.file, parts, importer), each.id))?.id
+    }
+
+    // Without its package's name, the import would only match another package's module.
+    if is_in_source { return none }
   }
 
   none
@@ -79,18 +133,32 @@ fn Directory.find_member(self, name: Str, file: Size) -> Size? {
   only.id
 }
 
-fn Directory.find_target(self, target: Target, file: Size) -> Size? {
-  match target {
-    :own(name) => @own.get((file, name))
-    :imported(name) => @find_imported(name, @files[file])
-    :member(name) => @find_member(name, file)
+// Looks below each target in turn for the names in `rest`.
+fn Directory.find_first(
+  self,
+  targets: [Target],
+  rest: [Text],
+  file: Size,
+  edit followed: Followed,
+) -> Size? {
+  for target in targets {
+    found = match target {
+      :own(name) => @find_own(joined(name, rest), file, edit followed)
+      :imported(name) => @find_imported(joined(name, rest), file, edit followed)
+      :member(name) => @find_member(name, file)
+    }
+
+    if found is some(id) { return id }
   }
+
+  none
 }
 
 // Returns the id of what's used in the file, unless it's outside the source or can't be told.
 pub fn Directory.find(self, use: Use, file: Size) -> Size? {
   for target in use.targets {
-    if @find_target(target, file) is some(id) { return id }
+    var followed = Followed()
+    if @find_first([target], [], file, edit followed) is some(id) { return id }
   }
 
   none

@@ -8,7 +8,7 @@ from importlib.util import decode_source
 from reading.comments import read_docstring, share_out_comments
 from reading.scopes import DEFINITIONS, FUNCTIONS, SCOPES, Scope, dotted, header_of, key_name
 from reading.strings import encodable, keys_in, message_parts, message_pieces
-from stet import Constant, Message, Name, Outline, Unparsable
+from stet import Alias, Constant, Message, Name, Outline, Target, Unparsable
 
 # The parser warns about things like "\d", which are no concern of someone who's searching.
 warnings.simplefilter("ignore")
@@ -30,7 +30,7 @@ def outline(source: bytes) -> Outline:
     reader = Reader(tree)
     share_out_comments(comments, text.split("\n"), reader.functions, reader.module)
     functions = [scope.as_function() for scope in reader.functions]
-    return Outline(functions, reader.constants(), reader.module.body)
+    return Outline(functions, reader.constants(), reader.aliases(), reader.module.body)
 
 
 class Reader:
@@ -92,11 +92,16 @@ class Reader:
 
         for path, values in pending:  # The entries of a dict join the end of the list.
             messages = self.messages_in(values)
-            if messages or len(path) > 1:
+            if messages or len(path) > 1 or path[0] not in self.module.imports:
                 constants.append(Constant(".".join(path), messages))
             if messages:
                 pending += [(path + [key], inner) for key, inner in entries_in(values).items()]
         return constants
+
+    def aliases(self):
+        imports = [Alias(name, [Target.imported(source)]) for name, source in self.module.imports.items()]
+        stars = Alias("", [Target.imported(prefix) for prefix in reversed(self.module.star_imports)])
+        return [*imports, stars, *(Alias(".".join(each.path), each.inherited([])) for each in self.classes)]
 
     def messages_in(self, values):
         nodes = (node for value in values for node in ast.walk(value))

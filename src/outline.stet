@@ -39,14 +39,19 @@ pub data Function {
   reads: List<Use>,  // the names that may be constants
 }
 
-// A variable of a module or a class that holds messages. Each entry of a dict is also one, with a
-// name such as ERRORS.late, and so is an exception class that has any. A part with no messages is
-// still listed, so that reading it isn't taken for reading the whole.
+// A variable of a module or a class, with the messages that it holds. Each entry of a dict is also
+// one, with a name such as ERRORS.late, and so is an exception class that has messages. One with
+// none is still listed, so that it isn't taken for the dict that it's in, or for a namesake.
 pub data Constant { name: Text, messages: List<Message> }
+
+// A name that leads elsewhere. An import leads to what it imports, and a class to its bases. The
+// name "" has the file's `import *` lines, whose targets end in a dot.
+pub data Alias { name: Text, targets: List<Target> }
 
 pub data Outline {
   functions: List<Function>,
   constants: List<Constant>,
+  aliases: List<Alias>,
   outside: Body,  // what isn't in any function
 }
 

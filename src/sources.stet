@@ -120,5 +120,5 @@ pub fn read(top: Path, with_tests: Bool) -> Sources {
   }
 
   Progress { outlines, skipped } = take progress
-  Sources { codebase: Codebase(outlines), skipped }
+  Sources { codebase: Codebase(outlines, last_name("{top}".trim_suffix("/"))), skipped }
 }

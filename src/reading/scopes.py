@@ -142,12 +142,15 @@ class Scope:
         members = [Target.member(rest[-1])] if may_be_member else []
         owner = next((each for each in self.outwards() if isinstance(each.node, ast.ClassDef)), None)
         if owner and rest and head in ("self", "cls", "super()"):
-            bases = (dotted(base) + rest for base in owner.node.bases)
-            inherited = [target for names in bases for target in owner.parent.look_up(names, [])]
+            inherited = owner.inherited(rest)
             if head == "super()":
                 return inherited
             return [Target.own(".".join(owner.path + rest)), *inherited, *members]
         return self.look_up(names, members)
+
+    def inherited(self, names):
+        """Returns where this class's bases may have the names."""
+        return [target for base in self.node.bases for target in self.parent.look_up(dotted(base) + names, [])]
 
     def look_up(self, names, members):
         """Follows Python's rules of scope. `members` is what's left if the name is some object's."""
