@@ -35,6 +35,11 @@ test "each of Python's conversions leaves a gap" {
   expect body_of("log('Order %{conversion} is late')").messages[0].pieces == ["Order ", " is late"]
 }
 
+test "a Template's placeholder leaves a gap" {
+  expect body_of(`log(Template("Order $id is late").substitute(id=7))`).messages[0].pieces
+    == ["Order ", " is late"]
+}
+
 test "a terminal's colors aren't part of a message" {
   expect body_of(`print("\033[1;31mPayment failed\033[0m")`).messages[0].text() == "Payment failed"
 }
