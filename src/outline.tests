@@ -40,6 +40,30 @@ test "a Template's placeholder leaves a gap" {
     == ["Order ", " is late"]
 }
 
+test "any placeholder that Python fills in leaves a gap" {
+  name = each("id", "order_id2", "order.id", "order id")
+  placeholder = each(
+    "%(NAME)s",
+    "%(NAME)-*.2f",
+    "\{row[NAME]}",
+    "\{row[NAME]!r:>9}",
+    "\{row[NAME]:\{fill}>\{width}}",
+    "${name.replace(".", "_").replace(" ", "_")}",
+  )
+  expect body_of("log('Order {placeholder.replace("NAME", name)} is late')").messages[0].pieces
+    == ["Order ", " is late"]
+}
+
+test "print puts its separator between its values" {
+  (separator, expected) = each(("''", "Orders"), ("'-'", "Order-s"), ("None", "Order s"))
+  expect body_of("print('Order', 's', sep={separator})").messages[0].text() == expected
+}
+
+test "a price or a variable of the shell isn't a placeholder" {
+  text = each("It costs $5", "Missing $DB_HOST")
+  expect body_of("log('{text}')").messages[0].pieces == [text]
+}
+
 test "a terminal's colors aren't part of a message" {
   expect body_of(`print("\033[1;31mPayment failed\033[0m")`).messages[0].text() == "Payment failed"
 }
