@@ -49,8 +49,8 @@ Quotes
   constants has only its own text, and not theirs.
 - A function that reads a dict by a literal key, or by one in capitals such as `Code.LATE`, has just that
   entry. With any other key, and with a list, it has all of the messages.
-- Placeholders are those of f-strings, `%` and `str.format`, and the values in a `+` or a `print`. A
-  terminal's colors are ignored. Other markup, such as HTML or a Template's `$name`, counts as words.
+- Placeholders are those of f-strings, `%` and `str.format`, a Template's `$name` in lower case, and the
+  values in a `+` or a `print`. A terminal's colors are ignored.
 - A docstring isn't a message, and nor is a key such as the one in `row["total"]`.
 
 Calls and constants

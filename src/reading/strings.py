@@ -2,10 +2,12 @@
 import ast
 import re
 
-# The placeholders of % and str.format. Any string may have them, since logging fills them in later.
+# The placeholders of %, str.format and Template. Any string may have them, since they're often filled
+# in later. A $NAME in capitals is likelier to be printed as it is.
 PLACEHOLDER = re.compile(
-    r"%(?:\(\w+\))?[-+#0]?[\d*]*(?:\.[\d*]+)?[hlL]?[sdiuoxXeEfFgGcra]"
-    r"|\{[\w.\[\]]*(?:![rsa])?(?::[^{}]*)?\}"
+    r"%(?:\([\w. -]+\))?[-+#0]?[\d*]*(?:\.[\d*]+)?[hlL]?[sdiuoxXeEfFgGcra]"
+    r"|\{(?:[\w.]|\[[\w. -]*\])*(?:![rsa])?(?::(?:[^{}]|\{\w*\})*)?\}"
+    r"|\$[a-z]\w*"
 )
 
 # A terminal's colors, which nobody sees as text.
@@ -32,7 +34,9 @@ def message_parts(node):
     """Returns the texts and the values' nodes that make up a string, or None if it isn't one."""
     match node:
         case ast.Call(func=ast.Name(id="print"), args=[_, _, *_]):
-            pending = [part for value in node.args for part in (" ", value)][1:] + node.keywords
+            options = {each.arg: each.value for each in node.keywords}
+            separator = options["sep"].value if is_string(options.get("sep")) else " "
+            pending = [part for value in node.args for part in (separator, value)][1:] + node.keywords
         case ast.BinOp(op=ast.Add()) | ast.JoinedStr() | ast.Constant(value=str()):
             pending = [node]
         case _:
