@@ -83,6 +83,11 @@ test "every function that could have printed the quote is credited" {
   expect points(`"Payment failed: no reply"`) == [50, 0, 0, 100]
 }
 
+test "a quote may have an accent for its apostrophe" {
+  found = quoted_messages(one_file(`def f(): log("Can't print")`), `It says "Can´t print"`)
+  expect total(found[0]) == 50
+}
+
 test "quoting a message twice counts once" {
   expect points(`"The card was declined" and again "the card was declined!"`) == [0, 100, 0, 0]
 }
