@@ -88,6 +88,17 @@ test "a quote may have an accent for its apostrophe" {
   expect total(found[0]) == 50
 }
 
+test "it makes no difference which apostrophe the ticket has, or the message" {
+  apostrophes = "'’‘´`ʼ′＇".char_list()
+  (typed, written) = (each(apostrophes), each(apostrophes))
+  (quote, message) =
+    each(("Can't print", "Can't print"), ("Ann's order is late", "\{x}'s order is late"))
+  codebase = one_file("def f(x): log(f\"{message.replace("'", "{written}")}\")")
+  ticket = "I don't know why it says \"{quote}\", it's new".replace("'", "{typed}")
+  expect total(quoted_messages(codebase, ticket)[0])
+    == if quote.starts_with("Can") { 50 } else { 75 }
+}
+
 test "quoting a message twice counts once" {
   expect points(`"The card was declined" and again "the card was declined!"`) == [0, 100, 0, 0]
 }
