@@ -41,6 +41,7 @@ Words
 Quotes
 - These marks quote, even if doubled: `" “ ” „ « » 「 」 『 』`, `' ‘ ’ ‚`, `‹ ›` and backticks. A quote has to
   be closed, by any mark of its group. Those in `users' page`, `5" label` and `Home » Orders` start none.
+- Between two letters, each of ``' ’ ‘ ´ ` ʼ ′ ＇`` is an apostrophe, and starts no quote.
 - A message counts once for a function, at its fullest quote, however often the ticket repeats it.
 - Of nested quotes, the outer one counts. So does an innermost one, for a function with no other quote,
   unless its words are all in or next to a message that the outer one matched, and so may be a value.

@@ -47,7 +47,9 @@ pub fn quotes_in(ticket: Str) -> List<Quote> {
     mark = mark_of(c) else continue
     before = chars.get(at - 1) else ' '
     after = chars.get(at + 1) else ' '
-    if mark == :single and words.continues_word(before) and words.continues_word(after) { continue }
+    if words.is_apostrophe(c) and words.continues_word(before) and words.continues_word(after) {
+      continue
+    }
 
     // Marks are doubled by people who type ''this'', and by exports to CSV.
     follows_start = open.last()?.1 == at - 1 and words.is_word_char(after)

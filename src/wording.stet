@@ -80,7 +80,7 @@ fn part_for(word: Str, follows_gap: Bool, precedes_gap: Bool) -> Part {
 fn parts_of(piece: Str, follows_gap: Bool, precedes_gap: Bool) -> List<Part> {
   claim if not follows_gap and not precedes_gap { spells(result, words.split_ignoring_case(piece)) }
 
-  chars = piece.char_list().filter(c => c is not '\'' | '’')
+  chars = piece.char_list().filter(c => not words.is_apostrophe(c))
   touches_before = follows_gap and chars.first() is some(first) and words.is_word_char(first)
   touches_after = precedes_gap and chars.last() is some(last) and words.is_word_char(last)
   found = words.split_ignoring_case(piece)

@@ -5,11 +5,14 @@ import unicode
 
 type Kind = lower | upper | digit | ideograph | accent | separator
 
+// People type whichever of these their keyboard makes easy.
+pub fn is_apostrophe(c: Char) -> Bool { c is '\'' | '’' | '‘' | '´' | '`' | 'ʼ' | '′' | '＇' }
+
 fn kind_of(c: Char) -> Kind {
   if c is 'a'..='z' { return :lower }
   if c is 'A'..='Z' { return :upper }
   if c is '0'..='9' { return :digit }
-  if Int(c) < 128 { return :separator }
+  if Int(c) < 128 or is_apostrophe(c) { return :separator }
   if unicode.is_digit(c) { return :digit }
   if unicode.category(c) is :nonspacing_mark | :spacing_mark { return :accent }
   if not unicode.is_letter(c) { return :separator }
@@ -46,7 +49,7 @@ fn split_at(text: Str, at_capitals: Bool) -> List<Text> {
       continue
     }
 
-    if c is '\'' | '’' and before is :lower | :upper and after is :lower | :upper { continue }
+    if is_apostrophe(c) and before is :lower | :upper and after is :lower | :upper { continue }
 
     // The s of "PDFs" is a plural, and doesn't make "Fs" a word.
     if chars.get(at + 1) == 's' and kinds.get(at + 2) != :lower { after = :separator }
