@@ -37,6 +37,21 @@ test "a ticket is an argument or standard input, and the source a folder or a fi
   })
 }
 
+fn utf16(text: Str, is_little_endian: Bool) -> List<u8> {
+  var bytes = List<u8>()
+  for unit in "\u{feff}{text}".to_utf16() {
+    if is_little_endian { bytes.put_le16(unit) } else { bytes.put_be16(unit) }
+  }
+
+  bytes
+}
+
+test "a ticket may be in UTF-16, as Windows saves it" with scenarios {
+  with_tool(() => {
+    expect run_command("tool", input: utf16("Voiding invoices", true)).stdout == voiding_answer
+  })
+}
+
 test "five functions are listed, unless more are asked for" with scenarios {
   with_tool(() => {
     for at in 0..8 { write_file("tool/part{at}.py", "def coffee(): pass") }
