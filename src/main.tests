@@ -52,6 +52,37 @@ test "a ticket may be in UTF-16, as Windows saves it" with scenarios {
   })
 }
 
+test "a ticket gets the same answer in each encoding" with scenarios {
+  with_tool(() => {
+    write_file("tool/menu.py", `def order(): log("Café’s œufs: zéro")`)
+    ticket = "It says “Café’s œufs: zéro”"
+    input = each(
+      concat(["\u{feff}{ticket}"]),
+      utf16(ticket, true),
+      utf16(ticket, false),
+      concat([
+        "It says ",
+        [0x93],
+        "Caf",
+        [0xe9, 0x92],
+        "s ",
+        [0x9c],
+        "ufs: z",
+        [0xe9],
+        "ro",
+        [0x94],
+      ]),
+      concat([ticket, [0xff]]),
+    )
+    expected = run_command("tool", input: ticket)
+    expect expected.stdout.contains("+75  quoted message")
+    expect run_command("tool", input: input) == expected
+    if not input.has(0) {
+      expect run_command("tool '{system.decode_file_name(input)}'") == expected
+    }
+  })
+}
+
 test "five functions are listed, unless more are asked for" with scenarios {
   with_tool(() => {
     for at in 0..8 { write_file("tool/part{at}.py", "def coffee(): pass") }
