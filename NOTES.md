@@ -30,6 +30,7 @@ Source
 - A lambda is part of the function around it. A nested function is listed by itself.
 
 Words
+- A ticket is UTF-8, or UTF-16 with its byte-order mark. Any other byte is read as Windows-1252.
 - Filler such as "please" or "not", single letters and numbers under three digits match nothing.
 - English endings are ignored, as are case and accents. There are no synonyms, and no mending of typos.
 - A word counts once for a function, and for less in the body of a long one.

@@ -5,6 +5,7 @@
 import cli
 import io
 import system
+import ./encoding
 import ./ranking { Limit }
 import ./report
 import ./search { search }
@@ -47,7 +48,8 @@ fn run(options: Options) -> u8 {
     return 2
   }
 
-  ticket = options.ticket else io.read_stdin().utf8_lossy()
+  ticket =
+    encoding.decode(options.ticket.map(text => system.raw_name_bytes(text)) else io.read_stdin())
   findings = search(found.codebase, ticket, options.top)
   io.write_stdout(report.answer(found.codebase, findings, found.skipped.size))
   if found.skipped.is_empty() { 0 } else { 1 }
