@@ -41,6 +41,11 @@ test "a class's name and a file's name count for the functions in them" {
     and shared.sighting == Sighting { written: "Invoice", place: :owner, line: 2 }
 }
 
+test "a plural matches its singular, and another word doesn't" {
+  expect points("def show_menu(): pass", "The menus are blank") == [21]
+  expect points("def open_file(): pass", "Please fill the coffee machine") == [0]
+}
+
 test "filler matches nothing" {
   expect points("def get_it(): log('Please try again')", "Please get it, I tried again") == [0]
 }
