@@ -32,6 +32,39 @@ test "the forms of a word share a stem" {
   expect Set.of(split(forms).map(word => stem(word))).size == 1
 }
 
+// Words of a help desk, with one line for each way that English adds endings.
+const families = """
+  menu/s sku/s cpu/s id/s api/s key/s fee/s user/s order/s/ed/ing
+  bus/es alias/es bonus/es status/es focus/es/ed/ing box/es/ed/ing pass/es/ed/ing loss/es
+  us|e/es/ed/ing fil|e/es/ed/ing rol|e/es pol|e/es clos|e/es/ed/ing caus|e/es/ed/ing
+  fill/s/ed/ing roll/s/ed/ing poll/s/ed/ing bill/s/ed/ing staff/ed/ing los|e/es/ing
+  log/s/ged/ging embed/s/ded/ding submit/s/ted/ting label/s/ed/led/ling install/s/ed/ing
+  repl|y/ies/ied/ying quer|y/ies/ied need/s/ed/ing
+  """
+
+// "log/s/ged" is log, logs and logged, and "rol|e/es" is role and roles.
+fn forms_in(family: Str) -> List<Text> {
+  plain = family.replace("|", "/")
+  (start, endings) = plain.cut('/')
+  forms = (endings else "").split('/').map(ending => "{start}{ending}")
+  if family.has('|') { forms } else { forms + [start] }
+}
+
+test "two words have the same stem just when they're forms of one word" {
+  var words = List<(Text, Text)>()
+  for family in families.words() { words += forms_in(family).map(form => (form, copy family)) }
+  var wrong = List<Text>()
+  for (first, family) in words {
+    for (second, other) in words {
+      if first < second and (stem(first) == stem(second)) != (family == other) {
+        wrong.push("{first} {second}")
+      }
+    }
+  }
+
+  expect wrong == []
+}
+
 test "different words keep different stems" {
   (first, second) =
     each(("string", "str"), ("station", "state"), ("1000", "100"), ("comment", "com"))
