@@ -32,7 +32,8 @@ Source
 Words
 - A ticket is UTF-8, or UTF-16 with its byte-order mark. Any other byte is read as Windows-1252.
 - Filler such as "please" or "not", single letters and numbers under three digits match nothing.
-- English endings are ignored, as are case and accents. There are no synonyms, and no mending of typos.
+- English endings are ignored, as are case and accents. That's done by rule, so a few different words meet,
+  such as "state" and "statement". There are no synonyms, and no mending of typos.
 - A word counts once for a function, and for less in the body of a long one.
 - An abbreviation is a word's beginning, its first letter and some consonants, or some words' initials,
   within two lines of a comment that has them. A function's own meaning wins, then its file's, and then

@@ -104,21 +104,24 @@ pub fn is_meaningful(word: Str) -> Bool {
 }
 
 table regular_form(word: Str) -> Str? {
-  "bought"             => "buy"
-  "broke" or "broken"  => "break"
-  "built"              => "build"
-  "chose" or "chosen"  => "choose"
-  "found"              => "find"
-  "froze" or "frozen"  => "freeze"
-  "hidden"             => "hide"
-  "lost"               => "lose"
-  "paid" or "payment"  => "pay"
-  "ran"                => "run"
-  "sent"               => "send"
-  "shown"              => "show"
-  "sold"               => "sell"
-  "wrote" or "written" => "write"
-  else                 => none
+  "bought"                  => "buy"
+  "broke" or "broken"       => "break"
+  "built"                   => "build"
+  "chose" or "chosen"       => "choose"
+  "embedded" or "embedding" => "embed"
+  "found"                   => "find"
+  "froze" or "frozen"       => "freeze"
+  "hidden"                  => "hide"
+  "ids"                     => "id"
+  "lost"                    => "lose"
+  "paid" or "payment"       => "pay"
+  "ran"                     => "run"
+  "sent"                    => "send"
+  "shown"                   => "show"
+  "sold"                    => "sell"
+  "used" or "using"         => "use"
+  "wrote" or "written"      => "write"
+  else                      => none
 }
 
 const vowels = ascii_set("aeiouy")
@@ -136,6 +139,16 @@ pub fn singular(word: Str) -> Str {
   if is_plural { word.trim_suffix("s") } else { word }
 }
 
+// Returns whether the last letter is one that some forms of the word lack, as in "shipp(ed)" and
+// "menus". A short word such as "fill" has its double letter in every form, and isn't "fil(e)".
+fn has_spare_letter(root: Str) -> Bool {
+  if root.size <= 3 or (root.size == 4 and root.last_bytes(2) is "ll" | "ss" | "ff") {
+    return false
+  }
+
+  root[root.size - 1] == root[root.size - 2] or root.ends_with("us") or root.ends_with("ias")
+}
+
 // Returns what the English forms of a word have in common. It needn't be a word itself.
 pub fn stem(word: Str) -> Text {
   if is_number(word) or not word.is_ascii() { return word }
@@ -145,6 +158,6 @@ pub fn stem(word: Str) -> Text {
   }
 
   root = without(root, "ment", 4) else without(root, "ion", 5) else without(root, "e", 3) else root
-  if root.size > 3 and root[root.size - 1] == root[root.size - 2] { root = root[..root.size - 1] }
+  if has_spare_letter(root) { root = root[..root.size - 1] }
   if without(root, "y", 3) is some(rest) { rest + "i" } else { root }
 }
