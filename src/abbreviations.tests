@@ -17,6 +17,10 @@ test "beginnings, outlines and initials are learned" {
   expect learned("# {comment}\nMAX_{short.upper_ascii()} = 3", short) == long
 }
 
+test "an abbreviation in a class's name is learned from its docstring" {
+  expect learned("class InvMgr:\n  'Invoice manager'", "inv") == "invoice"
+}
+
 test "whole words and chance likenesses aren't learned" {
   (short, comment) = each(
     ("pay", "Run the payroll"),
