@@ -39,6 +39,15 @@ test "a comment has to be near the name" {
   expect learned("def f():\n  # invoice\n  a()\n  b()\n  use(inv)", "inv") is none
 }
 
+test "any name learns from a comment within two lines of it, and from no other" {
+  line = each("inv = 1", "def load_inv(): pass", "class InvMgr: pass", "async def inv(): pass")
+  gap = each(0..4)
+  between = "\n".repeat(gap)
+  source =
+    each("# invoice\n{between}{line}", "{line}\n{between}# invoice", "'invoice'\n{between}{line}")
+  expect (learned(source + "\n\n\n", "inv") == "invoice") == (gap < 2)
+}
+
 test "the nearest meaning wins, and then the commonest" {
   glossary = Glossary(codebase_of([
     ("stock.py", "def a(inv): pass  # inventory\ndef b(inv): pass"),
