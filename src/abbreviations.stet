@@ -118,11 +118,12 @@ fn Glossary.vote(edit self, scope: Scope, lesson: Lesson) {
 }
 
 pub fn Glossary.new(codebase: Codebase) -> Glossary {
-  var glossary = Glossary {}
+  var glossary = Glossary {}, outer_names = codebase.files.map(file => copy file.outside.names)
   for id, entry in codebase.entries {
     function = entry.function
-    names = function.body.names + [Name { text: function.name, line: function.line }]
-    for lesson in lessons_in(names, function.body.comments, entry.file) {
+    name = Name { text: function.name, line: function.line }
+    outer_names[entry.file].push(name)
+    for lesson in lessons_in(function.body.names + [name], function.body.comments, entry.file) {
       for scope in [Scope.function(id), :file(entry.file), :everywhere] {
         glossary.vote(scope, lesson)
       }
@@ -130,7 +131,7 @@ pub fn Glossary.new(codebase: Codebase) -> Glossary {
   }
 
   for id, file in codebase.files {
-    for lesson in lessons_in(file.outside.names, file.outside.comments, id) {
+    for lesson in lessons_in(outer_names[id], file.outside.comments, id) {
       for scope in [Scope.file(id), :everywhere] { glossary.vote(scope, lesson) }
     }
   }

@@ -63,7 +63,11 @@ class Reader:
 
         scope.parent.defined.add(node.name)
         scope.mentions.callees += [(decorator, header) for decorator in node.decorator_list]
-        (self.functions if isinstance(node, FUNCTIONS) else self.classes).append(scope)
+        if isinstance(node, FUNCTIONS):
+            self.functions.append(scope)
+        else:
+            self.classes.append(scope)
+            scope.body.names.append(Name(node.name, node.lineno))
         return read_docstring(scope)
 
     def read(self, node, scope):

@@ -15,7 +15,7 @@ test "functions are found at any depth, and keep what's written in them" {
     == [("Cart.total", 3), ("Cart.total.rounded", 4)]
   expect found.functions[0].body.names.map(name => name.text)
     == ["self", "tax", "price", "self", "rate", "tax"]
-  expect found.outside.names == [Name { text: "limit", line: 1 }]
+  expect found.outside.names == [Name { text: "limit", line: 1 }, Name { text: "Cart", line: 2 }]
 }
 
 test "a message has a gap wherever a value is filled in" {
