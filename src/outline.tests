@@ -158,6 +158,10 @@ test "a long chain of additions is read" {
   expect body_of("return 'a'" + " + x".repeat(1500)).names.size == 1500
 }
 
+test "a key may be a number that's too long for Python to print" {
+  expect body_of("return primes[0x{"f".repeat(5000)}]").names == [Name { text: "primes", line: 2 }]
+}
+
 test "a damaged file is read or refused" (position: u16, byte: u8) {
   var source =
     copy "# a\nclass A:\n  def f(s, x):\n    'b'\n    print(f'c \{x}', s['d'])  # e\n".bytes
