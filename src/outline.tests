@@ -162,6 +162,19 @@ test "a key may be a number that's too long for Python to print" {
   expect body_of("return primes[0x{"f".repeat(5000)}]").names == [Name { text: "primes", line: 2 }]
 }
 
+test "whatever parses is read or refused, however large its parts are" {
+  part = each(
+    "0x" + "f".repeat(5000),
+    "a" + "[0]".repeat(1500),
+    "a" + ".b()".repeat(700),
+    "lambda: ".repeat(900) + "0",
+    "dict(".repeat(150) + "a='b'" + ")".repeat(150),
+  )
+  place =
+    each("x = PART", "x[PART] = 'a'", "x = \{PART: 'a'}", "PART = 'a'", "def f(): x.get(PART)")
+  _ = Python.outline(place.replace("PART", part)) catch Unparsable(_) { return }
+}
+
 test "a damaged file is read or refused" (position: u16, byte: u8) {
   var source =
     copy "# a\nclass A:\n  def f(s, x):\n    'b'\n    print(f'c \{x}', s['d'])  # e\n".bytes
