@@ -162,7 +162,7 @@ test "a key may be a number that's too long for Python to print" {
   expect body_of("return primes[0x{"f".repeat(5000)}]").names == [Name { text: "primes", line: 2 }]
 }
 
-test "whatever parses is read or refused, however large its parts are" {
+test "whatever parses is read, however large its parts are" {
   part = each(
     "0x" + "f".repeat(5000),
     "a" + "[0]".repeat(1500),
@@ -170,9 +170,9 @@ test "whatever parses is read or refused, however large its parts are" {
     "lambda: ".repeat(900) + "0",
     "dict(".repeat(150) + "a='b'" + ")".repeat(150),
   )
-  place =
-    each("x = PART", "x[PART] = 'a'", "x = \{PART: 'a'}", "PART = 'a'", "def f(): x.get(PART)")
-  _ = Python.outline(place.replace("PART", part)) catch Unparsable(_) { return }
+  place = each("x = PART", "x[PART] = 'a'", "x = \{PART: 'a'}", "(PART)[0] = 'a'", "f(x.get(PART))")
+  statement = place.replace("PART", part)
+  expect Python.outline("{statement}\ndef f(): {statement}").functions.size == 1
 }
 
 test "a damaged file is read or refused" (position: u16, byte: u8) {

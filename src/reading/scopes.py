@@ -117,11 +117,11 @@ class Scope:
 
     def note_assignment(self, target, value):
         """Keeps each value that a constant is given, since an `if` may choose between them."""
+        while isinstance(target, ast.Subscript):  # a["b"] = c gives a the value {"b": c}.
+            target, value = target.value, ast.Dict([target.slice], [value])
         match target, value:
             case ast.Name(id=name), _ if self.has_constants:
                 self.assignments.setdefault(name, []).append(value)
-            case ast.Subscript(value=container, slice=key), _:
-                self.note_assignment(container, ast.Dict([key], [value]))
             case ast.Tuple(elts=targets), ast.Tuple(elts=values) if len(targets) == len(values):
                 for pair in zip(targets, values):
                     self.note_assignment(*pair)
@@ -199,8 +199,10 @@ def uses(mentioned, names_of, targets_of):
 def key_name(node):
     """Returns a key that's written out, as a literal or as a name in capitals, or else None."""
     match node:
-        case ast.Constant(value=str() | int() as value):
-            return encodable(str(value)).replace(".", " ")
+        case ast.Constant(value=str(text)):
+            return encodable(text).replace(".", " ")
+        case ast.Constant(value=int(number)):  # Python won't print a very long one in decimal.
+            return str(number) if number < 2**64 else hex(number)
         case ast.Name(id=name) | ast.Attribute(attr=name) if name.isupper():
             return name
 
