@@ -121,3 +121,9 @@ test "a linked folder is reported even if it's named like a test" {
   file_details.make_symlink("a.py", "tool/test_a.py")
   expect reported(read("tool", false)) == ["test_bench: it's a link"]
 }
+
+test "a linked folder is reported even if it has a dot in its name" {
+  add_file("a.py")
+  file_details.make_symlink("/tmp", "tool/lib-1.2")
+  expect reported(read("tool", false)) == ["lib-1.2: it's a link"]
+}
