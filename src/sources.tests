@@ -127,3 +127,13 @@ test "a linked folder is reported even if it has a dot in its name" {
   file_details.make_symlink("/tmp", "tool/lib-1.2")
   expect reported(read("tool", false)) == ["lib-1.2: it's a link"]
 }
+
+test "a link is reported if it may lead to source, whatever it's named" {
+  add_file("docs/notes.txt")
+  name = each("lib", "lib-1.2", "conf.d", "notes.txt")
+  (target, may_be_source) =
+    each(("/tmp", true), ("../shared", true), ("docs", true), ("docs/notes.txt", false))
+  Fs.write_file("shared/a.py", "")
+  file_details.make_symlink(system.any_path(target), in_tool(name))
+  expect reported(read("tool", false)).has("{name}: it's a link") == may_be_source
+}
