@@ -132,7 +132,15 @@ fn line_up(phrase: [Text], parts: [Part], any_stretch: Bool) -> List<Size>? {
 
     reached = pass_word(reached, parts, phrase, position)
     pass_gaps(edit reached, parts, phrase, position + 1)
-    if reached.all(way => way is none) { return none }
+    if reached.all(way => way is none) {
+      prove not prints(parts, parts.size, phrase, phrase.size) by {
+        if prints(parts, parts.size, phrase, phrase.size) {
+          beginning_is_printed(parts, parts.size, phrase, phrase.size, position + 1)
+        }
+      }
+
+      return none
+    }
   }
 
   if not any_stretch { return reached[parts.size] }
