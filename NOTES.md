@@ -9,8 +9,8 @@
   only a script's top level prints isn't found.
 - Should tests be searched? They repeat the tool's messages without being the cause of anything, so
   test_*.py, *_test.py, tests.py and conftest.py are left out unless `--tests` is given.
-- Should every link be reported? Links aren't followed, so one to a folder such as `lib-1.2` looks like
-  one to a file such as `README.md`. Neither is reported, which is an exception to rule 5.
+- Should a link that leaves the source be reported? The program may not look outside, so it can't tell a
+  folder such as `lib-1.2` from a file such as `README.md`. To keep rule 5, both are reported.
 
 ## Rules that must always hold
 1. A function that contains a message I quoted always ranks above those that merely share my words,
@@ -25,7 +25,8 @@
 Source
 - In a folder, only files that end in .py are searched. A file that's named as the source needn't.
 - Hidden files and folders, virtual environments, site-packages and node_modules are left out silently.
-- Links aren't followed. One that ends in .py, or has no extension, is reported as skipped.
+- Links aren't followed. Each is reported as skipped, unless it's plainly to a file in the source and its
+  own name doesn't end in .py.
 - A file is parsed by the Python that the program was built with. Newer syntax gets it skipped.
 - A lambda is part of the function around it. A nested function is listed by itself.
 

@@ -1,5 +1,7 @@
 // Finds and reads a tool's Python files. This is the only module that touches the disk.
+import file_details
 import io
+import system
 import ./codebase { Codebase }
 import ./outline { Outline, Python, Unparsable }
 
@@ -23,9 +25,28 @@ fn is_virtual_environment(top: Path, below: Str) -> Bool {
   io.exists(top.inside("{below}/pyvenv.cfg") else return false) catch _ { false }
 }
 
-// Links aren't followed, but one with no extension may well lead to a package.
-fn may_be_linked_folder(entry: io.WalkEntry) -> Bool {
-  entry.stat.kind == :link and is_own_folder(entry.name) and not last_name(entry.name).has('.')
+// Returns the path that a link names, from the top of the source, unless it leaves the source.
+fn target_of(link: io.WalkEntry) -> Text? {
+  target = system.decode_file_name(file_details.link_target(link.path) catch _ { return none })
+  if target.starts_with("/") { return none }
+  var names = link.name.split('/').map(name => copy name)
+  _ = names.pop()
+  for name in target.split('/') {
+    match name {
+      "" | "." => {}
+      ".." => _ = try names.pop()
+      else => names.push(name)
+    }
+  }
+
+  names.join("/")
+}
+
+// Links aren't followed, so any may lead to a package, unless it names one of the source's files.
+fn may_be_linked_folder(entry: io.WalkEntry, files: Set<Text>) -> Bool {
+  entry.stat.kind == :link
+    and is_own_folder(entry.name)
+    and not (target_of(entry) is some(target) and files.has(target))
 }
 
 fn is_python(path: Str) -> Bool {
@@ -38,8 +59,9 @@ fn is_test(path: Str) -> Bool {
   name.starts_with("test_") or name.ends_with("_test.py") or name is "tests.py" | "conftest.py"
 }
 
-fn is_source(entry: io.WalkEntry, with_tests: Bool) -> Bool {
-  may_be_linked_folder(entry) or (is_python(entry.name) and (with_tests or not is_test(entry.name)))
+fn is_source(entry: io.WalkEntry, files: Set<Text>, with_tests: Bool) -> Bool {
+  may_be_linked_folder(entry, files)
+    or (is_python(entry.name) and (with_tests or not is_test(entry.name)))
 }
 
 spec fn Progress.accounts_for(self, path: Str) -> Bool {
@@ -91,8 +113,9 @@ fn Progress.add_folder(edit self, top: Path, with_tests: Bool) {
     below => is_own_folder(below) and not is_virtual_environment(top, below),
     on_failure: (below, e) => @skip(below, "{e.reason}"),
   )
+  files = Set.of(entries.filter(entry => entry.stat.kind == :file).map(entry => copy entry.name))
   for entry in entries {
-    if not is_source(entry, with_tests) { continue }
+    if not is_source(entry, files, with_tests) { continue }
     match entry.stat.kind {
       :file => @add(entry.name, entry.path)
       :folder => {}

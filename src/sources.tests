@@ -137,3 +137,13 @@ test "a link is reported if it may lead to source, whatever it's named" {
   file_details.make_symlink(system.any_path(target), in_tool(name))
   expect reported(read("tool", false)).has("{name}: it's a link") == may_be_source
 }
+
+test "a link's target starts from the folder that it's in" {
+  add_file("README.md")
+  add_file("docs/a.py")
+  file_details.make_symlink("./../README.md", "tool/docs/index.md")
+  file_details.make_symlink("README.md", "tool/docs/gone.md")
+  file_details.make_symlink("../../README.md", "tool/docs/outer.md")
+  expect reported(read("tool", false))
+    == ["docs/gone.md: it's a link", "docs/outer.md: it's a link"]
+}

@@ -37,11 +37,12 @@ mkfifo tool/pipe.py
 echo 'def refund_outside(): pass' > outside.py
 ln -s ../outside.py tool/link.py
 mkdir shared tool/env
-ln -s ../shared tool/shared
+ln -s ../shared tool/shared-1.2
+ln -s billing.py tool/LICENSE
 touch tool/env/pyvenv.cfg
 ln -s /bin/sh tool/env/python
 expect_exit 1 tool refund
-expect_text err "skipped shared: it's a link"
+expect_text err "skipped shared-1.2: it's a link"
 test "$(wc -l < err)" -eq 3
 expect_text err "skipped pipe.py: it isn't a regular file"
 expect_text err "skipped link.py: it's a link"
