@@ -1,5 +1,5 @@
 // Turns each function's reasons into a score, and picks the best functions.
-import ./reasons { Reason, has_quote, total }
+import ./reasons { Reason, has_quote, points_in, total }
 
 pub type Limit = Int where it >= 1
 
@@ -32,6 +32,18 @@ pub spec fn is_not_crowded_out(function: Int, findings: [Finding], limit: Int) -
     or (findings.size == limit and every finding in findings { is_quoted(finding.reasons) })
 }
 
+pub spec fn has_no_repeats(findings: [Finding]) -> Bool {
+  every finding in findings {
+    findings.count(each => each.function == finding.function) <= 1
+  }
+}
+
+// The function is listed, or else the list is full of others that score at least this much.
+pub spec fn has_its_place(function: Int, score: Int, findings: [Finding], limit: Int) -> Bool {
+  (any finding in findings { finding.function == function })
+    or (findings.size == limit and every finding in findings { finding.score >= score })
+}
+
 // The finding has these reasons, and perhaps the lead after them.
 pub spec fn Finding.is_made_of(self, reasons: [Reason]) -> Bool {
   reasons.is_prefix_of(@reasons)
@@ -59,7 +71,7 @@ fn best_unquoted(evidence: [List<Reason>]) -> Int {
 fn finding_for(function: Size, take reasons: List<Reason>, lead: Int) -> Finding {
   require not reasons.is_empty()
   claim result.function == function and is_quoted(result.reasons) == is_quoted(old reasons)
-  claim result.is_made_of(old reasons)
+  claim result.is_made_of(old reasons) and result.score >= points_in(old reasons)
   claim if is_quoted(old reasons) {
     result.score > lead
   } else {
@@ -86,6 +98,15 @@ fn findings_for(evidence: [List<Reason>], lead: Int) -> List<Finding> {
   }
 
   claim result.is_empty() == every reasons in evidence { reasons.is_empty() }
+  claim has_no_repeats(result)
+  claim every function, reasons in evidence {
+    if not reasons.is_empty() {
+      any finding in result {
+        finding.function == function and finding.score >= points_in(reasons)
+      }
+    }
+  }
+
   claim every function, reasons in evidence {
     if is_quoted(reasons) {
       any finding in result { finding.function == function and finding.score > lead }
@@ -102,6 +123,7 @@ fn findings_for(evidence: [List<Reason>], lead: Int) -> List<Finding> {
 
 fn highest(take findings: List<Finding>, limit: Limit) -> List<Finding> {
   claim result.size == min(limit, (old findings).size)
+  claim if has_no_repeats(old findings) { has_no_repeats(result) }
   claim every kept in result {
     any finding in old findings { identical(finding, kept) }
   }
@@ -129,6 +151,11 @@ pub fn rank(evidence: [List<Reason>], limit: Limit) -> List<Finding> {
     and every i in 1..result.size { result[i - 1].score >= result[i].score }
   claim every finding in result {
     finding.function < evidence.size and finding.is_made_of(evidence[finding.function])
+  }
+
+  claim has_no_repeats(result)
+  claim every function, reasons in evidence {
+    if not reasons.is_empty() { has_its_place(function, points_in(reasons), result, limit) }
   }
 
   claim quotes_come_first(result)

@@ -34,7 +34,7 @@ fn weigh(
     quoted[function].is_empty() and shared[function].is_empty()
   }
 
-  claim ranking.quotes_come_first(result)
+  claim ranking.quotes_come_first(result) and ranking.has_no_repeats(result)
   claim every function, reasons in quoted {
     if ranking.is_quoted(reasons) { ranking.is_not_crowded_out(function, result, limit) }
   }
@@ -43,6 +43,20 @@ fn weigh(
   claim if links.spread(merged(quoted, shared), callers) returns linked {
     every each in result {
       each.is_made_of(quoted[each.function] + shared[each.function] + linked[each.function])
+    }
+  }
+
+  // No function that matches is left out while there's room, or for one with a lower score.
+  claim if links.spread(merged(quoted, shared), callers) returns linked {
+    every function in 0..quoted.size {
+      if quoted[function].size + shared[function].size + linked[function].size > 0 {
+        ranking.has_its_place(
+          function,
+          points_in(quoted[function] + shared[function] + linked[function]),
+          result,
+          limit,
+        )
+      }
     }
   }
 
@@ -64,7 +78,7 @@ fn weigh(
 }
 
 pub fn search(codebase: Codebase, ticket: Str, limit: Limit) -> List<Finding> {
-  claim ranking.quotes_come_first(result)
+  claim ranking.quotes_come_first(result) and ranking.has_no_repeats(result)
 
   // A function with an exactly quoted message is listed for it, unless others with quotes fill the
   // list.
