@@ -12,10 +12,24 @@ pub type Codebase {
   pub readonly entries: List<Entry>,
 }
 
+// It's the same function, perhaps with more messages.
+pub spec fn extends(function: Function, found: Function) -> Bool {
+  function.name == found.name
+    and function.line == found.line
+    and found.body.messages.is_prefix_of(function.body.messages)
+}
+
 // Takes each file's path and outline.
 pub fn Codebase.new(take outlines: List<(Text, Outline)>, package: Str = "") -> Codebase {
   claim result.files.size == (old outlines).size
   claim every at, file in result.files { file.path == (old outlines)[at].0 }
+
+  // No function that Python found is lost, and nor is any of its messages.
+  claim every at, (_, outline) in old outlines {
+    every function in outline.functions {
+      any entry in result.entries { entry.file == at and extends(entry.function, function) }
+    }
+  }
 
   var files = List<File>(), entries = List<Entry>()
   for (path, outline) in take outlines {
@@ -30,6 +44,10 @@ pub fn Codebase.new(take outlines: List<(Text, Outline)>, package: Str = "") -> 
 
 // A message that's kept in a constant counts as part of each function that uses the constant.
 fn add_constant_messages(edit entries: [Entry], files: [File], package: Str) {
+  claim every at, entry in entries {
+    entry.file == (old entries)[at].file and extends(entry.function, (old entries)[at].function)
+  }
+
   var directory = Directory(files, package), constants = List<read Constant>()
   for at, file in files {
     for constant in file.constants {
