@@ -101,17 +101,25 @@ fn Directory.find_own(self, name: Str, file: Size, edit followed: Followed) -> S
   none
 }
 
+// Returns the file of the innermost module that a name begins with, and how many parts that takes.
+fn Directory.find_module(self, name: [Text], importer: Size) -> (Size, Size)? {
+  for size in reverse 1..name.size {
+    files = @modules.get(name[..size]) else continue
+    return (try files.max_by(each => (@fitness(each, name, importer), each)), size)
+  }
+
+  none
+}
+
 fn Directory.find_imported(self, name: Str, importer: Size, edit followed: Followed) -> Size? {
   parts = @absolute(name, importer)
 
   // The source may be one package of a larger tree, whose name begins each import.
   for start in 0..parts.size - 1 {
-    var is_in_source = false
-    for end in reverse start + 1..parts.size {
-      files = @modules.get(parts[start..end]) else continue
-      file = files.max_by(each => (@fitness(each, parts, importer), each)) else continue
-      if @find_own(parts[end..].join("."), file, edit followed) is some(id) { return id }
-      if end - start > 1 { is_in_source = true }
+    module = @find_module(parts[start..], importer)
+    if module is some((file, size))
+        and @find_own(parts[start + size..].join("."), file, edit followed) is some(id) {
+      return id
     }
 
     if @imported.get(parts[start..]) is some(found) {
@@ -119,7 +127,7 @@ fn Directory.find_imported(self, name: Str, importer: Size, edit followed: Follo
     }
 
     // Without its package's name, the import would only match another package's module.
-    if is_in_source { return none }
+    if module is some((_, size)) and size > 1 { return none }
   }
 
   none
