@@ -3,12 +3,25 @@
 ## Open questions about the spec
 - How exact is "exactly quoted"? People retype messages, and programs fill values into them. So case,
   spacing and punctuation are ignored, and a placeholder stands for any words, as long as the quote has
-  enough of the message's own. README.md gives the limits, under "What counts as a quote". They leave out
-  some true quotes, such as "Missing post code" for `Missing {field}`, to keep out chance ones.
+  enough of the message's own. README.md gives the limits, under "What counts as a quote". To keep out
+  chance quotes, they leave out some true ones, whose function can then rank below one that only shares
+  words: "Missing post code" for `Missing {field}`, "No such postcode" for `No such {x}`, and "Deleting
+  /srv/report.csv" for `Deleting {path}`. They could count whenever nothing else fits the quote, but then
+  "Invoice total is wrong" would be a quote of `Invoice {id}`.
+- Should a match on a button, or by chance, hide another message? It can in two ways. In `I click "Save
+  order" and get: The card was declined`, the second isn't a quote. Nor is 'Declined' in `"At 10:30 my order
+  says 'Declined'"`, if `{user} order {id}` fits the outer one. Counting them would add false quotes.
+- Which function has a message that it only reaches indirectly? None does, if it's in a constant inside
+  another (`ERRORS = {404: NOT_FOUND}`), or in a subclass's constant that the base class prints. With
+  `TEXTS[language]["late"]`, every function that reads TEXTS does, so the right one may miss the list.
+- Should markup and escapes be undone? They aren't, so "Printer HP4 is offline" isn't a quote of
+  `Printer <b>{name}</b> is offline`, and `\n` or `\u00e9` in pasted JSON can spoil one. Bytes aren't messages.
 - Should code outside any function be listed? The spec ranks functions, so it isn't. A message that
   only a script's top level prints isn't found.
 - Should tests be searched? They repeat the tool's messages without being the cause of anything, so
-  test_*.py, *_test.py, tests.py and conftest.py are left out unless `--tests` is given.
+  test_*.py, *_test.py, tests.py and conftest.py are left out unless `--tests` is given. That silently
+  includes real code with such a name, such as test_connection.py.
+- Should .pyw files, and scripts with no extension, be searched? In a folder they're left out silently.
 - Should a link that leaves the source be reported? The program may not look outside, so it can't tell a
   folder such as `lib-1.2` from a file such as `README.md`. To keep rule 5, both are reported.
 
@@ -25,8 +38,8 @@
 Source
 - In a folder, only files that end in .py are searched. A file that's named as the source needn't.
 - Hidden files and folders, virtual environments, site-packages and node_modules are left out silently.
-- Links aren't followed. Each is reported as skipped, unless it's plainly to a file in the source and its
-  own name doesn't end in .py.
+- Links aren't followed. Each is reported as skipped, unless it gives a relative path to a file in the
+  source, and its own name doesn't end in .py.
 - A file is parsed by the Python that the program was built with. Newer syntax gets it skipped.
 - A lambda is part of the function around it. A nested function is listed by itself.
 

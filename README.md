@@ -38,7 +38,8 @@ searches test files too. It exits with 0 for an answer, even an empty one, with 
 source couldn't be searched, which it names on standard error, and with 2 if there's no answer.
 
 The source is indexed afresh on each run, so an answer is never stale. That takes a second or two
-for 30,000 lines, and about 25 seconds for Python's own library of 21,000 functions.
+for 30,000 lines, and about 25 seconds for Python's own library of 21,000 functions. A pasted log of
+thousands of lines can add as much again.
 
 ## How it scores
 - **Words.** A word is worth more the fewer functions have it, and most in a function's name. Names
@@ -51,10 +52,11 @@ NOTES.md has the details. Python's `ast` and `tokenize` read the source (src/out
 sandbox with no access to your files. The rest is in Stet, starting at src/search.stet.
 
 ## What counts as a quote
-Case, accents, spacing and punctuation are ignored, and a placeholder stands for any words. But a message
-such as `Invoice {id}` would then fit any sentence that begins that way. So a quote needs enough of the
-message's *own words*: those that are written in the source, and appear whole in the quote. A *telling*
-word is one that isn't filler, a single letter or a short number.
+Case, accents and whatever is between the words are ignored, though "e-mail" is two words and "email" is
+one. A placeholder stands for any words. But a message such as `Invoice {id}` would then fit any sentence
+that begins that way. So a quote needs enough of the message's *own words*: those that are written in the
+source, and appear whole in the quote. A *telling* word is one that isn't filler, a single letter or a
+short number.
 
 | In the ticket | Own words that it needs | Counts | Doesn't |
 |-|-|-|-|
@@ -71,8 +73,9 @@ it's the whole quote, and has two own words or more that make up at least half o
 marks only counts if no outer quote has matched two own words. What isn't a quote still counts as words.
 
 ## What's proved, and what's tested
-The proofs start from what Python found in each file. Finding functions, messages, constants and calls,
-splitting text into words, and all printing are only tested.
+The proofs start from what Python found in each file, and none of those functions or their messages is
+lost. Finding them, following constants and calls, decoding the ticket, splitting text into words, and all
+printing are only tested.
 
 **Quotes come first.**
 - Proved: each function listed with a quote comes before each one without, and has a higher score. A
@@ -80,12 +83,14 @@ splitting text into words, and all printing are only tested.
   quotes. That holds for every message of every function, and every outermost quote that was found.
 - In that proof, an exact quote is the whole message, word for word. If values are filled in, each is
   made of whole words, and the message's own words are at least three and at least half of the quote.
-- Only tested: pairing up the quotation marks, finding a message's placeholders, the other quotes in the
-  table above, quotes inside quotes, and that a phrase which doesn't fit isn't taken for a quote.
+- Only tested: pairing up the quotation marks, splitting a message with values into words and placeholders,
+  the other quotes in the table above, quotes inside quotes, and that a phrase which doesn't fit isn't
+  taken for a quote.
 
 **Scores add up.**
 - Proved: each score is the sum of its reasons, the list is in order of score, and a listed function has
-  all the reasons that were found for it.
+  all the reasons that were found for it. No function is listed twice. One that matches is only left out
+  if the list is full of others that score at least what its words, quotes and links add up to.
 - Only tested: how many points a word or a quote is worth, and that the printed numbers add up too.
 
 **No match, no guesses.**
