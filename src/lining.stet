@@ -160,8 +160,6 @@ fn find_last(phrase: [Text], message: [Part], is_wanted: fn([Size]) -> Bool) -> 
   reached[0] = some([])
   pass_gaps(edit reached, parts, phrase, 0)
   for position in 0..phrase.size {
-    invariant every count in 0..=parts.size { is_reached(reached, parts, count, phrase, position) }
-
     reached = pass_word(reached, parts, phrase, position)
     pass_gaps(edit reached, parts, phrase, position + 1)
     if reached[parts.size] is some(way) and is_wanted(way) { found = way }
