@@ -114,7 +114,12 @@ fn Progress.add_folder(edit self, top: Path, with_tests: Bool) {
     on_failure: (below, e) => @skip(below, "{e.reason}"),
   )
   files = Set.of(entries.filter(entry => entry.stat.kind == :file).map(entry => copy entry.name))
-  for entry in entries {
+  for at, entry in entries {
+    // Without this, the proof needs a long search.
+    invariant every done in entries[..at] {
+      if is_expected(done, with_tests) { @accounts_for(done.name) }
+    }
+
     if not is_source(entry, files, with_tests) { continue }
     match entry.stat.kind {
       :file => @add(entry.name, entry.path)
