@@ -1,13 +1,7 @@
 # Notes
 
 ## Open questions about the spec
-- How exact is "exactly quoted"? People retype messages, and programs fill values into them. So case,
-  spacing and punctuation are ignored, and a placeholder stands for any words, as long as the quote has
-  enough of the message's own. README.md gives the limits, under "What counts as a quote". To keep out
-  chance quotes, they leave out some true ones, whose function can then rank below one that only shares
-  words: "Missing post code" for `Missing {field}`, "No such postcode" for `No such {x}`, and "Deleting
-  /srv/report.csv" for `Deleting {path}`. They could count whenever nothing else fits the quote, but then
-  "Invoice total is wrong" would be a quote of `Invoice {id}`.
+- Should short messages with values be quotes? "Missing post code" isn't one of `Missing {field}`.
 - Should a match on a button, or by chance, hide another message? It can in two ways. In `I click "Save
   order" and get: The card was declined`, the second isn't a quote. Nor is 'Declined' in `"At 10:30 my order
   says 'Declined'"`, if `{user} order {id}` fits the outer one. Counting them would add false quotes.
@@ -16,14 +10,7 @@
   `TEXTS[language]["late"]`, every function that reads TEXTS does, so the right one may miss the list.
 - Should markup and escapes be undone? They aren't, so "Printer HP4 is offline" isn't a quote of
   `Printer <b>{name}</b> is offline`, and `\n` or `\u00e9` in pasted JSON can spoil one. Bytes aren't messages.
-- Should code outside any function be listed? The spec ranks functions, so it isn't. A message that
-  only a script's top level prints isn't found.
-- Should tests be searched? They repeat the tool's messages without being the cause of anything, so
-  test_*.py, *_test.py, tests.py and conftest.py are left out unless `--tests` is given. That silently
-  includes real code with such a name, such as test_connection.py.
-- Should .pyw files, and scripts with no extension, be searched? In a folder they're left out silently.
-- Should a link that leaves the source be reported? The program may not look outside, so it can't tell a
-  folder such as `lib-1.2` from a file such as `README.md`. To keep rule 5, both are reported.
+- Should .pyw files be searched, and should test files that were left out be mentioned? Neither is.
 
 ## Rules that must always hold
 1. A function that contains a message I quoted always ranks above those that merely share my words,
@@ -36,12 +23,15 @@
 
 ## Other rules
 Source
-- In a folder, only files that end in .py are searched. A file that's named as the source needn't.
+- In a folder, only files that end in .py are searched. Any other, such as a script with no extension,
+  is searched only when it's named as the source.
+- Test files need `--tests`. They are test_*.py, *_test.py, tests.py and conftest.py, whatever is in them.
 - Hidden files and folders, virtual environments, site-packages and node_modules are left out silently.
 - Links aren't followed. Each is reported as skipped, unless it gives a relative path to a file in the
-  source, and its own name doesn't end in .py.
+  source, and its own name doesn't end in .py. So one that leaves the source is always reported.
 - A file is parsed by the Python that the program was built with. Newer syntax gets it skipped.
 - A lambda is part of the function around it. A nested function is listed by itself.
+- Code outside functions isn't listed, so a message that only a script's top level prints isn't found.
 
 Words
 - A ticket is UTF-8, or UTF-16 with its byte-order mark. Any other byte is read as Windows-1252.
@@ -55,6 +45,7 @@ Words
 - Functions with the same score are listed by path, and then by line.
 
 Quotes
+- Quotes ignore case, spacing and punctuation.
 - These marks quote, even if doubled: `" “ ” „ « » 「 」 『 』`, `' ‘ ’ ‚`, `‹ ›` and backticks. A quote has to
   be closed, by any mark of its group. Those in `users' page`, `5" label` and `Home » Orders` start none.
 - Between two letters, each of ``' ’ ‘ ´ ` ʼ ′ ＇`` is an apostrophe, and starts no quote.
