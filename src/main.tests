@@ -245,3 +245,40 @@ test "with nothing to search there's no answer" with scenarios {
     expect run_command("tool a -n 0").exit_code == 2
   })
 }
+
+fn expect_answer(source: Str, ticket: Str, stdout: Str) {
+  scenarios.run(main, autostart: false, files: [("tool/a.py", source)], () => {
+    expect run_command("tool", input: ticket) == CommandResult { stdout }
+  })
+}
+
+test "a time in a quote doesn't make a false one" with scenarios {
+  source = """
+    def label(u, n):
+        return f"\{u} order \{n}"
+    def pay():
+        print("Declined")
+    def declined_order():
+        pass
+    """
+  expect_answer(
+    source,
+    `"At 10:30 my order says 'Declined'"`,
+    """
+      1. pay (a.py:3)  score 100
+          +25  quoted message "Declined" (line 4)
+          +19  word "declined" in a message (line 4, in 2 functions)
+          +56  for a quote, to put it above every function without one
+
+      2. declined_order (a.py:5)  score 56
+          +28  word "order" in its name as declined_order (in 2 functions)
+          +28  word "declined" in its name as declined_order (in 2 functions)
+
+      3. label (a.py:1)  score 19
+          +19  word "order" in a message (line 2, in 2 functions)
+
+      Searched 3 functions in 1 file.
+
+      """,
+  )
+}
