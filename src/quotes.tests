@@ -179,3 +179,20 @@ test "a message gives way to a closer one once its values are over half of the q
   (ticket, expected) = each((`"Cannot open file a"`, [50, 75]), (`"Cannot open file a b"`, [0, 75]))
   expect quoted_messages(codebase, ticket).map(found => total(found)) == expected
 }
+
+// Ways to write the same two words.
+table Joint  | text: Str | is_label: Bool {
+  spaced     | "10 30"   | false
+  time       | "10:30"   | false
+  after      | "10: 30"  | true
+  before     | "10 :30"  | true
+  also_first | ":10:30"  | true
+  also_last  | "10:30:"  | true
+}
+
+test "one own word will do just if some quote has a colon that isn't between digits" (
+  joints: List<Joint>,
+) {
+  ticket = joints.map(joint => "\"Refused{joint.text}for the card\"").join(", ")
+  expect form_points(ticket)[4] == if joints.any(joint => joint.is_label) { 25 } else { 0 }
+}
