@@ -62,7 +62,7 @@ short number.
 |-|-|-|-|
 | A whole message with no values | Any | "No" | |
 | A whole message with values | Three, or two with a telling one | "The post code is missing" for `{x} is missing` | "No such postcode" for `No such {x}` |
-| The same, if the quote has a colon, or at most two words besides numbers | One telling one will do | "Missing postcode" for `Missing {x}` | "Missing post code" |
+| The same, if the quote has a colon that isn't between two digits, or at most two words besides numbers | One telling one will do | "Missing postcode" for `Missing {x}` | "Missing post code" |
 | A whole message with more around it | Three, or two with a telling one | "Error: no paper" for `No paper` | "Error: declined" for `Declined` |
 | Part of a message, with no values | Three, or two with a telling one | "no paper" for `There is no paper` | "is no" |
 | Part of a message, with values | Three, and over half of the quote | "Order 17 failed to" for `Order {x} failed to ship` | "Order 17 failed" |

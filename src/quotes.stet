@@ -182,7 +182,7 @@ fn distinct(quotes: [Quote]) -> List<Quote> {
     invariant every each in quotes[..at] { by_words.has(each.phrase.words) }
 
     edit kept = by_words.get_or_insert(quote.phrase.words, Quote { ..quote, inner: [] })
-    if quote.text.has(':') { kept = Quote { ..quote, inner: kept.inner } }
+    if quote.phrase.has_label { kept = Quote { ..quote, inner: kept.inner } }
     kept.inner += quote.inner
   }
 

@@ -2,6 +2,7 @@
 // punctuation are ignored, and a gap in the message stands for any words.
 part lining, proofs/wording
 
+import unicode
 import ./outline { Message }
 import ./words
 
@@ -10,7 +11,11 @@ type Part = word(Text) | beginning(Text) | middle(Text) | ending(Text) | gap
 
 pub type Pattern { parts: List<Part> }
 
-pub type Phrase { pub readonly words: List<Text>, distinct: Set<Text>, has_colon: Bool }
+pub type Phrase {
+  pub readonly words: List<Text>,
+  distinct: Set<Text>,
+  pub readonly has_label: Bool,
+}
   claim every word in @words { @distinct.has(word) }
 
 // `supplied` has the positions of the phrase's words that are the message's own, and not in a gap.
@@ -60,11 +65,19 @@ pub spec fn is_exact(phrase: [Text], pattern: Pattern) -> Bool {
     and (own == phrase.size or (own >= 3 and own * 2 >= phrase.size))
 }
 
+// A colon may follow a label, as in "Declined: no funds", unless it's in a number such as 10:30.
+fn has_label_colon(text: Str) -> Bool {
+  chars = " {text} ".char_list()
+  any at in 1..chars.size - 1 {
+    chars[at] == ':' and not (unicode.is_digit(chars[at - 1]) and unicode.is_digit(chars[at + 1]))
+  }
+}
+
 pub fn Phrase.new(text: Str) -> Phrase {
   claim result.words == words.split_ignoring_case(text)
 
   found = words.split_ignoring_case(text)
-  Phrase { distinct: Set.of(found), words: found, has_colon: text.has(':') }
+  Phrase { distinct: Set.of(found), words: found, has_label: has_label_colon(text) }
 }
 
 fn part_for(word: Str, follows_gap: Bool, precedes_gap: Bool) -> Part {
@@ -120,7 +133,7 @@ fn Phrase.is_convinced_by(self, fit: Fit) -> Bool {
   match fit.extent {
     :same => {
       has_one_value = @words.count(word => not words.is_number(word)) <= 2
-      (is_complete and count > 0) or (has_substance and (count >= 2 or has_one_value or @has_colon))
+      (is_complete and count > 0) or (has_substance and (count >= 2 or has_one_value or @has_label))
     }
     :within_phrase => has_substance and count >= 2
     :within_message =>
