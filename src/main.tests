@@ -282,3 +282,38 @@ test "a time in a quote doesn't make a false one" with scenarios {
       """,
   )
 }
+
+test "a quoted button doesn't hide a pasted message" with scenarios {
+  source = """
+    def form():
+        button("Save order")
+    def pay():
+        print("The card was declined")
+    def card_declined():
+        pass
+    """
+  expect_answer(
+    source,
+    `I click "Save order" and get: The card was declined`,
+    """
+      1. pay (a.py:3)  score 194
+         +100  quoted message "The card was declined" (line 4)
+          +19  word "card" in a message (line 4, in 2 functions)
+          +19  word "declined" in a message (line 4, in 2 functions)
+          +56  for a quote, to put it above every function without one
+
+      2. form (a.py:1)  score 162
+          +50  quoted message "Save order" (line 2)
+          +28  word "save" in a message (line 2, in 1 function)
+          +28  word "order" in a message (line 2, in 1 function)
+          +56  for a quote, to put it above every function without one
+
+      3. card_declined (a.py:5)  score 56
+          +28  word "card" in its name as card_declined (in 2 functions)
+          +28  word "declined" in its name as card_declined (in 2 functions)
+
+      Searched 3 functions in 1 file.
+
+      """,
+  )
+}
