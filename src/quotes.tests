@@ -129,9 +129,9 @@ test "a quoted value doesn't hide the pasted message that it's in" {
   expect found.map(reasons => total(reasons)) == [100, 25]
 }
 
-test "a message needs no quotation marks, unless another one has them" {
+test "a message needs no quotation marks, even if another one has them" {
   expect points(`I click "Buy" and get: The card was declined`) == [0, 100, 0, 0]
-  expect points(`The card was declined, I think. It says "no reply"`) == [0, 0, 0, 50]
+  expect points(`The card was declined, I think. It says "no reply"`) == [0, 100, 0, 50]
 }
 
 const form = """
@@ -195,4 +195,33 @@ test "one own word will do just if some quote has a colon that isn't between dig
 ) {
   ticket = joints.map(joint => "\"Refused{joint.text}for the card\"").join(", ")
   expect form_points(ticket)[4] == if joints.any(joint => joint.is_label) { 25 } else { 0 }
+}
+
+// What else a ticket may quote. The last two have the pasted message's words in them.
+table Aside      | text: Str {
+  value          | "email"
+  button         | "Save order"
+  unknown        | "Nothing prints this"
+  same_function  | "Checking the card with the bank now"
+  longer         | "The card was declined by the bank"
+  part_of_longer | "The card was declined by"
+}
+
+fn quoting(asides: [Aside]) -> Text { asides.map(aside => "then \"{aside.text}\",").join(" ") }
+
+const checkout = """
+  def pay(): log("Checking the card with the bank now"); log("The card was declined")
+  def form(): ask("email"); button("Save order")
+  def bank(): log("The card was declined by the bank")
+  """
+
+test "a message counts just if it's pasted, whatever else is quoted" (
+  before: List<Aside>,
+  after: List<Aside>,
+  is_pasted: Bool,
+) {
+  message = "The card was declined"
+  ticket = "{quoting(before)} {if is_pasted { message } else { "" }} {quoting(after)}"
+  found = quoted_messages(one_file(checkout), ticket)[0]
+  expect found.any(reason => reason.why is :quote(quoted) and quoted.text() == message) == is_pasted
 }
