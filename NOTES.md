@@ -2,8 +2,6 @@
 
 ## Open questions about the spec
 - Should short messages with values be quotes? "Missing post code" isn't one of `Missing {field}`.
-- Should a match on a button hide another message? In `I click "Save order" and get: The card was
-  declined`, the second isn't a quote.
 - Which function has a message that it only reaches indirectly? None does, if it's in a constant inside
   another (`ERRORS = {404: NOT_FOUND}`), or in a subclass's constant that the base class prints. With
   `TEXTS[language]["late"]`, every function that reads TEXTS does, so the right one may miss the list.

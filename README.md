@@ -70,7 +70,7 @@ short number.
 
 A message then gives way if another has the same words of the quote as its own, and more. It never does if
 it's the whole quote, and has two own words or more that make up at least half of it. One without quotation
-marks only counts if no outer quote has matched two own words. What isn't a quote still counts as words.
+marks counts whatever else is quoted. What isn't a quote still counts as words.
 
 ## What's proved, and what's tested
 The proofs start from what Python found in each file, and none of those functions or their messages is

@@ -34,14 +34,15 @@ fn may_start(before: Char, c: Char, after: Char) -> Bool {
 // `inner` has the innermost quotes in the text.
 pub data Quote { text: Text, phrase: Phrase, inner: List<Text> }
 
+fn text_of(chars: [Char]) -> Text { chars.map(c => "{c}").join("") }
+
 // The positions of a quote's marks.
 type Span { start: Size, end: Size }
 
-fn Span.text_in(self, chars: [Char]) -> Text { chars[@start + 1..@end].map(c => "{c}").join("") }
+fn Span.text_in(self, chars: [Char]) -> Text { text_of(chars[@start + 1..@end]) }
 
-// Returns what's in quotation marks. A quote inside another is left as part of it.
-pub fn quotes_in(ticket: Str) -> List<Quote> {
-  chars = ticket.char_list()
+// Returns each outer quote, with the innermost ones in it.
+fn spans_in(chars: [Char]) -> List<(Span, List<Span>)> {
   var open = List<(Mark, Size)>(), spans = List<(Span, List<Span>)>()
   for at, c in chars {
     mark = mark_of(c) else continue
@@ -65,10 +66,28 @@ pub fn quotes_in(ticket: Str) -> List<Quote> {
     }
   }
 
-  spans.map(((span, inner)) => {
+  spans
+}
+
+// Returns what's in quotation marks. A quote inside another is left as part of it.
+pub fn quotes_in(ticket: Str) -> List<Quote> {
+  chars = ticket.char_list()
+  spans_in(chars).map(((span, inner)) => {
     text = span.text_in(chars)
     Quote { phrase: Phrase(text), text, inner: inner.map(each => each.text_in(chars)) }
   })
+}
+
+// Cuts the ticket at the marks of its outer quotes, which are then the stretches at odd positions.
+fn stretches_in(ticket: Str) -> List<Text> {
+  chars = ticket.char_list()
+  var stretches = List<Text>(), start = 0
+  for (span, _) in spans_in(chars) {
+    stretches += [text_of(chars[start..span.start]), span.text_in(chars)]
+    start = span.end + 1
+  }
+
+  stretches + [text_of(chars[start..])]
 }
 
 type Candidate { function: Size, message: read Message, pattern: Pattern }
@@ -115,8 +134,19 @@ fn quoted_by(phrase: Phrase, candidates: [Candidate]) -> List<Match> {
   standing(phrase, matches(candidates, pattern => phrase.fit_quoted(pattern)))
 }
 
-fn pasted_in(phrase: Phrase, candidates: [Candidate]) -> List<Match> {
-  standing(phrase, matches(candidates, pattern => phrase.fit_pasted(pattern)))
+// What's all inside one quote is left to that quote, where it may have given way.
+fn pasted_in(stretches: [Text], candidates: [Candidate]) -> List<Match> {
+  phrase = Phrase(stretches.join(" "))
+  var stretch_of = List<Size>()
+  for at, stretch in stretches {
+    stretch_of.grow_by(words.split_ignoring_case(stretch).size, at)
+  }
+
+  found = matches(candidates, pattern => phrase.fit_pasted(pattern, (first, last) => {
+    stretch_of[first] != stretch_of[last] or stretch_of[first] % 2 == 0
+  }))
+
+  standing(phrase, found)
 }
 
 spec fn has_only_quotes(evidence: [List<Reason>]) -> Bool {
@@ -246,11 +276,7 @@ pub fn quoted_messages(codebase: Codebase, ticket: Str) -> List<List<Reason>> {
     )
   }
 
-  // A ticket's own prose can match a message by chance, so it never competes with a real quote.
-  // But a single word in marks is often a button, or a value in a message that was pasted.
-  if evidence.all(reasons => reasons.all(reason => reason.points == points_per_word)) {
-    credit(edit evidence, pasted_in(Phrase(ticket), candidates))
-  }
+  credit(edit evidence, pasted_in(stretches_in(ticket), candidates))
 
   // A ticket may quote a customer, who quotes the message.
   for text in unexplained {

@@ -194,9 +194,13 @@ fn Phrase.stands_out(self, supplied: [Size]) -> Bool {
   count >= min_pasted_words and last - first < count * 2 and @count_meaningful(supplied) >= 2
 }
 
-// Returns where a whole message was pasted into a text.
-pub fn Phrase.fit_pasted(self, pattern: Pattern) -> Fit? {
+// Returns where a whole message was pasted into a text. `may_span` is asked about the positions of
+// its first word and its last.
+pub fn Phrase.fit_pasted(self, pattern: Pattern, may_span: fn(Size, Size) -> Bool) -> Fit? {
   if pattern.word_count() < min_pasted_words or @lacks_a_word_of(pattern) { return none }
-  supplied = try find_last(@words, pattern.parts, each => @stands_out(each))
+  supplied = try find_last(@words, pattern.parts, each => {
+    @stands_out(each) and may_span(each[0], each[each.size - 1])
+  })
+
   Fit { supplied, extent: :within_phrase }
 }

@@ -89,7 +89,7 @@ test extent {
 }
 
 fn is_pasted(ticket: Str, message: Str) -> Bool {
-  Phrase(ticket).fit_pasted(pattern(message)) is not none
+  Phrase(ticket).fit_pasted(pattern(message), (_, _) => true) is not none
 }
 
 test is_pasted {
@@ -102,9 +102,10 @@ test is_pasted {
 
 test "a pasted message needs four words, close together" {
   ticket = Phrase("The order is late. It says order 17 was not found, and the printer is offline")
-  expect ticket.fit_pasted(pattern("Order _ was not found"))?.supplied == [6, 8, 9, 10]
-  expect ticket.fit_pasted(pattern("Printer is offline")) is none
-  expect ticket.fit_pasted(pattern("The order _ is offline")) is none
+  expect ticket.fit_pasted(pattern("Order _ was not found"), (_, _) => true)?.supplied
+    == [6, 8, 9, 10]
+  expect ticket.fit_pasted(pattern("Printer is offline"), (_, _) => true) is none
+  expect ticket.fit_pasted(pattern("The order _ is offline"), (_, _) => true) is none
 }
 
 test "a pasted message is found even if the ticket uses its last word again" {
