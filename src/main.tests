@@ -317,3 +317,34 @@ test "a quoted button doesn't hide a pasted message" with scenarios {
       """,
   )
 }
+
+test "a short message with a short value is a quote" with scenarios {
+  source = """
+    def check(f):
+        print(f"Missing \{f}")
+    def post_code():
+        pass
+    def label(n):
+        return f"Invoice \{n}"
+    """
+  expect_answer(
+    source,
+    `It says "Missing post code", and Ann adds "Invoice total is wrong"`,
+    """
+      1. check (a.py:1)  score 137
+          +25  quoted message "Missing \{…}" (line 2)
+          +28  word "missing" in a message (line 2, in 1 function)
+          +84  for a quote, to put it above every function without one
+
+      2. post_code (a.py:3)  score 84
+          +42  word "post" in its name as post_code (in 1 function)
+          +42  word "code" in its name as post_code (in 1 function)
+
+      3. label (a.py:5)  score 28
+          +28  word "invoice" in a message (line 6, in 1 function)
+
+      Searched 3 functions in 1 file.
+
+      """,
+  )
+}
