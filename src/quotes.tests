@@ -225,3 +225,55 @@ test "a message counts just if it's pasted, whatever else is quoted" (
   found = quoted_messages(one_file(checkout), ticket)[0]
   expect found.any(reason => reason.why is :quote(quoted) and quoted.text() == message) == is_pasted
 }
+
+table Value | text: Str             | is_filler: Bool {
+  word      | "post"                | false
+  number    | "17"                  | false
+  letter    | "B"                   | false
+  path      | "/srv/in/report.csv"  | false
+  echo      | "/no/such/missing/it" | false
+  address   | "ann@example.com"     | false
+  filler    | "is"                  | true
+  bracketed | "(The)"               | true
+}
+
+type Values = List<Value> where it.size <= 3
+
+fn spaced(values: [Value]) -> Text { values.map(value => value.text).join(" ") }
+
+test "a short message counts whenever its values are two words at most, and not filler" {
+  plain = Value.all.filter(value => not value.is_filler)
+  (first, second) = (each(plain).text, each(plain).text)
+  message = each("Missing A B", "No such A B", "A missing B", "A B, no such", "A missing=B")
+  code = "def f(): log('{message.replace("A", "%s").replace("B", "%s")}')"
+  quote = message.replace("B", second).replace("A", first)
+  expect quoted_messages(one_file(code), "It says \"{quote}\"")[0].size == 1
+}
+
+test "a short message of filler counts with no other values" (before: Values, after: Values) {
+  codebase = one_file("def f(): log('%s no such %s')")
+  found = quoted_messages(codebase, "It says \"{spaced(before)} no such {spaced(after)}\"")[0]
+  values = before + after
+  expect found.is_empty() == (values.size > 2 or values.any(value => value.is_filler))
+}
+
+test "a short message only counts if nothing else fits, and hides no inner quote" {
+  codebase = one_file("""
+    def check(x): log(f"Missing \{x}")
+    def post(): log("Missing post code or town")
+    def ask(): prompt("email")
+    """)
+  (ticket, expected) = each(
+    (`"Missing house number"`, [25, 0, 0]),
+    (`"Missing - house number!"`, [25, 0, 0]),
+    (`"Missing the number"`, [0, 0, 0]),
+    (`"Missing new house number"`, [0, 0, 0]),
+    (`"Still missing house number"`, [0, 0, 0]),
+    (`"Missing new house number", I mean "Missing new/house/number"`, [25, 0, 0]),
+    (`Ann wrote: "it says 'Missing house number' again"`, [25, 0, 0]),
+    (`"Missing post code"`, [0, 75, 0]),
+    (`"Missing post code" and "Missing house number"`, [25, 75, 0]),
+    (`"Missing field 'email'"`, [25, 0, 25]),
+  )
+  expect quoted_messages(codebase, ticket).map(found => total(found)) == expected
+}
