@@ -1,7 +1,6 @@
 # Notes
 
 ## Open questions about the spec
-- Should short messages with values be quotes? "Missing post code" isn't one of `Missing {field}`.
 - Which function has a message that it only reaches indirectly? None does, if it's in a constant inside
   another (`ERRORS = {404: NOT_FOUND}`), or in a subclass's constant that the base class prints. With
   `TEXTS[language]["late"]`, every function that reads TEXTS does, so the right one may miss the list.
@@ -49,6 +48,7 @@ Quotes
 - A message counts once for a function, at its fullest quote, however often the ticket repeats it.
 - Of nested quotes, the outer one counts. So does an innermost one, for a function with no other quote,
   unless its words are all in or next to a message that the outer one matched, and so may be a value.
+  A short message that only counts because nothing else fits hides no inner quote.
 - A message in a constant belongs to each function that uses the constant. A constant that's assigned
   twice has both values, and has what's added to it outside any function. One that's built from other
   constants has only its own text, and not theirs.

@@ -61,12 +61,16 @@ short number.
 | In the ticket | Own words that it needs | Counts | Doesn't |
 |-|-|-|-|
 | A whole message with no values | Any | "No" | |
-| A whole message with values | Three, or two with a telling one | "The post code is missing" for `{x} is missing` | "No such postcode" for `No such {x}` |
-| The same, if the quote has a colon that isn't between two digits, or at most two words besides numbers | One telling one will do | "Missing postcode" for `Missing {x}` | "Missing post code" |
+| A whole message with values | Three, or two with a telling one | "The post code is missing" for `{x} is missing` | "No such post code exists" for `No such {x}` |
+| The same, if the quote has a colon that isn't between two digits, or at most two words besides numbers | One telling one will do | "Missing postcode" for `Missing {x}` | "Missing at 10:30 today" |
+| The same, if no message fits the quote in another way, and the values together are at most two words, neither of them filler | One telling one, or any two | "Missing post code", or "No such postcode" for `No such {x}` | "Invoice total is wrong" for `Invoice {id}` |
 | A whole message with more around it | Three, or two with a telling one | "Error: no paper" for `No paper` | "Error: declined" for `Declined` |
 | Part of a message, with no values | Three, or two with a telling one | "no paper" for `There is no paper` | "is no" |
 | Part of a message, with values | Three, and over half of the quote | "Order 17 failed to" for `Order {x} failed to ship` | "Order 17 failed" |
 | A whole message without quotation marks | Four, with two telling ones, and at least half of the words from the first to the last | The order is late | It is too late |
+
+The row about two words of values is a guess. Those words run from space to space, so "/srv/report.csv" is
+one. It misses "Deleting my report.csv" for `Deleting {x}`, and takes "Invoice looks wrong" for `Invoice {id}`.
 
 A message then gives way if another has the same words of the quote as its own, and more. It never does if
 it's the whole quote, and has two own words or more that make up at least half of it. One without quotation

@@ -134,6 +134,15 @@ fn quoted_by(phrase: Phrase, candidates: [Candidate]) -> List<Match> {
   standing(phrase, matches(candidates, pattern => phrase.fit_quoted(pattern)))
 }
 
+// A short message fits too much by chance, so it's only tried on a quote where nothing was found.
+fn or_short(take found: List<Match>, text: Str, candidates: [Candidate]) -> List<Match> {
+  claim if not (old found).is_empty() { identical(result, old found) }
+
+  if not found.is_empty() { return found }
+  (phrase, runs) = (Phrase(text), wording.runs_in(text))
+  standing(phrase, matches(candidates, pattern => phrase.fit_short(runs, pattern)))
+}
+
 // What's all inside one quote is left to that quote, where it may have given way.
 fn pasted_in(stretches: [Text], candidates: [Candidate]) -> List<Match> {
   phrase = Phrase(stretches.join(" "))
@@ -200,23 +209,21 @@ fn explained_words(phrase: Phrase, found: [Match]) -> Set<Text> {
   explained
 }
 
-// Merges the quotes that have the same words. One with a colon can fit more messages.
+// A log repeats its quotes many times.
 fn distinct(quotes: [Quote]) -> List<Quote> {
   claim every quote in quotes {
     any kept in result { kept.phrase.words == quote.phrase.words }
   }
 
-  var by_words = Map<List<Text>, Quote>()
+  var kept = Map<(Text, List<Text>), Quote>()
   for at, quote in quotes {
-    invariant every key, each in by_words { each.phrase.words == key }
-    invariant every each in quotes[..at] { by_words.has(each.phrase.words) }
+    invariant every key, each in kept { each.phrase.words == key.1 }
+    invariant every each in quotes[..at] { kept.has((each.text, each.phrase.words)) }
 
-    edit kept = by_words.get_or_insert(quote.phrase.words, Quote { ..quote, inner: [] })
-    if quote.phrase.has_label { kept = Quote { ..quote, inner: kept.inner } }
-    kept.inner += quote.inner
+    kept[(quote.text, quote.phrase.words)] = quote
   }
 
-  by_words.values()
+  kept.values()
 }
 
 fn candidates_in(codebase: Codebase) -> List<Candidate> {
@@ -269,7 +276,7 @@ pub fn quoted_messages(codebase: Codebase, ticket: Str) -> List<List<Reason>> {
     invariant credits_all(evidence, quotes[..at], candidates)
 
     found = quoted_by(quote.phrase, candidates)
-    credit(edit evidence, found)
+    credit(edit evidence, or_short(found, quote.text, candidates))
     explained = explained_words(quote.phrase, found)
     unexplained.extend(
       quote.inner.filter(text => not Phrase(text).words.all(word => explained.has(word)))
@@ -282,8 +289,8 @@ pub fn quoted_messages(codebase: Codebase, ticket: Str) -> List<List<Reason>> {
   for text in unexplained {
     invariant credits_all(evidence, quotes, candidates)
 
-    found = quoted_by(Phrase(text), candidates).filter(each => evidence[each.function].is_empty())
-    credit(edit evidence, found)
+    found = or_short(quoted_by(Phrase(text), candidates), text, candidates)
+    credit(edit evidence, found.filter(each => evidence[each.function].is_empty()))
   }
 
   evidence

@@ -11,11 +11,7 @@ type Part = word(Text) | beginning(Text) | middle(Text) | ending(Text) | gap
 
 pub type Pattern { parts: List<Part> }
 
-pub type Phrase {
-  pub readonly words: List<Text>,
-  distinct: Set<Text>,
-  pub readonly has_label: Bool,
-}
+pub type Phrase { pub readonly words: List<Text>, distinct: Set<Text>, has_label: Bool }
   claim every word in @words { @distinct.has(word) }
 
 // `supplied` has the positions of the phrase's words that are the message's own, and not in a gap.
@@ -183,6 +179,42 @@ pub fn Phrase.fit_quoted(self, pattern: Pattern) -> Fit? {
   @fit_as(pattern, :same)
     else @fit_as(pattern, :within_phrase)
     else @fit_as(pattern, :within_message)
+}
+
+const max_value_words = 2
+
+// The positions of the words that are written with no space between them, as a path's are.
+pub type Runs = List<List<Size>>
+
+pub fn runs_in(text: Str) -> Runs {
+  var runs = Runs(), start = 0
+  for run in unicode.words(text) {
+    count = words.split_ignoring_case(run).size
+    if count > 0 { runs.push(List.filled_by(count, at => start + at)) }
+    start += count
+  }
+
+  runs
+}
+
+fn Phrase.is_short_quote(self, runs: Runs, supplied: [Size]) -> Bool {
+  if supplied.size < 2 and @count_meaningful(supplied) == 0 { return false }
+  values = runs.map(run => run.filter(at => not supplied.has(at))).filter(run => not run.is_empty())
+  values.size <= max_value_words
+    and not values.any(value => value is [only] and words.is_filler(@words[only]))
+}
+
+// Returns how the phrase fits a whole message that has too few own words for `fit_quoted`.
+pub fn Phrase.fit_short(self, runs: Runs, pattern: Pattern) -> Fit? {
+  if runs.size > pattern.parts.size + max_value_words or @lacks_a_word_of(pattern) { return none }
+  var supplied = try line_up(@words, pattern.parts, any_stretch: false)
+  if not @is_short_quote(runs, supplied) {
+    // An own word may have been found inside a path, so try again with just those that stand alone.
+    alone = runs.flat_map(run => run.map(at => if run.size == 1 { copy @words[at] } else { "" }))
+    supplied = try line_up(alone, pattern.parts, any_stretch: false)
+  }
+
+  if @is_short_quote(runs, supplied) { Fit { supplied, extent: :same } } else { none }
 }
 
 const min_pasted_words = 4

@@ -91,6 +91,8 @@ const filler = Set.of(split("""
   would wouldnt yesterday yet you your
   """))
 
+pub fn is_filler(word: Str) -> Bool { filler.has(word) }
+
 fn is_single_letter(word: Str) -> Bool {
   word.char_count() == 1 and word.char_list().all(c => kind_of(c) != :ideograph)
 }
@@ -100,7 +102,7 @@ fn is_single_letter(word: Str) -> Bool {
 pub fn is_meaningful(word: Str) -> Bool {
   word.size >= (if is_number(word) { 3 } else { 2 })
     and not is_single_letter(word)
-    and not filler.has(word)
+    and not is_filler(word)
 }
 
 table regular_form(word: Str) -> Str? {
