@@ -348,3 +348,30 @@ test "a short message with a short value is a quote" with scenarios {
       """,
   )
 }
+
+test "a message on a web page is quoted without its tags" with scenarios {
+  source = """
+    def status(n):
+        return f"Printer <b>\{n}</b> is offline"
+    def printer_offline():
+        pass
+    """
+  expect_answer(
+    source,
+    `"Printer HP4 is offline"`,
+    """
+      1. status (a.py:1)  score 145
+          +75  quoted message "Printer <b>\{…}</b> is offline" (line 2)
+          +14  word "printer" in a message (line 2, in 2 functions)
+          +14  word "offline" in a message (line 2, in 2 functions)
+          +42  for a quote, to put it above every function without one
+
+      2. printer_offline (a.py:3)  score 42
+          +21  word "printer" in its name as printer_offline (in 2 functions)
+          +21  word "offline" in its name as printer_offline (in 2 functions)
+
+      Searched 2 functions in 1 file.
+
+      """,
+  )
+}
