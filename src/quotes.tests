@@ -277,3 +277,47 @@ test "a short message only counts if nothing else fits, and hides no inner quote
   )
   expect quoted_messages(codebase, ticket).map(found => total(found)) == expected
 }
+
+// What a page's source may have, and what its reader then sees.
+table Markup | written: Str                           | seen: Str          | own_words: Int {
+  bold       | "<b>tray</b>"                          | "tray"             | 1
+  initial    | "<U>P</U>aper"                         | "Paper"            | 1
+  lines      | "top<br/>left"                         | "top left"         | 2
+  cells      | "<td>net</td><td>tax</td>"             | "net tax"          | 2
+  value      | "<em>%s</em>"                          | "HP4"              | 0
+  link       | `<a href="/%s" title="a > b">help</a>` | "help"             | 1
+  comment    | "<!-- to do -->"                       | ""                 | 0
+  ampersand  | "R&amp;D"                              | "R&D"              | 2
+  numbered   | "can&#39;t won&#x27;t"                 | "can't won't"      | 2
+  accented   | "caf&eacute;&nbsp;bar"                 | "café bar"         | 2
+  escaped    | "&lt;file&gt;"                         | "<file>"           | 1
+  compared   | "low < high > low"                     | "low < high > low" | 3
+}
+
+test "a page is quoted by what's seen of it, and earns points for just that" (page: List<Markup>) {
+  written = "<p>The printer {page.map(each => each.written).join(" ")} is offline</p>"
+  seen = "The printer {page.map(each => each.seen).join(" ")} is offline"
+  ticket = each("It says \"{seen}\"", "It says \"Error: {seen}\"", "It says {seen}")
+  points = 25 * (4 + page.sum(each => each.own_words))
+  message = Message { pieces: written.split_text("%s").map(piece => copy piece), line: 1 }
+  expect quoted_messages(one_file("def f(): return '{written}'"), ticket)[0]
+    == [Reason { points, why: :quote(message) }]
+}
+
+test "a page is quoted with its tags as text, or as spaces" {
+  (written, quote, expected) = each(
+    ("Usage: export <file> now", "Usage: export <file> now", 100),
+    ("Usage: export <file> &amp; exit", "Usage: export <file> & exit", 100),
+    ("Fish &amp; <b>chips</b>", "Fish &amp; <b>chips</b>", 125),
+    ("<span>Total</span><span>due</span>", "Total due", 50),
+    ("<b>Total</b> <limit", "Total <limit", 50),
+    ("Total <limit", "Total", 0),
+  )
+  expect total(quoted_messages(one_file("def f(): log('{written}')"), "\"{quote}\"")[0]) == expected
+}
+
+test "a page is quoted without hiding an inner quote" {
+  codebase = one_file("def show(e): log(f'<b>Error:</b> \{e}')\ndef pay(): log('Declined')")
+  found = quoted_messages(codebase, `"Error: the bank says 'Declined'"`)
+  expect found.map(reasons => total(reasons)) == [25, 25]
+}
