@@ -4,8 +4,7 @@
 - Which function has a message that it only reaches indirectly? None does, if it's in a constant inside
   another (`ERRORS = {404: NOT_FOUND}`), or in a subclass's constant that the base class prints. With
   `TEXTS[language]["late"]`, every function that reads TEXTS does, so the right one may miss the list.
-- Should markup and escapes be undone? They aren't, so "Printer HP4 is offline" isn't a quote of
-  `Printer <b>{name}</b> is offline`, and `\n` or `\u00e9` in pasted JSON can spoil one. Bytes aren't messages.
+- Should escapes be undone? `\n` or `\u00e9` in pasted JSON can spoil a quote. Bytes aren't messages.
 - Should .pyw files be searched, and should test files that were left out be mentioned? Neither is.
 
 ## Rules that must always hold
@@ -48,7 +47,9 @@ Quotes
 - A message counts once for a function, at its fullest quote, however often the ticket repeats it.
 - Of nested quotes, the outer one counts. So does an innermost one, for a function with no other quote,
   unless its words are all in or next to a message that the outer one matched, and so may be a value.
-  A short message that only counts because nothing else fits hides no inner quote.
+  A message hides none if it's a short one that counts because nothing else fits, or if it only fits
+  with its markup undone.
+- A tag such as `<br>` or `<td>` parts the words around it. One such as `<b>` or `<span>` may or may not.
 - A message in a constant belongs to each function that uses the constant. A constant that's assigned
   twice has both values, and has what's added to it outside any function. One that's built from other
   constants has only its own text, and not theirs.

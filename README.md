@@ -72,6 +72,9 @@ short number.
 The row about two words of values is a guess. Those words run from space to space, so "/srv/report.csv" is
 one. It misses "Deleting my report.csv" for `Deleting {x}`, and takes "Invoice looks wrong" for `Invoice {id}`.
 
+A message also matches with its HTML tags left out, and with entities such as `&amp;` read as their
+characters. Its reason shows it as it's written, and tags that weren't quoted earn nothing.
+
 A message then gives way if another has the same words of the quote as its own, and more. It never does if
 it's the whole quote, and has two own words or more that make up at least half of it. One without quotation
 marks counts whatever else is quoted. What isn't a quote still counts as words.

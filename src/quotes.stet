@@ -1,6 +1,7 @@
 // Finds the messages that a ticket quotes, and the functions that contain them.
 import ./codebase { Codebase }
 import ./outline { Message }
+import ./pages
 import ./ranking { is_quoted }
 import ./reasons { Reason }
 import ./wording { Fit, Pattern, Phrase, is_exact }
@@ -90,8 +91,9 @@ fn stretches_in(ticket: Str) -> List<Text> {
   stretches + [text_of(chars[start..])]
 }
 
-type Candidate { function: Size, message: read Message, pattern: Pattern }
-type Match { function: Size, message: Message, fit: Fit }
+// A message with markup is a candidate as it's written, and again for each way that it may look.
+type Candidate { function: Size, message: read Message, pattern: Pattern, is_as_written: Bool }
+type Match { function: Size, message: Message, is_as_written: Bool, fit: Fit }
 
 spec fn has_match(found: [Match], function: Int) -> Bool {
   any each in found { each.function == function }
@@ -100,7 +102,12 @@ spec fn has_match(found: [Match], function: Int) -> Bool {
 fn matches(candidates: [Candidate], fit_of: fn(Pattern) -> Fit?) -> List<Match> {
   candidates.filter_map(candidate => {
     fit = try fit_of(candidate.pattern)
-    Match { function: candidate.function, message: candidate.message, fit }
+    Match {
+      function: candidate.function,
+      message: candidate.message,
+      is_as_written: candidate.is_as_written,
+      fit,
+    }
   })
 }
 
@@ -126,20 +133,21 @@ fn standing(phrase: Phrase, take found: List<Match>) -> List<Match> {
   found
 }
 
-fn quoted_by(phrase: Phrase, candidates: [Candidate]) -> List<Match> {
-  claim every each in candidates {
-    if is_exact(phrase.words, each.pattern) { has_match(result, each.function) }
-  }
-
-  standing(phrase, matches(candidates, pattern => phrase.fit_quoted(pattern)))
+fn fitting(phrase: Phrase, candidates: [Candidate]) -> List<Match> {
+  matches(candidates, pattern => phrase.fit_quoted(pattern))
 }
 
-// A short message fits too much by chance, so it's only tried on a quote where nothing was found.
-fn or_short(take found: List<Match>, text: Str, candidates: [Candidate]) -> List<Match> {
-  claim if not (old found).is_empty() { identical(result, old found) }
+// Returns what a quote counts for, given all that fit it. A short message fits too much by chance,
+// so it's only tried if there are none.
+fn quoted_by(text: Str, phrase: Phrase, found: [Match], candidates: [Candidate]) -> List<Match> {
+  claim if identical(found, fitting(phrase, candidates)) {
+    every each in candidates {
+      if is_exact(phrase.words, each.pattern) { has_match(result, each.function) }
+    }
+  }
 
-  if not found.is_empty() { return found }
-  (phrase, runs) = (Phrase(text), wording.runs_in(text))
+  if not found.is_empty() { return standing(phrase, found) }
+  runs = wording.runs_in(text)
   standing(phrase, matches(candidates, pattern => phrase.fit_short(runs, pattern)))
 }
 
@@ -198,7 +206,9 @@ fn credit(edit evidence: [List<Reason>], found: [Match]) {
 }
 
 // Returns the words that belong to the messages in a phrase, counting one on each side as a value.
-fn explained_words(phrase: Phrase, found: [Match]) -> Set<Text> {
+// An inner quote of these words is dropped, so only messages that fit as they're written count.
+fn explained_words(phrase: Phrase, fits: [Match]) -> Set<Text> {
+  found = standing(phrase, fits.filter(each => each.is_as_written))
   if found.any(each => each.fit.extent != :within_phrase) { return Set.of(phrase.words) }
   var explained = Set<Text>()
   for each in found {
@@ -238,7 +248,21 @@ fn candidates_in(codebase: Codebase) -> List<Candidate> {
   var candidates = List<Candidate>()
   for function, entry in codebase.entries {
     for message in entry.function.body.messages {
-      candidates.push(Candidate { function, message, pattern: Pattern(message) })
+      candidates.push(Candidate {
+        function,
+        message,
+        pattern: Pattern(message),
+        is_as_written: true,
+      })
+
+      for seen in pages.appearances(message) {
+        candidates.push(Candidate {
+          function,
+          message,
+          pattern: Pattern(seen),
+          is_as_written: false,
+        })
+      }
     }
   }
 
@@ -275,8 +299,8 @@ pub fn quoted_messages(codebase: Codebase, ticket: Str) -> List<List<Reason>> {
   for at, quote in quotes {
     invariant credits_all(evidence, quotes[..at], candidates)
 
-    found = quoted_by(quote.phrase, candidates)
-    credit(edit evidence, or_short(found, quote.text, candidates))
+    found = fitting(quote.phrase, candidates)
+    credit(edit evidence, quoted_by(quote.text, quote.phrase, found, candidates))
     explained = explained_words(quote.phrase, found)
     unexplained.extend(
       quote.inner.filter(text => not Phrase(text).words.all(word => explained.has(word)))
@@ -289,7 +313,8 @@ pub fn quoted_messages(codebase: Codebase, ticket: Str) -> List<List<Reason>> {
   for text in unexplained {
     invariant credits_all(evidence, quotes, candidates)
 
-    found = or_short(quoted_by(Phrase(text), candidates), text, candidates)
+    phrase = Phrase(text)
+    found = quoted_by(text, phrase, fitting(phrase, candidates), candidates)
     credit(edit evidence, found.filter(each => evidence[each.function].is_empty()))
   }
 
