@@ -72,6 +72,11 @@ test "a percent sign alone leaves no gap" {
   expect body_of(`log("100% done")`).messages[0].text() == "100% done"
 }
 
+test "bytes are a message" {
+  expect body_of(`line.send(b"Line is busy now")`).messages
+    == [Message { pieces: ["Line is busy now"], line: 2 }]
+}
+
 test "keys are names and not messages" {
   body = body_of(`return {"net": row["total"], "Amount due": row.get("tax", "unknown")}`)
   expect body.messages.map(message => message.text()) == ["Amount due", "unknown"]
