@@ -77,6 +77,27 @@ test "bytes are a message" {
     == [Message { pieces: ["Line is busy now"], line: 2 }]
 }
 
+test "bytes are read as their text would be, wherever they are" {
+  code = each(
+    `send(@"Line %s is busy" % name)`,
+    `send(@"Line " + name + @" is " @"busy")`,
+    `print(@"Line is busy")`,
+    `return {@"net": row[@"total"], @"Amount due": row.get(@"tax", @"unknown")}`,
+  )
+  expect body_of(code.replace("@", "b")) == body_of(code.replace("@", ""))
+}
+
+test "bytes are a message only if they're UTF-8, and are a value when they're printed among text" {
+  (code, expected) = each(
+    (`send(b"Caf\xc3\xa9 is shut")`, "Café is shut"),
+    (`send(b"Caf\xe9 is shut")`, ""),
+    (`send(b"\xff" + b"Shut")`, "\{…}Shut"),
+    (`print("It replied", b"OK")`, "It replied \{…}; OK"),
+    (`log(f"It replied {b'OK'}")`, "It replied \{…}; OK"),
+  )
+  expect body_of(code).messages.map(message => message.text()).join("; ") == expected
+}
+
 test "keys are names and not messages" {
   body = body_of(`return {"net": row["total"], "Amount due": row.get("tax", "unknown")}`)
   expect body.messages.map(message => message.text()) == ["Amount due", "unknown"]
