@@ -4,7 +4,7 @@
 - Which function has a message that it only reaches indirectly? None does, if it's in a constant inside
   another (`ERRORS = {404: NOT_FOUND}`), or in a subclass's constant that the base class prints. With
   `TEXTS[language]["late"]`, every function that reads TEXTS does, so the right one may miss the list.
-- Should escapes be undone? `\n` or `\u00e9` in pasted JSON can spoil a quote. Bytes aren't messages.
+- Should escapes be undone? `\n` or `\u00e9` in pasted JSON can spoil a quote.
 - Should .pyw files be searched, and should test files that were left out be mentioned? Neither is.
 
 ## Rules that must always hold
@@ -57,6 +57,7 @@ Quotes
   entry. With any other key, and with a list, it has all of the messages.
 - Placeholders are those of f-strings, `%` and `str.format`, a Template's `$name` in lower case, and the
   values in a `+` or a `print`. A terminal's colors are ignored.
+- Bytes that are UTF-8 are read as a string is, and other bytes are no message.
 - A docstring isn't a message, and nor is a key such as the one in `row["total"]`.
 
 Calls and constants

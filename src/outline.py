@@ -82,7 +82,7 @@ class Reader:
         if name := identifier(node):
             scope.body.names.append(Name(name, node.lineno))
         keys = keys_in(node)
-        scope.body.names.extend(Name(key.value, key.lineno) for key in keys)
+        scope.body.names.extend(Name(text, key.lineno) for key, text in keys.items())
         return [child for child in ast.iter_child_nodes(node) if child not in keys]
 
     def constants(self):

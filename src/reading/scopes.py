@@ -7,7 +7,7 @@ import sys
 
 from stet import Body, Function, Target, Use
 
-from .strings import encodable
+from .strings import encodable, literal_text
 
 FUNCTIONS = (ast.FunctionDef, ast.AsyncFunctionDef)
 DEFINITIONS = (*FUNCTIONS, ast.ClassDef)
@@ -199,7 +199,7 @@ def uses(mentioned, names_of, targets_of):
 def key_name(node):
     """Returns a key that's written out, as a literal or as a name in capitals, or else None."""
     match node:
-        case ast.Constant(value=str(text)):
+        case ast.Constant() if (text := literal_text(node)) is not None:
             return encodable(text).replace(".", " ")
         case ast.Constant(value=int(number)):  # Python won't print a very long one in decimal.
             return str(number) if number < 2**64 else hex(number)

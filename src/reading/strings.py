@@ -1,5 +1,6 @@
 """Tells messages from keys, and finds the gaps in a message where values are filled in."""
 import ast
+import contextlib
 import re
 
 # The placeholders of %, str.format and Template. Any string may have them, since they're often filled
@@ -18,6 +19,16 @@ def is_string(node):
     return isinstance(node, ast.Constant) and isinstance(node.value, str)
 
 
+def literal_text(node):
+    """Returns the text of a string, or of bytes that are UTF-8, or else None."""
+    match node:
+        case ast.Constant(value=str(text)):
+            return text
+        case ast.Constant(value=bytes(data)):
+            with contextlib.suppress(UnicodeDecodeError):
+                return data.decode("utf-8")
+
+
 def keys_in(node):
     """Returns the strings that only name something, as in row["total"], and so aren't messages."""
     match node:
@@ -26,8 +37,8 @@ def keys_in(node):
         case ast.Dict(keys=keys):
             pass
         case _:
-            return ()
-    return dict.fromkeys(key for key in keys if is_string(key) and key.value.isidentifier())
+            return {}
+    return {key: text for key in keys if (text := literal_text(key)) and text.isidentifier()}
 
 
 def message_parts(node):
@@ -37,8 +48,10 @@ def message_parts(node):
             options = {each.arg: each.value for each in node.keywords}
             separator = options["sep"].value if is_string(options.get("sep")) else " "
             pending = [part for value in node.args for part in (separator, value)][1:] + node.keywords
-        case ast.BinOp(op=ast.Add()) | ast.JoinedStr() | ast.Constant(value=str()):
+        case ast.BinOp(op=ast.Add()) | ast.JoinedStr():
             pending = [node]
+        case ast.Constant() if (text := literal_text(node)) is not None:
+            return [text]
         case _:
             return None
 
@@ -52,8 +65,11 @@ def message_parts(node):
                 pending += reversed(part.values)
             case ast.FormattedValue():
                 parts.append(part.value)
+            case ast.Constant(value=bytes()) if isinstance(node, ast.Call):  # print shows it as b'...'.
+                parts.append(part)
             case _:
-                parts.append(part.value if is_string(part) else part)
+                text = literal_text(part)
+                parts.append(part if text is None else text)
     return parts
 
 
