@@ -375,3 +375,31 @@ test "a message on a web page is quoted without its tags" with scenarios {
       """,
   )
 }
+
+test "a message is quoted in pasted JSON" with scenarios {
+  source = """
+    def shut(s):
+        s.send(b"Shop is closed\\nTry later")
+    def shop_closed():
+        pass
+    """
+  expect_answer(
+    source,
+    `{"detail": "Shop is closed\nTry later"}`,
+    """
+      1. shut (a.py:1)  score 217
+         +125  quoted message "Shop is closed Try later" (line 2)
+          +22  word "later" in a message (line 2, in 1 function)
+          +14  word "shop" in a message (line 2, in 2 functions)
+          +14  word "closed" in a message (line 2, in 2 functions)
+          +42  for a quote, to put it above every function without one
+
+      2. shop_closed (a.py:3)  score 42
+          +21  word "shop" in its name as shop_closed (in 2 functions)
+          +21  word "closed" in its name as shop_closed (in 2 functions)
+
+      Searched 2 functions in 1 file.
+
+      """,
+  )
+}
