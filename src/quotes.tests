@@ -321,3 +321,52 @@ test "a page is quoted without hiding an inner quote" {
   found = quoted_messages(codebase, `"Error: the bank says 'Declined'"`)
   expect found.map(reasons => total(reasons)) == [25, 25]
 }
+
+// Some text as Python's source has it, and as JSON does.
+table Escaped | source: Str        | json: Str {
+  line        | `top\nleft`        | `top\nleft`
+  controls    | `a1\r\tb2\fc3\bd4` | `a1\r\tb2\fc3\bd4`
+  accented    | "fermé Été"        | `ferm\u00e9 \u00C9t\u00e9`
+  apostrophe  | "can’t"            | `can\u2019t`
+  paired      | "𠮷"               | `\ud842\udfb7`
+  slash       | "and/or"           | `and\/or`
+  path        | `C:\\new`          | `C:\\new`
+  folder      | `D:\\`             | `D:\\`
+  quoted      | `"name"`           | `\"name\"`
+  line_end    | `end\n`            | `end\n`
+}
+
+test "a message has all its words despite JSON's escapes" (first: Escaped, others: List<Escaped>) {
+  parts = [first] + others
+  (start, ticket) = each(
+    ("", `{"level": "warn", "detail": "TEXT"}`),
+    ("", `{"detail":"TEXT","code":7}`),
+    ("Shop is closed for ", "detail=TEXT code=7"),
+  )
+  codebase = one_file("def f(): log('{start}{parts.map(part => part.source).join(" ")}')")
+  message = codebase.entries[0].function.body.messages[0]
+  logged = ticket.replace("TEXT", start + parts.map(part => part.json).join(" "))
+  expect total(quoted_messages(codebase, logged)[0]) == 25 * Phrase(message.text()).words.size
+}
+
+test "a quote matches with or without JSON's escapes, and lesser messages give way in both" {
+  codebase = one_file("""
+    def fixed(): log(r"Cannot open C:\\new folder")
+    def any_path(x): log(f"Cannot open \{x}")
+    def shut(): log("Shop is closed\\nTry later")
+    def sign(): log("Shop is closed")
+    def check(x): log(f"Missing \{x}")
+    def menu(): log("Missing café menu")
+    """)
+  (ticket, expected) = each(
+    (`"Cannot open C:\new folder"`, [125, 0, 0, 0, 0, 0]),
+    (`"Cannot open C:\\new folder"`, [125, 0, 0, 0, 0, 0]),
+    (`Cannot open C:\new folder, then "Shop is closed\nTry later"`, [125, 0, 125, 0, 0, 0]),
+    (`"C:\data\ud800\u12: Shop is closed\nTry later"`, [0, 0, 125, 0, 0, 0]),
+    (`"Missing caf\u00e9 menu"`, [0, 0, 0, 0, 0, 75]),
+    (`"\tMissing caf\u00e9 sign"`, [0, 0, 0, 0, 25, 0]),
+    (`"Ann saw \u201cMissing postcode\u201d again"`, [0, 0, 0, 0, 25, 0]),
+    (`"Ann saw \"Missing postcode\" again"`, [0, 0, 0, 0, 25, 0]),
+  )
+  expect quoted_messages(codebase, ticket).map(found => total(found)) == expected
+}
