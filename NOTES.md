@@ -4,7 +4,6 @@
 - Which function has a message that it only reaches indirectly? None does, if it's in a constant inside
   another (`ERRORS = {404: NOT_FOUND}`), or in a subclass's constant that the base class prints. With
   `TEXTS[language]["late"]`, every function that reads TEXTS does, so the right one may miss the list.
-- Should escapes be undone? `\n` or `\u00e9` in pasted JSON can spoil a quote.
 - Should .pyw files be searched, and should test files that were left out be mentioned? Neither is.
 
 ## Rules that must always hold
@@ -48,7 +47,9 @@ Quotes
 - Of nested quotes, the outer one counts. So does an innermost one, for a function with no other quote,
   unless its words are all in or next to a message that the outer one matched, and so may be a value.
   A message hides none if it's a short one that counts because nothing else fits, or if it only fits
-  with its markup undone.
+  with markup or escapes undone.
+- A quote with JSON's escapes is read with all of them undone, and with none. A message that gives way in
+  the reading with the fullest match doesn't count by the other, unless it's the whole quote there.
 - A tag such as `<br>` or `<td>` parts the words around it. One such as `<b>` or `<span>` may or may not.
 - A message in a constant belongs to each function that uses the constant. A constant that's assigned
   twice has both values, and has what's added to it outside any function. One that's built from other

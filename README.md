@@ -73,7 +73,8 @@ The row about two words of values is a guess. Those words run from space to spac
 one. It misses "Deleting my report.csv" for `Deleting {x}`, and takes "Invoice looks wrong" for `Invoice {id}`.
 
 A message also matches with its HTML tags left out, and with entities such as `&amp;` read as their
-characters. Its reason shows it as it's written, and tags that weren't quoted earn nothing.
+characters. Its reason shows it as it's written, and tags that weren't quoted earn nothing. A quote also
+matches with JSON's escapes undone, such as `\n`, `\"` and `\u00e9`, and `C:\new` still matches as written.
 
 A message then gives way if another has the same words of the quote as its own, and more. It never does if
 it's the whole quote, and has two own words or more that make up at least half of it. One without quotation

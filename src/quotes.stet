@@ -1,5 +1,6 @@
 // Finds the messages that a ticket quotes, and the functions that contain them.
 import ./codebase { Codebase }
+import ./escapes
 import ./outline { Message }
 import ./pages
 import ./ranking { is_quoted }
@@ -34,6 +35,10 @@ fn may_start(before: Char, c: Char, after: Char) -> Bool {
 
 // `inner` has the innermost quotes in the text.
 pub data Quote { text: Text, phrase: Phrase, inner: List<Text> }
+
+fn Quote.new(text: Str, take inner: List<Text> = []) -> Quote {
+  Quote { text, phrase: Phrase(text), inner }
+}
 
 fn text_of(chars: [Char]) -> Text { chars.map(c => "{c}").join("") }
 
@@ -70,13 +75,30 @@ fn spans_in(chars: [Char]) -> List<(Span, List<Span>)> {
   spans
 }
 
+fn quotes_at(spans: [(Span, List<Span>)], chars: [Char]) -> List<Quote> {
+  spans.map(((span, inner)) => Quote(span.text_in(chars), inner.map(each => each.text_in(chars))))
+}
+
 // Returns what's in quotation marks. A quote inside another is left as part of it.
 pub fn quotes_in(ticket: Str) -> List<Quote> {
   chars = ticket.char_list()
-  spans_in(chars).map(((span, inner)) => {
-    text = span.text_in(chars)
-    Quote { phrase: Phrase(text), text, inner: inner.map(each => each.text_in(chars)) }
-  })
+  quotes_at(spans_in(chars), chars)
+}
+
+// Returns the strings of JSON that `quotes_in` would cut short at a \".
+fn quotes_with_escaped_marks(ticket: Str) -> List<Quote> {
+  if not ticket.contains(`\"`) { return [] }
+  spans = spans_in(escapes.without_escaped_marks(ticket).char_list())
+  quotes_at(spans, ticket.char_list()).filter(quote => quote.text.contains(`\"`))
+}
+
+// Returns the quote with JSON's escapes undone, if it has any.
+fn Quote.unescaped(self) -> Quote? {
+  text = escapes.undo(@text)
+  if text == @text { return none }
+  inner =
+    quotes_in(text).flat_map(each => if each.inner.is_empty() { [each.text] } else { each.inner })
+  Quote(text, inner)
 }
 
 // Cuts the ticket at the marks of its outer quotes, which are then the stretches at odd positions.
@@ -111,15 +133,20 @@ fn matches(candidates: [Candidate], fit_of: fn(Pattern) -> Fit?) -> List<Match> 
   })
 }
 
+// The message could have printed the whole quote, and its gaps wouldn't hold most of it.
+fn fills(fit: Fit, phrase: Phrase) -> Bool {
+  count = fit.supplied.size
+  fit.extent == :same and count >= min(2, phrase.words.size) and count * 2 >= phrase.words.size
+}
+
 // A message that's a piece of a longer one which is also quoted only shares words with the quote.
-// But one that could have printed the whole quote stands, unless its gaps would hold most of it.
 fn gives_way(fit: Fit, phrase: Phrase, rivals: Set<List<Size>>) -> Bool {
   count = fit.supplied.size
-  if fit.extent == :same and count >= 2 and count * 2 >= phrase.words.size { return false }
+  if fills(fit, phrase) { return false }
   rivals.any(rival => rival.size > count and fit.supplied.all(position => rival.has(position)))
 }
 
-// Returns the matches that count as quotes, with the best first.
+// Returns the matches that count as quotes.
 fn standing(phrase: Phrase, take found: List<Match>) -> List<Match> {
   claim if every each in old found { each.fit.supplied.size <= phrase.words.size } {
     every each in old found {
@@ -129,41 +156,74 @@ fn standing(phrase: Phrase, take found: List<Match>) -> List<Match> {
 
   rivals = Set.of(found.map(each => each.fit.supplied))
   found.retain(each => not gives_way(each.fit, phrase, rivals))
+  found
+}
+
+// Nothing says whether the \n of C:\new is an escape, so such a text is read both ways. `found` has
+// all the messages that fit it in one of them.
+type Reading { quote: Quote, found: List<Match> }
+
+fn Reading.fullest(self) -> Size { @found.map(each => each.fit.supplied.size).max() else 0 }
+
+fn Match.key(self) -> (Size, List<Text>) { (@function, @message.pieces) }
+
+// Returns the matches that count in any reading, with the best first. The reading with the fullest
+// match is likely the true one, so a piece that gives way there doesn't come back by the other.
+fn standing_in(readings: [Reading]) -> List<Match> {
+  likeliest = readings.reversed().max_by(reading => reading.fullest()) else return []
+  kept = Set.of(standing(likeliest.quote.phrase, likeliest.found).map(each => each.key()))
+  dropped = Set.of(likeliest.found.map(each => each.key())).difference(kept)
+  var found = List<Match>()
+  for reading in readings {
+    phrase = reading.quote.phrase
+    found += standing(phrase, reading.found)
+      .filter(each => fills(each.fit, phrase) or not dropped.has(each.key()))
+  }
+
   found.sort_by(each => -each.fit.supplied.size)
   found
 }
 
-fn fitting(phrase: Phrase, candidates: [Candidate]) -> List<Match> {
-  matches(candidates, pattern => phrase.fit_quoted(pattern))
+fn read_quote(quote: Quote, candidates: [Candidate]) -> Reading {
+  Reading { quote, found: matches(candidates, pattern => quote.phrase.fit_quoted(pattern)) }
 }
 
-// Returns what a quote counts for, given all that fit it. A short message fits too much by chance,
-// so it's only tried if there are none.
-fn quoted_by(text: Str, phrase: Phrase, found: [Match], candidates: [Candidate]) -> List<Match> {
-  claim if identical(found, fitting(phrase, candidates)) {
-    every each in candidates {
-      if is_exact(phrase.words, each.pattern) { has_match(result, each.function) }
-    }
-  }
+fn readings_of(quote: Quote, candidates: [Candidate]) -> List<Reading> {
+  var readings: List<Reading> = [read_quote(quote, candidates)]
+  if quote.unescaped() is some(plain) { readings.push(read_quote(plain, candidates)) }
+  readings
+}
 
-  if not found.is_empty() { return standing(phrase, found) }
-  runs = wording.runs_in(text)
-  standing(phrase, matches(candidates, pattern => phrase.fit_short(runs, pattern)))
+fn read_as_short(quote: Quote, candidates: [Candidate]) -> Reading {
+  runs = wording.runs_in(quote.text)
+  Reading { quote, found: matches(candidates, pattern => quote.phrase.fit_short(runs, pattern)) }
+}
+
+// A short message fits too much by chance, so it's only tried if nothing else fits the quote.
+fn quoted_by(readings: [Reading], candidates: [Candidate]) -> List<Match> {
+  if readings.any(reading => not reading.found.is_empty()) { return standing_in(readings) }
+  standing_in(readings.map(reading => read_as_short(reading.quote, candidates)))
 }
 
 // What's all inside one quote is left to that quote, where it may have given way.
-fn pasted_in(stretches: [Text], candidates: [Candidate]) -> List<Match> {
-  phrase = Phrase(stretches.join(" "))
+fn read_as_pasted(stretches: [Text], candidates: [Candidate]) -> Reading {
+  ticket = Quote(stretches.join(" "))
   var stretch_of = List<Size>()
   for at, stretch in stretches {
     stretch_of.grow_by(words.split_ignoring_case(stretch).size, at)
   }
 
-  found = matches(candidates, pattern => phrase.fit_pasted(pattern, (first, last) => {
+  found = matches(candidates, pattern => ticket.phrase.fit_pasted(pattern, (first, last) => {
     stretch_of[first] != stretch_of[last] or stretch_of[first] % 2 == 0
   }))
 
-  standing(phrase, found)
+  Reading { quote: ticket, found }
+}
+
+fn pasted_in(ticket: Str, candidates: [Candidate]) -> List<Match> {
+  stretches = stretches_in(ticket)
+  versions = Set.of([stretches, stretches.map(stretch => escapes.undo(stretch))])
+  standing_in(versions.map(each => read_as_pasted(each, candidates)))
 }
 
 spec fn has_only_quotes(evidence: [List<Reason>]) -> Bool {
@@ -206,9 +266,7 @@ fn credit(edit evidence: [List<Reason>], found: [Match]) {
 }
 
 // Returns the words that belong to the messages in a phrase, counting one on each side as a value.
-// An inner quote of these words is dropped, so only messages that fit as they're written count.
-fn explained_words(phrase: Phrase, fits: [Match]) -> Set<Text> {
-  found = standing(phrase, fits.filter(each => each.is_as_written))
+fn explained_words(phrase: Phrase, found: [Match]) -> Set<Text> {
   if found.any(each => each.fit.extent != :within_phrase) { return Set.of(phrase.words) }
   var explained = Set<Text>()
   for each in found {
@@ -217,6 +275,13 @@ fn explained_words(phrase: Phrase, fits: [Match]) -> Set<Text> {
   }
 
   explained
+}
+
+// Returns the inner quotes, except those that may be values in a message that fits as it's written.
+fn Reading.unexplained(self) -> List<Text> {
+  found = standing(@quote.phrase, @found.filter(each => each.is_as_written))
+  explained = explained_words(@quote.phrase, found)
+  @quote.inner.filter(text => not Phrase(text).words.all(word => explained.has(word)))
 }
 
 // A log repeats its quotes many times.
@@ -295,26 +360,22 @@ pub fn quoted_messages(codebase: Codebase, ticket: Str) -> List<List<Reason>> {
 
   candidates = candidates_in(codebase)
   var evidence = List.filled(codebase.entries.size, List<Reason>()), unexplained = Set<Text>()
-  quotes = distinct(quotes_in(ticket))
+  quotes = distinct(quotes_in(ticket) + quotes_with_escaped_marks(ticket))
   for at, quote in quotes {
     invariant credits_all(evidence, quotes[..at], candidates)
 
-    found = fitting(quote.phrase, candidates)
-    credit(edit evidence, quoted_by(quote.text, quote.phrase, found, candidates))
-    explained = explained_words(quote.phrase, found)
-    unexplained.extend(
-      quote.inner.filter(text => not Phrase(text).words.all(word => explained.has(word)))
-    )
+    readings = readings_of(quote, candidates)
+    credit(edit evidence, quoted_by(readings, candidates))
+    unexplained.extend(readings.flat_map(reading => reading.unexplained()))
   }
 
-  credit(edit evidence, pasted_in(stretches_in(ticket), candidates))
+  credit(edit evidence, pasted_in(ticket, candidates))
 
   // A ticket may quote a customer, who quotes the message.
   for text in unexplained {
     invariant credits_all(evidence, quotes, candidates)
 
-    phrase = Phrase(text)
-    found = quoted_by(text, phrase, fitting(phrase, candidates), candidates)
+    found = quoted_by(readings_of(Quote(text), candidates), candidates)
     credit(edit evidence, found.filter(each => evidence[each.function].is_empty()))
   }
 
