@@ -147,3 +147,8 @@ test "a link's target starts from the folder that it's in" {
   expect reported(read("tool", false))
     == ["docs/gone.md: it's a link", "docs/outer.md: it's a link"]
 }
+
+test "a .pyw file is searched" {
+  add_file("scan.pyw")
+  expect searched(read("tool", false)) == ["scan.pyw"]
+}
