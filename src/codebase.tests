@@ -235,3 +235,11 @@ test "names that are defined by each other lead nowhere" {
   )
   expect messages_in([("app.py", "{source}\ndef f(): log(A.LATE)")]) == ""
 }
+
+test "a .pyw file is imported, unless a .py file has its name" {
+  app = ("app.pyw", "from .texts import LATE\ndef f(): log(LATE)")
+  name = each("texts", "texts/__init__")
+  (plain, windowed) = ("{name}.py", "{name}.pyw")
+  expect messages_in([app, (windowed, "LATE = 'Late'")]) == "Late"
+  expect messages_in([app, (plain, "LATE = 'Late'"), (windowed, "LATE = 'No'")]) == "Late"
+}

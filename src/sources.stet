@@ -91,10 +91,10 @@ pub spec fn is_expected(entry: io.WalkEntry, with_tests: Bool) -> Bool {
   name = entry.name.cut_last('/').1 else entry.name
   is_test_name = name.starts_with("test_")
     or name.ends_with("_test.py")
-    or name == "tests.py"
-    or name == "conftest.py"
+    or name.ends_with("_test.pyw")
+    or name is "tests.py" | "tests.pyw" | "conftest.py" | "conftest.pyw"
   entry.stat.kind != :folder
-    and entry.name.ends_with(".py")
+    and (entry.name.ends_with(".py") or entry.name.ends_with(".pyw"))
     and not name.starts_with(".")
     and (with_tests or not is_test_name)
 }

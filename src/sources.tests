@@ -40,40 +40,41 @@ test "all of a tool is either searched or reported, and nothing else is" (
   items: Items,
   with_tests: Bool,
 ) {
+  extension = each("py", "pyw")
   for folder in Folder.all { add_file("{folder.prefix}notes.txt") }
   var to_search = List<Text>(), to_report = List<Text>()
   for at, (folder, item) in items {
     name = "{folder.prefix}part{at}"
     match item {
       :good => {
-        add_file("{name}.py")
-        to_search.push("{name}.py")
+        add_file("{name}.{extension}")
+        to_search.push("{name}.{extension}")
       }
       :broken => {
-        add_file("{name}.py", "def (")
-        to_report.push("{name}.py: line 1: invalid syntax")
+        add_file("{name}.{extension}", "def (")
+        to_report.push("{name}.{extension}: line 1: invalid syntax")
       }
       :locked_file => {
-        add_file("{name}.py")
-        file_details.chmod(in_tool("{name}.py"), 0)
-        to_report.push("{name}.py: access is denied")
+        add_file("{name}.{extension}")
+        file_details.chmod(in_tool("{name}.{extension}"), 0)
+        to_report.push("{name}.{extension}: access is denied")
       }
       :locked_folder => {
-        add_file("{name}/inner.py")
+        add_file("{name}/inner.{extension}")
         file_details.chmod(in_tool(name), 0)
         to_report.push("{name}: access is denied")
       }
       :linked_file => {
-        file_details.make_symlink("notes.txt", in_tool("{name}.py"))
-        to_report.push("{name}.py: it's a link")
+        file_details.make_symlink("notes.txt", in_tool("{name}.{extension}"))
+        to_report.push("{name}.{extension}: it's a link")
       }
       :linked_folder => {
         file_details.make_symlink("/tmp", in_tool(name))
         to_report.push("{name}: it's a link")
       }
       :test_file => {
-        add_file("{name}_test.py")
-        if with_tests { to_search.push("{name}_test.py") }
+        add_file("{name}_test.{extension}")
+        if with_tests { to_search.push("{name}_test.{extension}") }
       }
       :environment => for inner in ["pyvenv.cfg", "bin/activate.py"] { add_file("{name}/{inner}") }
       :not_source => for inner in [".git", "site-packages", "node_modules", "__pycache__"] {
@@ -108,7 +109,7 @@ test "whichever call to the disk fails, no file is lost without a word" {
 }
 
 test "each kind of test file is left out unless it's asked for, or is the source itself" {
-  name = each("test_a.py", "a_test.py", "tests.py", "conftest.py")
+  name = each("test_a.py", "a_test.py", "tests.py", "conftest.py") + each("", "w")
   add_file(name)
   expect searched(read("tool", false)) == []
   expect searched(read("tool", true)) == [name]
