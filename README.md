@@ -112,7 +112,7 @@ printing are only tested.
 - Only tested: working out who calls whom, and so the number of callers.
 
 **What's skipped is named.**
-- Proved: each .py file that the walk of the folder lists is either searched or counted as skipped, apart
+- Proved: each .py or .pyw file that the walk of the folder lists is either searched or counted as skipped, apart
   from hidden files and tests that weren't asked for. All that's skipped is passed on to be printed, and
   the exit code is then not 0.
 - Only tested: which folders the walk enters, and that a linked folder, or one that it can't enter, is

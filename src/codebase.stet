@@ -71,7 +71,7 @@ fn add_constant_messages(edit entries: [Entry], files: [File], package: Str) {
 }
 
 pub fn File.path_parts(self) -> List<Text> {
-  @path.trim_suffix(".py").split('/').map(part => copy part)
+  (@path.strip_suffix(".pyw") else @path.trim_suffix(".py")).split('/').map(part => copy part)
 }
 
 // Returns the parts of the name that the file is imported by, such as billing and tax.

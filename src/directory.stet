@@ -64,13 +64,14 @@ fn Directory.absolute(self, name: Str, importer: Size) -> List<Text> {
 }
 
 // Prefers the module that the import names over one inside it, and then the importer's neighbor.
-fn Directory.fitness(self, file: Size, name: [Text], importer: Size) -> (Bool, Int, Int) {
+// As in Python, a.py comes before a.pyw.
+fn Directory.fitness(self, file: Size, name: [Text], importer: Size) -> (Bool, Int, Int, Bool) {
   module = @files[file].module()
   nearby = @files[importer].path_parts()
   var shared = 0
   while module.get(shared) is some(part) and nearby.get(shared) == part { shared += 1 }
   is_named = name[..name.size - 1].has(module.last() else @package)
-  (is_named, shared, -module.size)
+  (is_named, shared, -module.size, @files[file].path.ends_with(".py"))
 }
 
 // The aliases that one search has followed, each with its file and the name that came after it.

@@ -50,13 +50,16 @@ fn may_be_linked_folder(entry: io.WalkEntry, files: Set<Text>) -> Bool {
 }
 
 fn is_python(path: Str) -> Bool {
-  path.ends_with(".py") and not last_name(path).starts_with(".")
+  (path.ends_with(".py") or path.ends_with(".pyw")) and not last_name(path).starts_with(".")
 }
 
 // A test repeats the tool's words and messages, but is never what a user ran into.
 fn is_test(path: Str) -> Bool {
   name = last_name(path)
-  name.starts_with("test_") or name.ends_with("_test.py") or name is "tests.py" | "conftest.py"
+  name.starts_with("test_")
+    or name.ends_with("_test.py")
+    or name.ends_with("_test.pyw")
+    or name is "tests.py" | "tests.pyw" | "conftest.py" | "conftest.pyw"
 }
 
 fn is_source(entry: io.WalkEntry, files: Set<Text>, with_tests: Bool) -> Bool {
