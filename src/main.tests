@@ -403,3 +403,23 @@ test "a message is quoted in pasted JSON" with scenarios {
       """,
   )
 }
+
+test "the answer says that a test file was left out" with scenarios {
+  files = [
+    ("tool/scan.pyw", "def feed():\n    print(\"The tray is jammed\")\n"),
+    ("tool/test_connection.py", "def ping():\n    print(\"The tray is jammed\")\n"),
+  ]
+  stdout = """
+    1. feed (scan.pyw:1)  score 128
+       +100  quoted message "The tray is jammed" (line 2)
+        +14  word "tray" in a message (line 2, in 1 function)
+        +14  word "jammed" in a message (line 2, in 1 function)
+
+    Searched 1 function in 1 file.
+    Left out 1 test file (see --tests).
+
+    """
+  scenarios.run(main, autostart: false, files: files.map(x => (x.0, x.1.bytes)), () => {
+    expect run_command("tool", input: `"The tray is jammed"`) == CommandResult { stdout }
+  })
+}
