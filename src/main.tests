@@ -220,7 +220,8 @@ test "tests, hidden files and installed packages are left out" with scenarios {
       write_file("tool/{name}", "def coffee(): pass")
     }
 
-    expect run_command("tool coffee").stdout.ends_with("Searched 2 functions in 1 file.\n")
+    expect run_command("tool coffee").stdout
+      .ends_with("Searched 2 functions in 1 file.\nLeft out 1 test file (see --tests).\n")
     expect run_command("tool coffee --tests").stdout.ends_with("Searched 3 functions in 2 files.\n")
   })
 }
@@ -421,5 +422,47 @@ test "the answer says that a test file was left out" with scenarios {
     """
   scenarios.run(main, autostart: false, files: files.map(x => (x.0, x.1.bytes)), () => {
     expect run_command("tool", input: `"The tray is jammed"`) == CommandResult { stdout }
+  })
+}
+
+table Extra  | path: Str                 | is_test: Bool {
+  plain      | "N.py"                    | false
+  prefixed   | "test_N.py"               | true
+  suffixed   | "deep/N_test.pyw"         | true
+  not_python | "test_N.txt"              | false
+  in_folder  | "test_N.py.d/a.py"        | false
+  hidden     | ".N_test.py"              | false
+  installed  | "site-packages/test_N.py" | false
+}
+
+type Extras = List<Extra> where it.size <= 6
+
+test "the test files that were left out are counted, and nothing else is" (
+  extras: Extras,
+  is_broken: Bool,
+) with scenarios {
+  with_tool(() => {
+    for at, extra in extras { write_file("tool/{extra.path.replace("N", "part{at}")}", "") }
+    if is_broken { write_file("tool/old.py", "def (") }
+    answer = run_command("tool coffee")
+    expect answer.exit_code == if is_broken { 1 } else { 0 }
+    match extras.count(extra => extra.is_test) {
+      0 => expect not answer.stdout.contains("Left out")
+      1 => expect answer.stdout.lines().get(2) == "Left out 1 test file (see --tests)."
+      count => expect answer.stdout.lines().get(2) == "Left out {count} test files (see --tests)."
+    }
+
+    expect not run_command("tool coffee --tests").stdout.contains("Left out")
+  })
+}
+
+test "if every file is a test, the error says that they were left out" with scenarios {
+  with_tool(() => {
+    write_file("checks/test_connection.py", "")
+    expect run_command("checks a") == CommandResult {
+      exit_code: 2,
+      stderr: "ticketfinder: checks has no Python file that can be searched\n"
+        + "ticketfinder: Left out 1 test file (see --tests).\n",
+    }
   })
 }
