@@ -4,7 +4,6 @@
 - Which function has a message that it only reaches indirectly? None does, if it's in a constant inside
   another (`ERRORS = {404: NOT_FOUND}`), or in a subclass's constant that the base class prints. With
   `TEXTS[language]["late"]`, every function that reads TEXTS does, so the right one may miss the list.
-- Should test files that were left out be mentioned? They aren't.
 
 ## Rules that must always hold
 1. A function that contains a message I quoted always ranks above those that merely share my words,
@@ -21,6 +20,7 @@ Source
   is searched only when it's named as the source.
 - A .pyw file is treated as a .py file in every way. If there's an a.py and an a.pyw, an import means a.py.
 - Test files need `--tests`. They are test_*.py, *_test.py, tests.py and conftest.py, whatever is in them.
+  The line after "Searched" counts those left out. If there's no answer, it goes to standard error.
 - Hidden files and folders, virtual environments, site-packages and node_modules are left out silently.
 - Links aren't followed. Each is reported as skipped, unless it gives a relative path to a file in the
   source, and its own name doesn't end in .py. So one that leaves the source is always reported.

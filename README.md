@@ -34,8 +34,9 @@ tmp/main, and the folder tmp/main.foreign that has to stay beside it.
     Searched 7 functions in 3 files.
 
 The source is a folder or one file. `-n` sets how many functions are listed (5), and `--tests`
-searches test files too. It exits with 0 for an answer, even an empty one, with 1 if part of the
-source couldn't be searched, which it names on standard error, and with 2 if there's no answer.
+searches test files too. Without it, the answer says how many were left out. It exits with 0 for an
+answer, even an empty one, with 1 if part of the source couldn't be searched, which it names on
+standard error, and with 2 if there's no answer.
 
 The source is indexed afresh on each run, so an answer is never stale. That takes a second or two
 for 30,000 lines, and about 25 seconds for Python's own library of 21,000 functions. A pasted log of
@@ -116,7 +117,7 @@ printing are only tested.
   from hidden files and tests that weren't asked for. All that's skipped is passed on to be printed, and
   the exit code is then not 0.
 - Only tested: which folders the walk enters, and that a linked folder, or one that it can't enter, is
-  counted as skipped.
+  counted as skipped, and the count of test files that were left out.
 
 **The source is only read.**
 - Checked by the compiler: the Stet code changes no file and starts no program.

@@ -45,13 +45,17 @@ fn run(options: Options) -> u8 {
   for skipped in found.skipped { report_skipped(skipped) }
   if found.codebase.files.is_empty() {
     complain("{options.source.text()} has no Python file that can be searched")
+    if found.tests_left_out > 0 {
+      complain(report.describe_tests_left_out(found.tests_left_out))
+    }
+
     return 2
   }
 
   ticket =
     encoding.decode(options.ticket.map(text => system.raw_name_bytes(text)) else io.read_stdin())
   findings = search(found.codebase, ticket, options.top)
-  io.write_stdout(report.answer(found.codebase, findings, found.skipped.size))
+  io.write_stdout(report.answer(found.codebase, findings, found.skipped.size, found.tests_left_out))
   if found.skipped.is_empty() { 0 } else { 1 }
 }
 

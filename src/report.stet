@@ -42,7 +42,16 @@ fn describe_function(codebase: Codebase, function: Size) -> Text {
   "{entry.function.full_name()} ({codebase.files[entry.file].path}:{entry.function.line})"
 }
 
-pub fn answer(codebase: Codebase, findings: [Finding], skipped_count: Size) -> Text {
+pub fn describe_tests_left_out(count: Size) -> Text {
+  "Left out {count.with_noun("test file", "test files")} (see --tests)."
+}
+
+pub fn answer(
+  codebase: Codebase,
+  findings: [Finding],
+  skipped_count: Size,
+  tests_left_out: Size = 0,
+) -> Text {
   var lines = List<Text>()
   for at, finding in findings {
     lines.push("{at + 1}. {describe_function(codebase, finding.function)}  score {finding.score}")
@@ -56,6 +65,7 @@ pub fn answer(codebase: Codebase, findings: [Finding], skipped_count: Size) -> T
   functions = codebase.entries.size.with_noun("function", "functions")
   if findings.is_empty() { lines.push("No function matches this ticket.") }
   lines.push("Searched {functions} in {codebase.files.size.with_noun("file", "files")}.")
+  if tests_left_out > 0 { lines.push(describe_tests_left_out(tests_left_out)) }
   if skipped_count > 0 {
     skipped = skipped_count.with_noun("file or folder", "files or folders")
     lines.push("This answer may be incomplete: {skipped} couldn't be searched.")

@@ -8,9 +8,13 @@ import ./outline { Outline, Python, Unparsable }
 // A file or a folder that should have been searched, and couldn't be.
 pub data Skipped { path: Text, why: Text }
 
-pub data Sources { codebase: Codebase, skipped: List<Skipped> }
+pub data Sources { codebase: Codebase, skipped: List<Skipped>, tests_left_out: Size }
 
-type Progress { outlines: List<(Text, Outline)> = [], skipped: List<Skipped> = [] }
+type Progress {
+  outlines: List<(Text, Outline)> = [],
+  skipped: List<Skipped> = [],
+  tests_left_out: Size = 0,
+}
 
 fn last_name(path: Str) -> Str { path.cut_last('/').1 else path }
 
@@ -117,6 +121,10 @@ fn Progress.add_folder(edit self, top: Path, with_tests: Bool) {
     on_failure: (below, e) => @skip(below, "{e.reason}"),
   )
   files = Set.of(entries.filter(entry => entry.stat.kind == :file).map(entry => copy entry.name))
+  @tests_left_out = entries.count(entry => {
+    entry.stat.kind == :file and is_python(entry.name) and not is_source(entry, files, with_tests)
+  })
+
   for at, entry in entries {
     // Without this, the proof needs a long search.
     invariant every done in entries[..at] {
@@ -150,6 +158,10 @@ pub fn read(top: Path, with_tests: Bool) -> Sources {
     progress.add_folder(top, with_tests)
   }
 
-  Progress { outlines, skipped } = take progress
-  Sources { codebase: Codebase(outlines, last_name("{top}".trim_suffix("/"))), skipped }
+  Progress { outlines, skipped, tests_left_out } = take progress
+  Sources {
+    codebase: Codebase(outlines, last_name("{top}".trim_suffix("/"))),
+    skipped,
+    tests_left_out,
+  }
 }
