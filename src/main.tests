@@ -466,3 +466,26 @@ test "if every file is a test, the error says that they were left out" with scen
     }
   })
 }
+
+test "a function has one entry of each language, and no other" with scenarios {
+  source = """
+    TEXTS = \{"en": \{"late": "Your parcel is delayed", "lost": "We mislaid it"}, "fr": \{"late": "Colis en retard", "lost": "Colis perdu"}}
+    def one(language):
+        return TEXTS[language]["lost"]
+    def two(language):
+        return TEXTS[language]["late"]
+    """
+  expect_answer(
+    source,
+    `"Your parcel is delayed"`,
+    """
+      1. two (a.py:4)  score 144
+         +100  quoted message "Your parcel is delayed" (line 5, from TEXTS.en.late)
+          +22  word "parcel" in a message (line 5, in 1 function)
+          +22  word "delayed" in a message (line 5, in 1 function)
+
+      Searched 2 functions in 1 file.
+
+      """,
+  )
+}
