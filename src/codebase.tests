@@ -243,3 +243,76 @@ test "a .pyw file is imported, unless a .py file has its name" {
   expect messages_in([app, (windowed, "LATE = 'Late'")]) == "Late"
   expect messages_in([app, (plain, "LATE = 'Late'"), (windowed, "LATE = 'No'")]) == "Late"
 }
+
+// Returns each message that the first file's last function has from a constant, with its origin.
+fn origins_in(files: [(Str, Str)]) -> List<Text> {
+  last = codebase_of(files).entries.last_where(entry => entry.file == 0) else panic("it has none")
+  last.function.body.messages.filter_map(it => "{it.text()} from {try it.constant}").sorted()
+}
+
+// A way to look into a dict whose keys are a and b.
+table Lookup  | code: Str      | finds: Str {
+  indexed     | `["a"]`        | "a"
+  got         | `.get("b")`    | "b"
+  unknown     | "[x]"          | "a b"
+  unknown_got | ".get(x, \{})" | "a b"
+  computed    | "[x.lower()]"  | "a b"
+  setting     | "[x.LANGUAGE]" | "a b"
+}
+
+type Lookups = List<Lookup> where it.size <= 3
+
+// Each message in the table is its own path.
+fn table_of(path: Str, depth: Int) -> Text {
+  if depth == 0 { return "'{path}'" }
+  "\{'a': {table_of("{path}.a", depth - 1)}, 'b': {table_of("{path}.b", depth - 1)}}"
+}
+
+test "a read has just the entries that its keys may lead to" (outer: Lookups) {
+  lookups = outer + [each(Lookup.indexed, Lookup.got)]
+  var paths: List<Text> = ["T"]
+  for lookup in lookups {
+    paths = paths.flat_map(path => lookup.finds.words().map(key => "{path}.{key}"))
+  }
+
+  read = lookups.map(lookup => lookup.code).join("")
+  expect origins_in([("app.py", "T = {table_of("T", lookups.size)}\ndef f(x): return T{read}")])
+    == paths.map(path => "{path} from {path}")
+}
+
+test "a read has just the entries that its keys may lead to, past a fallback" {
+  source = "T = \{'en': \{'late': 'Late', 'lost': 'Lost'}, 'fr': \{'lost': 'Perdu'}}"
+  language = each("T.get(x, T['en'])", "(T.get(x) or T['en'])", "(T[x] if x else T['en'])")
+  expect origins_in([("app.py", "{source}\ndef f(x): return {language}['late'].format(x)")])
+    == ["Late from T.en.late"]
+}
+
+test "a read has just the entries that its keys may lead to, however the table is built" {
+  (source, read, expected) = each(
+    (`T = {"en": EN, "name": "Shop", "all": ["English"]}`, `T[x]["late"]`, "Late from T.en.late"),
+    (`T = {"en": EN}; T.update(load("more"))`, `T[x]["late"]`, "Late from T.en.late; more from T"),
+    (`T = {}; T["en"] = dict(late="Late", lost="Lost")`, `T[x]["late"]`, "Late from T.en.late"),
+    (`T = {"en": {**EN} | {"gone": "Gone"}}`, `T[x]["late"]`, "Late from T.en.late"),
+    (`T = {Lang.en: EN}`, `T[x]["late"]`, "Late from T.late"),
+    (`T = {each: EN for each in languages}`, `T[x]["late"]`, "Late from T.late"),
+    (`T = [EN]`, `T[0]["late"]`, "Late from T.late"),
+    (`T = []; T.append(EN)`, `T[x]["late"]`, "Late from T.late"),
+    (
+      `T = {"en": {Code.LATE: "Late", Code.LOST: "Lost"}}`,
+      `T[x][Code.LATE]`,
+      "Late from T.en.LATE",
+    ),
+    (`T = {"en": EN}`, `T[x]["gone"]`, ""),
+
+    // What can't be told apart is all kept.
+    (`T = {"en": EN}`, `T[x][KEY]`, "Late from T; Lost from T"),
+    (`T = {"en": EN}`, `T["en"][x].upper()`, "Late from T.en; Lost from T.en"),
+    (`T = {"en": {LATE: "Late"}}`, `T[x]["late"]`, "Late from T.en.LATE"),
+    (`T = {"en": frozen(EN)}`, `T[x]["late"]`, "Late from T.en; Lost from T.en"),
+    (`T = dict([(en, EN)])`, `T[x]["late"]`, "Late from T; Lost from T"),
+    (`T = {"en": ("Late", 404)}`, `T[x][0]`, "Late from T.en"),
+    (`class T(Enum): LATE = ("Late", 404)`, `T.LATE.value[0]`, "Late from T.LATE"),
+  )
+  definition = source.replace("EN", `{"late": "Late", "lost": "Lost"}`)
+  expect origins_in([("app.py", "{definition}\ndef f(x): return {read}")]).join("; ") == expected
+}
