@@ -2,8 +2,7 @@
 
 ## Open questions about the spec
 - Which function has a message that it only reaches indirectly? None does, if it's in a constant inside
-  another (`ERRORS = {404: NOT_FOUND}`), or in a subclass's constant that the base class prints. With
-  `TEXTS[language]["late"]`, every function that reads TEXTS does, so the right one may miss the list.
+  another (`ERRORS = {404: NOT_FOUND}`), or in a subclass's constant that the base class prints.
 
 ## Rules that must always hold
 1. A function that contains a message I quoted always ranks above those that merely share my words,
@@ -56,7 +55,11 @@ Quotes
   twice has both values, and has what's added to it outside any function. One that's built from other
   constants has only its own text, and not theirs.
 - A function that reads a dict by a literal key, or by one in capitals such as `Code.LATE`, has just that
-  entry. With any other key, and with a list, it has all of the messages.
+  entry. With any other key, and with a list, it has all of the messages. A later key narrows them again,
+  so `TEXTS[language]["late"]` has each language's "late" entry, and no other. What's built by a call,
+  other than `dict`, isn't narrowed.
+- A reason's "from" names the constant or entry where the text is written, down to the last key that
+  narrowed it. It leaves out a list's positions, and keys that are worked out.
 - Placeholders are those of f-strings, `%` and `str.format`, a Template's `$name` in lower case, and the
   values in a `+` or a `print`. A terminal's colors are ignored.
 - Bytes that are UTF-8 are read as a string is, and other bytes are no message.

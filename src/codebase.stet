@@ -1,5 +1,5 @@
 // The outlines of all of a tool's files. Elsewhere, a function is known by its position in here.
-import ./directory { Directory }
+import ./constants { Constants }
 import ./outline { Alias, Body, Constant, Function, Message, Outline }
 
 // `path` starts at the top of the source folder, as in billing/tax.py.
@@ -48,25 +48,9 @@ fn add_constant_messages(edit entries: [Entry], files: [File], package: Str) {
     entry.file == (old entries)[at].file and extends(entry.function, (old entries)[at].function)
   }
 
-  var directory = Directory(files, package), constants = List<read Constant>()
-  for at, file in files {
-    for constant in file.constants {
-      directory.add(at, constant.name, constants.size)
-      constants.push(constant)
-    }
-  }
-
+  known = Constants(files, package)
   for edit entry in entries {
-    for use in entry.function.reads {
-      constant = constants[directory.find(use, entry.file) else continue]
-      for message in constant.messages {
-        entry.function.body.messages.push(Message {
-          ..message,
-          line: use.line,
-          constant: constant.name,
-        })
-      }
-    }
+    entry.function.body.messages += known.messages_for(entry.function.reads, entry.file)
   }
 }
 

@@ -164,10 +164,11 @@ fn Directory.find_first(
 }
 
 // Returns the id of what's used in the file, unless it's outside the source or can't be told.
-pub fn Directory.find(self, use: Use, file: Size) -> Size? {
+// `rest` has any names that follow it.
+pub fn Directory.find(self, use: Use, file: Size, rest: [Text] = []) -> Size? {
   for target in use.targets {
     var followed = Followed()
-    if @find_first([target], [], file, edit followed) is some(id) { return id }
+    if @find_first([target], rest, file, edit followed) is some(id) { return id }
   }
 
   none

@@ -6,9 +6,10 @@ import warnings
 from importlib.util import decode_source
 
 from reading.comments import read_docstring, share_out_comments
-from reading.scopes import DEFINITIONS, FUNCTIONS, SCOPES, Scope, dotted, header_of, key_name
+from reading.constants import constants_in
+from reading.scopes import DEFINITIONS, FUNCTIONS, SCOPES, Scope, header_of
 from reading.strings import encodable, keys_in, message_parts, message_pieces
-from stet import Alias, Constant, Message, Name, Outline, Target, Unparsable
+from stet import Alias, Message, Name, Outline, Target, Unparsable
 
 # The parser warns about things like "\d", which are no concern of someone who's searching.
 warnings.simplefilter("ignore")
@@ -30,7 +31,8 @@ def outline(source: bytes) -> Outline:
     reader = Reader(tree)
     share_out_comments(comments, text.split("\n"), reader.functions, reader.module)
     functions = [scope.as_function() for scope in reader.functions]
-    return Outline(functions, reader.constants(), reader.aliases(), reader.module.body)
+    constants = constants_in(reader.module, reader.classes, reader.messages)
+    return Outline(functions, constants, reader.aliases(), reader.module.body)
 
 
 class Reader:
@@ -85,58 +87,13 @@ class Reader:
         scope.body.names.extend(Name(text, key.lineno) for key, text in keys.items())
         return [child for child in ast.iter_child_nodes(node) if child not in keys]
 
-    def constants(self):
-        pending, constants = [], []
-        for scope in [self.module, *self.classes]:
-            pending += [(scope.path + [name], values) for name, values in scope.assignments.items()]
-            if is_exception(scope.node):
-                values = [value for values in scope.assignments.values() for value in values]
-                if messages := self.messages_in(values):
-                    constants.append(Constant(".".join(scope.path), messages))
-
-        for path, values in pending:  # The entries of a dict join the end of the list.
-            messages = self.messages_in(values)
-            if messages or len(path) > 1 or path[0] not in self.module.imports:
-                constants.append(Constant(".".join(path), messages))
-            if messages:
-                pending += [(path + [key], inner) for key, inner in entries_in(values).items()]
-        return constants
-
     def aliases(self):
         imports = [Alias(name, [Target.imported(source)]) for name, source in self.module.imports.items()]
         stars = Alias("", [Target.imported(prefix) for prefix in reversed(self.module.star_imports)])
         return [*imports, stars, *(Alias(".".join(each.path), each.inherited([])) for each in self.classes)]
-
-    def messages_in(self, values):
-        nodes = (node for value in values for node in ast.walk(value))
-        return [self.messages[node] for node in nodes if node in self.messages]
-
-
-def entries_in(nodes):
-    """Returns the values that each key has, in those of the nodes that are dicts."""
-    entries = {}
-    for node in nodes:
-        match node:
-            case ast.Dict():
-                pairs = [(key_name(key), [value]) for key, value in zip(node.keys, node.values)]
-            case ast.Call(func=ast.Name(id="dict")):
-                pairs = [*entries_in(node.args).items(), *((each.arg, [each.value]) for each in node.keywords)]
-            case _:
-                pairs = []
-        for key, values in pairs:
-            if key is not None:
-                entries.setdefault(key, []).extend(values)
-    return entries
 
 
 def identifier(node):
     match node:
         case ast.Name(id=name) | ast.Attribute(attr=name) | ast.arg(arg=name) | ast.keyword(arg=name):
             return name
-
-
-def is_exception(node):
-    if not isinstance(node, ast.ClassDef):
-        return False
-    names = [node.name, *(dotted(base)[-1] for base in node.bases)]
-    return any(name.endswith(("Error", "Exception")) for name in names)

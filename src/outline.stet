@@ -29,6 +29,17 @@ pub type Target =
 // `targets` has the likeliest first.
 pub data Use { targets: List<Target>, line: Line }
 
+// What picks out a part of a value.
+pub type Key =
+  | literal(Text)  // as in ERRORS["late"] or ERRORS[404]
+  | named(Text)    // a key in capitals such as Code.LATE, whose value isn't known
+  | attribute(Text)
+  | position  // that of any item in a list
+  | unknown
+
+// A name that may be a constant or lead to one, and the keys that follow it.
+pub data Read { use: Use, keys: List<Key> }
+
 pub data Function {
   name: Text,
   owners: List<Text> = [],  // the classes and functions around it, outermost first
@@ -36,13 +47,21 @@ pub data Function {
   is_method: Bool,
   body: Body,
   calls: List<Use>,
-  reads: List<Use>,  // the names that may be constants
+  reads: List<Read>,
 }
 
 // A variable of a module or a class, with the messages that it holds. Each entry of a dict is also
 // one, with a name such as ERRORS.late, and so is an exception class that has messages. One with
 // none is still listed, so that it isn't taken for the dict that it's in, or for a namesake.
-pub data Constant { name: Text, messages: List<Message> }
+pub data Constant {
+  name: Text,
+  is_named: Bool,           // false at or below a key with no text, which `name` leaves out
+  messages: List<Message>,  // including those of its parts
+  parts: List<Part>,
+}
+
+// `constant` is a position among the same file's constants.
+pub data Part { key: Key, constant: Size }
 
 // A name that leads elsewhere. An import leads to what it imports, and a class to its bases. The
 // name "" has the file's `import *` lines, whose targets end in a dot.
@@ -59,6 +78,10 @@ pub data Unparsable { why: Text }
 
 pub port Python {
   outline(source: [u8]) readonly -> Outline fails Unparsable
+}
+
+pub fn Key.text(self) -> Str? {
+  if self is :literal(text) | :named(text) | :attribute(text) { text } else { none }
 }
 
 pub fn Function.full_name(self) -> Text { (@owners + [@name]).join(".") }

@@ -5,14 +5,15 @@ import io
 import re
 import sys
 
-from stet import Body, Function, Target, Use
+from stet import Body, Function, Key, Read, Target, Use
 
-from .strings import encodable, literal_text
+from .keys import as_lookup, lookups_in, text_of
 
 FUNCTIONS = (ast.FunctionDef, ast.AsyncFunctionDef)
 DEFINITIONS = (*FUNCTIONS, ast.ClassDef)
 SCOPES = (*DEFINITIONS, ast.Lambda, ast.ListComp, ast.SetComp, ast.DictComp, ast.GeneratorExp)
 
+SELF_NAMES = ("self", "cls", "super()")
 DICT_METHODS = set(dir(dict))
 
 # A call such as x.append() is far likelier to be on one of these than on a class of the tool's.
@@ -26,7 +27,7 @@ class Mentions:
 
     def __init__(self):
         self.callees = []
-        self.reads = []
+        self.reads = {}
         self.inside_reads = set()
         self.dict_methods = set()
 
@@ -60,8 +61,7 @@ class Scope:
 
     def as_function(self):
         is_method = isinstance(self.parent.node, ast.ClassDef)
-        calls = uses(self.mentions.callees, dotted, Scope.targets)
-        reads = uses(self.mentions.reads, dotted_with_keys, Scope.constant_targets)
+        calls, reads = first_calls(self.mentions.callees), first_reads(self.mentions.reads.items())
         node = self.node
         return Function(node.name, self.path[:-1], node.lineno, is_method, self.body, calls, reads)
 
@@ -81,10 +81,10 @@ class Scope:
             case ast.Name(ctx=ast.Load()):
                 self.note_read(node)
             case ast.Attribute() | ast.Subscript() if node not in self.mentions.dict_methods:
-                if (lookup := as_lookup(node)) is not None:
-                    self.mentions.inside_reads.add(lookup[0])
-                    if isinstance(node.ctx, ast.Load):
-                        self.note_read(node)
+                if isinstance(node.ctx, ast.Load):
+                    self.note_read(node)
+                elif (lookup := as_lookup(node)) and lookup[1] != Key.unknown:
+                    self.mentions.inside_reads.update(part for part, _ in lookups_in(node))
             case ast.Name(id=name, ctx=ast.Store()) | ast.arg(arg=name):
                 (self.defined if self.has_constants else self.variables).add(name)
             case ast.Global():
@@ -110,10 +110,12 @@ class Scope:
         if method in DICT_METHODS:  # ERRORS.items() doesn't read an entry that's named "items".
             self.mentions.dict_methods.add(call.func)
         if as_lookup(call) is not None:
-            self.mentions.inside_reads.add(container)
             self.note_read(call)
-        elif method in ("update", "append", "extend"):
+        elif method == "update":
             self.note_assignment(container, ast.Call(ast.Name("dict"), call.args, call.keywords))
+        elif method in ("append", "extend"):
+            items = [*call.args, *(each.value for each in call.keywords)]
+            self.note_assignment(container, ast.List(items if method == "append" else [*map(ast.Starred, items)]))
 
     def note_assignment(self, target, value):
         """Keeps each value that a constant is given, since an `if` may choose between them."""
@@ -129,19 +131,22 @@ class Scope:
     def note_read(self, node):
         """Notes a.b.c, but not the a.b in it, which the walk comes to later."""
         if node not in self.mentions.inside_reads:
-            self.mentions.reads.append((node, self))
+            self.mentions.reads[node] = self
+            self.mentions.inside_reads.update(part for part, _ in lookups_in(node))
 
-    def constant_targets(self, names):
-        """In ERRORS.late.format, the constant is the longest beginning that's defined."""
-        beginnings = (names[:size] for size in range(len(names), 0, -1))
-        return [target for each in beginnings for target in self.targets(each, guess_members=False)]
+    def as_read(self, head, keys, line):
+        names = [head]
+        if head in SELF_NAMES and keys and keys[0] != Key.unknown:
+            names, keys = [head, text_of(keys[0])], keys[1:]
+        if targets := self.targets(names, guess_members=False):
+            return Read(Use(targets, line), list(keys))
 
     def targets(self, names, guess_members=True):
         head, *rest = names
         may_be_member = guess_members and rest and rest[-1] not in BUILT_IN_MEMBERS
         members = [Target.member(rest[-1])] if may_be_member else []
         owner = next((each for each in self.outwards() if isinstance(each.node, ast.ClassDef)), None)
-        if owner and rest and head in ("self", "cls", "super()"):
+        if owner and rest and head in SELF_NAMES:
             inherited = owner.inherited(rest)
             if head == "super()":
                 return inherited
@@ -184,47 +189,27 @@ def header_of(node):
             return [node.generators[0].iter]
 
 
-def uses(mentioned, names_of, targets_of):
-    """Returns the first use of each name. Call it after the walk, when every name is bound."""
+def first_calls(callees):
+    """Returns the first call of each name. Call it after the walk, when every name is bound."""
     first_lines = {}
-    for node, scope in mentioned:
-        first_lines.setdefault((scope, tuple(names_of(node))), node.lineno)
+    for node, scope in callees:
+        first_lines.setdefault((scope, tuple(dotted(node))), node.lineno)
     found = {}
     for (scope, names), line in first_lines.items():
-        if targets := targets_of(scope, names):
+        if targets := scope.targets(names):
             found.setdefault(repr(targets), Use(targets, line))
     return list(found.values())
 
 
-def key_name(node):
-    """Returns a key that's written out, as a literal or as a name in capitals, or else None."""
-    match node:
-        case ast.Constant() if (text := literal_text(node)) is not None:
-            return encodable(text).replace(".", " ")
-        case ast.Constant(value=int(number)):  # Python won't print a very long one in decimal.
-            return str(number) if number < 2**64 else hex(number)
-        case ast.Name(id=name) | ast.Attribute(attr=name) if name.isupper():
-            return name
-
-
-def as_lookup(node):
-    """Returns the a and the "b" of a.b, a["b"] or a.get("b"), or None for anything else."""
-    match node:
-        case ast.Attribute(value=container, attr=name):
-            return container, name
-        case ast.Subscript(value=container, slice=key) | ast.Call(
-            func=ast.Attribute(value=container, attr="get"), args=[key, *_]
-        ):
-            name = key_name(key)
-            return None if name is None else (container, name)
-
-
-def dotted_with_keys(node):
-    keys = []
-    while (lookup := as_lookup(node)) is not None:
-        node, key = lookup
-        keys.append(key)
-    return dotted(node) + keys[::-1]
+def first_reads(reads):
+    """Returns the first read of each name with the same keys. Call this after the walk too."""
+    first_lines = {}
+    for node, scope in reads:
+        for part, keys in lookups_in(node):
+            if isinstance(part, (ast.Name, ast.Call)):
+                first_lines.setdefault((scope, *dotted(part), keys), part.lineno)
+    found = (scope.as_read(head, keys, line) for (scope, head, keys), line in first_lines.items())
+    return [read for read in found if read is not None]
 
 
 def dotted(node):
