@@ -316,3 +316,8 @@ test "a read has just the entries that its keys may lead to, however the table i
   definition = source.replace("EN", `{"late": "Late", "lost": "Lost"}`)
   expect origins_in([("app.py", "{definition}\ndef f(x): return {read}")]).join("; ") == expected
 }
+
+test "a function has a constant that's inside the entry that it reads" {
+  source = "GONE = 'That page has moved'\nERRORS = \{404: GONE}\ndef reply(): return ERRORS[404]"
+  expect origins_in([("app.py", source)]) == ["That page has moved from GONE"]
+}
