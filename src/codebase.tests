@@ -321,3 +321,64 @@ test "a function has a constant that's inside the entry that it reads" {
   source = "GONE = 'That page has moved'\nERRORS = \{404: GONE}\ndef reply(): return ERRORS[404]"
   expect origins_in([("app.py", source)]) == ["That page has moved from GONE"]
 }
+
+// How a module's KEPT holds a value, and how to get that back out.
+table Holding | code: Str                                      | way_back: Str {
+  renamed     | "KEPT = VALUE"                                 | ""
+  chosen      | "KEPT = None if x else VALUE"                  | ""
+  fallback    | "try: from local import KEPT\nexcept: KEPT = VALUE" | ""
+  entry       | "KEPT = \{404: VALUE, 500: OTHER}"             | "[404]"
+  any_entry   | "KEPT = dict(a=VALUE)"                         | "[x]"
+  added       | "KEPT = \{'b': OTHER}\nKEPT['a'] = VALUE"      | ".get('a')"
+  spread      | "A = \{'a': VALUE}\nKEPT = \{**A, 'b': OTHER}" | "['a']"
+  replacing   | "A = \{'a': OTHER}\nKEPT = \{**A, 'a': VALUE}" | "['a']"
+  by_keyword  | "A = \{'a': OTHER}\nKEPT = dict(A, a=VALUE)"   | "['a']"
+  translated  | "A = \{'a': VALUE, 'b': OTHER}\nKEPT = \{'en': A}" | "[x]['a']"
+  listed      | "KEPT = [VALUE]"                               | "[0]"
+  appended    | "KEPT = []\nKEPT.append((1, VALUE))"           | "[x][1]"
+  in_class    | "class A:\n  a = VALUE\n  b = OTHER\nKEPT = A" | ".a"
+  namesake    | "a = VALUE\nclass KEPT: a = a"                 | ".a"
+  in_module   | "import SELF\nA = VALUE\nKEPT = [SELF]"        | "[x].A"
+}
+
+type Holdings = List<(Holding, Bool)> where it.size <= 5
+
+test "a function has just the constant that it reads, however it's held" (holdings: Holdings) {
+  var files: List<(Text, Text)> = [("step0.py", "GONE = 'Gone'\nKEPT = GONE")], way_back = ""
+  for at, (holding, takes_out) in holdings {
+    value = "step{at}.KEPT{if takes_out { way_back } else { "" }}"
+    way_back = holding.way_back + if takes_out { "" } else { way_back }
+    code = holding.code.replace("VALUE", value).replace("SELF", "step{at + 1}")
+    files.push(("step{at + 1}.py", "import step{at}\nOTHER = 'Other'\n{code}"))
+  }
+
+  files.insert(0, ("app.py", "from step{holdings.size} import KEPT\ndef f(x): log(KEPT{way_back})"))
+  expect origins_in(files.map(((path, source)) => (path[..], source[..]))) == ["Gone from GONE"]
+}
+
+test "a constant that's read whole has another, however it's held, but not one it's built from" {
+  (source, is_held) = each(
+    ("T = [\{'a': (GONE, GONE)}]", true),
+    ("T = frozen(\{404: GONE})", true),
+    ("T = [1] + [*[GONE]]", true),
+    ("T = settings.get('a', GONE)", true),
+    ("class T(Exception): detail = GONE", true),
+    ("A = [T]\nT = [A, GONE]", true),
+    ("T = GONE\n" + "T = T.next\nT = T[x]\n".repeat(30), true),
+    ("T = GONE + tail", false),
+    ("T = f'\{GONE}!'", false),
+    ("T = form % (GONE, 1)", false),
+    ("T = ' '.join([GONE, tail])", false),
+    ("T = [(GONE, 1) for GONE in rows]", false),
+  )
+  expect origins_in([("app.py", "GONE = 'Gone'\n{source}\ndef f(): log(T)")]).join("; ")
+    == if is_held { "Gone from GONE" } else { "" }
+}
+
+test "an import is passed on beside its fallback, however it's held" {
+  expect origins_in([
+    ("app.py", "from common import LATE\ndef f(): log(LATE)"),
+    ("common.py", "SLOW = 'Slow'\ntry: from texts import LATE\nexcept: LATE = SLOW"),
+    ("texts.py", "LATE = 'Late'"),
+  ]) == ["Late from LATE", "Slow from SLOW"]
+}
