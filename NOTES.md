@@ -1,8 +1,7 @@
 # Notes
 
 ## Open questions about the spec
-- Which function has a message that it only reaches indirectly? None does, if it's in a constant inside
-  another (`ERRORS = {404: NOT_FOUND}`), or in a subclass's constant that the base class prints.
+- Should a method have a subclass's constant that it prints? It doesn't.
 
 ## Rules that must always hold
 1. A function that contains a message I quoted always ranks above those that merely share my words,
@@ -53,7 +52,8 @@ Quotes
 - A tag such as `<br>` or `<td>` parts the words around it. One such as `<b>` or `<span>` may or may not.
 - A message in a constant belongs to each function that uses the constant. A constant that's assigned
   twice has both values, and has what's added to it outside any function. One that's built from other
-  constants has only its own text, and not theirs.
+  constants has only its own text, and not theirs. But one that holds another in a dict, a list or a
+  tuple, or is a second name for it, has its messages, at any depth and through imports.
 - A function that reads a dict by a literal key, or by one in capitals such as `Code.LATE`, has just that
   entry. With any other key, and with a list, it has all of the messages. A later key narrows them again,
   so `TEXTS[language]["late"]` has each language's "late" entry, and no other. What's built by a call,

@@ -48,7 +48,7 @@ fn add_constant_messages(edit entries: [Entry], files: [File], package: Str) {
     entry.file == (old entries)[at].file and extends(entry.function, (old entries)[at].function)
   }
 
-  known = Constants(files, package)
+  var known = Constants(files, package)
   for edit entry in entries {
     entry.function.body.messages += known.messages_for(entry.function.reads, entry.file)
   }

@@ -1,11 +1,11 @@
 // Works out which constants' messages a function can read.
 import ./codebase { File }
 import ./directory { Directory }
-import ./outline { Constant, Key, Message, Read }
+import ./outline { Constant, Key, Message, Read, Source, Use }
 import ./words
 
 // A constant's id is its position among those of all the files. `first` is the file's first id.
-type Placed { constant: read Constant, id: Size, first: Size }
+type Placed { constant: read Constant, id: Size, file: Size, first: Size }
 
 fn Placed.parts_where(self, is_wanted: fn(Key) -> Bool) -> List<Size> {
   @constant.parts.filter_map(part => if is_wanted(part.key) {
@@ -20,7 +20,11 @@ fn Placed.parts_named(self, key: Key) -> List<Size> {
   @parts_where(written => written.text() == text)
 }
 
-pub type Constants { directory: Directory, all: List<Placed> }
+pub type Constants {
+  directory: Directory,
+  all: List<Placed>,
+  followed: Map<Size, List<Set<Size>>> = Map(),  // what each of a constant's sources leads to
+}
 
 pub fn Constants.new(files: [File], package: Str) -> Constants {
   var directory = Directory(files, package), all = List<Placed>()
@@ -28,7 +32,7 @@ pub fn Constants.new(files: [File], package: Str) -> Constants {
     first = all.size
     for constant in file.constants {
       if constant.is_named { directory.add(at, constant.name, all.size) }
-      all.push(Placed { constant, id: all.size, first })
+      all.push(Placed { constant, id: all.size, file: at, first })
     }
   }
 
@@ -44,19 +48,72 @@ fn may_equal(key: Key, written: Key) -> Bool {
   }
 }
 
-// Returns the constants that a read has come to, at the last key that narrows it.
-fn Constants.follow(self, read: Read, file: Size) -> Set<Size> {
-  var reached = Set<Size>(), is_sure = true
-  if @directory.find(read.use, file) is some(id) { reached.add(id) }
-  var narrowed = copy reached
-  for at, key in read.keys {
-    holders = reached.map(id => @all[id])
-    reached = Set.of(holders.flat_map(holder => holder.parts_named(key)))
-    names = read.keys[..=at].filter_map(each => copy (try each.text()))
-    if names.size == at + 1 and @directory.find(read.use, file, names) is some(id) {
-      reached.add(id)
+// Returns what each of a constant's sources leads to. One that goes round in a circle, as in
+// `TEXTS = TEXTS[language]`, only sees those before it.
+fn Constants.follow_sources(edit self, id: Size) -> List<Set<Size>> {
+  if not @followed.has(id) {
+    @followed[id] = []
+    for source in copy @all[id].constant.sources {
+      reached = @follow(source.read, @all[id].file).reached
+      @followed[id].push(reached)
     }
+  }
 
+  @followed[id]
+}
+
+fn supplies(source: Source, key: Key) -> Bool {
+  key.text() is none or not source.replaced.any(each => each.text() == key.text())
+}
+
+// Returns the constants, and all the others that they may have this key's entry from.
+fn Constants.with_sources(edit self, ids: Set<Size>, key: Key) -> Set<Size> {
+  var found = Set<Size>(), pending = ids.keys().reversed()
+  while pending.pop() is some(id) {
+    if found.has(id) { continue }
+    found.add(id)
+    for at, reached in @follow_sources(id) {
+      if supplies(@all[id].constant.sources[at], key) { pending += reached.keys() }
+    }
+  }
+
+  found
+}
+
+// A name, and those that have followed it so far. A module or a class isn't a constant, so the
+// constants in one are only found this way.
+type Spelling { use: Use, file: Size, rest: List<Text> = [] }
+
+fn Spelling.followed_by(self, keys: [Key]) -> Spelling? {
+  var rest = copy @rest
+  for key in keys { rest.push(try key.text()) }
+  Spelling { ..self, rest }
+}
+
+fn Placed.spellings_for(self, key: Key) -> List<Spelling> {
+  @constant.sources.filter(source => supplies(source, key)).filter_map(source => {
+    Spelling { use: source.read.use, file: @file }.followed_by(source.read.keys)
+  })
+}
+
+fn Constants.find_all(self, spellings: [Spelling]) -> List<Size> {
+  spellings.filter_map(each => @directory.find(each.use, each.file, each.rest))
+}
+
+// The constants that a read may give, and those that it had come to at the last key that ruled any
+// out. Messages are taken from the latter, so that ERRORS[code] has them "from ERRORS".
+type Reach { reached: Set<Size>, narrowed: Set<Size> }
+
+fn Constants.follow(edit self, read: Read, file: Size) -> Reach {
+  var spellings: List<Spelling> = [Spelling { use: read.use, file }]
+  var reached = Set.of(@find_all(spellings)), is_sure = true
+  var narrowed = copy reached
+  for key in read.keys {
+    ids = @with_sources(reached, key)
+    holders = ids.map(id => @all[id])
+    spellings += holders.flat_map(holder => holder.spellings_for(key))
+    spellings = spellings.filter_map(each => each.followed_by([key]))
+    reached = Set.of(holders.flat_map(holder => holder.parts_named(key)) + @find_all(spellings))
     if reached.is_empty() and (is_sure or key is not :literal(_)) {
       // It may be any part. An attribute, such as an Enum's value, may also be the whole.
       reached.extend(holders.flat_map(holder => holder.parts_where(_ => true)))
@@ -74,16 +131,21 @@ fn Constants.follow(self, read: Read, file: Size) -> Set<Size> {
     narrowed = reached
   }
 
-  narrowed
+  Reach { reached, narrowed }
 }
 
 // Returns the messages that a function's reads lead to, each at the first that does.
-pub fn Constants.messages_for(self, reads: [Read], file: Size) -> List<Message> {
+pub fn Constants.messages_for(edit self, reads: [Read], file: Size) -> List<Message> {
   var messages = List<Message>(), seen = Set<Size>()
   for read in reads {
-    for id in @follow(read, file) {
+    // A part's messages come with the whole's, so it's only visited for its sources.
+    var pending = @follow(read, file).narrowed.map(id => (id, false)).reversed()
+    while pending.pop() is some((id, is_part)) {
       if seen.has(id) { continue }
       seen.add(id)
+      pending += @follow_sources(id).flat_map(ids => ids.map(each => (each, false))).reversed()
+      pending += @all[id].parts_where(_ => true).map(each => (each, true)).reversed()
+      if is_part { continue }
       constant = @all[id].constant
       for message in constant.messages {
         messages.push(Message { ..message, line: read.use.line, constant: constant.name })

@@ -58,7 +58,12 @@ pub data Constant {
   is_named: Bool,           // false at or below a key with no text, which `name` leaves out
   messages: List<Message>,  // including those of its parts
   parts: List<Part>,
+  sources: List<Source>,
 }
+
+// Another constant whose value this one has, apart from any entries that are `replaced`, as they
+// are in {**DEFAULTS, "late": text}.
+pub data Source { read: Read, replaced: List<Key> }
 
 // `constant` is a position among the same file's constants.
 pub data Part { key: Key, constant: Size }

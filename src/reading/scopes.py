@@ -52,6 +52,7 @@ class Scope:
         self.imports = {}
         self.star_imports = []
         self.assignments = {}
+        self.read_before_bound = set()
 
     def header(self):
         """Returns the scope of a default or a decorator, which counts for this one but is outside it."""
@@ -123,6 +124,8 @@ class Scope:
             target, value = target.value, ast.Dict([target.slice], [value])
         match target, value:
             case ast.Name(id=name), _ if self.has_constants:
+                if self.parent and name not in self.assignments:  # In a class, a = a reads the outer a.
+                    self.read_before_bound.update(each for each in ast.walk(value) if dotted(each) == [name])
                 self.assignments.setdefault(name, []).append(value)
             case ast.Tuple(elts=targets), ast.Tuple(elts=values) if len(targets) == len(values):
                 for pair in zip(targets, values):
@@ -207,7 +210,8 @@ def first_reads(reads):
     for node, scope in reads:
         for part, keys in lookups_in(node):
             if isinstance(part, (ast.Name, ast.Call)):
-                first_lines.setdefault((scope, *dotted(part), keys), part.lineno)
+                seen_from = scope.parent if part in scope.read_before_bound else scope
+                first_lines.setdefault((seen_from, *dotted(part), keys), part.lineno)
     found = (scope.as_read(head, keys, line) for (scope, head, keys), line in first_lines.items())
     return [read for read in found if read is not None]
 
