@@ -489,3 +489,37 @@ test "a function has one entry of each language, and no other" with scenarios {
       """,
   )
 }
+
+test "a message is found in a constant inside another, and in a subclass" with scenarios {
+  source = """
+    GONE = "That page has moved away"
+    ERRORS = \{404: GONE}
+    def reply():
+        return ERRORS[404]
+    class Rule:
+        def warn(self):
+            print(self.text)
+    class Zip(Rule):
+        text = "Enter a valid postcode"
+    """
+  expect_answer(
+    source,
+    `"That page has moved away" and then "Enter a valid postcode"`,
+    """
+      1. reply (a.py:3)  score 191
+         +125  quoted message "That page has moved away" (line 4, from GONE)
+          +22  word "page" in a message (line 4, in 1 function)
+          +22  word "moved" in a message (line 4, in 1 function)
+          +22  word "away" in a message (line 4, in 1 function)
+
+      2. Rule.warn (a.py:6)  score 166
+         +100  quoted message "Enter a valid postcode" (line 7, from Zip.text)
+          +22  word "enter" in a message (line 7, in 1 function)
+          +22  word "valid" in a message (line 7, in 1 function)
+          +22  word "postcode" in a message (line 7, in 1 function)
+
+      Searched 2 functions in 1 file.
+
+      """,
+  )
+}
