@@ -382,3 +382,54 @@ test "an import is passed on beside its fallback, however it's held" {
     ("texts.py", "LATE = 'Late'"),
   ]) == ["Late from LATE", "Slow from SLOW"]
 }
+
+// Each class has a module of its own, and derives from some of those before it.
+data Derived { base: u8, second_base: u8?, sets_text: Bool }
+type Family = List<Derived> where it.size <= 6
+
+test "a method has the text of each of its class's subclasses, and of no other" (family: Family) {
+  (setting, read, origin) = each(
+    ("text = 'N'", "self.text", "CN.text"),
+    ("text = \{'late': 'N', 'lost': 'No'}", "cls.text['late']", "CN.text.late"),
+    ("text = [OWN]", "self.text[0]", "OWN"),
+    ("class Meta: text = 'N'", "self.Meta.text", "CN.Meta.text"),
+  )
+  var files: List<(Text, Text)> = [
+    ("c0.py", "class C0:\n  def warn(self): print({read})"),
+    ("c1.py", "class C1: pass\nclass C0: pass\nclass Namesake(C0): text = 'No'"),
+  ]
+  var is_below: List<Bool> = [true, false], expected = List<Text>()
+  for derived in family {
+    at = files.size
+    bases = [derived.base, derived.second_base else derived.base].map(base => Int(base) % at)
+    imports = bases.map(base => "from c{base} import C{base}\n").join("")
+    body = if derived.sets_text { setting.replace("'N'", "'{at}'") } else { "other = 'No'" }
+    header = "class C{at}({bases.map(base => "C{base}").join(", ")}):"
+    files.push(("c{at}.py", "{imports}OWN = '{at}'\n{header}\n  {body}"))
+    is_below.push(bases.any(base => is_below[base]))
+    if is_below[at] and derived.sets_text {
+      expected.push("{at} from {origin.replace("CN", "C{at}")}")
+    }
+  }
+
+  expect origins_in(files.map(((path, source)) => (path[..], source[..]))) == expected.sorted()
+}
+
+test "only a read of self has its class's subclasses' texts, and it keeps its own" {
+  source = """
+    class Rule:
+        text = "Invalid"
+        def warn(self): print(READ)
+    class Zip(Rule[str]): text = "Bad postcode"
+    class Polite: text = "Sorry"
+    class Mixed(Polite, Rule): pass
+    class Loop(Rule, Again): pass
+    class Again(Loop): pass
+    """
+  (read, expected) = each(
+    ("self.text", "Invalid; Bad postcode; Sorry"),
+    ("Rule.text", "Invalid"),
+    ("super().text", ""),
+  )
+  expect messages_in([("app.py", source.replace("READ", read))]) == expected
+}
