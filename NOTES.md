@@ -1,7 +1,11 @@
 # Notes
 
 ## Open questions about the spec
-- Should a method have a subclass's constant that it prints? It doesn't.
+- Should a value in quotation marks be dropped from every message that it's in? In `"Unknown field
+  'email'"`, 'email' is no quote if the message is `Unknown field {x}`, but is one if it's `Unknown field
+  <b>{x}</b>`. Dropping it there would also lose true quotes, such as the inner one in `"Error: 'Declined'"`.
+- Should `self.text = "…"` in a method count as setting a constant? It doesn't, so that message belongs
+  to the method that sets it, and not to one that prints `self.text`.
 
 ## Rules that must always hold
 1. A function that contains a message I quoted always ranks above those that merely share my words,
@@ -58,6 +62,7 @@ Quotes
   entry. With any other key, and with a list, it has all of the messages. A later key narrows them again,
   so `TEXTS[language]["late"]` has each language's "late" entry, and no other. What's built by a call,
   other than `dict`, isn't narrowed.
+- A method that reads `self.text` or `cls.text` also has the `text` of each of its class's subclasses.
 - A reason's "from" names the constant or entry where the text is written, down to the last key that
   narrowed it. It leaves out a list's positions, and keys that are worked out.
 - Placeholders are those of f-strings, `%` and `str.format`, a Template's `$name` in lower case, and the

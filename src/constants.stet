@@ -1,4 +1,5 @@
 // Works out which constants' messages a function can read.
+import ./classes { Classes }
 import ./codebase { File }
 import ./directory { Directory }
 import ./outline { Constant, Key, Message, Read, Source, Use }
@@ -22,6 +23,7 @@ fn Placed.parts_named(self, key: Key) -> List<Size> {
 
 pub type Constants {
   directory: Directory,
+  classes: Classes,
   all: List<Placed>,
   followed: Map<Size, List<Set<Size>>> = Map(),  // what each of a constant's sources leads to
 }
@@ -36,7 +38,7 @@ pub fn Constants.new(files: [File], package: Str) -> Constants {
     }
   }
 
-  Constants { directory, all }
+  Constants { directory, classes: Classes(files, package), all }
 }
 
 // Whether a key that's read may be one that's written differently.
@@ -54,7 +56,8 @@ fn Constants.follow_sources(edit self, id: Size) -> List<Set<Size>> {
   if not @followed.has(id) {
     @followed[id] = []
     for source in copy @all[id].constant.sources {
-      reached = @follow(source.read, @all[id].file).reached
+      reached =
+        @follow([Spelling { use: source.read.use, file: @all[id].file }], source.read.keys).reached
       @followed[id].push(reached)
     }
   }
@@ -104,18 +107,24 @@ fn Constants.find_all(self, spellings: [Spelling]) -> List<Size> {
 // out. Messages are taken from the latter, so that ERRORS[code] has them "from ERRORS".
 type Reach { reached: Set<Size>, narrowed: Set<Size> }
 
-fn Constants.follow(edit self, read: Read, file: Size) -> Reach {
-  var spellings: List<Spelling> = [Spelling { use: read.use, file }]
-  var reached = Set.of(@find_all(spellings)), is_sure = true
+// Follows some names through the keys after them. While it `is_sure` which constant is being read,
+// that must have the key, so one that isn't written there may be any of its parts.
+fn Constants.follow(
+  edit self,
+  take spellings: List<Spelling>,
+  keys: [Key],
+  take is_sure: Bool = true,
+) -> Reach {
+  var reached = Set.of(@find_all(spellings))
   var narrowed = copy reached
-  for key in read.keys {
+  for key in keys {
     ids = @with_sources(reached, key)
     holders = ids.map(id => @all[id])
     spellings += holders.flat_map(holder => holder.spellings_for(key))
     spellings = spellings.filter_map(each => each.followed_by([key]))
     reached = Set.of(holders.flat_map(holder => holder.parts_named(key)) + @find_all(spellings))
     if reached.is_empty() and (is_sure or key is not :literal(_)) {
-      // It may be any part. An attribute, such as an Enum's value, may also be the whole.
+      // An attribute, such as an Enum's value, may also be the whole.
       reached.extend(holders.flat_map(holder => holder.parts_where(_ => true)))
       if key is :attribute(_) { reached.extend(holders.map(holder => holder.id)) }
       if not holders.is_empty() { is_sure = false }
@@ -134,12 +143,27 @@ fn Constants.follow(edit self, read: Read, file: Size) -> Reach {
   Reach { reached, narrowed }
 }
 
+// Returns the constants whose messages a read gives, in its method's subclasses too.
+fn Constants.read_by(edit self, read: Read, file: Size) -> List<Size> {
+  found = @follow([Spelling { use: read.use, file }], read.keys).narrowed.keys()
+  attribute = read.of_self else return found
+  overrides = @classes.below((file, attribute.owner)).map(((its_file, class)) => {
+    Spelling {
+      use: Use { ..read.use, targets: [:own(class)] },
+      file: its_file,
+      rest: [attribute.name],
+    }
+  })
+
+  found + @follow(overrides, read.keys, is_sure: false).narrowed.keys()
+}
+
 // Returns the messages that a function's reads lead to, each at the first that does.
 pub fn Constants.messages_for(edit self, reads: [Read], file: Size) -> List<Message> {
   var messages = List<Message>(), seen = Set<Size>()
   for read in reads {
     // A part's messages come with the whole's, so it's only visited for its sources.
-    var pending = @follow(read, file).narrowed.map(id => (id, false)).reversed()
+    var pending = @read_by(read, file).map(id => (id, false)).reversed()
     while pending.pop() is some((id, is_part)) {
       if seen.has(id) { continue }
       seen.add(id)

@@ -32,7 +32,8 @@ def outline(source: bytes) -> Outline:
     share_out_comments(comments, text.split("\n"), reader.functions, reader.module)
     functions = [scope.as_function() for scope in reader.functions]
     constants = constants_in(reader.module, reader.classes, reader.messages)
-    return Outline(functions, constants, reader.aliases(), reader.module.body)
+    classes = [scope.as_class() for scope in reader.classes]
+    return Outline(functions, constants, reader.aliases(), classes, reader.module.body)
 
 
 class Reader:

@@ -38,7 +38,10 @@ pub type Key =
   | unknown
 
 // A name that may be a constant or lead to one, and the keys that follow it.
-pub data Read { use: Use, keys: List<Key> }
+pub data Read { use: Use, keys: List<Key>, of_self: Attribute? }
+
+// The `text` of self.text or cls.text, which a subclass of the method's class may set.
+pub data Attribute { owner: Text, name: Text }
 
 pub data Function {
   name: Text,
@@ -72,10 +75,13 @@ pub data Part { key: Key, constant: Size }
 // name "" has the file's `import *` lines, whose targets end in a dot.
 pub data Alias { name: Text, targets: List<Target> }
 
+pub data Class { name: Text, bases: List<Use> }
+
 pub data Outline {
   functions: List<Function>,
   constants: List<Constant>,
   aliases: List<Alias>,
+  classes: List<Class>,
   outside: Body,  // what isn't in any function
 }
 

@@ -58,7 +58,7 @@ class Table:
             variables.append(Part(Key.attribute(name), position))
             if name in scope.imports:  # What's assigned may only be for when the import fails.
                 imported = Use([Target.imported(scope.imports[name])], 1)
-                self.constants[position].sources.append(Source(Read(imported, []), []))
+                self.constants[position].sources.append(Source(Read(imported, [], None), []))
 
         values = [value for values in scope.assignments.values() for value in values]
         if is_exception(scope.node) and self.has_content(values):

@@ -5,7 +5,7 @@ import io
 import re
 import sys
 
-from stet import Body, Function, Key, Read, Target, Use
+from stet import Attribute, Body, Class, Function, Key, Read, Target, Use
 
 from .keys import as_lookup, lookups_in, text_of
 
@@ -65,6 +65,15 @@ class Scope:
         calls, reads = first_calls(self.mentions.callees), first_reads(self.mentions.reads.items())
         node = self.node
         return Function(node.name, self.path[:-1], node.lineno, is_method, self.body, calls, reads)
+
+    def as_class(self):
+        # The base in Rule[str] is Rule.
+        bases = [each.value if isinstance(each, ast.Subscript) else each for each in self.node.bases]
+        uses = [Use(self.parent.look_up(dotted(base), []), base.lineno) for base in bases]
+        return Class(".".join(self.path), uses)
+
+    def owner(self):
+        return next((each for each in self.outwards() if isinstance(each.node, ast.ClassDef)), None)
 
     def outwards(self):
         scope = self
@@ -138,18 +147,19 @@ class Scope:
             self.mentions.inside_reads.update(part for part, _ in lookups_in(node))
 
     def as_read(self, head, keys, line):
-        names = [head]
+        names, of_self = [head], None
         if head in SELF_NAMES and keys and keys[0] != Key.unknown:
             names, keys = [head, text_of(keys[0])], keys[1:]
+            if head != "super()" and (owner := self.owner()):
+                of_self = Attribute(".".join(owner.path), names[1])
         if targets := self.targets(names, guess_members=False):
-            return Read(Use(targets, line), list(keys))
+            return Read(Use(targets, line), list(keys), of_self)
 
     def targets(self, names, guess_members=True):
         head, *rest = names
         may_be_member = guess_members and rest and rest[-1] not in BUILT_IN_MEMBERS
         members = [Target.member(rest[-1])] if may_be_member else []
-        owner = next((each for each in self.outwards() if isinstance(each.node, ast.ClassDef)), None)
-        if owner and rest and head in SELF_NAMES:
+        if rest and head in SELF_NAMES and (owner := self.owner()):
             inherited = owner.inherited(rest)
             if head == "super()":
                 return inherited
