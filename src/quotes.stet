@@ -121,6 +121,12 @@ spec fn has_match(found: [Match], function: Int) -> Bool {
   any each in found { each.function == function }
 }
 
+spec fn has_whole_match(found: [Match], function: Int, phrase: Phrase) -> Bool {
+  any each in found {
+    each.function == function and each.fit.is_whole(phrase.words.size)
+  }
+}
+
 fn matches(candidates: [Candidate], fit_of: fn(Pattern) -> Fit?) -> List<Match> {
   candidates.filter_map(candidate => {
     fit = try fit_of(candidate.pattern)
@@ -148,10 +154,8 @@ fn gives_way(fit: Fit, phrase: Phrase, rivals: Set<List<Size>>) -> Bool {
 
 // Returns the matches that count as quotes.
 fn standing(phrase: Phrase, take found: List<Match>) -> List<Match> {
-  claim if every each in old found { each.fit.supplied.size <= phrase.words.size } {
-    every each in old found {
-      if each.fit.is_whole(phrase.words.size) { has_match(result, each.function) }
-    }
+  claim every each in old found {
+    if each.fit.is_whole(phrase.words.size) { has_whole_match(result, each.function, phrase) }
   }
 
   rivals = Set.of(found.map(each => each.fit.supplied))
@@ -167,14 +171,24 @@ fn Reading.fullest(self) -> Size { @found.map(each => each.fit.supplied.size).ma
 
 fn Match.key(self) -> (Size, List<Text>) { (@function, @message.pieces) }
 
+spec fn keeps_whole_matches(found: [Match], reading: Reading) -> Bool {
+  every each in reading.found {
+    if each.fit.is_whole(reading.quote.phrase.words.size) { has_match(found, each.function) }
+  }
+}
+
 // Returns the matches that count in any reading, with the best first. The reading with the fullest
 // match is likely the true one, so a piece that gives way there doesn't come back by the other.
 fn standing_in(readings: [Reading]) -> List<Match> {
+  claim every reading in readings { keeps_whole_matches(result, reading) }
+
   likeliest = readings.reversed().max_by(reading => reading.fullest()) else return []
   kept = Set.of(standing(likeliest.quote.phrase, likeliest.found).map(each => each.key()))
   dropped = Set.of(likeliest.found.map(each => each.key())).difference(kept)
   var found = List<Match>()
-  for reading in readings {
+  for at, reading in readings {
+    invariant every done in readings[..at] { keeps_whole_matches(found, done) }
+
     phrase = reading.quote.phrase
     found += standing(phrase, reading.found)
       .filter(each => fills(each.fit, phrase) or not dropped.has(each.key()))
@@ -185,10 +199,24 @@ fn standing_in(readings: [Reading]) -> List<Match> {
 }
 
 fn read_quote(quote: Quote, candidates: [Candidate]) -> Reading {
+  claim every each in candidates {
+    if is_exact(quote.phrase.words, each.pattern) {
+      has_whole_match(result.found, each.function, result.quote.phrase)
+    }
+  }
+
   Reading { quote, found: matches(candidates, pattern => quote.phrase.fit_quoted(pattern)) }
 }
 
 fn readings_of(quote: Quote, candidates: [Candidate]) -> List<Reading> {
+  claim every each in candidates {
+    if is_exact(quote.phrase.words, each.pattern) {
+      any reading in result {
+        has_whole_match(reading.found, each.function, reading.quote.phrase)
+      }
+    }
+  }
+
   var readings: List<Reading> = [read_quote(quote, candidates)]
   if quote.unescaped() is some(plain) { readings.push(read_quote(plain, candidates)) }
   readings
@@ -201,6 +229,8 @@ fn read_as_short(quote: Quote, candidates: [Candidate]) -> Reading {
 
 // A short message fits too much by chance, so it's only tried if nothing else fits the quote.
 fn quoted_by(readings: [Reading], candidates: [Candidate]) -> List<Match> {
+  claim every reading in readings { keeps_whole_matches(result, reading) }
+
   if readings.any(reading => not reading.found.is_empty()) { return standing_in(readings) }
   standing_in(readings.map(reading => read_as_short(reading.quote, candidates)))
 }
