@@ -89,12 +89,13 @@ printing are only tested.
 **Quotes come first.**
 - Proved: each function listed with a quote comes before each one without, and has a higher score. A
   function with an exactly quoted message is listed with a quote, unless the list is full of others with
-  quotes. That holds for every message of every function, and every outermost quote that was found.
+  quotes. That holds for every message of every function, as it's written and in each form that was worked
+  out for it on a web page, and for every outermost quote that was found, as it's written.
 - In that proof, an exact quote is the whole message, word for word. If values are filled in, each is
   made of whole words, and the message's own words are at least three and at least half of the quote.
 - Only tested: pairing up the quotation marks, splitting a message with values into words and placeholders,
-  the other quotes in the table above, quotes inside quotes, and that a phrase which doesn't fit isn't
-  taken for a quote.
+  working out how a page looks, quotes with JSON's escapes undone, the other quotes in the table above,
+  quotes inside quotes, and that a phrase which doesn't fit isn't taken for a quote.
 
 **Scores add up.**
 - Proved: each score is the sum of its reasons, the list is in order of score, and a listed function has

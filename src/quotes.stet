@@ -331,12 +331,17 @@ fn distinct(quotes: [Quote]) -> List<Quote> {
   kept.values()
 }
 
+spec fn has_candidate(candidates: [Candidate], function: Int, pattern: Pattern) -> Bool {
+  any each in candidates { each.function == function and each.pattern == pattern }
+}
+
 fn candidates_in(codebase: Codebase) -> List<Candidate> {
   claim every function, entry in codebase.entries {
     every message in entry.function.body.messages {
-      any each in result {
-        each.function == function and each.pattern == Pattern(message)
-      }
+      has_candidate(result, function, Pattern(message))
+        and every seen in pages.appearances(message) {
+          has_candidate(result, function, Pattern(seen))
+        }
     }
   }
 
@@ -384,6 +389,17 @@ pub fn quoted_messages(codebase: Codebase, ticket: Str) -> List<List<Reason>> {
     every function, entry in codebase.entries {
       every message in entry.function.body.messages {
         if is_exact(quote.phrase.words, Pattern(message)) { is_quoted(result[function]) }
+      }
+    }
+  }
+
+  // Nor is any way that a message may look on a web page.
+  claim every quote in quotes_in(ticket) {
+    every function, entry in codebase.entries {
+      every message in entry.function.body.messages {
+        every seen in pages.appearances(message) {
+          if is_exact(quote.phrase.words, Pattern(seen)) { is_quoted(result[function]) }
+        }
       }
     }
   }

@@ -3,6 +3,7 @@ import ./calls
 import ./codebase { Codebase }
 import ./index { Index }
 import ./links
+import ./pages
 import ./quotes
 import ./ranking { Finding, Limit }
 import ./reasons { Reason, points_in }
@@ -87,6 +88,19 @@ pub fn search(codebase: Codebase, ticket: Str, limit: Limit) -> List<Finding> {
       every message in entry.function.body.messages {
         if is_exact(quote.phrase.words, Pattern(message)) {
           ranking.is_not_crowded_out(function, result, limit)
+        }
+      }
+    }
+  }
+
+  // So is one whose message is quoted exactly as it looks on a web page.
+  claim every quote in quotes.quotes_in(ticket) {
+    every function, entry in codebase.entries {
+      every message in entry.function.body.messages {
+        every seen in pages.appearances(message) {
+          if is_exact(quote.phrase.words, Pattern(seen)) {
+            ranking.is_not_crowded_out(function, result, limit)
+          }
         }
       }
     }
