@@ -1,5 +1,6 @@
 #!/usr/bin/env python3
 """Searches 10,000 functions that all use one helper, with a short ticket and with a pasted log."""
+import json
 import os
 import subprocess
 
@@ -37,3 +38,13 @@ noisy_log += "Invoice A-7 failed check 4200 of the totals"
 for ticket in [noisy_log, f"```\n{noisy_log}\n```", f'Ann wrote: "see `{noisy_log}` above"']:
     found = listed(ticket)
     assert found[0] == "1. step_0 (part42.py:3)", found
+
+json_log = "".join(json.dumps({"detail": f'worker {line} saw "A7"\nand went on'}) + "\n" for line in range(1000))
+found = listed(json_log + json.dumps({"detail": 'Invoice "A-7"\nfailed check 4200 of the totals'}))
+assert found[0] == "1. step_0 (part42.py:3)", found
+
+# The helper's message is now behind thousands of other constants.
+with open("tool/common.py", "w") as file:
+    file.write('def log(key):\n    print(TEXT_20000)\nTEXT_0 = frozen("The trail is full")\n')
+    file.writelines(f"TEXT_{step + 1} = TEXT_{step}[key]\n" for step in range(20_000))
+assert listed('"The trail is full"') == ["1. log (common.py:1)"]
