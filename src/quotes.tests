@@ -298,10 +298,13 @@ test "a page is quoted by what's seen of it, and earns points for just that" (pa
   written = "<p>The printer {page.map(each => each.written).join(" ")} is offline</p>"
   seen = "The printer {page.map(each => each.seen).join(" ")} is offline"
   ticket = each("It says \"{seen}\"", "It says \"Error: {seen}\"", "It says {seen}")
-  points = 25 * (4 + page.sum(each => each.own_words))
+  own_words = 4 + page.sum(each => each.own_words)
   message = Message { pieces: written.split_text("%s").map(piece => copy piece), line: 1 }
+
+  // Without quotation marks, values may be half of the words at most, and HP4 is two.
+  is_quote = ticket.has('"') or 2 * page.count(each => each == :value) <= own_words
   expect quoted_messages(one_file("def f(): return '{written}'"), ticket)[0]
-    == [Reason { points, why: :quote(message) }]
+    == if is_quote { [Reason { points: 25 * own_words, why: :quote(message) }] } else { [] }
 }
 
 test "a page is quoted with its tags as text, or as spaces" {
