@@ -62,7 +62,8 @@ Quotes
   entry. With any other key, and with a list, it has all of the messages. A later key narrows them again,
   so `TEXTS[language]["late"]` has each language's "late" entry, and no other. What's built by a call,
   other than `dict`, isn't narrowed.
-- A method that reads `self.text` or `cls.text` also has the `text` of each of its class's subclasses.
+- A method that reads `self.text` or `cls.text` also has the `text` of each of its class's subclasses,
+  even one that a subclass inherits from another base.
 - A reason's "from" names the constant or entry where the text is written, down to the last key that
   narrowed it. It leaves out a list's positions, and keys that are worked out.
 - Placeholders are those of f-strings, `%` and `str.format`, a Template's `$name` in lower case, and the

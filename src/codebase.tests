@@ -398,7 +398,8 @@ test "a method has the text of each of its class's subclasses, and of no other" 
     ("c0.py", "class C0:\n  def warn(self): print({read})"),
     ("c1.py", "class C1: pass\nclass C0: pass\nclass Namesake(C0): text = 'No'"),
   ]
-  var is_below: List<Bool> = [true, false], expected = List<Text>()
+  var is_below: List<Bool> = [true, false], setters: List<Int?> = [none, none]
+  var expected = List<Text>()
   for derived in family {
     at = files.size
     bases = [derived.base, derived.second_base else derived.base].map(base => Int(base) % at)
@@ -407,8 +408,9 @@ test "a method has the text of each of its class's subclasses, and of no other" 
     header = "class C{at}({bases.map(base => "C{base}").join(", ")}):"
     files.push(("c{at}.py", "{imports}OWN = '{at}'\n{header}\n  {body}"))
     is_below.push(bases.any(base => is_below[base]))
-    if is_below[at] and derived.sets_text {
-      expected.push("{at} from {origin.replace("CN", "C{at}")}")
+    setters.push(if derived.sets_text { at } else { setters[bases[0]] else setters[bases[1]] })
+    if is_below[at] and setters[at] is some(setter) {
+      expected.push_unique("{setter} from {origin.replace("CN", "C{setter}")}")
     }
   }
 
