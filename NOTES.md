@@ -1,11 +1,12 @@
 # Notes
 
 ## Open questions about the spec
-- Should a value in quotation marks be dropped from every message that it's in? In `"Unknown field
-  'email'"`, 'email' is no quote if the message is `Unknown field {x}`, but is one if it's `Unknown field
-  <b>{x}</b>`. Dropping it there would also lose true quotes, such as the inner one in `"Error: 'Declined'"`.
-- Should `self.text = "…"` in a method count as setting a constant? It doesn't, so that message belongs
-  to the method that sets it, and not to one that prints `self.text`.
+- Is a frame still one if it shares its line? Text may come before a frame or a heading, such as a log's
+  time, and only punctuation after it. So `File "a.csv", line 3, in column B` is no frame, but nor are those
+  of a traceback that has been run together on one line. Only `>` is a margin, so behind any other, such as
+  `web |`, the code under a frame still gives words and quotes.
+- Which lone words in an error line are values? Every one in single marks is, as both are in `'Cart' object
+  has no attribute 'user_id'`. A word runs from space to space there.
 
 ## Rules that must always hold
 1. A function that contains a message I quoted always ranks above those that merely share my words,
@@ -15,6 +16,9 @@
 4. A helper that everything uses doesn't rise, or lift its callers, just because everything uses it.
 5. If part of the source couldn't be searched, I'm told which part.
 6. The source is only read. It's never run or changed.
+7. A function that crashed ranks above every one that didn't, and is never cut from the list to make room
+   for one.
+8. Reading tracebacks makes no difference to a ticket with no frame and no error line.
 
 ## Other rules
 Source
@@ -50,7 +54,8 @@ Quotes
 - Of nested quotes, the outer one counts. So does an innermost one, for a function with no other quote,
   unless its words are all in or next to a message that the outer one matched, and so may be a value.
   A message hides none if it's a short one that counts because nothing else fits, or if it only fits
-  with markup or escapes undone.
+  with markup or escapes undone. So outside an error line, the 'email' of `"Unknown field 'email'"` is no
+  quote if the message is `Unknown field {x}`, but is one if it's `Unknown field <b>{x}</b>`.
 - A quote with JSON's escapes is read with all of them undone, and with none. A message that gives way in
   the reading with the fullest match doesn't count by the other, unless it's the whole quote there.
 - A tag such as `<br>` or `<td>` parts the words around it. One such as `<b>` or `<span>` may or may not.
@@ -64,12 +69,40 @@ Quotes
   other than `dict`, isn't narrowed.
 - A method that reads `self.text` or `cls.text` also has the `text` of each of its class's subclasses,
   even one that a subclass inherits from another base.
+- `self.text = "…"` in a method sets no constant. That message belongs to the method that sets it, and not
+  to one that prints `self.text`.
 - A reason's "from" names the constant or entry where the text is written, down to the last key that
   narrowed it. It leaves out a list's positions, and keys that are worked out.
 - Placeholders are those of f-strings, `%` and `str.format`, a Template's `$name` in lower case, and the
   values in a `+` or a `print`. A terminal's colors are ignored.
 - Bytes that are UTF-8 are read as a string is, and other bytes are no message.
 - A docstring isn't a message, and nor is a key such as the one in `row["total"]`.
+
+Tracebacks
+- A frame is `File "PATH", line N, in NAME`. A traceback's frames run until its error line or the next
+  heading, and it needs no heading of its own. Its error line is the first after a frame that's indented no
+  more than that frame, and starts with a name, perhaps dotted, a colon and a space.
+- A mail's `>` marks, curly quotation marks and CRLF make no difference. A tab is eight spaces.
+- A traceback in a JSON string is read with its escapes undone. The string's other lines are still a quote.
+- Headings, frames, the deeper lines straight under a frame, and Python's lines that join tracebacks or count
+  repeats give no words and no quotes. A blank line ends the code under a frame.
+- A file fits a frame if it has PATH's file name, and its last folder too unless either path has none. Of
+  several, the one that shares the most final folders is taken, then the one with the fewest folders, and
+  none if that ties. Case counts. A drive, `.` and `..` aren't folders, and nor is the source's own name.
+- Of the file's functions called NAME, a frame names the last whose `def` is at or before line N, or else the
+  first. `<module>` names none, and any other NAME in angle brackets the innermost function around line N.
+- The last function that a traceback names is its crash, and earns 200. Going outward and passing over
+  repeats, each further one earns half as much, rounded down but at least 1. A function keeps its highest
+  such reason, or the earliest of equals. It's listed first, and crosses calls as words and quotes do.
+- A crash is given the best score of any function that isn't one, in place of the lead for a quote. That lead
+  is the best score with neither a quote nor a crash.
+- If the ticket has frames, the line before "Searched" says how many of them named a function.
+
+Error lines
+- An error line gives words, and what follows its colon is a quote. Quotes inside it count as they do
+  elsewhere, but a lone word in single marks is a value and no quote.
+- Any line or quote is treated alike if it starts with a name that ends in `Error` after other letters, and a
+  colon. `csv.Error:` and `S3Error:` do, and `Error:` doesn't.
 
 Calls and constants
 - A name is followed through the modules that import it and the classes that inherit it. An import
