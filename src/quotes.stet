@@ -10,10 +10,10 @@ import ./words
 
 const points_per_word = 25
 
-type Mark = double | single | single_angle | backtick
+pub type Mark = double | single | single_angle | backtick
 
 // People and their mail programs mix straight and curly marks, so neither says which end it's at.
-table mark_of(c: Char) -> Mark? {
+pub table mark_of(c: Char) -> Mark? {
   '"' or '“' or '”' or '„' or '«' or '»' or '「' or '」' or '『' or '』' => :double
   '\'' or '‘' or '’' or '‚' => :single
   '‹' or '›'                => :single_angle

@@ -7,6 +7,7 @@ import ./pages
 import ./quotes
 import ./ranking { Finding, Limit }
 import ./reasons { Reason, points_in }
+import ./tracebacks { Ticket }
 import ./wording { Pattern, is_exact }
 
 // Returns each function's reasons from both lists.
@@ -78,12 +79,12 @@ fn weigh(
   ranking.rank(merged(direct, links.spread(direct, callers)), limit)
 }
 
-pub fn search(codebase: Codebase, ticket: Str, limit: Limit) -> List<Finding> {
+pub fn search(codebase: Codebase, text: Str, limit: Limit) -> List<Finding> {
   claim ranking.quotes_come_first(result) and ranking.has_no_repeats(result)
 
   // A function with an exactly quoted message is listed for it, unless others with quotes fill the
   // list.
-  claim every quote in quotes.quotes_in(ticket) {
+  claim every quote in quotes.quotes_in(Ticket(text).text) {
     every function, entry in codebase.entries {
       every message in entry.function.body.messages {
         if is_exact(quote.phrase.words, Pattern(message)) {
@@ -94,7 +95,7 @@ pub fn search(codebase: Codebase, ticket: Str, limit: Limit) -> List<Finding> {
   }
 
   // So is one whose message is quoted exactly as it looks on a web page.
-  claim every quote in quotes.quotes_in(ticket) {
+  claim every quote in quotes.quotes_in(Ticket(text).text) {
     every function, entry in codebase.entries {
       every message in entry.function.body.messages {
         every seen in pages.appearances(message) {
@@ -106,7 +107,8 @@ pub fn search(codebase: Codebase, ticket: Str, limit: Limit) -> List<Finding> {
     }
   }
 
-  quoted = quotes.quoted_messages(codebase, ticket)
-  shared = Index(codebase).shared_words(ticket)
+  ticket = Ticket(text)
+  quoted = quotes.quoted_messages(codebase, ticket.text)
+  shared = Index(codebase).shared_words(ticket.text)
   weigh(quoted, shared, calls.callers(codebase), limit)
 }

@@ -205,3 +205,13 @@ test "any ticket gets an answer" (ticket: Text) {
   expect answer("def pay(e): log(f'Payment \{e}s failed')", ticket, 5)
     .contains("Searched 1 function")
 }
+
+test "a traceback's paths and code give no words and no quotes" {
+  source = "def recent_call(): log('site-packages'); log('Amount')"
+  ticket = """
+    Traceback (most recent call last):
+      File "/env/site-packages/b.py", line 3, in call
+        ask("Amount")
+    """
+  expect answer(source, ticket, 5).starts_with("No function matches")
+}
