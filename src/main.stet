@@ -54,8 +54,8 @@ fn run(options: Options) -> u8 {
 
   ticket =
     encoding.decode(options.ticket.map(text => system.raw_name_bytes(text)) else io.read_stdin())
-  findings = search(found.codebase, ticket, options.top)
-  io.write_stdout(report.answer(found.codebase, findings, found.skipped.size, found.tests_left_out))
+  results = search(found.codebase, ticket, options.top)
+  io.write_stdout(report.answer(found.codebase, results, found.skipped.size, found.tests_left_out))
   if found.skipped.is_empty() { 0 } else { 1 }
 }
 

@@ -523,3 +523,23 @@ test "a message is found in a constant inside another, and in a subclass" with s
       """,
   )
 }
+
+test "a frame that names no function is counted, and earns nothing" with scenarios {
+  source = """
+    def connect():
+        print("site-packages")
+    """
+  ticket = """
+    Traceback (most recent call last):
+      File "/opt/env/site-packages/mailer/client.py", line 30, in connect
+        self.socket.connect(address)
+    TimeoutError: timed out
+
+    """
+  expect_answer(source, ticket, """
+    No function matches this ticket.
+    Matched 0 of 1 traceback frame.
+    Searched 1 function in 1 file.
+
+    """)
+}

@@ -47,6 +47,7 @@ pub data Function {
   name: Text,
   owners: List<Text> = [],  // the classes and functions around it, outermost first
   line: Line,
+  last_line: Line,
   is_method: Bool,
   body: Body,
   calls: List<Use>,
@@ -78,7 +79,7 @@ pub data Alias { name: Text, targets: List<Target> }
 pub data Class { name: Text, bases: List<Use> }
 
 pub data Outline {
-  functions: List<Function>,
+  functions: List<Function>,  // in the order that they start
   constants: List<Constant>,
   aliases: List<Alias>,
   classes: List<Class>,
@@ -96,5 +97,7 @@ pub fn Key.text(self) -> Str? {
 }
 
 pub fn Function.full_name(self) -> Text { (@owners + [@name]).join(".") }
+
+pub fn Function.spans(self, line: Int) -> Bool { @line <= line <= @last_line }
 
 pub fn Message.text(self) -> Text { @pieces.join("\{…}") }

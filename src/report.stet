@@ -2,9 +2,10 @@
 import printf
 import unicode
 import ./codebase { Codebase }
+import ./frames { FrameCount }
 import ./outline { Message }
-import ./ranking { Finding }
 import ./reasons { Link, SharedWord, Why }
+import ./search { Results }
 
 fn describe_word(codebase: Codebase, shared: SharedWord) -> Text {
   sighting = shared.sighting
@@ -42,18 +43,23 @@ fn describe_function(codebase: Codebase, function: Size) -> Text {
   "{entry.function.full_name()} ({codebase.files[entry.file].path}:{entry.function.line})"
 }
 
+fn describe_frames(count: FrameCount) -> Text {
+  frames = count.total.with_noun("traceback frame", "traceback frames")
+  "Matched {count.matched.with_commas()} of {frames}."
+}
+
 pub fn describe_tests_left_out(count: Size) -> Text {
   "Left out {count.with_noun("test file", "test files")} (see --tests)."
 }
 
 pub fn answer(
   codebase: Codebase,
-  findings: [Finding],
+  results: Results,
   skipped_count: Size,
   tests_left_out: Size = 0,
 ) -> Text {
   var lines = List<Text>()
-  for at, finding in findings {
+  for at, finding in results.findings {
     lines.push("{at + 1}. {describe_function(codebase, finding.function)}  score {finding.score}")
     for reason in finding.reasons {
       lines.push("  {"+{reason.points}".pad_start(5)}  {describe(codebase, reason.why)}")
@@ -63,7 +69,8 @@ pub fn answer(
   }
 
   functions = codebase.entries.size.with_noun("function", "functions")
-  if findings.is_empty() { lines.push("No function matches this ticket.") }
+  if results.findings.is_empty() { lines.push("No function matches this ticket.") }
+  if results.frames.total > 0 { lines.push(describe_frames(results.frames)) }
   lines.push("Searched {functions} in {codebase.files.size.with_noun("file", "files")}.")
   if tests_left_out > 0 { lines.push(describe_tests_left_out(tests_left_out)) }
   if skipped_count > 0 {

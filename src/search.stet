@@ -1,6 +1,7 @@
 // Puts the evidence for a ticket together.
 import ./calls
 import ./codebase { Codebase }
+import ./frames { FrameCount }
 import ./index { Index }
 import ./links
 import ./pages
@@ -79,8 +80,10 @@ fn weigh(
   ranking.rank(merged(direct, links.spread(direct, callers)), limit)
 }
 
-pub fn search(codebase: Codebase, text: Str, limit: Limit) -> List<Finding> {
-  claim ranking.quotes_come_first(result) and ranking.has_no_repeats(result)
+pub data Results { findings: List<Finding>, frames: FrameCount }
+
+pub fn search(codebase: Codebase, text: Str, limit: Limit) -> Results {
+  claim ranking.quotes_come_first(result.findings) and ranking.has_no_repeats(result.findings)
 
   // A function with an exactly quoted message is listed for it, unless others with quotes fill the
   // list.
@@ -88,7 +91,7 @@ pub fn search(codebase: Codebase, text: Str, limit: Limit) -> List<Finding> {
     every function, entry in codebase.entries {
       every message in entry.function.body.messages {
         if is_exact(quote.phrase.words, Pattern(message)) {
-          ranking.is_not_crowded_out(function, result, limit)
+          ranking.is_not_crowded_out(function, result.findings, limit)
         }
       }
     }
@@ -100,7 +103,7 @@ pub fn search(codebase: Codebase, text: Str, limit: Limit) -> List<Finding> {
       every message in entry.function.body.messages {
         every seen in pages.appearances(message) {
           if is_exact(quote.phrase.words, Pattern(seen)) {
-            ranking.is_not_crowded_out(function, result, limit)
+            ranking.is_not_crowded_out(function, result.findings, limit)
           }
         }
       }
@@ -110,5 +113,12 @@ pub fn search(codebase: Codebase, text: Str, limit: Limit) -> List<Finding> {
   ticket = Ticket(text)
   quoted = quotes.quoted_messages(codebase, ticket.text)
   shared = Index(codebase).shared_words(ticket.text)
-  weigh(quoted, shared, calls.callers(codebase), limit)
+  trails = frames.follow(codebase, ticket.tracebacks)
+  Results {
+    findings: weigh(quoted, shared, calls.callers(codebase), limit),
+    frames: FrameCount {
+      matched: trails.sum(trail => trail.size),
+      total: ticket.tracebacks.sum(traceback => traceback.size),
+    },
+  }
 }

@@ -99,7 +99,7 @@ test "hundreds of quoted messages all come before a function that has all their 
   source = "def fault_{names.join("_")}(): pass\n"
     + names.map(name => "def f{name}(): log('Fault {name}')\n").join("")
   ticket = names.map(name => "\"Fault {name}\"").join(", ")
-  listed = search(one_file(source), ticket, 999).map(finding => Int(finding.function))
+  listed = search(one_file(source), ticket, 999).findings.map(finding => Int(finding.function))
   expect listed == List.filled_by(300, at => at + 1) + [0]
 }
 
@@ -133,7 +133,8 @@ test "links are worth what README.md says, for quotes as well as words" (
   prose: List<Word>,
   quote: Word,
 ) {
-  findings = search(one_file(source_of(sketches)), "{spelled(prose, " ")} '{quote.name}'", 99)
+  findings =
+    search(one_file(source_of(sketches)), "{spelled(prose, " ")} '{quote.name}'", 99).findings
   functions = List.filled_by(sketches.size, at => at)
   for function in functions {
     var shares = List.filled(sketches.size, 0)
@@ -214,4 +215,10 @@ test "a traceback's paths and code give no words and no quotes" {
         ask("Amount")
     """
   expect answer(source, ticket, 5).starts_with("No function matches")
+}
+
+test "every frame is counted, even a repeated one" {
+  ticket = (`File "app.py", line 1, in pay` + "\n").repeat(1000) + `File "b.py", line 1, in pay`
+  expect answer("def pay(): pass", ticket, 1)
+    .ends_with("Matched 1,000 of 1,001 traceback frames.\nSearched 1 function in 1 file.\n")
 }

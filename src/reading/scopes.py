@@ -64,7 +64,7 @@ class Scope:
         is_method = isinstance(self.parent.node, ast.ClassDef)
         calls, reads = first_calls(self.mentions.callees), first_reads(self.mentions.reads.items())
         node = self.node
-        return Function(node.name, self.path[:-1], node.lineno, is_method, self.body, calls, reads)
+        return Function(node.name, self.path[:-1], node.lineno, node.end_lineno, is_method, self.body, calls, reads)
 
     def as_class(self):
         # The base in Rule[str] is Rule.

@@ -1,0 +1,85 @@
+// Works out which functions a ticket's tracebacks name.
+import ./codebase { Codebase }
+import ./tracebacks { Frame, Traceback }
+
+pub data FrameCount { matched: Size = 0, total: Size = 0 }
+
+// One of the source's files.
+type Listing { folders: List<Text>, functions: List<Size> }
+
+// The source's files, by their names.
+type Listings = Map<Text, List<Listing>>
+
+fn listings_of(codebase: Codebase) -> Listings {
+  var functions = List.filled(codebase.files.size, List<Size>())
+  for function, entry in codebase.entries { functions[entry.file].push(function) }
+
+  var listings = Listings()
+  for at, file in codebase.files {
+    var folders = file.path.split('/').map(part => copy part)
+    name = folders.pop() else panic("a split has at least one part")
+    listings.get_or_insert(name, []).push(Listing { folders, functions: functions[at] })
+  }
+
+  listings
+}
+
+// Returns the folders and the file name in a path from any kind of machine.
+fn names_in(path: Str) -> List<Text> {
+  has_drive = path.bytes is [letter, ':', ..] and letter.is_letter()
+  var names = List<Text>()
+  for name in (if has_drive { path[2..] } else { path }).replace(`\`, "/").split('/') {
+    match name {
+      "" | "." => {}
+      ".." => _ = names.pop()
+      else => names.push(name)
+    }
+  }
+
+  names
+}
+
+// Returns how well a file's folders fit a frame's, if they do. More is better.
+fn Listing.fit(self, folders: [Text]) -> (Int, Int)? {
+  most = min(@folders.size, folders.size)
+  var shared = 0
+  while shared < most
+      and @folders[@folders.size - 1 - shared] == folders[folders.size - 1 - shared] {
+    shared += 1
+  }
+
+  if shared > 0 or most == 0 { (shared, -@folders.size) } else { none }
+}
+
+fn file_for(path: Str, listings: Listings) -> read Listing? {
+  var folders = names_in(path)
+  namesakes = try listings.get(try folders.pop())
+  fits = namesakes.map(listing => listing.fit(folders))
+  best = try fits.filter_map(fit => fit).max()
+  if fits.count(fit => fit == best) > 1 { return none }
+  namesakes[try fits.find(best)]
+}
+
+// The frame may be from an older version, so its line only chooses among namesakes.
+fn function_for(frame: Frame, listings: Listings, codebase: Codebase) -> Size? {
+  if frame.name == "<module>" { return none }
+  in_file = (try file_for(frame.path, listings)).functions
+  entries = codebase.entries
+  if frame.name.starts_with("<") {
+    return in_file.last_where(id => entries[id].function.spans(frame.line))
+  }
+
+  named = in_file.filter(id => entries[id].function.name == frame.name)
+  named.last_where(id => entries[id].function.line <= frame.line) else named.first()
+}
+
+// A frame that names one of the source's functions.
+pub data Stop { function: Size, line: Int }
+
+// Returns each traceback's frames that name a function, with the outermost first.
+pub fn follow(codebase: Codebase, tracebacks: [Traceback]) -> List<List<Stop>> {
+  listings = listings_of(codebase)
+  tracebacks.map(frames => frames.filter_map(frame => {
+    Stop { function: try function_for(frame, listings, codebase), line: frame.line }
+  }))
+}
