@@ -1,6 +1,9 @@
-// Works out which functions a ticket's tracebacks name.
+// Works out which functions a ticket's tracebacks name, and what that's worth.
 import ./codebase { Codebase }
+import ./reasons { Reason, Why, total }
 import ./tracebacks { Frame, Traceback }
+
+const crash_points = 200
 
 pub data FrameCount { matched: Size = 0, total: Size = 0 }
 
@@ -82,4 +85,24 @@ pub fn follow(codebase: Codebase, tracebacks: [Traceback]) -> List<List<Stop>> {
   tracebacks.map(frames => frames.filter_map(frame => {
     Stop { function: try function_for(frame, listings, codebase), line: frame.line }
   }))
+}
+
+// Returns each function's reason from the tracebacks, if it has one.
+pub fn credit(trails: [List<Stop>], function_count: Size) -> List<List<Reason>> {
+  var evidence = List.filled(function_count, List<Reason>())
+  for trail in trails {
+    var seen = Set<Size>(), points = crash_points
+    for _, stop in reverse trail {
+      if seen.has(stop.function) { continue }
+      why: Why = if seen.is_empty() { :crash(stop.line) } else { :led_to_crash(stop.line) }
+      if points > total(evidence[stop.function]) {
+        evidence[stop.function] = [Reason { points, why }]
+      }
+
+      seen.add(stop.function)
+      points = max(points / 2, 1)
+    }
+  }
+
+  evidence
 }

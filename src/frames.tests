@@ -103,3 +103,39 @@ test "a file that fits best isn't passed over for lacking the function" {
   codebase = codebase_of([("shop/a.py", ""), ("a.py", "def save(): pass")])
   expect function_of(codebase, Frame { path: "/shop/a.py", line: 1, name: "save" }) is none
 }
+
+fn trail_of(functions: [Size]) -> List<Stop> {
+  List.filled_by(functions.size, at => Stop { function: functions[at], line: at })
+}
+
+test "each function further out gets half as much, but at least a point" {
+  trail = trail_of(List.filled_by(10, at => Size(9 - at)))
+  expect credit([trail], 11).map(reasons => total(reasons))
+    == [200, 100, 50, 25, 12, 6, 3, 1, 1, 1, 0]
+}
+
+test "a repeat is passed over, and the innermost frame gives the line" {
+  expect credit([trail_of([2, 0, 1, 0, 1, 1])], 3) == [
+    [Reason { points: 100, why: :led_to_crash(3) }],
+    [Reason { points: 200, why: :crash(5) }],
+    [Reason { points: 50, why: :led_to_crash(0) }],
+  ]
+}
+
+type Id = Size where it < 5
+
+test "a function has its highest reason, or the earliest of equals" (drawn: List<List<Id>>) {
+  trails = List.filled_by(drawn.size, at => drawn[at].map(function => Stop { function, line: at }))
+  evidence = credit(trails, 5)
+  for function in 0..5 {
+    var offers = List<Reason>()
+    for line, ids in drawn {
+      last = ids.find_last_where(id => id == function) else continue
+      depth = Set.of(ids[last + 1..]).size
+      why: Why = if depth == 0 { :crash(line) } else { :led_to_crash(line) }
+      offers.push(Reason { points: [200, 100, 50, 25, 12][depth], why })
+    }
+
+    expect evidence[function] == offers.sorted_by(offer => -offer.points).first_items(1)
+  }
+}

@@ -9,6 +9,8 @@ pub data Reason { points: Points, why: Why }
 pub type Why =
   | word(SharedWord)
   | quote(Message)
+  | crash(line: Int)
+  | led_to_crash(line: Int)
   | link(Link)
   | lead  // the best score among the functions with no quote, which each one with a quote is given
 

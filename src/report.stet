@@ -33,6 +33,8 @@ fn describe(codebase: Codebase, why: Why) -> Text {
   match why {
     :word(shared) => describe_word(codebase, shared)
     :quote(message) => describe_quote(message)
+    :crash(line) => "crashed here (traceback, line {line})"
+    :led_to_crash(line) => "led to the crash (traceback, line {line})"
     :link(link) => describe_link(codebase, link)
     :lead => "for a quote, to put it above every function without one"
   }

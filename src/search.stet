@@ -19,12 +19,17 @@ fn merged(first: [List<Reason>], second: [List<Reason>]) -> List<List<Reason>> {
 }
 
 fn weigh(
+  traced: [List<Reason>],
   quoted: [List<Reason>],
   shared: [List<Reason>],
   callers: [List<Size>],
   limit: Limit,
 ) -> List<Finding> {
-  require quoted.size == shared.size
+  require traced.size == quoted.size, quoted.size == shared.size
+  proved require every reasons in traced {
+    every reason in reasons { reason.why is :crash(_) | :led_to_crash(_) }
+  }
+
   proved require every reasons in quoted {
     every reason in reasons { reason.why is :quote(_) }
   }
@@ -34,7 +39,7 @@ fn weigh(
   }
 
   claim result.is_empty() == every function in 0..quoted.size {
-    quoted[function].is_empty() and shared[function].is_empty()
+    traced[function].is_empty() and quoted[function].is_empty() and shared[function].is_empty()
   }
 
   claim ranking.quotes_come_first(result) and ranking.has_no_repeats(result)
@@ -43,19 +48,28 @@ fn weigh(
   }
 
   // A listed function keeps all of its reasons.
-  claim if links.spread(merged(quoted, shared), callers) returns linked {
+  claim if links.spread(merged(merged(traced, quoted), shared), callers) returns linked {
     every each in result {
-      each.is_made_of(quoted[each.function] + shared[each.function] + linked[each.function])
+      each.is_made_of(
+        traced[each.function]
+          + quoted[each.function]
+          + shared[each.function]
+          + linked[each.function]
+      )
     }
   }
 
   // No function that matches is left out while there's room, or for one with a lower score.
-  claim if links.spread(merged(quoted, shared), callers) returns linked {
+  claim if links.spread(merged(merged(traced, quoted), shared), callers) returns linked {
     every function in 0..quoted.size {
-      if quoted[function].size + shared[function].size + linked[function].size > 0 {
+      if traced[function].size
+            + quoted[function].size
+            + shared[function].size
+            + linked[function].size
+          > 0 {
         ranking.has_its_place(
           function,
-          points_in(quoted[function] + shared[function] + linked[function]),
+          points_in(traced[function] + quoted[function] + shared[function] + linked[function]),
           result,
           limit,
         )
@@ -63,20 +77,22 @@ fn weigh(
     }
   }
 
-  // A link is a share of the other function's quotes and words, so it shrinks as a helper's callers
-  // grow.
+  // A link is a share of the other function's frames, quotes and words, so it shrinks as a helper's
+  // callers grow.
   claim every finding in result {
     every reason in finding.reasons {
       if reason.why is :link(link) {
         links.is_call(finding.function, link, callers)
           and link.other < quoted.size
-          and reason.points
-            == links.due(points_in(quoted[link.other] + shared[link.other]), link.caller_count)
+          and reason.points == links.due(
+            points_in(traced[link.other] + quoted[link.other] + shared[link.other]),
+            link.caller_count,
+          )
       }
     }
   }
 
-  direct = merged(quoted, shared)
+  direct = merged(merged(traced, quoted), shared)
   ranking.rank(merged(direct, links.spread(direct, callers)), limit)
 }
 
@@ -114,8 +130,9 @@ pub fn search(codebase: Codebase, text: Str, limit: Limit) -> Results {
   quoted = quotes.quoted_messages(codebase, ticket.text)
   shared = Index(codebase).shared_words(ticket.text)
   trails = frames.follow(codebase, ticket.tracebacks)
+  traced = frames.credit(trails, codebase.entries.size)
   Results {
-    findings: weigh(quoted, shared, calls.callers(codebase), limit),
+    findings: weigh(traced, quoted, shared, calls.callers(codebase), limit),
     frames: FrameCount {
       matched: trails.sum(trail => trail.size),
       total: ticket.tracebacks.sum(traceback => traceback.size),

@@ -222,3 +222,11 @@ test "every frame is counted, even a repeated one" {
   expect answer("def pay(): pass", ticket, 1)
     .ends_with("Matched 1,000 of 1,001 traceback frames.\nSearched 1 function in 1 file.\n")
 }
+
+test "a frame's reason is listed first, and its points cross calls" {
+  source = "def pay(): log('No card')\ndef start(): pay()"
+  printed = answer(source, `"No card"` + "\n" + `File "app.py", line 7, in pay`, 5).lines()
+  expect printed[1] == "   +200  crashed here (traceback, line 7)"
+  expect printed[2].contains("+50  quoted message") and printed[3].contains("+22  word")
+  expect printed.has("    +81  calls pay (app.py:1)")
+}
