@@ -543,3 +543,99 @@ test "a frame that names no function is counted, and earns nothing" with scenari
 
     """)
 }
+
+test "a frame's file is chosen by its folders, and its function by its line" with scenarios {
+  shop = """
+    class Cart:
+        def save(self):
+            pass
+    class Basket:
+        def save(self):
+            pass
+    """
+  depot = """
+    class Crate:
+        def save(self):
+            pass
+    class Pallet:
+        def save(self):
+            pass
+    """
+  ticket = """
+      File "/opt/app/depot/models.py", line 1, in save
+      File "/opt/app/shop/models.py", line 9, in save
+      File "models.py", line 3, in save
+      File "/opt/env/orm/models.py", line 3, in save
+    TimeoutError: timed out
+
+    """
+  stdout = """
+    1. Basket.save (src/shop/models.py:5)  score 300
+       +200  crashed here (traceback, line 9)
+       +100  for a crash, to put it above every function without one
+
+    2. Crate.save (src/depot/models.py:2)  score 100
+       +100  led to the crash (traceback, line 1)
+
+    Matched 2 of 4 traceback frames.
+    Searched 4 functions in 2 files.
+
+    """
+  scenarios.run(
+    main,
+    autostart: false,
+    files: [("tool/src/shop/models.py", shop), ("tool/src/depot/models.py", depot)],
+    () => {
+      expect run_command("tool", input: ticket) == CommandResult { stdout }
+    },
+  )
+}
+
+test "each of two joined tracebacks has its crash" with scenarios {
+  source = """
+    def start(tree):
+        return walk(tree)
+    def walk(tree):
+        return [walk(each) for each in rank(tree)]
+    def rank(tree):
+        return sorted(tree, key=lambda each: 1 / each)
+    """
+  ticket = """
+    Traceback (most recent call last):
+      File "/srv/a.py", line 2, in start
+        return walk(tree)
+      File "/srv/a.py", line 4, in walk
+      File "/srv/a.py", line 4, in walk
+      [Previous line repeated 5 more times]
+      File "/srv/a.py", line 6, in <lambda>
+    ZeroDivisionError: division by zero
+
+    During handling of the above exception, another exception occurred:
+
+    Traceback (most recent call last):
+      File "/srv/a.py", line 2, in start
+        return walk(tree)
+    RuntimeError: gave up
+
+    """
+  expect_answer(source, ticket, """
+    1. start (a.py:1)  score 450
+       +200  crashed here (traceback, line 2)
+        +30  calls walk (a.py:3)
+       +220  for a crash, to put it above every function without one
+
+    2. rank (a.py:5)  score 450
+       +200  crashed here (traceback, line 6)
+        +30  called by walk (a.py:3)
+       +220  for a crash, to put it above every function without one
+
+    3. walk (a.py:3)  score 220
+       +100  led to the crash (traceback, line 4)
+        +60  called by start (a.py:1)
+        +60  calls rank (a.py:5)
+
+    Matched 5 of 5 traceback frames.
+    Searched 3 functions in 1 file.
+
+    """)
+}

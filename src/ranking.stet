@@ -1,5 +1,5 @@
 // Turns each function's reasons into a score, and picks the best functions.
-import ./reasons { Reason, has_quote, points_in, total }
+import ./reasons { Reason, has_crash, has_quote, points_in, total }
 
 pub type Limit = Int where it >= 1
 
@@ -15,21 +15,46 @@ pub spec fn is_quoted(reasons: [Reason]) -> Bool {
   any reason in reasons { reason.why is :quote(_) }
 }
 
-// Each finding with a quote comes before each one without, and has a higher score.
-pub spec fn quotes_come_first(findings: [Finding]) -> Bool {
+pub spec fn is_crash(reasons: [Reason]) -> Bool {
+  any reason in reasons { reason.why is :crash(_) }
+}
+
+// Each finding that crashed comes before each one that didn't, and has a higher score.
+pub spec fn crashes_come_first(findings: [Finding]) -> Bool {
   every i in 0..findings.size {
     every j in 0..findings.size {
-      if is_quoted(findings[i].reasons) and not is_quoted(findings[j].reasons) {
+      if is_crash(findings[i].reasons) and not is_crash(findings[j].reasons) {
         i < j and findings[i].score > findings[j].score
       }
     }
   }
 }
 
-// The function is listed, or else the list is full of others that have quotes.
+// The function is listed as a crash, or else the list is full of others that crashed.
+pub spec fn keeps_crash(function: Int, findings: [Finding], limit: Int) -> Bool {
+  (any finding in findings { finding.function == function and is_crash(finding.reasons) })
+    or (findings.size == limit and every finding in findings { is_crash(finding.reasons) })
+}
+
+// Each finding with a quote comes before each one with neither a quote nor a crash, and has a
+// higher score.
+pub spec fn quotes_come_first(findings: [Finding]) -> Bool {
+  every i in 0..findings.size {
+    every j in 0..findings.size {
+      if is_quoted(findings[i].reasons)
+          and not is_quoted(findings[j].reasons)
+          and not is_crash(findings[j].reasons) {
+        i < j and findings[i].score > findings[j].score
+      }
+    }
+  }
+}
+
+// The function is listed, or else the list is full of others that have quotes or crashed.
 pub spec fn is_not_crowded_out(function: Int, findings: [Finding], limit: Int) -> Bool {
   (any finding in findings { finding.function == function and is_quoted(finding.reasons) })
-    or (findings.size == limit and every finding in findings { is_quoted(finding.reasons) })
+    or (findings.size == limit
+      and every finding in findings { is_quoted(finding.reasons) or is_crash(finding.reasons) })
 }
 
 pub spec fn has_no_repeats(findings: [Finding]) -> Bool {
@@ -44,55 +69,71 @@ pub spec fn has_its_place(function: Int, score: Int, findings: [Finding], limit:
     or (findings.size == limit and every finding in findings { finding.score >= score })
 }
 
-// The finding has these reasons, and perhaps the lead after them.
+// The finding has these reasons, and perhaps a lead after them.
 pub spec fn Finding.is_made_of(self, reasons: [Reason]) -> Bool {
   reasons.is_prefix_of(@reasons)
     and @reasons.size <= reasons.size + 1
-    and every at in reasons.size..@reasons.size { @reasons[at].why == :lead }
+    and every at in reasons.size..@reasons.size { @reasons[at].why is :quote_lead | :crash_lead }
 }
 
-// Returns the best score among the functions that have no quote.
-fn best_unquoted(evidence: [List<Reason>]) -> Int {
-  claim result >= 0
-  claim every reasons in evidence {
-    is_quoted(reasons) or reasons.sum(reason => reason.points) <= result
-  }
+// No fixed bonus could beat every number of shared words. So a function with a quote or a crash is
+// given the best score of those below it, as a reason of its own, and its other reasons put it
+// ahead.
+type Leads { quote: Int, crash: Int } where 0 <= quote <= crash
 
-  var best = 0
+// The function scores no more than the leads of those that belong above it.
+spec fn Leads.cover(self, reasons: [Reason]) -> Bool {
+  is_crash(reasons)
+    or if is_quoted(reasons) {
+      points_in(reasons) + @quote <= @crash
+    } else {
+      points_in(reasons) <= @quote
+    }
+}
+
+fn leads_for(evidence: [List<Reason>]) -> Leads {
+  claim every reasons in evidence { result.cover(reasons) }
+
+  var best_unquoted = 0, best_quoted = 0
   for reasons in evidence {
-    if not has_quote(reasons) { best = max(best, total(reasons)) }
+    if has_crash(reasons) { continue }
+    if has_quote(reasons) {
+      best_quoted = max(best_quoted, total(reasons))
+    } else {
+      best_unquoted = max(best_unquoted, total(reasons))
+    }
   }
 
-  best
+  Leads { quote: best_unquoted, crash: best_quoted + best_unquoted }
 }
 
-// No fixed bonus could beat every number of shared words. So a function with a quote is given the
-// best score of those without, as a reason of its own, and its other reasons put it ahead.
-fn finding_for(function: Size, take reasons: List<Reason>, lead: Int) -> Finding {
+// A finding's score says whether it has a crash, a quote or neither.
+spec fn Leads.place(self, finding: Finding) -> Bool {
+  is_crash(finding.reasons) == (finding.score > @crash)
+    and (is_crash(finding.reasons) or is_quoted(finding.reasons)) == (finding.score > @quote)
+}
+
+fn finding_for(function: Size, take reasons: List<Reason>, leads: Leads) -> Finding {
   require not reasons.is_empty()
   claim result.function == function and is_quoted(result.reasons) == is_quoted(old reasons)
+  claim is_crash(result.reasons) == is_crash(old reasons)
   claim result.is_made_of(old reasons) and result.score >= points_in(old reasons)
-  claim if is_quoted(old reasons) {
-    result.score > lead
-  } else {
-    result.score == (old reasons).sum(reason => reason.points)
+  claim if leads.cover(old reasons) { leads.place(result) }
+
+  if has_crash(reasons) {
+    if leads.crash > 0 {
+      reasons.push(Reason { points: leads.crash, why: :crash_lead })
+    }
+  } else if has_quote(reasons) and leads.quote > 0 {
+    reasons.push(Reason { points: leads.quote, why: :quote_lead })
   }
 
-  if has_quote(reasons) and lead > 0 { reasons.push(Reason { points: lead, why: :lead }) }
   Finding { function, score: total(reasons), reasons }
 }
 
-// The findings with quotes are exactly those that score more than `lead`.
-spec fn splits_at(lead: Int, findings: [Finding]) -> Bool {
-  every finding in findings { is_quoted(finding.reasons) == (finding.score > lead) }
-}
-
-fn findings_for(evidence: [List<Reason>], lead: Int) -> List<Finding> {
-  proved require every reasons in evidence {
-    is_quoted(reasons) or reasons.sum(reason => reason.points) <= lead
-  }
-
-  claim splits_at(lead, result)
+fn findings_for(evidence: [List<Reason>], leads: Leads) -> List<Finding> {
+  proved require every reasons in evidence { leads.cover(reasons) }
+  claim every finding in result { leads.place(finding) }
   claim every finding in result {
     finding.function < evidence.size and finding.is_made_of(evidence[finding.function])
   }
@@ -109,13 +150,19 @@ fn findings_for(evidence: [List<Reason>], lead: Int) -> List<Finding> {
 
   claim every function, reasons in evidence {
     if is_quoted(reasons) {
-      any finding in result { finding.function == function and finding.score > lead }
+      any finding in result { finding.function == function and is_quoted(finding.reasons) }
+    }
+  }
+
+  claim every function, reasons in evidence {
+    if is_crash(reasons) {
+      any finding in result { finding.function == function and is_crash(finding.reasons) }
     }
   }
 
   var findings = List<Finding>()
   for function, reasons in evidence {
-    if not reasons.is_empty() { findings.push(finding_for(function, reasons, lead)) }
+    if not reasons.is_empty() { findings.push(finding_for(function, reasons, leads)) }
   }
 
   findings
@@ -163,6 +210,10 @@ pub fn rank(evidence: [List<Reason>], limit: Limit) -> List<Finding> {
     if is_quoted(reasons) { is_not_crowded_out(function, result, limit) }
   }
 
-  lead = best_unquoted(evidence)
-  highest(findings_for(evidence, lead), limit)
+  claim crashes_come_first(result)
+  claim every function, reasons in evidence {
+    if is_crash(reasons) { keeps_crash(function, result, limit) }
+  }
+
+  highest(findings_for(evidence, leads_for(evidence)), limit)
 }

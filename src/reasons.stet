@@ -12,7 +12,8 @@ pub type Why =
   | crash(line: Int)
   | led_to_crash(line: Int)
   | link(Link)
-  | lead  // the best score among the functions with no quote, which each one with a quote is given
+  | quote_lead  // the best score among the functions with neither a quote nor a crash
+  | crash_lead  // the best score among the functions that didn't crash
 
 pub data SharedWord {
   word: Text,  // as the ticket has it
@@ -59,3 +60,5 @@ pub spec fn points_in(reasons: [Reason]) -> Int { reasons.sum(reason => reason.p
 pub fn total(reasons: [Reason]) -> Int { reasons.sum(reason => reason.points) }
 
 pub fn has_quote(reasons: [Reason]) -> Bool { reasons.any(reason => reason.why is :quote(_)) }
+
+pub fn has_crash(reasons: [Reason]) -> Bool { reasons.any(reason => reason.why is :crash(_)) }

@@ -36,7 +36,8 @@ fn describe(codebase: Codebase, why: Why) -> Text {
     :crash(line) => "crashed here (traceback, line {line})"
     :led_to_crash(line) => "led to the crash (traceback, line {line})"
     :link(link) => describe_link(codebase, link)
-    :lead => "for a quote, to put it above every function without one"
+    :quote_lead => "for a quote, to put it above every function without one"
+    :crash_lead => "for a crash, to put it above every function without one"
   }
 }
 

@@ -47,6 +47,11 @@ fn weigh(
     if ranking.is_quoted(reasons) { ranking.is_not_crowded_out(function, result, limit) }
   }
 
+  claim ranking.crashes_come_first(result)
+  claim every function, reasons in traced {
+    if ranking.is_crash(reasons) { ranking.keeps_crash(function, result, limit) }
+  }
+
   // A listed function keeps all of its reasons.
   claim if links.spread(merged(merged(traced, quoted), shared), callers) returns linked {
     every each in result {
@@ -100,9 +105,10 @@ pub data Results { findings: List<Finding>, frames: FrameCount }
 
 pub fn search(codebase: Codebase, text: Str, limit: Limit) -> Results {
   claim ranking.quotes_come_first(result.findings) and ranking.has_no_repeats(result.findings)
+  claim ranking.crashes_come_first(result.findings)
 
-  // A function with an exactly quoted message is listed for it, unless others with quotes fill the
-  // list.
+  // A function with an exactly quoted message is listed for it, unless others with quotes or
+  // crashes fill the list.
   claim every quote in quotes.quotes_in(Ticket(text).text) {
     every function, entry in codebase.entries {
       every message in entry.function.body.messages {

@@ -230,3 +230,17 @@ test "a frame's reason is listed first, and its points cross calls" {
   expect printed[2].contains("+50  quoted message") and printed[3].contains("+22  word")
   expect printed.has("    +81  calls pay (app.py:1)")
 }
+
+test "the function that crashed is first, whatever the others share or quote" (
+  sketches: List<Sketch>,
+  prose: List<Word>,
+  quotes: List<Word>,
+  limit: Limit,
+) {
+  ticket = spelled(prose, " ")
+    + quotes.map(word => " '{word.name}'").join("")
+    + "\n"
+    + `File "app.py", line 1, in planted`
+  expect answer(source_of(sketches) + "def planted(): pass", ticket, limit)
+    .starts_with("1. planted ")
+}
