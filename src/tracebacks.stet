@@ -1,6 +1,6 @@
 // Finds the tracebacks in a ticket, and takes out the lines that only say where the program was.
 import unicode
-import ./quotes { mark_of }
+import ./marks { mark_of }
 import ./words
 
 pub data Frame { path: Text, line: Int, name: Text }
