@@ -639,3 +639,71 @@ test "each of two joined tracebacks has its crash" with scenarios {
 
     """)
 }
+
+test "a traceback is read through a mail's marks, and its error line is a quote" with scenarios {
+  source = """
+    def form():
+        button("Save order")
+    def pay():
+        raise Refusal("Declined")
+    def save_order():
+        pass
+    """
+  ticket = """
+    I click "Save order" and get this\r
+    > Traceback (most recent call last):\r
+    >   File “/srv/tool/a.py”, line 4, in pay\r
+    >     raise Refusal(“Declined”)\r
+    > bank.Refusal: Declined\r
+
+    """
+  expect_answer(source, ticket, """
+    1. pay (a.py:3)  score 414
+       +200  crashed here (traceback, line 4)
+        +25  quoted message "Declined" (line 4)
+        +28  word "declined" in a message (line 4, in 1 function)
+        +17  word "refusal" in its code as Refusal (line 4, in 1 function)
+       +144  for a crash, to put it above every function without one
+
+    2. form (a.py:1)  score 144
+        +50  quoted message "Save order" (line 2)
+        +19  word "save" in a message (line 2, in 2 functions)
+        +19  word "order" in a message (line 2, in 2 functions)
+        +56  for a quote, to put it above every function without one
+
+    3. save_order (a.py:5)  score 56
+        +28  word "save" in its name as save_order (in 2 functions)
+        +28  word "order" in its name as save_order (in 2 functions)
+
+    Matched 1 of 1 traceback frame.
+    Searched 3 functions in 1 file.
+
+    """)
+}
+
+test "an error line is a quote without its traceback" with scenarios {
+  source = """
+    def pay():
+        fail("Declined")
+    def declined_value():
+        pass
+    """
+  ticket = """
+    All that I kept is
+    ValueError: Declined
+
+    """
+  expect_answer(source, ticket, """
+    1. pay (a.py:1)  score 93
+        +25  quoted message "Declined" (line 2)
+        +14  word "declined" in a message (line 2, in 2 functions)
+        +54  for a quote, to put it above every function without one
+
+    2. declined_value (a.py:3)  score 54
+        +33  word "value" in its name as declined_value (in 1 function)
+        +21  word "declined" in its name as declined_value (in 2 functions)
+
+    Searched 2 functions in 1 file.
+
+    """)
+}

@@ -1,11 +1,13 @@
 // Finds the messages that a ticket quotes, and the functions that contain them.
 import ./codebase { Codebase }
+import ./errors
 import ./escapes
 import ./marks { Span, spans_in, text_of }
 import ./outline { Message }
 import ./pages
 import ./ranking { is_quoted }
 import ./reasons { Reason }
+import ./tracebacks { Ticket }
 import ./wording { Fit, Pattern, Phrase, is_exact }
 import ./words
 
@@ -22,26 +24,26 @@ fn quotes_at(spans: [(Span, List<Span>)], chars: [Char]) -> List<Quote> {
   spans.map(((span, inner)) => Quote(span.text_in(chars), inner.map(each => each.text_in(chars))))
 }
 
-// Returns what's in quotation marks. A quote inside another is left as part of it.
-pub fn quotes_in(ticket: Str) -> List<Quote> {
-  chars = ticket.char_list()
-  quotes_at(spans_in(chars), chars)
-}
+// Returns what's in quotation marks, and what follows each error's colon. A quote inside another is
+// left as part of it.
+pub fn quotes_in(ticket: Ticket) -> List<Quote> {
+  chars = ticket.text.char_list()
 
-// Returns the strings of JSON that `quotes_in` would cut short at a \".
-fn quotes_with_escaped_marks(ticket: Str) -> List<Quote> {
-  if not ticket.contains(`\"`) { return [] }
-  spans = spans_in(escapes.without_escaped_marks(ticket).char_list())
-  quotes_at(spans, ticket.char_list()).filter(quote => quote.text.contains(`\"`))
+  // A string of JSON is cut short at a \", unless that's blotted out.
+  blotted = escapes.without_escaped_marks(ticket.text).char_list()
+  strings = spans_in(blotted).filter(((span, _)) => span.text_in(chars).contains(`\"`))
+  details = ticket.details + errors.details_in(blotted, marks.pairs_in(blotted))
+  quotes_at(spans_in(chars) + strings + details.map(span => (span, List<Span>())), chars)
 }
 
 // Returns the quote with JSON's escapes undone, if it has any.
 fn Quote.unescaped(self) -> Quote? {
   text = escapes.undo(@text)
   if text == @text { return none }
-  inner =
-    quotes_in(text).flat_map(each => if each.inner.is_empty() { [each.text] } else { each.inner })
-  Quote(text, inner)
+  chars = text.char_list()
+  innermost =
+    spans_in(chars).flat_map(((span, inner)) => if inner.is_empty() { [span] } else { inner })
+  Quote(text, innermost.map(span => span.text_in(chars)))
 }
 
 // Cuts the ticket at the marks of its outer quotes, which are then the stretches at odd positions.
@@ -323,7 +325,7 @@ spec fn credits_all(evidence: [List<Reason>], quotes: [Quote], candidates: [Cand
 }
 
 // Returns the messages of each function that the ticket quotes.
-pub fn quoted_messages(codebase: Codebase, ticket: Str) -> List<List<Reason>> {
+pub fn quoted_messages(codebase: Codebase, ticket: Ticket) -> List<List<Reason>> {
   claim has_only_quotes(result)
 
   // No quote and no message is passed over.
@@ -349,7 +351,7 @@ pub fn quoted_messages(codebase: Codebase, ticket: Str) -> List<List<Reason>> {
 
   candidates = candidates_in(codebase)
   var evidence = List.filled(codebase.entries.size, List<Reason>()), unexplained = Set<Text>()
-  quotes = distinct(quotes_in(ticket) + quotes_with_escaped_marks(ticket))
+  quotes = distinct(quotes_in(ticket))
   for at, quote in quotes {
     invariant credits_all(evidence, quotes[..at], candidates)
 
@@ -358,7 +360,7 @@ pub fn quoted_messages(codebase: Codebase, ticket: Str) -> List<List<Reason>> {
     unexplained.extend(readings.flat_map(reading => reading.unexplained()))
   }
 
-  credit(edit evidence, pasted_in(ticket, candidates))
+  credit(edit evidence, pasted_in(ticket.text, candidates))
 
   // A ticket may quote a customer, who quotes the message.
   for text in unexplained {

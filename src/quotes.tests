@@ -1,7 +1,11 @@
 import ./reasons { total }
 import ./samples { one_file, quotation_marks }
 
-fn quoted_texts(ticket: Str) -> List<Text> { quotes_in(ticket).map(quote => quote.text) }
+fn quoted_texts(ticket: Str) -> List<Text> { quotes_in(Ticket(ticket)).map(quote => quote.text) }
+
+fn quoted(codebase: Codebase, ticket: Str) -> List<List<Reason>> {
+  quoted_messages(codebase, Ticket(ticket))
+}
 
 test "any kind of quotation mark makes a quote" {
   (start, end) = each(quotation_marks)
@@ -56,7 +60,7 @@ test "every quote is found, however many there are and whatever is between them"
 }
 
 test "a quote keeps the innermost ones in it" {
-  found = quotes_in("'a' \"b 'c' 'd `e` `f`' g\" 'h'")
+  found = quotes_in(Ticket("'a' \"b 'c' 'd `e` `f`' g\" 'h'"))
   expect found.map(quote => quote.inner.join(" ")) == ["", "c e f", ""]
 }
 
@@ -71,9 +75,7 @@ const source = """
   def retry(): log("Payment failed: no reply")
   """
 
-fn points(ticket: Str) -> List<Int> {
-  quoted_messages(one_file(source), ticket).map(found => total(found))
-}
+fn points(ticket: Str) -> List<Int> { quoted(one_file(source), ticket).map(found => total(found)) }
 
 test "a message that's built by two functions credits both, but not a scrap of it" {
   expect points(`"Payment failed: the card was declined"`) == [50, 100, 0, 0]
@@ -84,7 +86,7 @@ test "every function that could have printed the quote is credited" {
 }
 
 test "a quote may have an accent for its apostrophe" {
-  found = quoted_messages(one_file(`def f(): log("Can't print")`), `It says "Can´t print"`)
+  found = quoted(one_file(`def f(): log("Can't print")`), `It says "Can´t print"`)
   expect total(found[0]) == 50
 }
 
@@ -95,8 +97,7 @@ test "it makes no difference which apostrophe the ticket has, or the message" {
     each(("Can't print", "Can't print"), ("Ann's order is late", "\{x}'s order is late"))
   codebase = one_file("def f(x): log(f\"{message.replace("'", "{written}")}\")")
   ticket = "I don't know why it says \"{quote}\", it's new".replace("'", "{typed}")
-  expect total(quoted_messages(codebase, ticket)[0])
-    == if quote.starts_with("Can") { 50 } else { 75 }
+  expect total(quoted(codebase, ticket)[0]) == if quote.starts_with("Can") { 50 } else { 75 }
 }
 
 test "quoting a message twice counts once" {
@@ -117,15 +118,14 @@ table Retelling | text: Str                                     | points: Int {
 test "a message is worth its fullest quote, however often it's quoted" (retold: List<Retelling>) {
   var ticket = ""
   for at, each in retold { ticket += "\"{each.text.replace("VALUE", "{at}")}\", " }
-  found =
-    quoted_messages(one_file("def f(x): log(f'Order \{x} failed to ship on time')"), ticket)[0]
+  found = quoted(one_file("def f(x): log(f'Order \{x} failed to ship on time')"), ticket)[0]
   expect found.size <= 1
   expect total(found) == (retold.map(each => each.points).max() else 0)
 }
 
 test "a quoted value doesn't hide the pasted message that it's in" {
   codebase = one_file("def a(name): log(f'The field \{name!r} is required')\ndef b(): ask('email')")
-  found = quoted_messages(codebase, "ValueError: The field 'email' is required")
+  found = quoted(codebase, "ValueError: The field 'email' is required")
   expect found.map(reasons => total(reasons)) == [100, 25]
 }
 
@@ -143,7 +143,7 @@ const form = """
   """
 
 fn form_points(ticket: Str) -> List<Int> {
-  quoted_messages(one_file(form), ticket).map(found => total(found))
+  quoted(one_file(form), ticket).map(found => total(found))
 }
 
 test "a message is found in a quote inside another" {
@@ -171,13 +171,13 @@ test "a quote isn't lost because it's also there without its colon" {
 test "a function gets a reason for each quote, from its message that fits best" {
   expect form_points(`"Unknown field zip" and "zip is required"`)[2] == 100
   codebase = one_file("def a(e): log(f'Payment failed: \{e}'); log('Payment failed: no reply')")
-  expect total(quoted_messages(codebase, `"Payment failed: no reply"`)[0]) == 100
+  expect total(quoted(codebase, `"Payment failed: no reply"`)[0]) == 100
 }
 
 test "a message gives way to a closer one once its values are over half of the quote" {
   codebase = one_file("def a(e): log(f'Cannot open \{e}')\ndef b(e): log(f'Cannot open file \{e}')")
   (ticket, expected) = each((`"Cannot open file a"`, [50, 75]), (`"Cannot open file a b"`, [0, 75]))
-  expect quoted_messages(codebase, ticket).map(found => total(found)) == expected
+  expect quoted(codebase, ticket).map(found => total(found)) == expected
 }
 
 // Ways to write the same two words.
@@ -222,8 +222,8 @@ test "a message counts just if it's pasted, whatever else is quoted" (
 ) {
   message = "The card was declined"
   ticket = "{quoting(before)} {if is_pasted { message } else { "" }} {quoting(after)}"
-  found = quoted_messages(one_file(checkout), ticket)[0]
-  expect found.any(reason => reason.why is :quote(quoted) and quoted.text() == message) == is_pasted
+  found = quoted(one_file(checkout), ticket)[0]
+  expect found.any(reason => reason.why is :quote(had) and had.text() == message) == is_pasted
 }
 
 table Value | text: Str             | is_filler: Bool {
@@ -247,12 +247,12 @@ test "a short message counts whenever its values are two words at most, and not 
   message = each("Missing A B", "No such A B", "A missing B", "A B, no such", "A missing=B")
   code = "def f(): log('{message.replace("A", "%s").replace("B", "%s")}')"
   quote = message.replace("B", second).replace("A", first)
-  expect quoted_messages(one_file(code), "It says \"{quote}\"")[0].size == 1
+  expect quoted(one_file(code), "It says \"{quote}\"")[0].size == 1
 }
 
 test "a short message of filler counts with no other values" (before: Values, after: Values) {
   codebase = one_file("def f(): log('%s no such %s')")
-  found = quoted_messages(codebase, "It says \"{spaced(before)} no such {spaced(after)}\"")[0]
+  found = quoted(codebase, "It says \"{spaced(before)} no such {spaced(after)}\"")[0]
   values = before + after
   expect found.is_empty() == (values.size > 2 or values.any(value => value.is_filler))
 }
@@ -275,7 +275,7 @@ test "a short message only counts if nothing else fits, and hides no inner quote
     (`"Missing post code" and "Missing house number"`, [25, 75, 0]),
     (`"Missing field 'email'"`, [25, 0, 25]),
   )
-  expect quoted_messages(codebase, ticket).map(found => total(found)) == expected
+  expect quoted(codebase, ticket).map(found => total(found)) == expected
 }
 
 // What a page's source may have, and what its reader then sees.
@@ -303,7 +303,7 @@ test "a page is quoted by what's seen of it, and earns points for just that" (pa
 
   // Without quotation marks, values may be half of the words at most, and HP4 is two.
   is_quote = ticket.has('"') or 2 * page.count(each => each == :value) <= own_words
-  expect quoted_messages(one_file("def f(): return '{written}'"), ticket)[0]
+  expect quoted(one_file("def f(): return '{written}'"), ticket)[0]
     == if is_quote { [Reason { points: 25 * own_words, why: :quote(message) }] } else { [] }
 }
 
@@ -316,12 +316,12 @@ test "a page is quoted with its tags as text, or as spaces" {
     ("<b>Total</b> <limit", "Total <limit", 50),
     ("Total <limit", "Total", 0),
   )
-  expect total(quoted_messages(one_file("def f(): log('{written}')"), "\"{quote}\"")[0]) == expected
+  expect total(quoted(one_file("def f(): log('{written}')"), "\"{quote}\"")[0]) == expected
 }
 
 test "a page is quoted without hiding an inner quote" {
   codebase = one_file("def show(e): log(f'<b>Error:</b> \{e}')\ndef pay(): log('Declined')")
-  found = quoted_messages(codebase, `"Error: the bank says 'Declined'"`)
+  found = quoted(codebase, `"Error: the bank says 'Declined'"`)
   expect found.map(reasons => total(reasons)) == [25, 25]
 }
 
@@ -349,7 +349,7 @@ test "a message has all its words despite JSON's escapes" (first: Escaped, other
   codebase = one_file("def f(): log('{start}{parts.map(part => part.source).join(" ")}')")
   message = codebase.entries[0].function.body.messages[0]
   logged = ticket.replace("TEXT", start + parts.map(part => part.json).join(" "))
-  expect total(quoted_messages(codebase, logged)[0]) == 25 * Phrase(message.text()).words.size
+  expect total(quoted(codebase, logged)[0]) == 25 * Phrase(message.text()).words.size
 }
 
 test "a quote matches with or without JSON's escapes, and lesser messages give way in both" {
@@ -371,5 +371,53 @@ test "a quote matches with or without JSON's escapes, and lesser messages give w
     (`"Ann saw \u201cMissing postcode\u201d again"`, [0, 0, 0, 0, 25, 0]),
     (`"Ann saw \"Missing postcode\" again"`, [0, 0, 0, 0, 25, 0]),
   )
-  expect quoted_messages(codebase, ticket).map(found => total(found)) == expected
+  expect quoted(codebase, ticket).map(found => total(found)) == expected
+}
+
+// The places where an error may be, with ERROR standing for it.
+table Setting | text: Str {
+  line        | "Déjà vu\r\nERROR\r\nThanks"
+  mailed      | "> >   ERROR"
+  quote       | `It says "ERROR" again`
+  spaced      | "It says « ERROR » again"
+  nested      | "Ann wrote: \"it says `ERROR` again\""
+  fenced      | "```\n12:00 started\nERROR\n12:01 stopped\n```"
+  logged      | `{"log": "ERROR\n", "code": 7}`
+}
+
+test "what follows the colon is a quote, if the name ends in Error after other letters" {
+  (start, is_error) = each(
+    ("ValueError: ", true),
+    ("ValueError:", true),
+    ("bank.CardError: ", true),
+    ("pay.<locals>.CardError: ", true),
+    ("csv.Error: ", true),
+    ("S3Error: ", true),
+    ("Error: ", false),
+    ("_Error: ", false),
+    ("Valueerror: ", false),
+    ("ValueErrors: ", false),
+    ("ValueError ", false),
+    ("A ValueError: ", false),
+    ("bank.Refusal: ", false),
+  )
+  ticket = each(Setting.all).text.replace("ERROR", "{start}Declined")
+  expect form_points(ticket) == [if is_error { 25 } else { 0 }, 0, 0, 0, 0]
+}
+
+const frame = "  File \"a.py\", line 1, in pay\n"
+
+test "a traceback's error line may have any name, but only the first one does" {
+  expect form_points("{frame}Refusal: Declined\nNote: email") == [25, 0, 0, 0, 0]
+  expect form_points("{frame}    ValueError: Declined") == [0, 0, 0, 0, 0]
+}
+
+test "an error keeps the quotes that are in it, and the one that it's in" {
+  expect form_points(`ValueError: the bank said "Declined" to 'Save order'`) == [25, 50, 0, 0, 0]
+  codebase = one_file("def f(x): log(f'ConfigError: \{x} is unset')")
+  expect total(quoted(codebase, `"ConfigError: HOME is unset"`)[0]) == 75
+}
+
+test "an error isn't cut short at an escaped mark" {
+  expect form_points(`{"error": "ValueError: Declined \"cards\" are listed"}`) == [0, 0, 0, 0, 0]
 }

@@ -109,7 +109,7 @@ pub fn search(codebase: Codebase, text: Str, limit: Limit) -> Results {
 
   // A function with an exactly quoted message is listed for it, unless others with quotes or
   // crashes fill the list.
-  claim every quote in quotes.quotes_in(Ticket(text).text) {
+  claim every quote in quotes.quotes_in(Ticket(text)) {
     every function, entry in codebase.entries {
       every message in entry.function.body.messages {
         if is_exact(quote.phrase.words, Pattern(message)) {
@@ -120,7 +120,7 @@ pub fn search(codebase: Codebase, text: Str, limit: Limit) -> Results {
   }
 
   // So is one whose message is quoted exactly as it looks on a web page.
-  claim every quote in quotes.quotes_in(Ticket(text).text) {
+  claim every quote in quotes.quotes_in(Ticket(text)) {
     every function, entry in codebase.entries {
       every message in entry.function.body.messages {
         every seen in pages.appearances(message) {
@@ -133,7 +133,7 @@ pub fn search(codebase: Codebase, text: Str, limit: Limit) -> Results {
   }
 
   ticket = Ticket(text)
-  quoted = quotes.quoted_messages(codebase, ticket.text)
+  quoted = quotes.quoted_messages(codebase, ticket)
   shared = Index(codebase).shared_words(ticket.text)
   trails = frames.follow(codebase, ticket.tracebacks)
   traced = frames.credit(trails, codebase.entries.size)

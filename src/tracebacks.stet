@@ -1,6 +1,7 @@
 // Finds the tracebacks in a ticket, and takes out the lines that only say where the program was.
 import unicode
-import ./marks { mark_of }
+import ./errors
+import ./marks { Span, mark_of }
 import ./words
 
 pub data Frame { path: Text, line: Int, name: Text }
@@ -8,8 +9,11 @@ pub data Frame { path: Text, line: Int, name: Text }
 // Its frames, with the outermost first.
 pub type Traceback = List<Frame>
 
-// `text` is what's left to be searched for words and quotes.
-pub data Ticket { text: Text, tracebacks: List<Traceback> }
+pub data Ticket {
+  text: Text,  // what's left to be searched for words and quotes
+  tracebacks: List<Traceback> = [],
+  details: List<Span> = [],  // from the colon of each error line in `text` to that line's end
+}
 
 const heading = "Traceback (most recent call last):"
 const tab_width = 8
@@ -39,21 +43,17 @@ fn has_words(text: Str) -> Bool { text.char_list().any(c => words.is_word_char(c
 fn leading_name(text: Str) -> Str {
   var size = 0
   for c in text.chars {
-    if not (words.is_word_char(c) or c is '_' | '.') { break }
+    if not errors.is_name_char(c) { break }
     size += c.utf8_size()
   }
 
   text[..size].trim_end_chars(".")
 }
 
-fn starts_with_label(text: Str) -> Bool {
-  // An exception class that's defined in a function is printed as pay.<locals>.Refusal.
-  name = text.cut(':').0.replace(".<locals>", "")
-  name.get(0) is some(first)
-    and not first.is_digit()
-    and leading_name(name) == name
-    and text.cut(':').1 is some(rest)
-    and rest.starts_with(" ")
+fn may_end_traceback(line: Str) -> Bool {
+  errors.label_of(line.char_list()) is not none
+    and line.cut(':').1 is some(detail)
+    and detail.starts_with(" ")
 }
 
 // What a line has on each side of a frame or a heading.
@@ -102,12 +102,23 @@ fn is_stock_line(line: Str) -> Bool {
 
 type Reader {
   text: Text = "",
+  char_count: Size = 0,
   tracebacks: List<Traceback> = [],
+  details: List<Span> = [],
   frame_indent: Int? = none,  // that of the latest frame, until its traceback ends
   is_under_frame: Bool = false,
 }
 
-fn Reader.keep(edit self, line: Str) { @text += "{line}\n" }
+fn Reader.keep(edit self, line: Str) {
+  @text += "{line}\n"
+  @char_count += line.char_count() + 1
+}
+
+fn Reader.keep_error(edit self, line: Str) {
+  start = @char_count + line.cut(':').0.char_count()
+  @details.push(Span { start, end: @char_count + line.char_count() })
+  @keep(line)
+}
 
 fn Reader.add_frame(edit self, take frame: Frame, indent: Int) {
   if @frame_indent is none { @tracebacks.push([]) }
@@ -120,7 +131,8 @@ fn Reader.read(edit self, line: Str) {
   (indent, body) = split_margin(line)
   is_deeper = @frame_indent is some(frame_indent) and indent > frame_indent
   is_code = @is_under_frame and is_deeper and not body.is_empty()
-  is_error = @frame_indent is not none and not is_deeper and starts_with_label(body)
+  is_last = @frame_indent is not none and not is_deeper and may_end_traceback(body)
+  is_error = is_last or errors.starts_with_error(body.char_list())
   @is_under_frame = is_code
 
   // Code and errors may mention a frame or a heading, but don't start with one.
@@ -131,19 +143,17 @@ fn Reader.read(edit self, line: Str) {
   } else if heading_in(body) is some(around) and (around.before.is_empty() or not is_code) {
     @frame_indent = none
     @keep(around.text())
-  } else if is_error {
-    @frame_indent = none
-    @keep(line)
   } else if not is_code and not is_stock_line(body) {
-    @keep(line)
+    if is_last { @frame_indent = none }
+    if is_error { @keep_error(line) } else { @keep(line) }
   }
 }
 
 pub fn Ticket.new(text: Str) -> Ticket {
-  claim if result.tracebacks.is_empty() { result.text == text }
+  claim if result.tracebacks.is_empty() and result.details.is_empty() { result.text == text }
 
   var reader = Reader {}
   for line in text.lines() { reader.read(line) }
-  if reader.tracebacks.is_empty() { return Ticket { text, tracebacks: [] } }
-  Ticket { text: reader.text, tracebacks: reader.tracebacks }
+  if reader.tracebacks.is_empty() and reader.details.is_empty() { return Ticket { text } }
+  Ticket { text: reader.text, tracebacks: reader.tracebacks, details: reader.details }
 }

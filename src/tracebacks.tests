@@ -15,7 +15,7 @@ test "a frame has a path, a line and a name" {
     == [[Frame { path, line: 12, name }]]
 }
 
-test "a ticket with no frame is left as it is" {
+test "a ticket with no frame and no error line is left as it is" {
   ticket = each(
     `File "a.py", line 3`,
     `File "a.py", line three, in pay`,
@@ -27,7 +27,7 @@ test "a ticket with no frame is left as it is" {
     "bank.Refusal: Declined",
     "",
   )
-  expect Ticket(ticket) == Ticket { text: ticket, tracebacks: [] }
+  expect Ticket(ticket) == Ticket { text: ticket }
 }
 
 test "a traceback runs until its error line or the next heading" {
@@ -117,4 +117,8 @@ test "a byte-order mark doesn't hide a frame's indent" {
 
 test "any text can be read around a frame" (before: Text, after: Text) {
   expect Ticket("{before}\n{frame("a")}{after}").tracebacks.size > 0
+}
+
+test "an error line needs no frame for its heading to be taken out" {
+  expect words_left("{heading}\nValueError: no") == "value error no"
 }
