@@ -1,4 +1,7 @@
-// Recognizes how Python reports an exception, as in `ValueError: Declined`.
+// Recognizes how Python reports an exception, as in `ValueError: Declined`. What follows the colon
+// is the error's detail.
+import unicode
+import ./escapes
 import ./marks { Span }
 import ./words
 
@@ -26,11 +29,80 @@ pub fn starts_with_error(chars: [Char]) -> Bool {
     and kind.char_list().any(c => words.is_word_char(c))
 }
 
-// Returns what follows the colon in each quote that starts with an error, at any depth.
+// Returns the detail of each quote that starts with an error, at any depth.
 pub fn details_in(chars: [Char], pairs: [Span]) -> List<Span> {
   pairs.filter_map(pair => {
     inside = chars[pair.start + 1..pair.end]
     if not starts_with_error(inside) { return none }
     Span { start: pair.start + 1 + try inside.find(':'), end: pair.end }
   })
+}
+
+// Some text, and which of its characters are in an error's detail.
+pub type Passage { pub readonly chars: List<Char>, is_detail: List<Bool> }
+
+pub fn Passage.new(text: Str, details: [Span] = []) -> Passage {
+  chars = text.char_list()
+  var is_detail = List.filled(chars.size, false)
+  for span in details { is_detail[span.start + 1..span.end].fill(true) }
+  Passage { chars, is_detail }
+}
+
+pub fn Passage.inside(self, span: Span) -> Passage {
+  Passage {
+    chars: @chars[span.start + 1..span.end],
+    is_detail: @is_detail[span.start + 1..span.end],
+  }
+}
+
+// Cuts the text wherever its characters' flags change.
+fn pieces(chars: [Char], flags: [Bool]) -> List<(Text, Bool)> {
+  var found = List<(Text, Bool)>()
+  for at, c in chars {
+    if flags.get(at - 1) != flags[at] { found.push(("", flags[at])) }
+    found[found.size - 1].0.push_char(c)
+  }
+
+  found
+}
+
+pub fn Passage.unescaped(self) -> Passage {
+  var plain = Passage("")
+  for (text, is_detail) in pieces(@chars, @is_detail) {
+    plain.chars += escapes.undo(text).char_list()
+    plain.is_detail.grow_to(plain.chars.size, is_detail)
+  }
+
+  plain
+}
+
+// Returns which characters are in a value, which is a detail's lone word in single marks.
+pub fn Passage.values(self) -> List<Bool> {
+  var is_value = List.filled(@chars.size, false)
+  if not @is_detail.has(true) { return is_value }
+  for pair in marks.pairs_in(@chars) {
+    if @is_detail[pair.start]
+        and marks.mark_of(@chars[pair.start]) == :single
+        and unicode.words(pair.text_in(@chars)).size == 1 {
+      is_value[pair.start..=pair.end].fill(true)
+    }
+  }
+
+  is_value
+}
+
+// Returns the positions, among the passage's words, of those that are in a value.
+pub fn Passage.value_words(self) -> Set<Size> {
+  var positions = Set<Size>(), start = 0
+  if not @is_detail.has(true) { return positions }
+  for (text, is_value) in pieces(@chars, @values()) {
+    end = start + words.split_ignoring_case(text).size
+    if is_value {
+      for at in start..end { positions.add(at) }
+    }
+
+    start = end
+  }
+
+  positions
 }

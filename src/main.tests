@@ -707,3 +707,50 @@ test "an error line is a quote without its traceback" with scenarios {
 
     """)
 }
+
+test "a traceback leads to its crash, and neither its paths nor its value are quotes"
+    with scenarios {
+  source = """
+    def reserve(sku):
+        return shelves[sku]
+    def place(sku):
+        reserve(sku)
+    def about():
+        print("version")
+        print("site-packages")
+    """
+  ticket = """
+    Traceback (most recent call last):
+      File "C:\\new\\tool\\stock.py", line 40, in <module>
+        place(sku)
+      File "C:\\new\\tool\\stock.py", line 14, in place
+        reserve(sku)
+      File "C:\\new\\tool\\stock.py", line 12, in reserve
+        return shelves[sku]
+               ~~~~~~~^^^^^
+      File "C:\\env\\site-packages\\cache\\store.py", line 77, in __getitem__
+        raise KeyError(key)
+    KeyError: 'version'
+
+    """
+  stdout = """
+    1. reserve (stock.py:1)  score 390
+       +200  crashed here (traceback, line 12)
+        +30  called by place (stock.py:3)
+       +160  for a crash, to put it above every function without one
+
+    2. place (stock.py:3)  score 160
+       +100  led to the crash (traceback, line 14)
+        +60  calls reserve (stock.py:1)
+
+    3. about (stock.py:5)  score 28
+        +28  word "version" in a message (line 6, in 1 function)
+
+    Matched 2 of 4 traceback frames.
+    Searched 3 functions in 1 file.
+
+    """
+  scenarios.run(main, autostart: false, files: [("tool/stock.py", source)], () => {
+    expect run_command("tool", input: ticket) == CommandResult { stdout }
+  })
+}

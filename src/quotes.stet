@@ -1,6 +1,6 @@
 // Finds the messages that a ticket quotes, and the functions that contain them.
 import ./codebase { Codebase }
-import ./errors
+import ./errors { Passage }
 import ./escapes
 import ./marks { Span, spans_in, text_of }
 import ./outline { Message }
@@ -13,37 +13,49 @@ import ./words
 
 const points_per_word = 25
 
-// `inner` has the innermost quotes in the text.
-pub data Quote { text: Text, phrase: Phrase, inner: List<Text> }
-
-fn Quote.new(text: Str, take inner: List<Text> = []) -> Quote {
-  Quote { text, phrase: Phrase(text), inner }
+pub data Quote {
+  passage: Passage,
+  text: Text,
+  phrase: Phrase,
+  inner: List<Text>,  // the innermost quotes in the text
+  values: Set<Size>,  // the positions of the phrase's words that are an error's values
 }
 
-fn quotes_at(spans: [(Span, List<Span>)], chars: [Char]) -> List<Quote> {
-  spans.map(((span, inner)) => Quote(span.text_in(chars), inner.map(each => each.text_in(chars))))
+fn Quote.new(take passage: Passage, take inner: List<Text> = []) -> Quote {
+  text = text_of(passage.chars)
+  Quote { text, phrase: Phrase(text), inner, values: passage.value_words(), passage }
 }
 
-// Returns what's in quotation marks, and what follows each error's colon. A quote inside another is
-// left as part of it.
+fn Quote.has_only_values(self) -> Bool { 0 < @values.size == @phrase.words.size }
+
+fn texts_at(spans: [Span], passage: Passage, is_value: [Bool]) -> List<Text> {
+  spans.filter(span => not is_value[span.start]).map(span => span.text_in(passage.chars))
+}
+
+// Returns what's in quotation marks, and each error's detail. A quote inside another is left as
+// part of it, and an error's value is no quote.
 pub fn quotes_in(ticket: Ticket) -> List<Quote> {
-  chars = ticket.text.char_list()
-
   // A string of JSON is cut short at a \", unless that's blotted out.
   blotted = escapes.without_escaped_marks(ticket.text).char_list()
-  strings = spans_in(blotted).filter(((span, _)) => span.text_in(chars).contains(`\"`))
   details = ticket.details + errors.details_in(blotted, marks.pairs_in(blotted))
-  quotes_at(spans_in(chars) + strings + details.map(span => (span, List<Span>())), chars)
+  passage = Passage(ticket.text, details)
+  strings = spans_in(blotted).filter(((span, _)) => span.text_in(passage.chars).contains(`\"`))
+  is_value = passage.values()
+  spans = spans_in(passage.chars) + strings + details.map(span => (span, List<Span>()))
+  spans
+    .filter(((span, _)) => not is_value[span.start])
+    .map(((span, inner)) => Quote(passage.inside(span), texts_at(inner, passage, is_value)))
+    .filter(quote => not quote.has_only_values())
 }
 
 // Returns the quote with JSON's escapes undone, if it has any.
 fn Quote.unescaped(self) -> Quote? {
-  text = escapes.undo(@text)
-  if text == @text { return none }
-  chars = text.char_list()
+  if escapes.undo(@text) == @text { return none }
+  plain = @passage.unescaped()
   innermost =
-    spans_in(chars).flat_map(((span, inner)) => if inner.is_empty() { [span] } else { inner })
-  Quote(text, innermost.map(span => span.text_in(chars)))
+    spans_in(plain.chars).flat_map(((span, inner)) => if inner.is_empty() { [span] } else { inner })
+  quote = Quote(plain, texts_at(innermost, plain, plain.values()))
+  if quote.has_only_values() { none } else { quote }
 }
 
 // Cuts the ticket at the marks of its outer quotes, which are then the stretches at odd positions.
@@ -88,6 +100,13 @@ fn matches(candidates: [Candidate], fit_of: fn(Pattern) -> Fit?) -> List<Match> 
 fn fills(fit: Fit, phrase: Phrase) -> Bool {
   count = fit.supplied.size
   fit.extent == :same and count >= min(2, phrase.words.size) and count * 2 >= phrase.words.size
+}
+
+// An error's value may be a part of a message, but a message that's all in it isn't quoted.
+fn Quote.fit(self, fit_of: fn(Phrase) -> Fit?) -> Fit? {
+  fit = try fit_of(@phrase)
+  if fills(fit, @phrase) or not fit.supplied.all(position => @values.has(position)) { return fit }
+  fit_of(@phrase.without(@values))
 }
 
 // A message that's a piece of a longer one which is also quoted only shares words with the quote.
@@ -150,7 +169,10 @@ fn read_quote(quote: Quote, candidates: [Candidate]) -> Reading {
     }
   }
 
-  Reading { quote, found: matches(candidates, pattern => quote.phrase.fit_quoted(pattern)) }
+  Reading {
+    quote,
+    found: matches(candidates, pattern => quote.fit(phrase => phrase.fit_quoted(pattern))),
+  }
 }
 
 fn readings_of(quote: Quote, candidates: [Candidate]) -> List<Reading> {
@@ -169,7 +191,10 @@ fn readings_of(quote: Quote, candidates: [Candidate]) -> List<Reading> {
 
 fn read_as_short(quote: Quote, candidates: [Candidate]) -> Reading {
   runs = wording.runs_in(quote.text)
-  Reading { quote, found: matches(candidates, pattern => quote.phrase.fit_short(runs, pattern)) }
+  Reading {
+    quote,
+    found: matches(candidates, pattern => quote.fit(phrase => phrase.fit_short(runs, pattern))),
+  }
 }
 
 // A short message fits too much by chance, so it's only tried if nothing else fits the quote.
@@ -182,7 +207,7 @@ fn quoted_by(readings: [Reading], candidates: [Candidate]) -> List<Match> {
 
 // What's all inside one quote is left to that quote, where it may have given way.
 fn read_as_pasted(stretches: [Text], candidates: [Candidate]) -> Reading {
-  ticket = Quote(stretches.join(" "))
+  ticket = Quote(Passage(stretches.join(" ")))
   var stretch_of = List<Size>()
   for at, stretch in stretches {
     stretch_of.grow_by(words.split_ignoring_case(stretch).size, at)
@@ -265,12 +290,14 @@ fn distinct(quotes: [Quote]) -> List<Quote> {
     any kept in result { kept.phrase.words == quote.phrase.words }
   }
 
-  var kept = Map<(Text, List<Text>), Quote>()
+  var kept = Map<(Text, List<Text>, List<Size>), Quote>()
   for at, quote in quotes {
     invariant every key, each in kept { each.phrase.words == key.1 }
-    invariant every each in quotes[..at] { kept.has((each.text, each.phrase.words)) }
+    invariant every each in quotes[..at] {
+      kept.has((each.text, each.phrase.words, each.values.keys()))
+    }
 
-    kept[(quote.text, quote.phrase.words)] = quote
+    kept[(copy quote.text, copy quote.phrase.words, quote.values.keys())] = quote
   }
 
   kept.values()
@@ -366,7 +393,7 @@ pub fn quoted_messages(codebase: Codebase, ticket: Ticket) -> List<List<Reason>>
   for text in unexplained {
     invariant credits_all(evidence, quotes, candidates)
 
-    found = quoted_by(readings_of(Quote(text), candidates), candidates)
+    found = quoted_by(readings_of(Quote(Passage(text)), candidates), candidates)
     credit(edit evidence, found.filter(each => evidence[each.function].is_empty()))
   }
 

@@ -125,8 +125,9 @@ test "a message is worth its fullest quote, however often it's quoted" (retold: 
 
 test "a quoted value doesn't hide the pasted message that it's in" {
   codebase = one_file("def a(name): log(f'The field \{name!r} is required')\ndef b(): ask('email')")
-  found = quoted(codebase, "ValueError: The field 'email' is required")
-  expect found.map(reasons => total(reasons)) == [100, 25]
+  (start, expected) = each(("Error", [100, 25]), ("ValueError", [100, 0]))
+  found = quoted(codebase, "{start}: The field 'email' is required")
+  expect found.map(reasons => total(reasons)) == expected
 }
 
 test "a message needs no quotation marks, even if another one has them" {
@@ -420,4 +421,66 @@ test "an error keeps the quotes that are in it, and the one that it's in" {
 
 test "an error isn't cut short at an escaped mark" {
   expect form_points(`{"error": "ValueError: Declined \"cards\" are listed"}`) == [0, 0, 0, 0, 0]
+}
+
+const fields = """
+  def one(): get("name")
+  def two(): get("user_id")
+  def four(): log("The card was declined")
+  def labeled(x): log(f"\{x} name")
+  def check(x): log(f"Unknown field \{x!r}")
+  def fixed(): log("Missing 'name' column")
+  """
+
+fn field_points(ticket: Str) -> List<Int> {
+  quoted(one_file(fields), ticket).map(found => total(found))
+}
+
+test "a lone word in single marks is no quote in an error" {
+  detail = each(
+    "'name'",
+    "‘name’.",
+    "''name''",
+    "' name'",
+    "'user_id'",
+    "'the_card_was_declined'",
+    `'C:\\user\\id'`,
+    "('name', 'user_id')",
+    "'name' object has no attribute 'user_id'",
+  )
+  ticket = each(Setting.all).text.replace("ERROR", "KeyError: {detail}")
+  expect field_points(ticket) == [0, 0, 0, 0, 0, 0]
+}
+
+test "a value is no quote in a traceback's error line, or with its marks escaped" {
+  ticket = each(
+    "{frame}bank.Refusal: 'name'",
+    "```\n12:00 started\n{frame}bank.Refusal: no 'name' or 'user_id'\n```",
+    `{"error": "KeyError: \u0027name\u0027"}`,
+  )
+  expect field_points(ticket) == [0, 0, 0, 0, 0, 0]
+}
+
+test "what only looks like a value is still a quote" {
+  (ticket, expected) = each(
+    (`KeyError: "name"`, [25, 0, 0, 25, 0, 0]),
+    ("KeyError: 'user id'", [0, 50, 0, 0, 0, 0]),
+    ("Error: 'name'", [25, 0, 0, 25, 0, 0]),
+    ("I type 'name'\nKeyError: 'name'", [25, 0, 0, 25, 0, 0]),
+    ("KeyError: 'name'\nfor 'name'", [25, 0, 0, 25, 0, 0]),
+    (`I get "KeyError: 'name'" for 'name'`, [25, 0, 0, 25, 0, 0]),
+    ("KeyError: bad user id for 'user_id' here", [0, 50, 0, 0, 0, 0]),
+    ("KeyError: bad 'user_id' for user id here", [0, 50, 0, 0, 0, 0]),
+  )
+  expect field_points(ticket) == expected
+}
+
+test "a value may be a part of a message" {
+  (detail, expected) = each(
+    ("Unknown field 'name'", [0, 0, 0, 0, 50, 0]),
+    ("Missing 'name' column", [0, 0, 0, 0, 0, 75]),
+    ("Row 7, missing 'name' column", [0, 0, 0, 0, 0, 75]),
+  )
+  ticket = each(Setting.all).text.replace("ERROR", "KeyError: {detail}")
+  expect field_points(ticket) == expected
 }

@@ -76,6 +76,12 @@ pub fn Phrase.new(text: Str) -> Phrase {
   Phrase { distinct: Set.of(found), words: found, has_label: has_label_colon(text) }
 }
 
+// Returns the phrase with blanks at these positions, which only a gap can stand for.
+pub fn Phrase.without(self, positions: Set<Size>) -> Phrase {
+  left = List.filled_by(@words.size, at => if positions.has(at) { "" } else { copy @words[at] })
+  Phrase { distinct: Set.of(left), words: left, has_label: @has_label }
+}
+
 fn part_for(word: Str, follows_gap: Bool, precedes_gap: Bool) -> Part {
   match (follows_gap, precedes_gap) {
     (false, false) => :word(word)
