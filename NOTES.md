@@ -1,7 +1,7 @@
 # Notes
 
 ## Open questions about the spec
-- Is a frame still one if it shares its line? Text may come before a frame or a heading, such as a log's
+- Is a frame still one if it shares its line? Text may come before a frame or a stock line, such as a log's
   time, and only punctuation after it. So `File "a.csv", line 3, in column B` is no frame, but nor are those
   of a traceback that has been run together on one line. Only `>` is a margin, so behind any other, such as
   `web |`, the code under a frame still gives words and quotes.
@@ -84,6 +84,7 @@ Tracebacks
   more than that frame, and starts with a name, perhaps dotted, a colon and a space.
 - A mail's `>` marks, curly quotation marks and CRLF make no difference. A tab is eight spaces.
 - A traceback in a JSON string is read with its escapes undone. The string's other lines are still a quote.
+  A string is only read that way if it has a frame, or a line that's just a heading or other stock text.
 - Headings, frames, the deeper lines straight under a frame, and Python's lines that join tracebacks or count
   repeats give no words and no quotes. A blank line ends the code under a frame.
 - A file fits a frame if it has PATH's file name, and its last folder too unless either path has none. Of

@@ -754,3 +754,29 @@ test "a traceback leads to its crash, and neither its paths nor its value are qu
     expect run_command("tool", input: ticket) == CommandResult { stdout }
   })
 }
+
+test "a traceback in a JSON string has its crash" with scenarios {
+  source = """
+    def split(bill, guests):
+        return bill / guests
+    def dinner_tips():
+        pass
+    """
+  ticket = """
+    The dinner tips are broken
+    \{"exc": "Traceback (most recent call last):\\n  File \\"C:\\\\new\\\\a.py\\", line 2, in split\\n    return bill / guests\\nZeroDivisionError: division by zero"}
+
+    """
+  stdout = """
+    1. split (a.py:1)  score 266
+       +200  crashed here (traceback, line 2)
+        +66  for a crash, to put it above every function without one
+
+    Matched 1 of 1 traceback frame.
+    Searched 2 functions in 1 file.
+
+    """
+  scenarios.run(main, autostart: false, files: [("tool/a.py", source)], () => {
+    expect run_command("tool -n 1", input: ticket) == CommandResult { stdout }
+  })
+}

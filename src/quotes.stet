@@ -41,7 +41,8 @@ pub fn quotes_in(ticket: Ticket) -> List<Quote> {
   passage = Passage(ticket.text, details)
   strings = spans_in(blotted).filter(((span, _)) => span.text_in(passage.chars).contains(`\"`))
   is_value = passage.values()
-  spans = spans_in(passage.chars) + strings + details.map(span => (span, List<Span>()))
+  spans =
+    spans_in(passage.chars) + strings + (ticket.logged + details).map(span => (span, List<Span>()))
   spans
     .filter(((span, _)) => not is_value[span.start])
     .map(((span, inner)) => Quote(passage.inside(span), texts_at(inner, passage, is_value)))

@@ -484,3 +484,10 @@ test "a value may be a part of a message" {
   ticket = each(Setting.all).text.replace("ERROR", "KeyError: {detail}")
   expect field_points(ticket) == expected
 }
+
+test "a JSON string with a traceback has its error, and its other lines and neighbors are quotes" {
+  string =
+    `Save\norder\n  File \"a.py\", line 1, in pay\n    ask(\"email\")\nRefusal: D\u00e9clined`
+  ticket = `{"exc": "STRING", "why": "Unknown field zip"}`.replace("STRING", string)
+  expect form_points(ticket) == [25, 50, 50, 0, 0]
+}

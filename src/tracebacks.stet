@@ -1,6 +1,6 @@
 // Finds the tracebacks in a ticket, and takes out the lines that only say where the program was.
-import unicode
 import ./errors
+import ./escapes
 import ./marks { Span, mark_of }
 import ./words
 
@@ -13,6 +13,8 @@ pub data Ticket {
   text: Text,  // what's left to be searched for words and quotes
   tracebacks: List<Traceback> = [],
   details: List<Span> = [],  // from the colon of each error line in `text` to that line's end
+  // the other lines of a JSON string with a traceback, which are still quotes
+  logged: List<Span> = [],
 }
 
 const heading = "Traceback (most recent call last):"
@@ -56,7 +58,7 @@ fn may_end_traceback(line: Str) -> Bool {
     and detail.starts_with(" ")
 }
 
-// What a line has on each side of a frame or a heading.
+// What a line has on each side of a frame, or of Python's stock text.
 type Around { before: Str, after: Str }
 
 fn Around.text(self) -> Text { "{@before} {@after}" }
@@ -85,19 +87,41 @@ fn frame_in(line: Str) -> (Frame, Around)? {
   (Frame { path, line: try number.parse_digits(10), name }, Around { before, after })
 }
 
-fn heading_in(line: Str) -> Around? {
-  (before, some(after)) = line.cut_last_text(heading) else return none
+// Like a frame, Python's stock text may have anything before it, and no word after it.
+fn around_stock(line: Str, stock: Str) -> Around? {
+  (before, some(after)) = line.cut_last_text(stock) else return none
   if has_words(after) { none } else { Around { before, after } }
 }
 
-fn is_stock_line(line: Str) -> Bool {
-  match unicode.trim(line) {
-    "During handling of the above exception, another exception occurred:" => true
-    "The above exception was the direct cause of the following exception:" => true
-    text => text.words().list()
-        is ["[Previous", "line", "repeated", count, "more", "time]" | "times]"]
-      and words.is_number(count)
+fn heading_in(line: Str) -> Around? { around_stock(line, heading) }
+
+// Finds the text that joins two tracebacks, or counts repeated frames.
+fn joint_in(line: Str) -> Around? {
+  if line.cut_last_text("[Previous line repeated ") is (before, some(rest)) {
+    counted = try (around_stock(rest, " more times]") else around_stock(rest, " more time]"))
+    return if words.is_number(counted.before) {
+      Around { before, after: counted.after }
+    } else {
+      none
+    }
   }
+
+  around_stock(line, "During handling of the above exception, another exception occurred:")
+    else around_stock(line, "The above exception was the direct cause of the following exception:")
+}
+
+fn is_stock_line(line: Str) -> Bool {
+  (heading_in(line) else joint_in(line)) is some(around) and around.before.is_blank()
+}
+
+// Returns the lines of a JSON string, if they're part of a traceback.
+fn logged_lines(string: Str) -> List<Text>? {
+  if not string.has('\\') { return none }
+
+  // In a plain frame with curly marks, the \t of C:\tool is no escape.
+  if frame_in(string) is some((_, around)) and not around.before.contains(`\n`) { return none }
+  lines = escapes.undo(string).lines().map(line => copy line)
+  if lines.any(line => frame_in(line) is not none or is_stock_line(line)) { lines } else { none }
 }
 
 type Reader {
@@ -105,13 +129,21 @@ type Reader {
   char_count: Size = 0,
   tracebacks: List<Traceback> = [],
   details: List<Span> = [],
+  logged: List<Span> = [],
   frame_indent: Int? = none,  // that of the latest frame, until its traceback ends
   is_under_frame: Bool = false,
 }
 
-fn Reader.keep(edit self, line: Str) {
+fn Reader.keep(edit self, line: Str, is_logged: Bool = false) {
+  end = @char_count + line.char_count()
+  if is_logged {
+    // The string's marks are gone, so the line breaks around its lines stand in for them.
+    if @logged.last()?.end != @char_count - 1 { @logged.push(Span { start: @char_count - 1, end }) }
+    @logged[@logged.size - 1].end = end
+  }
+
   @text += "{line}\n"
-  @char_count += line.char_count() + 1
+  @char_count = end + 1
 }
 
 fn Reader.keep_error(edit self, line: Str) {
@@ -127,7 +159,7 @@ fn Reader.add_frame(edit self, take frame: Frame, indent: Int) {
   @is_under_frame = true
 }
 
-fn Reader.read(edit self, line: Str) {
+fn Reader.read(edit self, line: Str, is_logged: Bool = false) {
   (indent, body) = split_margin(line)
   is_deeper = @frame_indent is some(frame_indent) and indent > frame_indent
   is_code = @is_under_frame and is_deeper and not body.is_empty()
@@ -139,21 +171,46 @@ fn Reader.read(edit self, line: Str) {
   if frame_in(body) is some((frame, around))
       and (around.before.is_empty() or not (is_code or is_error)) {
     @add_frame(frame, indent)
-    @keep(around.text())
+    @keep(around.text(), is_logged)
   } else if heading_in(body) is some(around) and (around.before.is_empty() or not is_code) {
     @frame_indent = none
-    @keep(around.text())
-  } else if not is_code and not is_stock_line(body) {
+    @keep(around.text(), is_logged)
+  } else if is_error and not is_code {
     if is_last { @frame_indent = none }
-    if is_error { @keep_error(line) } else { @keep(line) }
+    @keep_error(line)
+  } else if not is_code {
+    @keep(joint_in(body)?.text() else line, is_logged)
   }
+}
+
+// Reads a line of the ticket, in which a JSON string may have lines of its own. Nothing says which
+// marks start a string, since the line may be cut short or have a stray one, so each stretch is
+// tried.
+fn Reader.read_with_strings(edit self, typed: Str) {
+  is_curled = typed.contains(`\“`) or typed.contains(`\”`)
+  line: Text = if is_curled { typed.replace("“", `"`).replace("”", `"`) } else { typed }
+  var start = 0, unread = 0
+  for stretch in escapes.without_escaped_marks(line).split('"') {
+    end = start + stretch.size
+    if logged_lines(line[start..end]) is some(lines) {
+      before = line[unread..start].trim_suffix(`"`)
+      @read(if unread == 0 { before } else { before.trim_start() })
+      for each in lines { @read(each, is_logged: true) }
+      unread = min(end + 1, line.size)
+    }
+
+    start = end + 1
+  }
+
+  @read(if unread == 0 { typed } else { line[unread..].trim_start() })
 }
 
 pub fn Ticket.new(text: Str) -> Ticket {
   claim if result.tracebacks.is_empty() and result.details.is_empty() { result.text == text }
 
   var reader = Reader {}
-  for line in text.lines() { reader.read(line) }
+  for line in text.lines() { reader.read_with_strings(line) }
   if reader.tracebacks.is_empty() and reader.details.is_empty() { return Ticket { text } }
-  Ticket { text: reader.text, tracebacks: reader.tracebacks, details: reader.details }
+  Reader { text: left, tracebacks, details, logged, .. } = take reader
+  Ticket { text: left, tracebacks, details, logged }
 }

@@ -1,3 +1,5 @@
+import json
+
 // Returns the names in each traceback.
 fn names(ticket: Str) -> List<Text> {
   Ticket(ticket).tracebacks.map(frames => frames.map(frame => frame.name).join(" "))
@@ -8,7 +10,13 @@ fn words_left(ticket: Str) -> Text { words.split(Ticket(ticket).text).join(" ") 
 fn frame(name: Str) -> Text { "  File \"a.py\", line 1, in {name}\n" }
 
 test "a frame has a path, a line and a name" {
-  path = each("a.py", `C:\new\File one\a.py`, "/srv/x, line 2, in y/a.py", "<frozen runpy>")
+  path = each(
+    "a.py",
+    `C:\tool\bill.py`,
+    `C:\new\File one\a.py`,
+    "/srv/x, line 2, in y/a.py",
+    "<frozen runpy>",
+  )
   name = each("pay", "_größe2", "<lambda>", "<generic parameters of pay>", "lib.Index.get")
   (start, end) = each((`"`, `"`), ("“", "”"), ("„", "“"))
   expect Ticket("File {start}{path}{end}, line 12, in {name}").tracebacks
@@ -87,7 +95,8 @@ table Joint | text: Str {
   often     | "  [Previous line repeated 996 more times]"
 }
 
-test "a mail's marks, curly marks and CRLF make no difference" (sketches: List<Sketch>) {
+// Returns the lines, with < and > for their quotation marks, and the tracebacks in them.
+fn written(sketches: [Sketch]) -> (List<Text>, List<Traceback>) {
   var lines = List<Text>(), expected = List<Traceback>()
   for sketch in sketches {
     lines.push(sketch.joint.text)
@@ -103,6 +112,11 @@ test "a mail's marks, curly marks and CRLF make no difference" (sketches: List<S
     expected.push(frames)
   }
 
+  (lines, expected)
+}
+
+test "a mail's marks, curly marks and CRLF make no difference" (sketches: List<Sketch>) {
+  (lines, expected) = written(sketches)
   margin = each("", "> ", ">", "> > ", ">> ", "  > ", "\t")
   (start, end, space, line_end) = each((`"`, `"`, "  ", "\n"), ("“", "”", "\u{a0}\u{a0}", "\r\n"))
   marked = lines.map(line => line.replace("<", start).replace(">", end).replace("  ", space))
@@ -121,4 +135,38 @@ test "any text can be read around a frame" (before: Text, after: Text) {
 
 test "an error line needs no frame for its heading to be taken out" {
   expect words_left("{heading}\nValueError: no") == "value error no"
+}
+
+test "a traceback in a JSON string is read with its escapes undone" (sketches: List<Sketch>) {
+  (lines, expected) = written(sketches)
+  (mark, line_end) = each((`"`, "\n"), ("”", "\r\n"))
+  string = json.encode(lines.map(line => line.replace("<", mark).replace(">", mark)).join(line_end))
+  ticket = each(
+    string,
+    `{"": STRING, "": []}`.replace("STRING", string),
+    `> " {"":STRING}`.replace("STRING", string),
+    string.trim_chars(`"`),
+    string.replace(`"`, "”"),
+  )
+  expect Ticket(ticket).tracebacks == expected
+  expect words_left(ticket) == sketches.map(_ => "bank refusal no").join(" ")
+}
+
+test "a traceback may be spread over JSON strings, and a line may have several" {
+  parts: List<Text> = [frame("a"), frame("b"), "{heading}\n", frame("c") + frame("d").trim_end()]
+  expect names(json.encode(parts)) == ["a b", "c d"]
+  expect names(parts.map(part => json.encode(part)).join("\n")) == ["a b", "c d"]
+  expect names(json.encode(parts[3].replace(`"`, "”"))) == ["c d"]
+}
+
+test "a mark before a stock line doesn't hide it" {
+  expect words_left("”{Joint.cause.text}\\r\\n  File ”a.py”, line 0, in a”") == ""
+}
+
+test "what's around a JSON string is kept as it's written" {
+  ticket = `{"at": "C:\new", "exc": STRING,   "by": "Ann"}`.replace(
+    "STRING",
+    json.encode(frame("a").trim()),
+  )
+  expect words_left(ticket) == "at c new exc by ann"
 }
