@@ -1,6 +1,7 @@
 // Works out which functions a ticket's tracebacks name, and what that's worth.
 import ./codebase { Codebase }
-import ./reasons { Reason, Why, total }
+import ./ranking { is_crash }
+import ./reasons { Reason }
 import ./tracebacks { Frame, Traceback }
 
 const crash_points = 200
@@ -87,21 +88,67 @@ pub fn follow(codebase: Codebase, tracebacks: [Traceback]) -> List<List<Stop>> {
   }))
 }
 
+// Some traceback names this function last.
+pub spec fn has_crashed(function: Int, trails: [List<Stop>]) -> Bool {
+  any trail in trails { trail.last() is some(last) and last.function == function }
+}
+
+// A function has one reason at most, and nothing is worth as much as a crash.
+pub spec fn is_traced(reasons: [Reason]) -> Bool {
+  reasons.size <= 1 and every reason in reasons {
+    (reason.why is :crash(_) and reason.points == 200)
+      or (reason.why is :led_to_crash(_) and reason.points <= 100)
+  }
+}
+
+fn offer(edit reasons: List<Reason>, take reason: Reason) {
+  if reasons.all(had => had.points < reason.points) { reasons = [reason] }
+}
+
+fn credit_trail(edit evidence: [List<Reason>], trail: [Stop]) {
+  proved require every reasons in evidence { is_traced(reasons) }
+  claim every reasons in evidence { is_traced(reasons) }
+  claim every function, reasons in evidence {
+    is_crash(reasons)
+      == (is_crash((old evidence)[function])
+        or (trail.last() is some(last) and last.function == function))
+  }
+
+  claim every function, reasons in evidence {
+    reasons == (old evidence)[function] or any stop in trail { stop.function == function }
+  }
+
+  crash = trail.last() else return
+  offer(edit evidence[crash.function], Reason { points: crash_points, why: :crash(crash.line) })
+  var seen = Set.of([crash.function]), points = crash_points
+  for _, stop in reverse trail {
+    if seen.has(stop.function) { continue }
+    seen.add(stop.function)
+    points = max(points / 2, 1)
+    offer(edit evidence[stop.function], Reason { points, why: :led_to_crash(stop.line) })
+  }
+}
+
 // Returns each function's reason from the tracebacks, if it has one.
 pub fn credit(trails: [List<Stop>], function_count: Size) -> List<List<Reason>> {
-  var evidence = List.filled(function_count, List<Reason>())
-  for trail in trails {
-    var seen = Set<Size>(), points = crash_points
-    for _, stop in reverse trail {
-      if seen.has(stop.function) { continue }
-      why: Why = if seen.is_empty() { :crash(stop.line) } else { :led_to_crash(stop.line) }
-      if points > total(evidence[stop.function]) {
-        evidence[stop.function] = [Reason { points, why }]
-      }
+  claim result.size == function_count
+  claim every function, reasons in result { is_crash(reasons) == has_crashed(function, trails) }
+  claim every reasons in result { is_traced(reasons) }
 
-      seen.add(stop.function)
-      points = max(points / 2, 1)
+  // A function that no frame names earns nothing.
+  claim every function, reasons in result {
+    reasons.is_empty() or any trail in trails {
+      any stop in trail { stop.function == function }
     }
+  }
+
+  var evidence = List.filled(function_count, List<Reason>())
+  for at, trail in trails {
+    invariant every function, reasons in evidence {
+      is_crash(reasons) == has_crashed(function, trails[..at])
+    }
+
+    credit_trail(edit evidence, trail)
   }
 
   evidence

@@ -1,3 +1,4 @@
+import ./reasons { Why, total }
 import ./samples { codebase_of, one_file }
 
 fn function_of(codebase: Codebase, frame: Frame) -> Size? {

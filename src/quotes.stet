@@ -381,7 +381,7 @@ pub fn quoted_messages(codebase: Codebase, ticket: Ticket) -> List<List<Reason>>
   var evidence = List.filled(codebase.entries.size, List<Reason>()), unexplained = Set<Text>()
   quotes = distinct(quotes_in(ticket))
   for at, quote in quotes {
-    invariant credits_all(evidence, quotes[..at], candidates)
+    invariant credits_all(evidence, quotes[..at], candidates) and has_only_quotes(evidence)
 
     readings = readings_of(quote, candidates)
     credit(edit evidence, quoted_by(readings, candidates))
@@ -392,7 +392,7 @@ pub fn quoted_messages(codebase: Codebase, ticket: Ticket) -> List<List<Reason>>
 
   // A ticket may quote a customer, who quotes the message.
   for text in unexplained {
-    invariant credits_all(evidence, quotes, candidates)
+    invariant credits_all(evidence, quotes, candidates) and has_only_quotes(evidence)
 
     found = quoted_by(readings_of(Quote(Passage(text)), candidates), candidates)
     credit(edit evidence, found.filter(each => evidence[each.function].is_empty()))

@@ -52,6 +52,11 @@ fn weigh(
     if ranking.is_crash(reasons) { ranking.keeps_crash(function, result, limit) }
   }
 
+  claim every finding in result {
+    finding.function < traced.size
+      and ranking.is_crash(finding.reasons) == ranking.is_crash(traced[finding.function])
+  }
+
   // A listed function keeps all of its reasons.
   claim if links.spread(merged(merged(traced, quoted), shared), callers) returns linked {
     every each in result {
@@ -106,6 +111,23 @@ pub data Results { findings: List<Finding>, frames: FrameCount }
 pub fn search(codebase: Codebase, text: Str, limit: Limit) -> Results {
   claim ranking.quotes_come_first(result.findings) and ranking.has_no_repeats(result.findings)
   claim ranking.crashes_come_first(result.findings)
+
+  // The last function that a traceback names is listed as a crash, unless other crashes fill the
+  // list.
+  claim if frames.follow(codebase, Ticket(text).tracebacks) returns trails {
+    every function in 0..codebase.entries.size {
+      if frames.has_crashed(function, trails) {
+        ranking.keeps_crash(function, result.findings, limit)
+      }
+    }
+  }
+
+  // No other function is, so nothing else can come before a quote.
+  claim if frames.follow(codebase, Ticket(text).tracebacks) returns trails {
+    every finding in result.findings {
+      if ranking.is_crash(finding.reasons) { frames.has_crashed(finding.function, trails) }
+    }
+  }
 
   // A function with an exactly quoted message is listed for it, unless others with quotes or
   // crashes fill the list.
