@@ -43,6 +43,18 @@ json_log = "".join(json.dumps({"detail": f'worker {line} saw "A7"\nand went on'}
 found = listed(json_log + json.dumps({"detail": 'Invoice "A-7"\nfailed check 4200 of the totals'}))
 assert found[0] == "1. step_0 (part42.py:3)", found
 
+
+def traceback(module, order):
+    frames = "".join(f'  File "/srv/part{module}.py", line {3 + 5 * step}, in step_{step}\n    go("error")\n' for step in range(20))
+    return f"Traceback (most recent call last):\n{frames}KeyError: no order 'A{order}'\n"
+
+
+# Each of 1,000 tracebacks has its own error line, and they all end in one of two functions.
+tracebacks = [traceback(7 + order % 2, order) for order in range(1000)]
+for ticket in ["".join(tracebacks), "".join(json.dumps({"exc": each}) + "\n" for each in tracebacks)]:
+    found = listed(ticket + '"Invoice A-7 failed check 4200 of the totals"')
+    assert found[:3] == ["1. step_19 (part7.py:98)", "2. step_19 (part8.py:98)", "3. step_0 (part42.py:3)"], found
+
 # The helper's message is now behind thousands of other constants.
 with open("tool/common.py", "w") as file:
     file.write('def log(key):\n    print(TEXT_20000)\nTEXT_0 = frozen("The trail is full")\n')
