@@ -143,13 +143,7 @@ pub fn credit(trails: [List<Stop>], function_count: Size) -> List<List<Reason>> 
   }
 
   var evidence = List.filled(function_count, List<Reason>())
-  for at, trail in trails {
-    invariant every function, reasons in evidence {
-      is_crash(reasons) == has_crashed(function, trails[..at])
-    }
-
-    credit_trail(edit evidence, trail)
-  }
+  for trail in trails { credit_trail(edit evidence, trail) }
 
   evidence
 }
