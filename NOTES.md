@@ -101,7 +101,8 @@ Tracebacks
 
 Error lines
 - An error line gives words, and what follows its colon is a quote. Quotes inside it count as they do
-  elsewhere, but a lone word in single marks is a value and no quote.
+  elsewhere, but a lone word in single marks is a value and no quote. It may be part of a longer message,
+  but `'user_id'` doesn't quote `User ID`.
 - Any line or quote is treated alike if it starts with a name that ends in `Error` after other letters, and a
   colon. `csv.Error:` and `S3Error:` do, and `Error:` doesn't.
 

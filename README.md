@@ -40,17 +40,56 @@ standard error, and with 2 if there's no answer.
 
 The source is indexed afresh on each run, so an answer is never stale. That takes a second or two
 for 30,000 lines, and about 25 seconds for Python's own library of 21,000 functions. A pasted log of
-thousands of lines can add as much again.
+thousands of lines can add as much again, if they have different quotes or errors.
 
 ## How it scores
 - **Words.** A word is worth more the fewer functions have it, and most in a function's name. Names
   are split into their words, and abbreviations are learned from the comments near them.
-- **Quotes.** A quoted message earns 25 points a word, and the best score of any function without one.
+- **Quotes.** A quoted message earns 25 points a word, and the best score of any function with neither a
+  quote nor a crash.
+- **Tracebacks.** The function that crashed earns 200 points, and the best score of any that didn't, in
+  place of a quote's lead. Each function further out earns half as much as the one before.
 - **Calls.** 30% of what a function matches by itself crosses each call, up and down, divided by how
   many callers the called function has. A function keeps its three strongest links.
 
 NOTES.md has the details. Python's `ast` and `tokenize` read the source (src/outline.py), in a
 sandbox with no access to your files. The rest is in Stet, starting at src/search.stet.
+
+## Tracebacks
+    $ tmp/main sample -n 1 <<'END'
+    Traceback (most recent call last):
+      File "C:\shop\main.py", line 40, in <module>
+      File "C:\shop\billing.py", line 10, in place_order
+      File "C:\shop\billing.py", line 15, in check_credit
+    AttributeError: 'NoneType' object has no attribute 'amt'
+    END
+    1. check_credit (billing.py:14)  score 444
+       +200  crashed here (traceback, line 15)
+        +19  word "error" in its code as ValueError (line 16, in 2 functions)
+        +19  word "amt" in its code (line 15, in 2 functions)
+        +30  called by place_order (billing.py:7)
+       +176  for a crash, to put it above every function without one
+
+    Matched 2 of 3 traceback frames.
+    Searched 7 functions in 3 files.
+
+A traceback may have lost its heading, have a mail's `>` marks, or be in a JSON string. Its paths and code
+give no words and no quotes. The last of your functions that it names is the one that crashed.
+
+**Which function a frame names is a guess,** since the path is from another machine and perhaps an older
+version. A file is chosen by its name and its last folders, and a function by its name, with the line
+choosing among namesakes. So:
+- A library's frame is taken for yours if the file, its last folder and the function have the same names.
+  For a file at the top of the source no folder is compared, so any `utils.py` fits yours.
+- A frame names nothing if its file, last folder or function has been renamed, or two files fit equally well.
+- If lines have moved, a frame may name the wrong one of two methods with the same name, and a `<lambda>`
+  or `<listcomp>` the wrong function.
+
+A frame has to end its line, so a traceback that's been run together on one line isn't followed.
+
+What follows the colon of an error line is a quote, so `ValueError: Declined` quotes `Declined`. That holds
+for a traceback's error line, and for any line or quote that starts with a name such as `ValueError`. A lone
+word in single marks there, as in `KeyError: 'name'`, is a value and no quote.
 
 ## What counts as a quote
 Case, accents and whatever is between the words are ignored, though "e-mail" is two words and "email" is
@@ -86,31 +125,41 @@ The proofs start from what Python found in each file, and none of those function
 lost. Finding them, following constants and calls, decoding the ticket, splitting text into words, and all
 printing are only tested.
 
-**Quotes come first.**
-- Proved: each function listed with a quote comes before each one without, and has a higher score. A
-  function with an exactly quoted message is listed with a quote, unless the list is full of others with
-  quotes. That holds for every message of every function, as it's written and in each form that was worked
-  out for it on a web page, and for every outermost quote that was found, as it's written.
+**Crashes come first.**
+- Proved: each function listed as a crash comes before each one that isn't, and has a higher score. The
+  last function that each traceback was found to name is listed as a crash, unless the list is full of other
+  crashes, and no other function is. A crash earns 200 points, a function has one reason from tracebacks at
+  most, and one that no frame names has none.
+- Proved: if no frame and no error line is found, the ticket's text is searched unchanged.
+- Only tested: finding the tracebacks and error lines, working out which function a frame names, the count
+  of frames, the points further out, and the size of the leads.
+
+**Quotes come next.**
+- Proved: each function listed with a quote comes before each one with neither a quote nor a crash, and has
+  a higher score. A function with an exactly quoted message is listed with a quote, unless the list is full
+  of others with quotes or crashes. That holds for every message of every function, as it's written and in
+  each form that was worked out for it on a web page, and for every outermost quote that was found, as it's
+  written, including what follows an error's colon.
 - In that proof, an exact quote is the whole message, word for word. If values are filled in, each is
   made of whole words, and the message's own words are at least three and at least half of the quote.
 - Only tested: pairing up the quotation marks, splitting a message with values into words and placeholders,
   working out how a page looks, quotes with JSON's escapes undone, the other quotes in the table above,
-  quotes inside quotes, and that a phrase which doesn't fit isn't taken for a quote.
+  quotes inside quotes, an error's values, and that a phrase which doesn't fit isn't taken for a quote.
 
 **Scores add up.**
 - Proved: each score is the sum of its reasons, the list is in order of score, and a listed function has
   all the reasons that were found for it. No function is listed twice. One that matches is only left out
-  if the list is full of others that score at least what its words, quotes and links add up to.
+  if the list is full of others that score at least what its frames, words, quotes and links add up to.
 - Only tested: how many points a word or a quote is worth, and that the printed numbers add up too.
 
 **No match, no guesses.**
-- Proved: the list is empty exactly when no word and no quote was found.
+- Proved: the list is empty exactly when no word, quote or frame earned any function a reason.
 - Only tested: finding the shared words, with their endings, compounds and abbreviations.
 
 **Helpers are discounted.**
 - Proved: each link is one of the calls that were found. It's worth 30% of the other function's points for
-  words and quotes, divided by the number of callers and rounded down. A listed function has up to three.
-  It lacks one to a neighbor only if that's worth under a point, or it has three that are as strong.
+  frames, words and quotes, divided by the number of callers and rounded down. A listed function has up to
+  three. It lacks one to a neighbor only if that's worth under a point, or it has three that are as strong.
 - Only tested: working out who calls whom, and so the number of callers.
 
 **What's skipped is named.**
