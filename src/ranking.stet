@@ -119,6 +119,7 @@ fn finding_for(function: Size, take reasons: List<Reason>, leads: Leads) -> Find
   claim is_crash(result.reasons) == is_crash(old reasons)
   claim result.is_made_of(old reasons) and result.score >= points_in(old reasons)
   claim if leads.cover(old reasons) { leads.place(result) }
+  claim is_crash(old reasons) or is_quoted(old reasons) or result.score == points_in(old reasons)
 
   if has_crash(reasons) {
     if leads.crash > 0 {
