@@ -1,12 +1,10 @@
 # Notes
 
 ## Open questions about the spec
-- Is a frame still one if it shares its line? Text may come before a frame or a stock line, such as a log's
-  time, and only punctuation after it. So `File "a.csv", line 3, in column B` is no frame, but nor are those
-  of a traceback that has been run together on one line. Only `>` is a margin, so behind any other, such as
-  `web |`, the code under a frame still gives words and quotes.
-- Which lone words in an error line are values? Every one in single marks is, as both are in `'Cart' object
-  has no attribute 'user_id'`. A word runs from space to space there.
+- Should a quote or a traceback in a signature count? The signature is to be left out, but rules 1 and 7 hold
+  for the whole ticket, and a P.S. or an older reply may have the only message or traceback. So they count,
+  and only the signature's words are left out. The price is that a disclaimer which is one of the tool's own
+  messages, even without quotation marks, is still a quote and comes first.
 
 ## Rules that must always hold
 1. A function that contains a message I quoted always ranks above those that merely share my words,
@@ -19,6 +17,8 @@
 7. A function that crashed ranks above every one that didn't, and is never cut from the list to make room
    for one.
 8. Reading tracebacks makes no difference to a ticket with no frame and no error line.
+9. No function is listed, or lifted, merely for sharing words with my signature.
+10. Leaving out signatures makes no difference to a ticket that has none.
 
 ## Other rules
 Source
@@ -44,6 +44,15 @@ Words
   within two lines of a comment that has them. A function's own meaning wins, then its file's, and then
   the commonest.
 - Functions with the same score are listed by path, and then by line.
+
+Signatures
+- A sign-off is a line that holds only `--`, or only `Thanks`, `Thank you`, `Regards`, `Kind regards` or
+  `Best regards`. Those five may end in one comma, full stop or exclamation mark. Case, CRLF and spaces around
+  the line, even no-break ones, make no difference. Nothing else is a sign-off.
+- The signature starts at the first sign-off with a line anywhere above it that isn't blank, and runs to the
+  ticket's end. It gives no words, even in a quote or an error line. Quotes and frames count wherever they are.
+- If there's a signature, the answer's last line gives the sign-off's line, counting every line from 1. A line
+  ends at LF or CRLF, and not at a JSON string's `\n`.
 
 Quotes
 - Quotes ignore case, spacing and punctuation.
@@ -82,7 +91,10 @@ Tracebacks
 - A frame is `File "PATH", line N, in NAME`. A traceback's frames run until its error line or the next
   heading, and it needs no heading of its own. Its error line is the first after a frame that's indented no
   more than that frame, and starts with a name, perhaps dotted, a colon and a space.
-- A mail's `>` marks, curly quotation marks and CRLF make no difference. A tab is eight spaces.
+- Text may come before a frame or a stock line, such as a log's time, and only punctuation after it. So
+  `File "a.csv", line 3, in column B` is no frame, and nor are those of a traceback that's run together on one line.
+- A mail's `>` marks, curly quotation marks and CRLF make no difference. A tab is eight spaces. Only `>` is a
+  margin, so behind any other, such as `web |`, the code under a frame still gives words and quotes.
 - A traceback in a JSON string is read with its escapes undone. The string's other lines are still a quote.
   A string is only read that way if it has a frame, or a line that's just a heading or other stock text.
 - Headings, frames, the deeper lines straight under a frame, and Python's lines that join tracebacks or count
@@ -103,6 +115,8 @@ Error lines
 - An error line gives words, and what follows its colon is a quote. Quotes inside it count as they do
   elsewhere, but a lone word in single marks is a value and no quote. It may be part of a longer message,
   but `'user_id'` doesn't quote `User ID`.
+- Every lone word in single marks there is a value, as both are in `'Cart' object has no attribute 'user_id'`.
+  A word runs from space to space.
 - Any line or quote is treated alike if it starts with a name that ends in `Error` after other letters, and a
   colon. `csv.Error:` and `S3Error:` do, and `Error:` doesn't.
 
