@@ -1,0 +1,19 @@
+// Finds where a mail's signature starts.
+import unicode
+
+fn is_sign_off(line: Str) -> Bool {
+  text = unicode.trim(line).lower_ascii()
+  phrase = text.strip_suffix(",") else text.strip_suffix(".") else text.trim_suffix("!")
+  text == "--" or phrase is "thanks" | "thank you" | "regards" | "kind regards" | "best regards"
+}
+
+// Returns the position of the signature's first line. A mail may open with "Thanks,", so a sign-off
+// needs something above it.
+pub fn start_in(lines: [Str]) -> Size? {
+  opening = try lines.find_where(line => not line.is_blank())
+  for at in opening + 1..lines.size {
+    if is_sign_off(lines[at]) { return at }
+  }
+
+  none
+}
