@@ -81,6 +81,10 @@ pub fn answer(
     lines.push("This answer may be incomplete: {skipped} couldn't be searched.")
   }
 
+  if results.signature_line is some(line) {
+    lines.push("Left out the signature, from line {line}.")
+  }
+
   // Tickets and source may hold anything, and mustn't be able to steer the terminal.
   lines.map(line => printf.replace_control_chars(line) + "\n").join("")
 }

@@ -8,6 +8,7 @@ import ./pages
 import ./quotes
 import ./ranking { Finding, Limit }
 import ./reasons { Reason, points_in }
+import ./signatures
 import ./tracebacks { Ticket }
 import ./wording { Pattern, is_exact }
 
@@ -106,7 +107,11 @@ fn weigh(
   ranking.rank(merged(direct, links.spread(direct, callers)), limit)
 }
 
-pub data Results { findings: List<Finding>, frames: FrameCount }
+pub data Results {
+  findings: List<Finding>,
+  frames: FrameCount,
+  signature_line: Int?,  // that of the sign-off, counting from 1
+}
 
 pub fn search(codebase: Codebase, text: Str, limit: Limit) -> Results {
   claim ranking.quotes_come_first(result.findings) and ranking.has_no_repeats(result.findings)
@@ -156,7 +161,13 @@ pub fn search(codebase: Codebase, text: Str, limit: Limit) -> Results {
 
   ticket = Ticket(text)
   quoted = quotes.quoted_messages(codebase, ticket)
-  shared = Index(codebase).shared_words(ticket.text)
+
+  // Only words stop at the signature. A quote or a crash has to come first wherever it is, and a
+  // P.S. or an older reply may have one.
+  lines = text.lines()
+  sign_off = signatures.start_in(lines)
+  complaint = if sign_off is some(at) { Ticket(lines[..at].join("\n")).text } else { ticket.text }
+  shared = Index(codebase).shared_words(complaint)
   trails = frames.follow(codebase, ticket.tracebacks)
   traced = frames.credit(trails, codebase.entries.size)
   Results {
@@ -165,5 +176,6 @@ pub fn search(codebase: Codebase, text: Str, limit: Limit) -> Results {
       matched: trails.sum(trail => trail.size),
       total: ticket.tracebacks.sum(traceback => traceback.size),
     },
+    signature_line: sign_off.map(at => at + 1),
   }
 }

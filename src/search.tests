@@ -244,3 +244,39 @@ test "the function that crashed is first, whatever the others share or quote" (
   expect answer(source_of(sketches) + "def planted(): pass", ticket, limit)
     .starts_with("1. planted ")
 }
+
+test "a mail gets the answer that it would if its signature were trimmed by hand" (
+  sketches: Sketches,
+  prose: List<Word>,
+  quote: Word,
+  has_frame: Bool,
+  signature: List<Word>,
+  limit: Limit,
+) {
+  source = source_of(sketches) + "def planted(): pass"
+  frame = if has_frame { `File "app.py", line 1, in planted` } else { "" }
+  complaint = "{frame}\n{spelled(prose, " ")} '{quote.name}'\n"
+  expect answer(source, "{complaint}Regards,\n{spelled(signature, "\n")}", limit)
+    == answer(source, complaint, limit) + "Left out the signature, from line 3.\n"
+}
+
+test "the sign-off's own words match nothing, and join no word above them" {
+  source = "def kind_regards(): pass\ndef mankind(): pass"
+  expect answer(source, "Ask the man\nKind regards", 5).starts_with("No function matches")
+}
+
+test "a quote or a traceback with a sign-off inside it is still read whole" {
+  source = "def pay(): log('Paid.\\nThank you!\\nCome again')\ndef start(): pass"
+  ticket = each(
+    "It won't start after \"Paid.\nThank you!\nCome again\"",
+    "File \"app.py\", line 2, in start\n  thanks\nFile \"app.py\", line 1, in pay",
+  )
+  printed = answer(source, ticket, 1)
+  expect printed.starts_with("1. pay ") and printed.ends_with("from line 2.\n")
+}
+
+test "a sign-off in a JSON string isn't a line of the ticket" {
+  ticket = `{"log": "File \"b.py\", line 1, in go\nThanks\nrefund"}` + "\n".repeat(1200) + "--"
+  printed = answer("def refund(): pass", ticket, 5)
+  expect printed.starts_with("1. refund ") and printed.ends_with("from line 1201.\n")
+}
