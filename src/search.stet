@@ -1,6 +1,7 @@
 // Puts the evidence for a ticket together.
 import ./calls
 import ./codebase { Codebase }
+import ./compounds
 import ./frames { FrameCount }
 import ./index { Index }
 import ./links
@@ -113,6 +114,12 @@ pub data Results {
   signature_line: Int?,  // that of the sign-off, counting from 1
 }
 
+// Returns what's above the signature, or all of a ticket that has none.
+spec fn trimmed(text: Str) -> Text {
+  lines = text.lines()
+  if signatures.start_in(lines) is some(at) { lines[..at].join("\n") } else { text }
+}
+
 pub fn search(codebase: Codebase, text: Str, limit: Limit) -> Results {
   claim ranking.quotes_come_first(result.findings) and ranking.has_no_repeats(result.findings)
   claim ranking.crashes_come_first(result.findings)
@@ -157,6 +164,31 @@ pub fn search(codebase: Codebase, text: Str, limit: Limit) -> Results {
         }
       }
     }
+  }
+
+  claim result.signature_line == signatures.start_in(text.lines()).map(at => at + 1)
+
+  // No function is listed with a word that's only in the signature.
+  claim if compounds.ticket_words(Ticket(trimmed(text)).text) returns written {
+    every finding in result.findings {
+      every reason in finding.reasons {
+        if reason.why is :word(shared) { written.has(shared.word) }
+      }
+    }
+  }
+
+  // Quotes and frames are all that a signature can add to the evidence.
+  claim if frames.follow(codebase, Ticket(text).tracebacks) returns trails {
+    identical(
+      result.findings,
+      weigh(
+        frames.credit(trails, codebase.entries.size),
+        quotes.quoted_messages(codebase, Ticket(text)),
+        Index(codebase).shared_words(Ticket(trimmed(text)).text),
+        calls.callers(codebase),
+        limit,
+      ),
+    )
   }
 
   ticket = Ticket(text)
