@@ -19,10 +19,10 @@ def step_{step}(inv):
 """)
 
 
-def listed(ticket):
+def listed(ticket, last_line=""):
     command = [os.environ["PROGRAM"], "tool"]
     run = subprocess.run(command, input=ticket, stdout=subprocess.PIPE, text=True, check=True, timeout=60)
-    assert run.stdout.endswith("Searched 10,001 functions in 101 files.\n"), run.stdout
+    assert run.stdout.endswith("Searched 10,001 functions in 101 files.\n" + last_line), run.stdout
     return [line.split("  score")[0] for line in run.stdout.splitlines() if line[:1].isdigit()]
 
 
@@ -38,6 +38,10 @@ noisy_log += "Invoice A-7 failed check 4200 of the totals"
 for ticket in [noisy_log, f"```\n{noisy_log}\n```", f'Ann wrote: "see `{noisy_log}` above"']:
     found = listed(ticket)
     assert found[0] == "1. step_0 (part42.py:3)", found
+
+# Every function but the helper shares words with this signature.
+mail = "The audit trail is empty\n" * 30_000 + "Regards,\n" + "Dana checks invoice totals\n--\n" * 30_000
+assert listed(mail, "Left out the signature, from line 30001.\n") == ["1. log (common.py:1)"]
 
 json_log = "".join(json.dumps({"detail": f'worker {line} saw "A7"\nand went on'}) + "\n" for line in range(1000))
 found = listed(json_log + json.dumps({"detail": 'Invoice "A-7"\nfailed check 4200 of the totals'}))
