@@ -55,6 +55,35 @@ thousands of lines can add as much again, if they have different quotes or error
 NOTES.md has the details. Python's `ast` and `tokenize` read the source (src/outline.py), in a
 sandbox with no access to your files. The rest is in Stet, starting at src/search.stet.
 
+## Signatures
+    $ tmp/main sample -n 1 <<'END'
+    The invoices never arrive in the mail.
+
+    Kind regards,
+    Dana, Credit and Stock Orders
+    END
+    1. mailInvPDF (billing.py:30)  score 100
+        +63  word "mail" in its name as mailInvPDF (in 1 function)
+        +37  word "invoices" in its name as mailInvPDF (in 2 functions), short for "invoice" by billing.py:25
+
+    Searched 7 functions in 3 files.
+    Left out the signature, from line 3.
+
+A mail's signature gives no words. It starts at the first sign-off with a line above it that isn't blank, and
+runs to the end of the ticket, with any disclaimer and older replies. A sign-off is a line that holds only `--`,
+or only `Thanks`, `Thank you`, `Regards`, `Kind regards` or `Best regards`, in any case. Those five may end in
+one comma, full stop or exclamation mark.
+
+**Where the signature starts is a guess,** so the answer's last line says where it was taken to be.
+- A signature after anything else, such as `Cheers,`, `Thanks, Dana`, `> Regards,` or just a name, isn't found,
+  and its words count.
+- A sign-off that comes early, such as `Thanks!` straight after `Hi Sam,` or a `--` in a pasted log, takes the
+  words of all that follows. So does a real one above a P.S. or a forwarded complaint. Delete that line to get
+  them back.
+
+A quoted message or a traceback below the sign-off still counts, since those always come first. That includes
+a disclaimer or a slogan that quotes one of the tool's own messages, with or without quotation marks.
+
 ## Tracebacks
     $ tmp/main sample -n 1 <<'END'
     Traceback (most recent call last):
@@ -118,7 +147,7 @@ matches with JSON's escapes undone, such as `\n`, `\"` and `\u00e9`, and `C:\new
 
 A message then gives way if another has the same words of the quote as its own, and more. It never does if
 it's the whole quote, and has two own words or more that make up at least half of it. One without quotation
-marks counts whatever else is quoted. What isn't a quote still counts as words.
+marks counts whatever else is quoted. What isn't a quote still counts as words, unless it's in the signature.
 
 ## What's proved, and what's tested
 The proofs start from what Python found in each file, and none of those functions or their messages is
@@ -130,7 +159,7 @@ printing are only tested.
   last function that each traceback was found to name is listed as a crash, unless the list is full of other
   crashes, and no other function is. A crash earns 200 points, a function has one reason from tracebacks at
   most, and one that no frame names has none.
-- Proved: if no frame and no error line is found, the ticket's text is searched unchanged.
+- Proved: if no frame and no error line is found, reading tracebacks leaves the ticket's text unchanged.
 - Only tested: finding the tracebacks and error lines, working out which function a frame names, the count
   of frames, the points further out, and the size of the leads.
 
@@ -145,6 +174,13 @@ printing are only tested.
 - Only tested: pairing up the quotation marks, splitting a message with values into words and placeholders,
   working out how a page looks, quotes with JSON's escapes undone, the other quotes in the table above,
   quotes inside quotes, an error's values, and that a phrase which doesn't fit isn't taken for a quote.
+
+**A signature's words earn nothing.**
+- Proved: the signature starts at the first line that was taken for a sign-off and has a line above it that
+  isn't blank, and that line's number is passed on to be printed. Each word that a function is listed with comes
+  from above it. The list is worked out from the words above it, the whole ticket's quotes and frames, and the
+  calls. With no signature, the words are those of the whole ticket.
+- Only tested: which lines are sign-offs.
 
 **Scores add up.**
 - Proved: each score is the sum of its reasons, the list is in order of score, and a listed function has
