@@ -152,40 +152,45 @@ marks counts whatever else is quoted. What isn't a quote still counts as words, 
 ## What's proved, and what's tested
 The proofs start from what Python found in each file, and none of those functions or their messages is
 lost. Finding them, following constants and calls, decoding the ticket, splitting text into words, and all
-printing are only tested.
+printing are only tested. So a proof about quotes or crashes covers those that were found, and doesn't say
+that the right ones were. REVIEWS.md has tickets where they aren't.
 
 **Crashes come first.**
-- Proved: each function listed as a crash comes before each one that isn't, and has a higher score. The
-  last function that each traceback was found to name is listed as a crash, unless the list is full of other
-  crashes, and no other function is. A crash earns 200 points, a function has one reason from tracebacks at
-  most, and one that no frame names has none.
+- Proved: each function listed as a crash comes before each one that isn't, and has a higher score.
+- Proved: the last function that each traceback was found to name is listed as a crash, unless other crashes
+  fill the list. No other function is listed as one.
+- Proved: a crash earns 200 points. A function has at most one reason from tracebacks, and none unless a
+  frame names it.
 - Proved: if no frame and no error line is found, reading tracebacks leaves the ticket's text unchanged.
 - Only tested: finding the tracebacks and error lines, working out which function a frame names, the count
   of frames, the points further out, and the size of the leads.
 
 **Quotes come next.**
 - Proved: each function listed with a quote comes before each one with neither a quote nor a crash, and has
-  a higher score. A function with an exactly quoted message is listed with a quote, unless the list is full
-  of others with quotes or crashes. That holds for every message of every function, as it's written and in
-  each form that was worked out for it on a web page, and for every outermost quote that was found, as it's
-  written, including what follows an error's colon.
-- In that proof, an exact quote is the whole message, word for word. If values are filled in, each is
-  made of whole words, and the message's own words are at least three and at least half of the quote.
+  a higher score.
+- Proved: if a quote that was found is exactly one of a function's messages, that function is listed with a
+  quote, unless others with quotes or crashes fill the list. The quote may be in marks or follow an error's
+  colon. The message may be as it's written, or as it looks on a web page.
+- "Exactly" means the whole message, word for word. If values are filled in, each is made of whole words, and
+  the message's own words are at least three and at least half of the quote.
 - Only tested: pairing up the quotation marks, splitting a message with values into words and placeholders,
   working out how a page looks, quotes with JSON's escapes undone, the other quotes in the table above,
   quotes inside quotes, an error's values, and that a phrase which doesn't fit isn't taken for a quote.
 
-**A signature's words earn nothing.**
-- Proved: the signature starts at the first line that was taken for a sign-off and has a line above it that
-  isn't blank, and that line's number is passed on to be printed. Each word that a function is listed with comes
-  from above it. The list is worked out from the words above it, the whole ticket's quotes and frames, and the
-  calls. With no signature, the words are those of the whole ticket.
+**A signature adds only quotes and frames.**
+- Proved: the signature starts at the first sign-off that has a line above it which isn't blank. That
+  sign-off's line number is passed on to be printed.
+- Proved: points for shared words come only from above the signature, or from the whole ticket if it has none.
+  Quotes and frames come from the whole ticket.
+- Not proved, and not always true: that a signature's words never lift a function. Words there that are taken
+  for a quote, even one word in quotation marks, can put a function first.
 - Only tested: which lines are sign-offs.
 
 **Scores add up.**
-- Proved: each score is the sum of its reasons, the list is in order of score, and a listed function has
-  all the reasons that were found for it. No function is listed twice. One that matches is only left out
-  if the list is full of others that score at least what its frames, words, quotes and links add up to.
+- Proved: each score is the sum of its reasons, and a listed function has all the reasons that were found for
+  it. The ranking puts functions in order of score, and lists none twice.
+- Proved: a function that matches is left out only if the list is full. Each one listed then scores at least
+  what that function earned for its frames, words, quotes and links.
 - Only tested: how many points a word or a quote is worth, and that the printed numbers add up too.
 
 **No match, no guesses.**
@@ -195,15 +200,17 @@ printing are only tested.
 **Helpers are discounted.**
 - Proved: each link is one of the calls that were found. It's worth 30% of the other function's points for
   frames, words and quotes, divided by the number of callers and rounded down. A listed function has up to
-  three. It lacks one to a neighbor only if that's worth under a point, or it has three that are as strong.
+  three links. A call gives it no link only if that would be worth under a point, or it has three as strong.
 - Only tested: working out who calls whom, and so the number of callers.
 
 **What's skipped is named.**
 - Proved: each .py or .pyw file that the walk of the folder lists is either searched or counted as skipped, apart
   from hidden files and tests that weren't asked for. All that's skipped is passed on to be printed, and
   the exit code is then not 0.
-- Only tested: which folders the walk enters, and that a linked folder, or one that it can't enter, is
-  counted as skipped, and the count of test files that were left out.
+- Not named: hidden files and folders, virtual environments, site-packages, node_modules, and files that
+  don't end in .py or .pyw. Those are left out with no warning.
+- Only tested: which folders the walk enters, that a linked or unreadable folder is counted as skipped, and
+  the count of test files that were left out.
 
 **The source is only read.**
 - Checked by the compiler: the Stet code changes no file and starts no program.
