@@ -102,3 +102,135 @@ Each of these follows README.md or NOTES.md, or isn't settled by them, and could
   that's read by `Err[code].value` or `Err(code).value`, though `Err.LATE.value` is.
 - **Some source is left out with no warning, and exit code 0.** That's a script with no extension, a `LABEL.PY`,
   and the tool's own code in a subfolder that also has a pyvenv.cfg.
+
+## 2027-01-09, of b063c9c: seven more bugs
+
+**Tried.** The review above varied the ticket, so this one varied the source: ways to keep, inherit, import and
+color a message, and calls, comments, compound names, endings and abbreviations. Also odd encodings and file names,
+deep nesting, a 20 MB resource file, a table of 42,000 rows, 1,200 files that share two names, a 5,000-word
+message, a 4 MB attachment, and bad options. Of 23 real packages, the slowest took 22 seconds, and the largest
+240 MB. Nothing panicked. The code hasn't changed since the review above, so its five bugs are still open.
+
+Each case searches a folder with just the source that's shown.
+
+### Bugs, worst first
+
+**1. A function that raises an exception gets its parent class's message, and loses its own.**
+
+    class ShopError(Exception):
+        message = "Something went wrong"
+    class Refused(ShopError):
+        message = "The order was refused"
+    class SoldOut(Refused):
+        message = "That item is sold out"
+    def reserve():
+        raise SoldOut()
+    def item_sold():
+        pass
+
+- Right: `reserve` is first with a quote for `"That item is sold out"` (rule 1), and `"The order was refused"`
+  matches nothing. Both are so if the class is named `SoldOutError`.
+- Got: for the first, `1. item_sold`, which only shares words, and `2. reserve`, with no quote. For the second,
+  `1. reserve`, for `quoted message "The order was refused"`, which it never shows.
+
+**2. "Logging in" doesn't find `login`, nor "logged out" `logout`.** The source is `def login(): pass` and
+`def logout(): pass`, and the tickets are `Logging in fails` and `I keep getting logged out`.
+- Right: `login` for one and `logout` for the other, as for `I cannot log in` and `I cannot log out`. NOTES.md
+  says that English endings are ignored.
+- Got: `No function matches this ticket.` In the docker package, `DaemonApiMixin.login` is first for
+  `I cannot log in`, and 107th for `Logging in fails`.
+
+**3. A class's constant is missed when it's read through an object.** The ticket is `"The parcel is late"`.
+
+    class Texts:
+        LATE = "The parcel is late"
+    texts = Texts()
+    def track():
+        print(texts.LATE)
+    def late_parcels():
+        pass
+
+- Right: `track` first, with a quote, as with `Texts.LATE`. By NOTES.md, a message in a constant belongs to each
+  function that uses the constant.
+- Got: `1. late_parcels`, which only shares words, and `2. track`, with no quote.
+
+**4. A message that another file adds to a table is missed.** The ticket is `"The gate is locked"`.
+
+    # errors.py
+    ERRORS = {}
+    def show(code):
+        print(ERRORS[code])
+
+    # gate.py
+    from errors import ERRORS
+    ERRORS["gate"] = "The gate is locked"
+
+- Right: `show`, with a quote, as when that last line is in errors.py. By NOTES.md, a constant "has what's added
+  to it outside any function".
+- Got: `No function matches this ticket.` Even within one file, it's the same for what's added by a dict's
+  `setdefault`, a list's `insert`, a set's `add` or `Texts.LATE = "…"`.
+
+**5. A message is missed if its color is filled in.** The ticket is `"Scale offline"`.
+
+    def weigh():
+        print(f"\033[{RED}mScale offline\033[0m")
+    def scale_offline():
+        pass
+
+- Right: `weigh` first, with a quote, as with `31` for `{RED}`. That's all that the user sees (rule 1), and
+  NOTES.md says that a terminal's colors are ignored.
+- Got: `1. scale_offline`, which only shares words, and `2. weigh`, with no quote. It's the same after `\033[%dm`,
+  or after the `\033[K` that clears a progress line.
+
+**6. With two bases, a method gets a message that's been overridden.**
+
+    class Base:
+        text = "Something went wrong"
+    class Logged(Base): pass
+    class Card(Base):
+        text = "The card was declined"
+    class Pay(Logged, Card):
+        def show(self): print(self.text)
+
+- Right: `Pay.show`, with a quote, for `"The card was declined"`, since that's what Python prints (rule 1).
+- Got: `No function matches this ticket.` It's quoted for `"Something went wrong"` instead, which it never prints.
+  A call of `self.save()` is likewise linked to `Base.save`, and not to the `Card.save` that runs.
+
+**7. Some compound names aren't split, and a comment can stop it.** The ticket is `The invoice is wrong`.
+
+    def getinvoice(): pass
+    def sendinvoice(): pass
+    def total(invoice, send, get): pass
+
+- Right: all three are listed. SPEC.md says that compound names are split, and neither README.md nor NOTES.md
+  gives a limit.
+- Got: `sendinvoice` and `total`, but no `getinvoice`. With `# see sendinvoice` on the last line, only `total`.
+  `sendinvoice` is also lost if it logs `"sendinvoice started"`.
+
+### For the owner to decide
+Each of these follows README.md or NOTES.md, or isn't settled by them, and could mislead a user.
+
+- **A table of texts hides the function that shows one.** If 41 functions call `tr("late")` and the like, and `tr`
+  returns `TEXTS[key]`, then `tr` is first, quoted or not. The right caller gets one point, as do the other 40,
+  which sits badly with rule 4. If each does `t = TEXTS[language]` and then `t["late"]`, all of them are quoted,
+  and the first five in the file are listed.
+- **One chance likeness teaches the whole source a wrong abbreviation.** In the docker package, a docstring makes
+  `id` mean "instance detach". For `It will not detach`, places 2 to 4 go to `get_context_id`, `Model.id` and
+  `Model.short_id`. Beside `url`, `# The server may be unreliable.` puts an unrelated `shorten_url` first for
+  `The scale is unreliable`. README.md doesn't call abbreviations a guess. Meanwhile `usr` isn't learned from
+  "user", `db` from "database" or `dept` from "department".
+- **Much of the source's prose is never searched.** A word that's only in a class's or a module's docstring, or in
+  a comment with a blank line between it and the `def`, gives `No function matches this ticket.`
+- **An import may be taken for a nearer namesake.** In the package app/, `from messages import LATE` gets the text
+  of app/messages.py, though Python takes the messages.py at the top. The right quote is missed, and the wrong
+  one counts.
+- **Some links are false or missing.** `self.destroy()` in a subclass of `tk.Tk` is said to call an unrelated
+  `Database.destroy`. A `send` that's imported and then redefined is linked to the import. Of two functions defined
+  under `if` and `else`, the first has no callers. A helper method with 31 callers counts as having one, the one in
+  its own file, if a class in another file has a method of that name.
+- **Some messages aren't quotes as they look on the screen.** Those are Rich's `[red]Declined[/red]`, Qt's
+  `E&xit program`, `"Saved % d rows"`, and one that's cut off in a word, as in `"Credit limit exceeded for this acc..."`.
+- **Some constants aren't followed.** Those are `Q = _(P)`, `E = D.copy()`, `MappingProxyType(D)`,
+  `[A, B] = […]`, and a table that's filled by a loop over pairs.
+- **A raw mail isn't decoded.** `&quot;` and `=E2=80=9C` don't quote, and a base64 attachment's random letters count
+  as words. A ticket's file name, given in place of the ticket, is searched as the complaint with no warning.
