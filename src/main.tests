@@ -969,3 +969,50 @@ test "a crash below the sign-off is first, but its error line gives no words" wi
 
     """)
 }
+
+const refusals = """
+  class ShopError(Exception):
+      message = "Something went wrong"
+  class Refused(ShopError):
+      message = "The order was refused"
+  class Unavailable(Refused):
+      message = "That item is sold out"
+  def reserve():
+      raise Unavailable()
+  def item_sold():
+      pass
+
+  """
+
+test "a function that raises an exception has that class's message" with scenarios {
+  expect_answer(
+    refusals,
+    `It says "That item is sold out"`,
+    """
+      1. reserve (a.py:7)  score 195
+         +125  quoted message "That item is sold out" (line 8, from Unavailable)
+          +14  word "item" in a message (line 8, in 2 functions)
+          +14  word "sold" in a message (line 8, in 2 functions)
+          +42  for a quote, to put it above every function without one
+
+      2. item_sold (a.py:9)  score 42
+          +21  word "item" in its name as item_sold (in 2 functions)
+          +21  word "sold" in its name as item_sold (in 2 functions)
+
+      Searched 2 functions in 1 file.
+
+      """,
+  )
+}
+
+test "it doesn't have a parent's message that the class replaces" with scenarios {
+  expect_answer(
+    refusals,
+    `It says "The order was refused"`,
+    """
+      No function matches this ticket.
+      Searched 2 functions in 1 file.
+
+      """,
+  )
+}
