@@ -435,3 +435,109 @@ test "only a read of self has its class's subclasses' texts, and it keeps its ow
   )
   expect messages_in([("app.py", source.replace("READ", read))]) == expected
 }
+
+// What a class does about one of its attributes.
+table Setting | code: Str                           | replaces: Bool {
+  inherited   | "pass"                              | false
+  annotated   | "NAME: str"                         | false
+  written     | "NAME = 'TEXT'"                     | true
+  cleared     | "NAME = None"                       | true
+  computed    | "@property\n  def NAME(self): pass" | true
+}
+
+// Each class has a module of its own, and derives from the one before.
+data Heir { is_named_error: Bool, renames_base: Bool, message: Setting, hint: Setting }
+type Heirs = List<Heir> where 1 <= it.size <= 4
+
+table Root  | code: Str {
+  built_in  | "Exception"
+  interrupt | "KeyboardInterrupt"
+  library   | "web.NotFound"
+}
+
+table Raising | code: Str {
+  called      | "raise CLASS(x)"
+  bare        | "raise CLASS from x"
+  chosen      | "raise x or CLASS()"
+  traced      | "raise CLASS().with_traceback(x)"
+  kept        | "error = CLASS(); raise error"
+}
+
+test "an exception has its own messages and those it inherits, whatever the classes are called" (
+  heirs: Heirs,
+  root: Root,
+  raising: Raising,
+) {
+  var files = List<(Text, Text)>(), shown = Map<Text, Text>(), class: Text = root.code
+  for at, heir in heirs {
+    var source = "import web, step{at}\n"
+    if heir.renames_base { source += "Base = {class}\n" }
+    name = if heir.is_named_error { "C{at}Error" } else { "C{at}" }
+    source += "class {name}({if heir.renames_base { "Base" } else { class[..] }}):\n"
+    for (attribute, setting) in [("message", heir.message), ("hint", heir.hint)] {
+      text = "{attribute} {at}"
+      source += "  {setting.code.replace("NAME", attribute).replace("TEXT", text)}\n"
+      if setting.replaces { _ = shown.swap_remove(attribute) }
+      if setting == :written { shown[attribute] = "{text} from {name}" }
+    }
+
+    files.push(("step{at + 1}.py", source))
+    class = "step{at + 1}.{name}"
+  }
+
+  statement = raising.code.replace("CLASS", class)
+  files.insert(0, ("app.py", "import step{heirs.size}\ndef f(x): {statement}"))
+  expect origins_in(files.map(((path, source)) => (path[..], source[..])))
+    == shown.values().sorted()
+}
+
+test "an exception inherits from each of its bases, in Python's order" {
+  source = """
+    class Shop(Exception): message = "Wrong"
+    class Logged(Shop): hint = "See the log"
+    class Card(Shop): message = "Declined"
+    class Polite: message = "Sorry"
+    class Pay(BASES): pass
+    def f(): raise Pay()
+    """
+  (bases, expected) = each(
+    ("Logged, Card", "Declined from Card; See the log from Logged"),
+    ("Polite, Card", "Sorry from Polite"),
+    ("Card, Polite", "Declined from Card"),
+    ("Polite, NotFound", "Sorry from Polite"),
+
+    // Python refuses these, but the source may be anything.
+    ("Shop, Card", "Declined from Card"),
+    ("Pay, Card", "Declined from Card"),
+  )
+  expect origins_in([("app.py", source.replace("BASES", bases))]).join("; ") == expected
+}
+
+test "an exception needn't be raised by its name, and its other relatives have no messages" {
+  source = """
+    class Polite: hint = "Sorry"
+    class Shop(SystemExit): message = "Wrong"
+    class Closed(Shop): message = "Closed"
+    class Late(Polite, Closed): pass
+    class Form(Polite): title = "Order"
+    KINDS = \{423: Closed}
+    def f(x):
+    """
+  (statement, expected) = each(
+    ("raise KINDS[x]()", "Closed from Closed"),
+    ("raise Closed.since(x)", "Closed from Closed"),
+    ("return Late()", "Closed from Closed; Sorry from Polite"),
+    ("return Late.message", "Closed from Closed.message"),
+    ("return Form(), Polite()", ""),
+    ("raise Form.refusal()", ""),
+  )
+  expect origins_in([("app.py", "{source} {statement}")]).join("; ") == expected
+}
+
+test "an exception is passed on beside the class that stands in for it" {
+  expect origins_in([
+    ("app.py", "from common import Late\ndef f(): raise Late()"),
+    ("common.py", "try: from faults import Late\nexcept:\n  class Late(Exception): pass"),
+    ("faults.py", "class Late(Exception): message = 'Late'"),
+  ]) == ["Late from Late"]
+}
