@@ -78,6 +78,12 @@ Quotes
   other than `dict`, isn't narrowed.
 - A method that reads `self.text` or `cls.text` also has the `text` of each of its class's subclasses,
   even one that a subclass inherits from another base.
+- A function that names an exception class, to raise it or otherwise, has the messages of the class's variables,
+  and of those that it inherits, in Python's order, and doesn't replace with a variable or a method. They are
+  "from" the class that sets them.
+- A class is an exception if it or an ancestor is named by a `raise`, derives from one of Python's own
+  exceptions, or has a name that ends in `Error` or `Exception`. So one below a library's `NotFound` isn't, if
+  it's only raised out of a table or by a factory.
 - `self.text = "…"` in a method sets no constant. That message belongs to the method that sets it, and not
   to one that prints `self.text`.
 - A reason's "from" names the constant or entry where the text is written, down to the last key that

@@ -1,13 +1,15 @@
 // The outlines of all of a tool's files. Elsewhere, a function is known by its position in here.
 import ./constants { Constants }
-import ./outline { Alias, Body, Class, Constant, Function, Message, Outline }
+import ./outline { Alias, Body, Class, Constant, Function, Message, Outline, Use }
 
 // `path` starts at the top of the source folder, as in billing/tax.py.
 pub data File {
   path: Text,
   constants: List<Constant>,
   aliases: List<Alias>,
+  second_names: List<Alias>,
   classes: List<Class>,
+  raised: List<Use>,
   outside: Body,
 }
 
@@ -40,9 +42,9 @@ pub fn Codebase.new(take outlines: List<(Text, Outline)>, package: Str = "") -> 
 
   var files = List<File>(), entries = List<Entry>()
   for (path, outline) in take outlines {
-    Outline { functions, constants, aliases, classes, outside } = take outline
+    Outline { functions, constants, aliases, second_names, classes, raised, outside } = take outline
     for function in take functions { entries.push(Entry { file: files.size, function }) }
-    files.push(File { path, constants, aliases, classes, outside })
+    files.push(File { path, constants, aliases, second_names, classes, raised, outside })
   }
 
   add_constant_messages(edit entries, files, package)

@@ -507,7 +507,7 @@ test "an exception inherits from each of its bases, in Python's order" {
     ("Polite, NotFound", "Sorry from Polite"),
 
     // Python refuses these, but the source may be anything.
-    ("Shop, Card", "Declined from Card"),
+    ("Shop, Card", "Wrong from Shop"),
     ("Pay, Card", "Declined from Card"),
   )
   expect origins_in([("app.py", source.replace("BASES", bases))]).join("; ") == expected

@@ -1,5 +1,5 @@
 // Works out which constants' messages a function can read.
-import ./classes { Classes }
+import ./classes { ClassId, Classes }
 import ./codebase { File }
 import ./directory { Directory }
 import ./outline { Constant, Key, Message, Read, Source, Use }
@@ -25,20 +25,33 @@ pub type Constants {
   directory: Directory,
   classes: Classes,
   all: List<Placed>,
+  firsts: List<Size>,                            // each file's first id
+  exceptions: Map<Size, ClassId>,                // the constants that are classes
   followed: Map<Size, List<Set<Size>>> = Map(),  // what each of a constant's sources leads to
 }
 
 pub fn Constants.new(files: [File], package: Str) -> Constants {
+  classes = Classes(files, package)
+  exception_ids = classes.exceptions(files)
   var directory = Directory(files, package), all = List<Placed>()
+  var firsts = List<Size>(), exceptions = Map<Size, ClassId>()
   for at, file in files {
     first = all.size
+    firsts.push(first)
     for constant in file.constants {
       if constant.is_named { directory.add(at, constant.name, all.size) }
       all.push(Placed { constant, id: all.size, file: at, first })
     }
+
+    for class in file.classes {
+      if not exception_ids.has((at, class.name)) { continue }
+      exceptions[all.size] = (at, class.name)
+      directory.add(at, class.name, all.size)
+      all.push(Placed { constant: class.constant, id: all.size, file: at, first })
+    }
   }
 
-  Constants { directory, classes: Classes(files, package), all }
+  Constants { directory, classes, all, firsts, exceptions }
 }
 
 // Whether a key that's read may be one that's written differently.
@@ -83,8 +96,8 @@ fn Constants.with_sources(edit self, ids: Set<Size>, key: Key) -> Set<Size> {
   found
 }
 
-// A name, and those that have followed it so far. A module or a class isn't a constant, so the
-// constants in one are only found this way.
+// A name, and those that have followed it so far. A module isn't a constant, and nor is a class
+// unless it's an exception, so the constants in one are only found this way.
 type Spelling { use: Use, file: Size, rest: List<Text> = [] }
 
 fn Spelling.followed_by(self, keys: [Key]) -> Spelling? {
@@ -147,7 +160,7 @@ fn Constants.follow(
 fn Constants.read_by(edit self, read: Read, file: Size) -> List<Size> {
   found = @follow([Spelling { use: read.use, file }], read.keys).narrowed.keys()
   attribute = read.of_self else return found
-  overrides = @classes.below((file, attribute.owner)).map(((its_file, class)) => {
+  overrides = @classes.below([(file, attribute.owner)]).map(((its_file, class)) => {
     Spelling {
       use: Use { ..read.use, targets: [:own(class)] },
       file: its_file,
@@ -158,21 +171,36 @@ fn Constants.read_by(edit self, read: Read, file: Size) -> List<Size> {
   found + @follow(overrides, read.keys, is_sure: false).narrowed.keys()
 }
 
+// A constant to visit, and the name that its messages are "from". A part has none, since its
+// messages come with the whole's, and it's only visited for its sources.
+type Visit { id: Size, origin: Text? }
+
+fn Constants.as_whole(self, id: Size) -> Visit { Visit { id, origin: @all[id].constant.name } }
+
+// An exception has no messages but its variables', which are from the classes that set them.
+fn Constants.inside(edit self, id: Size) -> List<Visit> {
+  class = @exceptions.get(id)
+    else return @all[id].parts_where(_ => true).map(part => Visit { id: part, origin: none })
+
+  @classes.variables(class).map(variable => {
+    (file, name) = variable.owner
+    Visit { id: @firsts[file] + variable.constant, origin: name }
+  })
+}
+
 // Returns the messages that a function's reads lead to, each at the first that does.
 pub fn Constants.messages_for(edit self, reads: [Read], file: Size) -> List<Message> {
   var messages = List<Message>(), seen = Set<Size>()
   for read in reads {
-    // A part's messages come with the whole's, so it's only visited for its sources.
-    var pending = @read_by(read, file).map(id => (id, false)).reversed()
-    while pending.pop() is some((id, is_part)) {
+    var pending = @read_by(read, file).map(id => @as_whole(id)).reversed()
+    while pending.pop() is some(Visit { id, origin }) {
       if seen.has(id) { continue }
       seen.add(id)
-      pending += @follow_sources(id).flat_map(ids => ids.map(each => (each, false))).reversed()
-      pending += @all[id].parts_where(_ => true).map(each => (each, true)).reversed()
-      if is_part { continue }
-      constant = @all[id].constant
-      for message in constant.messages {
-        messages.push(Message { ..message, line: read.use.line, constant: constant.name })
+      pending += @follow_sources(id).flat_map(ids => ids.map(each => @as_whole(each))).reversed()
+      pending += @inside(id).reversed()
+      if origin is none { continue }
+      for message in @all[id].constant.messages {
+        messages.push(Message { ..message, line: read.use.line, constant: origin })
       }
     }
   }

@@ -1,7 +1,7 @@
 // Finds the definition that a name refers to. The code isn't run, and the folder that its imports
 // start from isn't known, so an import matches any module whose path ends the same way.
 import ./codebase { File }
-import ./outline { Target, Use }
+import ./outline { Alias, Target, Use }
 
 type Definition { file: Size, id: Size }
 
@@ -23,12 +23,16 @@ pub fn Directory.new(files: [File], package: Str) -> Directory {
       directory.modules.get_or_insert(module[start..], []).push(at)
     }
 
-    for alias in file.aliases {
-      directory.aliases.get_or_insert((at, alias.name), []).extend(alias.targets)
-    }
+    directory.add_aliases(at, file.aliases)
   }
 
   directory
+}
+
+pub fn Directory.add_aliases(edit self, file: Size, aliases: [Alias]) {
+  for alias in aliases {
+    @aliases.get_or_insert((file, alias.name), []).extend(alias.targets)
+  }
 }
 
 fn Directory.module_of(self, file: Size) -> List<Text> { [@package] + @files[file].module() }

@@ -7,7 +7,7 @@ from importlib.util import decode_source
 
 from reading.comments import read_docstring, share_out_comments
 from reading.constants import constants_in
-from reading.scopes import DEFINITIONS, FUNCTIONS, SCOPES, Scope, header_of
+from reading.scopes import DEFINITIONS, FUNCTIONS, SCOPES, Scope, dotted, header_of, raised_in
 from reading.strings import encodable, keys_in, message_parts, message_pieces
 from stet import Alias, Message, Name, Outline, Target, Unparsable
 
@@ -31,9 +31,10 @@ def outline(source: bytes) -> Outline:
     reader = Reader(tree)
     share_out_comments(comments, text.split("\n"), reader.functions, reader.module)
     functions = [scope.as_function() for scope in reader.functions]
-    constants = constants_in(reader.module, reader.classes, reader.messages)
-    classes = [scope.as_class() for scope in reader.classes]
-    return Outline(functions, constants, reader.aliases(), classes, reader.module.body)
+    constants, class_constants = constants_in(reader.module, reader.classes, reader.messages)
+    classes = [scope.as_class(constant) for scope, constant in zip(reader.classes, class_constants)]
+    raised = [use for scope in [reader.module, *reader.functions] for use in raised_in(scope.mentions)]
+    return Outline(functions, constants, reader.aliases(), reader.second_names(), classes, raised, reader.module.body)
 
 
 class Reader:
@@ -92,6 +93,14 @@ class Reader:
         imports = [Alias(name, [Target.imported(source)]) for name, source in self.module.imports.items()]
         stars = Alias("", [Target.imported(prefix) for prefix in reversed(self.module.star_imports)])
         return [*imports, stars, *(Alias(".".join(each.path), each.inherited([])) for each in self.classes)]
+
+    def second_names(self):
+        return [
+            Alias(name, self.module.look_up(dotted(value), []))
+            for name, values in self.module.assignments.items()
+            for value in values
+            if isinstance(value, (ast.Name, ast.Attribute))
+        ]
 
 
 def identifier(node):

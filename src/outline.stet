@@ -55,8 +55,8 @@ pub data Function {
 }
 
 // A variable of a module or a class, with the messages that it holds. Each entry of a dict is also
-// one, with a name such as ERRORS.late, and so is an exception class that has messages. One with
-// none is still listed, so that it isn't taken for the dict that it's in, or for a namesake.
+// one, with a name such as ERRORS.late. One with no messages is still listed, so that it isn't
+// taken for the dict that it's in, or for a namesake.
 pub data Constant {
   name: Text,
   is_named: Bool,           // false at or below a key with no text, which `name` leaves out
@@ -76,13 +76,21 @@ pub data Part { key: Key, constant: Size }
 // name "" has the file's `import *` lines, whose targets end in a dot.
 pub data Alias { name: Text, targets: List<Target> }
 
-pub data Class { name: Text, bases: List<Use> }
+pub data Class {
+  name: Text,
+  bases: List<Use>,
+  looks_like_exception: Bool,  // by its name or a base's
+  constant: Constant,          // which has the class's variables as its parts, and no messages
+  methods: List<Text>,
+}
 
 pub data Outline {
   functions: List<Function>,  // in the order that they start
   constants: List<Constant>,
   aliases: List<Alias>,
+  second_names: List<Alias>,  // as in `Base = faults.Refusal`
   classes: List<Class>,
+  raised: List<Use>,
   outside: Body,  // what isn't in any function
 }
 

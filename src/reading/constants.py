@@ -4,20 +4,21 @@ import ast
 from stet import Constant, Key, Part, Read, Source, Target, Use
 
 from .keys import choices_in, key_of, text_of
-from .scopes import dotted, first_reads
+from .scopes import first_reads
 
 
 def constants_in(module, classes, messages):
-    """`messages` has the message of each node that is one."""
+    """Returns the constants, and one more for each class. `messages` has the message of each node
+    that is one."""
     reads = {}
     for mentions in {scope.mentions for scope in [module, *classes]}:
         reads.update(mentions.reads)
     table = Table(messages, reads)
-    for scope in [module, *classes]:
-        table.add_scope(scope)
+    table.add_variables(module)
+    class_constants = [table.add_class(scope) for scope in classes]
     for constant, values in table.pending:  # Their parts join the end of the list.
         table.add_parts(constant, values)
-    return table.constants
+    return table.constants, class_constants
 
 
 class Table:
@@ -51,19 +52,17 @@ class Table:
             self.pending.append((constant, values))
         return len(self.constants) - 1
 
-    def add_scope(self, scope):
+    def add_variables(self, scope):
         variables = []
         for name, values in scope.assignments.items():
             position = self.add(".".join([*scope.path, name]), True, values)
             variables.append(Part(Key.attribute(name), position))
-            if name in scope.imports:  # What's assigned may only be for when the import fails.
-                imported = Use([Target.imported(scope.imports[name])], 1)
-                self.constants[position].sources.append(Source(Read(imported, [], None), []))
+            self.constants[position].sources.extend(imports_of(name, scope))
+        return variables
 
-        values = [value for values in scope.assignments.values() for value in values]
-        if is_exception(scope.node) and self.has_content(values):
-            name = ".".join(scope.path)
-            self.constants.append(Constant(name, True, self.messages_in(values), variables, []))
+    def add_class(self, scope):
+        sources = imports_of(scope.node.name, scope.parent)
+        return Constant(".".join(scope.path), True, [], self.add_variables(scope), sources)
 
     def add_parts(self, constant, values):
         entries, shapeless, replaced = take_apart(values)
@@ -79,6 +78,13 @@ class Table:
             part = Part(Key.unknown, len(self.constants))
             constant.parts.append(part)
             self.constants.append(Constant(constant.name, False, messages, [part], sources))
+
+
+def imports_of(name, scope):
+    """What a scope defines may only be for when its import of that name fails."""
+    if name not in scope.imports:
+        return []
+    return [Source(Read(Use([Target.imported(scope.imports[name])], 1), [], None), [])]
 
 
 def take_apart(values):
@@ -133,10 +139,3 @@ def items_in(values):
             case ast.Dict() | ast.List() | ast.Tuple() | ast.Set() | ast.Starred():
                 yield from (value for _, value in contents_of(node))
         pending += ast.iter_child_nodes(node)
-
-
-def is_exception(node):
-    if not isinstance(node, ast.ClassDef):
-        return False
-    names = [node.name, *(dotted(base)[-1] for base in node.bases)]
-    return any(name.endswith(("Error", "Exception")) for name in names)

@@ -1,5 +1,6 @@
 """Follows the names that a function uses, as far as one file can tell."""
 import ast
+import builtins
 import copy
 import io
 import re
@@ -7,7 +8,7 @@ import sys
 
 from stet import Attribute, Body, Class, Function, Key, Read, Target, Use
 
-from .keys import as_lookup, lookups_in, text_of
+from .keys import as_lookup, choices_in, lookups_in, text_of
 
 FUNCTIONS = (ast.FunctionDef, ast.AsyncFunctionDef)
 DEFINITIONS = (*FUNCTIONS, ast.ClassDef)
@@ -15,6 +16,9 @@ SCOPES = (*DEFINITIONS, ast.Lambda, ast.ListComp, ast.SetComp, ast.DictComp, ast
 
 SELF_NAMES = ("self", "cls", "super()")
 DICT_METHODS = set(dir(dict))
+BUILT_IN_EXCEPTIONS = {
+    name for name, value in vars(builtins).items() if isinstance(value, type) and issubclass(value, BaseException)
+}
 
 # A call such as x.append() is far likelier to be on one of these than on a class of the tool's.
 BUILT_IN_MEMBERS = {
@@ -23,10 +27,11 @@ BUILT_IN_MEMBERS = {
 
 
 class Mentions:
-    """What one function calls and reads, each with the scope that its name is looked up in."""
+    """What one function calls, raises and reads, each with the scope that its name is looked up in."""
 
     def __init__(self):
         self.callees = []
+        self.raised = []
         self.reads = {}
         self.inside_reads = set()
         self.dict_methods = set()
@@ -52,6 +57,7 @@ class Scope:
         self.imports = {}
         self.star_imports = []
         self.assignments = {}
+        self.local_values = {}
         self.read_before_bound = set()
 
     def header(self):
@@ -66,11 +72,16 @@ class Scope:
         node = self.node
         return Function(node.name, self.path[:-1], node.lineno, node.end_lineno, is_method, self.body, calls, reads)
 
-    def as_class(self):
+    def as_class(self, constant):
         # The base in Rule[str] is Rule.
         bases = [each.value if isinstance(each, ast.Subscript) else each for each in self.node.bases]
         uses = [Use(self.parent.look_up(dotted(base), []), base.lineno) for base in bases]
-        return Class(".".join(self.path), uses)
+        names = [self.node.name, *(dotted(base)[-1] for base in bases)]
+        looks_like_exception = any(name.endswith(("Error", "Exception")) for name in names) or any(
+            name in BUILT_IN_EXCEPTIONS and not use.targets for name, use in zip(names[1:], uses)
+        )
+        methods = [each.name for each in self.node.body if isinstance(each, DEFINITIONS)]
+        return Class(".".join(self.path), uses, looks_like_exception, constant, methods)
 
     def owner(self):
         return next((each for each in self.outwards() if isinstance(each.node, ast.ClassDef)), None)
@@ -82,7 +93,7 @@ class Scope:
             scope = scope.parent
 
     def note(self, node):
-        """Notes a name that the node binds or reads, or what it calls."""
+        """Notes a name that the node binds or reads, or what it calls or raises."""
         match node:
             case ast.Call(func=callee):
                 self.mentions.callees.append((callee, self))
@@ -97,6 +108,8 @@ class Scope:
                     self.mentions.inside_reads.update(part for part, _ in lookups_in(node))
             case ast.Name(id=name, ctx=ast.Store()) | ast.arg(arg=name):
                 (self.defined if self.has_constants else self.variables).add(name)
+            case ast.Raise(exc=ast.Call(func=ast.Attribute(value=error, attr="with_traceback")) | error) if error:
+                self.mentions.raised.append((error, self))
             case ast.Global():
                 self.globals.update(node.names)
             case ast.Assign():
@@ -128,7 +141,7 @@ class Scope:
             self.note_assignment(container, ast.List(items if method == "append" else [*map(ast.Starred, items)]))
 
     def note_assignment(self, target, value):
-        """Keeps each value that a constant is given, since an `if` may choose between them."""
+        """Keeps each value that a variable is given, since an `if` may choose between them."""
         while isinstance(target, ast.Subscript):  # a["b"] = c gives a the value {"b": c}.
             target, value = target.value, ast.Dict([target.slice], [value])
         match target, value:
@@ -136,6 +149,8 @@ class Scope:
                 if self.parent and name not in self.assignments:  # In a class, a = a reads the outer a.
                     self.read_before_bound.update(each for each in ast.walk(value) if dotted(each) == [name])
                 self.assignments.setdefault(name, []).append(value)
+            case ast.Name() | ast.Attribute(), _ if not self.has_constants and dotted(target)[0] != "?":
+                self.local_values.setdefault(tuple(dotted(target)), []).append(value)
             case ast.Tuple(elts=targets), ast.Tuple(elts=values) if len(targets) == len(values):
                 for pair in zip(targets, values):
                     self.note_assignment(*pair)
@@ -145,6 +160,21 @@ class Scope:
         if node not in self.mentions.inside_reads:
             self.mentions.reads[node] = self
             self.mentions.inside_reads.update(part for part, _ in lookups_in(node))
+
+    def origins(self, node):
+        """Yields the node and each expression that a function may have got its value from, with the
+        scope of each. Call it after the walk."""
+        pending, followed = [(node, self)], set()
+        for origin, scope in pending:
+            yield origin, scope
+            pending += [(choice, scope) for choice in choices_in(origin)]
+            names = tuple(dotted(origin))
+            for holder in scope.outwards():
+                if names in holder.local_values and (holder, names) not in followed:
+                    followed.add((holder, names))
+                    pending += [(value, holder) for value in holder.local_values[names]]
+                if names[0] in holder.variables:
+                    break
 
     def as_read(self, head, keys, line):
         names, of_self = [head], None
@@ -212,6 +242,12 @@ def first_calls(callees):
         if targets := scope.targets(names):
             found.setdefault(repr(targets), Use(targets, line))
     return list(found.values())
+
+
+def raised_in(mentions):
+    """Returns the names that are raised, or called for what's raised."""
+    origins = (origin for node, scope in mentions.raised for origin in scope.origins(node))
+    return first_calls((node.func if isinstance(node, ast.Call) else node, scope) for node, scope in origins)
 
 
 def first_reads(reads):
