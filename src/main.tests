@@ -1016,3 +1016,31 @@ test "it doesn't have a parent's message that the class replaces" with scenarios
       """,
   )
 }
+
+test "a word with an ending joins the in or out after it" with scenarios {
+  source = """
+    def login():
+        pass
+    def logout():
+        pass
+    def set_timeout(seconds):
+        pass
+    def checkout():
+        pass
+
+    """
+  ticket = "Logging in timed out, and then I was logged out."
+  expect_answer(source, ticket, """
+    1. login (a.py:1)  score 49
+        +49  word "login" in its name (in 1 function)
+
+    2. logout (a.py:3)  score 49
+        +49  word "logout" in its name (in 1 function)
+
+    3. set_timeout (a.py:5)  score 49
+        +49  word "timeout" in its name as set_timeout (in 1 function)
+
+    Searched 4 functions in 1 file.
+
+    """)
+}
