@@ -60,3 +60,64 @@ test "words match whether or not they're run together" {
   )
   expect points("def {name}(): pass\ndef other(): send(invoice)", ticket)[0] > 0
 }
+
+// Returns each function's reasons for the joined words, which are the ones that aren't typed.
+fn joined_reasons(index: Index, ticket: Str) -> List<Text> {
+  index.shared_words(ticket).map(reasons => {
+    reasons
+      .filter_map(reason => {
+        :word(shared) = reason.why else return none
+        if words.split(ticket).has(shared.word) { none } else { "{shared.word} {reason.points}" }
+      })
+      .join(", ")
+  })
+}
+
+test "any forms of a word join the next as the plain one does, and count once" {
+  forms = words.split(
+    each(
+      "log logs logged logging",
+      "time times timed timing",
+      "check checks checked checking",
+      "roll rolls rolled rolling",
+      "press presses pressed pressing",
+      "add adds added adding",
+      "carry carries carried carrying",
+      "pay pays paid paying",
+      "write writes wrote writing",
+      "keep keeps keeping",
+    )
+  )
+  next = each("in", "out", "on", "off", "up", "down", "back")
+  word = forms[0] + next
+  index = Index(one_file("def {word}(): pass\ndef {forms[0]}_{next}(): pass\ndef other(): pass"))
+  pairs = forms.map(form => "{form} {next}")
+  for ticket in pairs + [pairs.join(", "), pairs.reversed().join(", ").upper_ascii()] {
+    expect joined_reasons(index, ticket) == ["{word} 28", "{word} 28", ""]
+  }
+}
+
+test "a name with an ending is matched by any form too, unless its function has the plain one" {
+  source = "def login(): pass\ndef is_logged_in(): pass\ndef greet(logged_in): login()"
+  ticket = each("log in", "logged in", "logging in", "logged in, log in")
+  expect joined_reasons(Index(one_file(source)), ticket) == ["login 28", "loggedin 28", "login 11"]
+}
+
+test "a pair adds nothing to the same word typed as one" {
+  source = "def login(logged_in): pass"
+  expect points(source, each("login, logging in", "logging in to logins"))
+    == points(source, "log in")
+}
+
+test "other pairs aren't joined, and nor is a word that only looks like a form" {
+  (name, ticket) = each(
+    ("handover", "handing over"),
+    ("password", "passing word"),
+    ("getup", "getting up"),
+    ("login", "logged out"),
+    ("latin", "late in"),
+    ("common", "comes on"),
+    ("basin", "based in"),
+  )
+  expect points("def {name}(): pass", ticket) == [0]
+}
