@@ -39,6 +39,9 @@ Words
 - Filler such as "please" or "not", single letters and numbers under three digits match nothing.
 - English endings are ignored, as are case and accents. That's done by rule, so a few different words meet,
   such as "state" and "statement". There are no synonyms, and no mending of typos.
+- A word before `in`, `out`, `on`, `off`, `up`, `down` or `back` also matches the two run together, whatever its
+  ending, unless it's filler. So `log in`, `logging in` and `logged in` each give the word "login". Each also
+  gives "loggedin" to a function that has `logged_in` and no `login`. The pair counts once for a function.
 - A word counts once for a function, and for less in the body of a long one.
 - An abbreviation is a word's beginning, its first letter and some consonants, or some words' initials,
   within two lines of a comment that has them. A function's own meaning wins, then its file's, and then

@@ -1,7 +1,7 @@
 // Which functions have each word, and what sharing a word with a ticket is worth.
 import ./abbreviations { Glossary }
 import ./codebase { Codebase, File }
-import ./compounds { Vocabulary }
+import ./compounds { Phrasal, Vocabulary }
 import ./outline { Function, Line }
 import ./reasons { Meaning, Place, Reason, SharedWord, Sighting }
 import ./words
@@ -113,17 +113,25 @@ pub fn Index.shared_words(self, ticket: Str) -> List<List<Reason>> {
   // Sharing a word never passes for a quote, and no word is made up.
   claim every reasons in result {
     every reason in reasons {
-      reason.why is :word(found) and compounds.ticket_words(ticket).has(found.word)
+      reason.why is :word(found) and compounds.says(ticket, found.word)
     }
   }
 
   var evidence = List.filled(@function_count, List<Reason>()), seen = Set<Text>()
-  for word in compounds.ticket_words(ticket) {
+  var counted = Set<(Size, Phrasal)>()
+  for word in compounds.words_to_find(ticket, @by_stem.keys()) {
     stem = words.stem(word)
     if not words.is_meaningful(word) or seen.has(stem) { continue }
     seen.add(stem)
     postings = @by_stem.get(stem) else continue
+    phrasal = compounds.phrasal_in(word)
     for posting in postings {
+      // A function may spell a phrasal in several ways, and only the first counts.
+      if phrasal is some(spelled) {
+        if counted.has((posting.function, spelled)) { continue }
+        counted.add((posting.function, spelled))
+      }
+
       points = whole_points(@rarity(postings.size) * posting.weight)
       shared = SharedWord { word, sighting: posting.sighting, function_count: postings.size }
       evidence[posting.function].push(Reason { points, why: :word(shared) })

@@ -86,6 +86,8 @@ test "any forms of a word join the next as the plain one does, and count once" {
       "pay pays paid paying",
       "write writes wrote writing",
       "keep keeps keeping",
+      "free frees freed freeing",
+      "tie ties tied tying",
     )
   )
   next = each("in", "out", "on", "off", "up", "down", "back")

@@ -169,10 +169,10 @@ pub fn search(codebase: Codebase, text: Str, limit: Limit) -> Results {
   claim result.signature_line == signatures.start_in(text.lines()).map(at => at + 1)
 
   // No function is listed with a word that's only in the signature.
-  claim if compounds.ticket_words(Ticket(trimmed(text)).text) returns written {
+  claim if Ticket(trimmed(text)) returns above {
     every finding in result.findings {
       every reason in finding.reasons {
-        if reason.why is :word(shared) { written.has(shared.word) }
+        if reason.why is :word(shared) { compounds.says(above.text, shared.word) }
       }
     }
   }

@@ -163,3 +163,22 @@ pub fn stem(word: Str) -> Text {
   if has_spare_letter(root) { root = root[..root.size - 1] }
   if without(root, "y", 3) is some(rest) { rest + "i" } else { root }
 }
+
+// Forms whose endings `stem` leaves on, since they look like "speed", "shed" and "thing".
+table unclear_form(word: Str) -> Str? {
+  "aged" or "aging" => "age"
+  "agreed"          => "agree"
+  "died" or "dying" => "die"
+  "freed"           => "free"
+  "tied" or "tying" => "tie"
+  else              => none
+}
+
+// Like `stem`, but a word of one syllable keeps its silent e. So "timing" gives "time", and "late"
+// isn't taken for the start of "latin".
+pub fn strict_stem(word: Str) -> Text {
+  form = unclear_form(word) else regular_form(singular(word)) else word
+  root = stem(form)
+  is_short = root.find_in(vowels) == root.size - 2 and not "aeiouwxy".contains(root.last_bytes(1))
+  if is_short and form.get(root.size) is some('e' | 'i') { root + "e" } else { root }
+}
