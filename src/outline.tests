@@ -201,6 +201,12 @@ test "whatever parses is read, however large its parts are" {
   expect Python.outline("{statement}\ndef f(): {statement}").functions.size == 1
 }
 
+test "whatever a function's variable is given, it may be raised or read" {
+  change =
+    each("e.append(A())", "e.extend(x)", "e.update(a=A())", "e[0] = A()", "e += e", "e, x = x")
+  expect Python.outline("def f(x):\n  {change}\n  log(e.text)\n  raise e").functions.size == 1
+}
+
 test "a damaged file is read or refused" (position: u16, byte: u8) {
   var source =
     copy "# a\nclass A:\n  def f(s, x):\n    'b'\n    print(f'c \{x}', s['d'])  # e\n".bytes

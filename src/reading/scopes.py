@@ -134,15 +134,15 @@ class Scope:
             self.mentions.dict_methods.add(call.func)
         if as_lookup(call) is not None:
             self.note_read(call)
-        elif method == "update":
+        elif self.has_constants and method == "update":
             self.note_assignment(container, ast.Call(ast.Name("dict"), call.args, call.keywords))
-        elif method in ("append", "extend"):
+        elif self.has_constants and method in ("append", "extend"):
             items = [*call.args, *(each.value for each in call.keywords)]
             self.note_assignment(container, ast.List(items if method == "append" else [*map(ast.Starred, items)]))
 
     def note_assignment(self, target, value):
         """Keeps each value that a variable is given, since an `if` may choose between them."""
-        while isinstance(target, ast.Subscript):  # a["b"] = c gives a the value {"b": c}.
+        while self.has_constants and isinstance(target, ast.Subscript):  # a["b"] = c gives a the value {"b": c}.
             target, value = target.value, ast.Dict([target.slice], [value])
         match target, value:
             case ast.Name(id=name), _ if self.has_constants:
