@@ -1044,3 +1044,66 @@ test "a word with an ending joins the in or out after it" with scenarios {
 
     """)
 }
+
+const counter = """
+  def print_label(parcel):
+      pass
+  def refund(order):
+      print("Please contact customer service for a refund")
+  def weigh(parcel):
+      print("\\x1b[31mScale is not ready\\x1b[0m")
+  def scale_ready():
+      pass
+
+  """
+
+test "an error with no text ends its traceback" with scenarios {
+  ticket = """
+    The parcel label does not print.
+      File "/srv/lib/spool.py", line 2, in send
+    AssertionError
+
+    Dana
+    Team: Customer Service
+
+    """
+  expect_answer(counter, ticket, """
+    1. print_label (a.py:1)  score 89
+        +49  word "label" in its name as print_label (in 1 function)
+        +26  word "print" in its name as print_label (in 3 functions)
+        +14  word "parcel" in its code (line 1, in 2 functions)
+
+    2. refund (a.py:3)  score 77
+        +33  word "customer" in a message (line 4, in 1 function)
+        +33  word "service" in a message (line 4, in 1 function)
+        +11  word "print" in its code (line 4, in 3 functions)
+
+    3. weigh (a.py:5)  score 25
+        +14  word "parcel" in its code (line 5, in 2 functions)
+        +11  word "print" in its code (line 6, in 3 functions)
+
+    Matched 0 of 1 traceback frame.
+    Searched 4 functions in 1 file.
+
+    """)
+}
+
+test "a line of the signature isn't the error of a traceback that's cut short" with scenarios {
+  ticket = """
+    The label is blank.
+      File "/srv/lib/spool.py", line 2, in send
+
+    Regards,
+    Team: Customer Service
+
+    """
+  expect_answer(counter, ticket, """
+    1. print_label (a.py:1)  score 49
+        +49  word "label" in its name as print_label (in 1 function)
+
+    Matched 0 of 1 traceback frame.
+    Searched 4 functions in 1 file.
+    Left out the signature, from line 4.
+
+    """)
+}
