@@ -1,4 +1,5 @@
 // Tries the rules on generated tools, all the way from Python source to the printed answer.
+import json
 import ./report
 import ./samples { codebase_of, one_file, quotation_marks }
 
@@ -258,6 +259,58 @@ test "a mail gets the answer that it would if its signature were trimmed by hand
   complaint = "{frame}\n{spelled(prose, " ")} '{quote.name}'\n"
   expect answer(source, "{complaint}Regards,\n{spelled(signature, "\n")}", limit)
     == answer(source, complaint, limit) + "Left out the signature, from line 3.\n"
+}
+
+// How a traceback's last frame is followed.
+table Ending | text: Str               | is_error: Bool {
+  cut_short  | ""                      | false
+  at_code    | "    refund(total)\n"   | false
+  bare       | "AssertionError\n"      | true
+  dotted     | "    go()\nbank.Stop\n" | true
+  with_text  | "bank.Stop: no\n"       | true
+}
+
+// A line that quotes nothing, unless it's taken for an error line.
+table Remark | text: Str {
+  plain      | "WORD"
+  name       | "Dana"
+  labeled    | "Team: WORD"
+  dotted     | "dana.example: WORD"
+  indented   | "  Team: WORD"
+}
+
+type Remarks = List<(Remark, Word)> where it.size <= 5
+
+fn lines_of(remarks: Remarks) -> Text {
+  remarks.map(((remark, word)) => remark.text.replace("WORD", word.name) + "\n").join("")
+}
+
+test "a signature adds nothing, however the traceback above it ends" (
+  sketches: Sketches,
+  ending: Ending,
+  signature: Remarks,
+) {
+  source = source_of(sketches) + "def planted(): pass"
+  complaint = "  File \"app.py\", line 1, in planted\n{ending.text}"
+  line = complaint.count("\n") + 1
+  expect answer(source, "{complaint}{each("Regards,", "--", "Thanks")}\n{lines_of(signature)}", 9)
+    == answer(source, complaint, 9) + "Left out the signature, from line {line}.\n"
+}
+
+test "nothing below a traceback's error is taken for a quote" (
+  sketches: Sketches,
+  remarks: Remarks,
+) {
+  ending = each(Ending.all.filter(ending => ending.is_error))
+  traceback = "  File \"b.py\", line 1, in go\n{ending.text}"
+  pasted = each(traceback, json.encode(traceback))
+  expect not answer(source_of(sketches), "{pasted}\n{lines_of(remarks)}", 9).contains("quoted")
+}
+
+test "an error with no text gives words and no quote" {
+  traceback = "  File \"b.py\", line 1, in go\nDeclined"
+  printed = answer("def pay(): log('Declined')", each(traceback, json.encode(traceback)), 5)
+  expect printed.contains(`word "declined"`) and not printed.contains("quoted")
 }
 
 test "the sign-off's own words match nothing, and join no word above them" {

@@ -51,7 +51,16 @@ test "a traceback runs until its error line or the next heading" {
     ("   total: int = 0", false),
     ("\n   Note: no", false),
     ("    print('{heading}')", false),
-    ("KeyboardInterrupt", false),
+    ("KeyboardInterrupt", true),
+    ("  bank.Refusal \u{a0}", true),
+    ("pay.<locals>.Échec", true),
+    ("   Refusal", false),
+    ("\n   Refusal", false),
+    ("Bank.refusal", false),
+    ("bank._Refusal", false),
+    ("Refusal.", false),
+    ("2.Refusal", false),
+    ("Card Refusal", false),
     ("Refusal:no", false),
     ("It says: no", false),
     ("12: no", false),
@@ -169,4 +178,16 @@ test "what's around a JSON string is kept as it's written" {
     json.encode(frame("a").trim()),
   )
   expect words_left(ticket) == "at c new exc by ann"
+}
+
+test "a word before or after a JSON string isn't a line, and so isn't an error" {
+  line = each("ERROR STRING", "STRING ERROR")
+  expect names(["a", "b"].map(name => line.replace("STRING", json.encode(frame(name)))).join("\n"))
+    == ["a b"]
+}
+
+test "a frame below the sign-off has its error line, and one above it doesn't" {
+  (above, below) = (each("", frame("a")), each("", frame("b")))
+  ticket = Ticket("It fails\n{above}Regards,\n{below}Refusal: no\nValueError: no")
+  expect ticket.details.size == if below.is_empty() { 1 } else { 2 }
 }
