@@ -99,7 +99,10 @@ Quotes
 Tracebacks
 - A frame is `File "PATH", line N, in NAME`. A traceback's frames run until its error line or the next
   heading, and it needs no heading of its own. Its error line is the first after a frame that's indented no
-  more than that frame, and starts with a name, perhaps dotted, a colon and a space.
+  more than that frame, and starts with a name, perhaps dotted, a colon and a space. Or it holds only such a
+  name, whose last part starts with a capital letter, and then it gives words and no quote.
+- A line below the sign-off is never the error line of a frame above it. So it doesn't end that traceback, and
+  any frames further down with no heading are part of it.
 - Text may come before a frame or a stock line, such as a log's time, and only punctuation after it. So
   `File "a.csv", line 3, in column B` is no frame, and nor are those of a traceback that's run together on one line.
 - A mail's `>` marks, curly quotation marks and CRLF make no difference. A tab is eight spaces. Only `>` is a

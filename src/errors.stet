@@ -7,19 +7,28 @@ import ./words
 
 pub fn is_name_char(c: Char) -> Bool { words.is_word_char(c) or c is '_' | '.' }
 
-// Returns the name that comes before a colon at the start of the text, after any spaces.
-pub fn label_of(chars: [Char]) -> Text? {
-  start = try chars.find_where(c => not c.is_space())
-
+// Returns the name, perhaps dotted, that's all of the text.
+fn as_name(text: Str) -> Text? {
   // An exception class that's defined in a function is printed as pay.<locals>.Refusal.
-  size = try chars[start..].find_where(c => not (is_name_char(c) or c is '<' | '>'))
-  if size == 0 or chars[start + size] != ':' { return none }
-  name = marks.text_of(chars[start..start + size]).replace(".<locals>", "")
+  name = text.replace(".<locals>", "")
   is_name = name.split('.').all(part => {
-    part.get(0) is some(first) and not first.is_digit() and not part.has('<') and not part.has('>')
+    part.get(0) is some(first) and not first.is_digit() and part.char_list().all(is_name_char)
   })
 
   if is_name { name } else { none }
+}
+
+// Returns the name that comes before a colon at the start of the text, after any spaces.
+pub fn label_of(chars: [Char]) -> Text? {
+  start = try chars.find_where(c => not c.is_space())
+  size = try chars[start..].find_where(c => not (is_name_char(c) or c is '<' | '>'))
+  if chars[start + size] == ':' { as_name(marks.text_of(chars[start..start + size])) } else { none }
+}
+
+// Whether the line could be an error with no text, such as AssertionError or queue.Empty.
+pub fn is_bare_error(line: Str) -> Bool {
+  name = as_name(unicode.trim(line)) else return false
+  (name.cut_last('.').1 else name).char_list().first() is some(first) and unicode.is_upper(first)
 }
 
 // "Error:" by itself is how people and programs introduce anything.

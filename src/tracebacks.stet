@@ -2,6 +2,7 @@
 import ./errors
 import ./escapes
 import ./marks { Span, mark_of }
+import ./signatures
 import ./words
 
 pub data Frame { path: Text, line: Int, name: Text }
@@ -132,6 +133,7 @@ type Reader {
   logged: List<Span> = [],
   frame_indent: Int? = none,  // that of the latest frame, until its traceback ends
   is_under_frame: Bool = false,
+  is_signed_off: Bool = false,  // since the latest frame
 }
 
 fn Reader.keep(edit self, line: Str, is_logged: Bool = false) {
@@ -157,13 +159,16 @@ fn Reader.add_frame(edit self, take frame: Frame, indent: Int) {
   @tracebacks[@tracebacks.size - 1].push(frame)
   @frame_indent = indent
   @is_under_frame = true
+  @is_signed_off = false
 }
 
-fn Reader.read(edit self, line: Str, is_logged: Bool = false) {
+// `is_scrap` is for what a line has beside a JSON string.
+fn Reader.read(edit self, line: Str, is_logged: Bool = false, is_scrap: Bool = false) {
   (indent, body) = split_margin(line)
   is_deeper = @frame_indent is some(frame_indent) and indent > frame_indent
   is_code = @is_under_frame and is_deeper and not body.is_empty()
-  is_last = @frame_indent is not none and not is_deeper and may_end_traceback(body)
+  may_be_last = @frame_indent is not none and not is_deeper and not @is_signed_off
+  is_last = may_be_last and may_end_traceback(body)
   is_error = is_last or errors.starts_with_error(body.char_list())
   @is_under_frame = is_code
 
@@ -178,6 +183,9 @@ fn Reader.read(edit self, line: Str, is_logged: Bool = false) {
   } else if is_error and not is_code {
     if is_last { @frame_indent = none }
     @keep_error(line)
+  } else if may_be_last and not is_scrap and errors.is_bare_error(body) {
+    @frame_indent = none
+    @keep(line)
   } else if not is_code {
     @keep(joint_in(body)?.text() else line, is_logged)
   }
@@ -194,7 +202,7 @@ fn Reader.read_with_strings(edit self, typed: Str) {
     end = start + stretch.size
     if logged_lines(line[start..end]) is some(lines) {
       before = line[unread..start].trim_suffix(`"`)
-      @read(if unread == 0 { before } else { before.trim_start() })
+      @read(if unread == 0 { before } else { before.trim_start() }, is_scrap: true)
       for each in lines { @read(each, is_logged: true) }
       unread = min(end + 1, line.size)
     }
@@ -202,14 +210,20 @@ fn Reader.read_with_strings(edit self, typed: Str) {
     start = end + 1
   }
 
-  @read(if unread == 0 { typed } else { line[unread..].trim_start() })
+  if unread == 0 { @read(typed) } else { @read(line[unread..].trim_start(), is_scrap: true) }
 }
 
 pub fn Ticket.new(text: Str) -> Ticket {
   claim if result.tracebacks.is_empty() and result.details.is_empty() { result.text == text }
 
+  lines = text.lines()
+  sign_off = signatures.start_in(lines)
   var reader = Reader {}
-  for line in text.lines() { reader.read_with_strings(line) }
+  for at, line in lines {
+    reader.read_with_strings(line)
+    if at == sign_off { reader.is_signed_off = true }
+  }
+
   if reader.tracebacks.is_empty() and reader.details.is_empty() { return Ticket { text } }
   Reader { text: left, tracebacks, details, logged, .. } = take reader
   Ticket { text: left, tracebacks, details, logged }
