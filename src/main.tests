@@ -1107,3 +1107,44 @@ test "a line of the signature isn't the error of a traceback that's cut short" w
 
     """)
 }
+
+test "a class's message is found when it's read through an object" with scenarios {
+  wording = """
+    class Texts:
+        LATE = "The parcel is late"
+        LOST = "The parcel is lost"
+    texts = Texts()
+
+    """
+  source = """
+    from wording import texts
+    def track():
+        print(texts.LATE)
+    def trace():
+        print(texts.LOST)
+    def late_parcels():
+        pass
+
+    """
+  stdout = """
+    1. track (a.py:2)  score 182
+       +100  quoted message "The parcel is late" (line 3, from Texts.LATE)
+        +19  word "late" in a message (line 3, in 2 functions)
+        +14  word "parcel" in a message (line 3, in 3 functions)
+        +49  for a quote, to put it above every function without one
+
+    2. late_parcels (a.py:6)  score 49
+        +28  word "late" in its name as late_parcels (in 2 functions)
+        +21  word "parcel" in its name as late_parcels (in 3 functions)
+
+    3. trace (a.py:4)  score 14
+        +14  word "parcel" in a message (line 5, in 3 functions)
+
+    Searched 3 functions in 2 files.
+
+    """
+  scenarios.run(main, autostart: false, files: [("tool/a.py", source)], () => {
+    write_file("tool/wording.py", wording)
+    expect run_command("tool", input: `It says "The parcel is late"`) == CommandResult { stdout }
+  })
+}
