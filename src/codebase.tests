@@ -541,3 +541,89 @@ test "an exception is passed on beside the class that stands in for it" {
     ("faults.py", "class Late(Exception): message = 'Late'"),
   ]) == ["Late from Late"]
 }
+
+const wording = """
+  GONE = "Gone"
+  class Base:
+      LATE = "Overdue"
+      LOST = "Lost"
+  class Texts(Base):
+      LATE = "Late"
+      MOVED = GONE
+      CODES = \{404: "Missing", 500: "Broken"}
+      class Short: LATE = "Due"
+      def show(self): pass
+  class Loud(Texts): LATE = "Very late"
+  Wording = Texts
+  shared = Texts()
+  """
+
+// How a function comes by an OBJECT of the CLASS.
+table Making  | top: Str                     | inside: Str                      | object: Str {
+  at_top      | "t = CLASS()"                | "pass"                           | "t"
+  with_values | "t: T = CLASS('English', 1)" | "pass"                           | "t"
+  renamed     | "a = CLASS(); t = a"         | "pass"                           | "t"
+  in_table    | "T = \{'en': CLASS()}"       | "pass"                           | "T['en']"
+  in_class    | "class A: t = CLASS()"       | "pass"                           | "A.t"
+  imported    | "from wording import shared" | "pass"                           | "shared"
+  in_module   | ""                           | "pass"                           | "wording.shared"
+  on_the_spot | ""                           | "pass"                           | "CLASS()"
+  local       | "t = wording.Loud()"         | "t = CLASS()"                    | "t"
+  paired      | ""                           | "t, u = CLASS(), wording.Loud()" | "t"
+  chosen      | ""                           | "a: T = x or CLASS(); t = a"     | "t"
+  handed_down | "a = CLASS()"                | "t = a"                          | "t"
+  named_in_if | ""                           | "if t := CLASS(): pass"          | "t"
+  entered     | ""                           | "with CLASS() as t: pass"        | "t"
+  kept        | ""                           | "x.t = CLASS()"                  | "x.t"
+  declared    | ""                           | "global t; t = CLASS()"          | "t"
+}
+
+table Picking | code: Str         | finds: Str {
+  own         | ".LATE"           | "Late from Texts.LATE"
+  inherited   | ".LOST.format(x)" | "Lost from Base.LOST"
+  second_name | ".MOVED"          | "Gone from GONE"
+  entry       | ".CODES[404]"     | "Missing from Texts.CODES.404"
+  nested      | ".Short.LATE"     | "Due from Texts.Short.LATE"
+}
+
+test "an object gives just the texts that its class would, wherever it's made" {
+  (making, class) = (each(Making.all), each("Texts", "wording.Wording"))
+  picking = each(Picking.all)
+  for object in [class, making.object] {
+    source = "import wording\nfrom wording import Texts\n{making.top}\n"
+      + "def f(x):\n  {making.inside}\n  log(lambda: {object}{picking.code})"
+    expect origins_in([("app.py", source.replace("CLASS", class)), ("wording.py", wording)])
+      == [picking.finds]
+  }
+}
+
+test "a function has no text of an object that it doesn't read, or can't know" {
+  function = each(
+    "def f(): log(shared, Texts())",
+    "def f(): shared.show(); Texts().show()",
+    "def f(): t = Texts(); t.show(); t.LATE = 1",
+    "def f(shared): log(shared.LATE)",
+    "def f(): shared = load(); log(shared.LATE)",
+    "def g(): t = Texts()\ndef f(t): log(t.LATE)",
+    "def g():\n  t = Texts()\n  def f(t): log(t.LATE)",
+    "def f(): t = Texts(); log([t.LATE for t in rows])",
+    "def f(): t = u; u = t; log(t.LATE)",
+    "T = GONE.format()\ndef f(): log(T.LATE)",
+  )
+  expect origins_in([("app.py", "{wording}\n{function}")]) == []
+}
+
+test "an object keeps what it's made with, if that may be the text that's read" {
+  (class, arguments) = each(
+    ("@dataclass\nclass Page: title: str = 'Untitled'", "'Orders'"),
+    ("class Page(web.Page): title = 'Untitled'", "title='Orders'"),
+    ("class Page:\n  title = 'Untitled'\n  def __init__(self, it): self.title = it", "'Orders'"),
+  )
+  expect origins_in([("app.py", "{class}\npage = Page({arguments})\ndef f(): log(page.title)")])
+    == ["Orders from page", "Untitled from Page.title"]
+}
+
+test "an exception that's made at the top of a file has its messages where it's raised" {
+  source = "class Late(Exception): message = 'Late'\nLATE = Late()\ndef f(): raise LATE"
+  expect origins_in([("app.py", source)]) == ["Late from Late"]
+}
