@@ -78,9 +78,13 @@ Quotes
 - A function that reads a dict by a literal key, or by one in capitals such as `Code.LATE`, has just that
   entry. With any other key, and with a list, it has all of the messages. A later key narrows them again,
   so `TEXTS[language]["late"]` has each language's "late" entry, and no other. What's built by a call,
-  other than `dict`, isn't narrowed.
+  other than `dict`, isn't narrowed, except to an attribute of its class.
 - A method that reads `self.text` or `cls.text` also has the `text` of each of its class's subclasses,
   even one that a subclass inherits from another base.
+- An object is read as its class is, if the class is called in the function that reads it or one around that, or
+  in a constant. One that's passed in, returned by a call or made in another method isn't followed. A constant
+  such as `Page("Orders")` also gives its arguments for an attribute that they may set. That's one which the
+  source anywhere assigns, annotates in a class or passes by keyword.
 - A function that names an exception class, to raise it or otherwise, has the messages of the class's variables,
   and of those that it inherits, in Python's order, and doesn't replace with a variable or a method. They are
   "from" the class that sets them.

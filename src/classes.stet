@@ -38,7 +38,9 @@ pub fn Classes.new(files: [File], package: Str) -> Classes {
   classes
 }
 
-fn Classes.find(self, use: Use, file: Size) -> ClassId? { @ids[try @directory.find(use, file)] }
+pub fn Classes.find(self, use: Use, file: Size, rest: [Text] = []) -> ClassId? {
+  @ids[try @directory.find(use, file, rest)]
+}
 
 // Returns the classes' subclasses, at any depth.
 pub fn Classes.below(self, classes: [ClassId]) -> Set<ClassId> {

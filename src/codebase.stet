@@ -10,6 +10,7 @@ pub data File {
   second_names: List<Alias>,
   classes: List<Class>,
   raised: List<Use>,
+  fields: List<Text>,
   outside: Body,
 }
 
@@ -42,9 +43,10 @@ pub fn Codebase.new(take outlines: List<(Text, Outline)>, package: Str = "") -> 
 
   var files = List<File>(), entries = List<Entry>()
   for (path, outline) in take outlines {
-    Outline { functions, constants, aliases, second_names, classes, raised, outside } = take outline
+    Outline { functions, constants, aliases, second_names, classes, raised, fields, outside } =
+      take outline
     for function in take functions { entries.push(Entry { file: files.size, function }) }
-    files.push(File { path, constants, aliases, second_names, classes, raised, outside })
+    files.push(File { path, constants, aliases, second_names, classes, raised, fields, outside })
   }
 
   add_constant_messages(edit entries, files, package)

@@ -602,6 +602,7 @@ test "a function has no text of an object that it doesn't read, or can't know" {
     "def f(): log(shared, Texts())",
     "def f(): shared.show(); Texts().show()",
     "def f(): t = Texts(); t.show(); t.LATE = 1",
+    "def f(): log(shared.other.LATE)",
     "def f(shared): log(shared.LATE)",
     "def f(): shared = load(); log(shared.LATE)",
     "def g(): t = Texts()\ndef f(t): log(t.LATE)",

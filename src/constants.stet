@@ -25,14 +25,16 @@ pub type Constants {
   directory: Directory,
   classes: Classes,
   all: List<Placed>,
-  firsts: List<Size>,                            // each file's first id
-  exceptions: Map<Size, ClassId>,                // the constants that are classes
+  firsts: List<Size>,  // each file's first id
+  exceptions: Map<Size, ClassId>,  // the constants that are classes
+  fields: Set<Text>,  // the attributes that an object may have its own value for
   followed: Map<Size, List<Set<Size>>> = Map(),  // what each of a constant's sources leads to
 }
 
 pub fn Constants.new(files: [File], package: Str) -> Constants {
   classes = Classes(files, package)
   exception_ids = classes.exceptions(files)
+  fields = Set.of(files.flat_map(file => file.fields))
   var directory = Directory(files, package), all = List<Placed>()
   var firsts = List<Size>(), exceptions = Map<Size, ClassId>()
   for at, file in files {
@@ -51,7 +53,7 @@ pub fn Constants.new(files: [File], package: Str) -> Constants {
     }
   }
 
-  Constants { directory, classes, all, firsts, exceptions }
+  Constants { directory, classes, all, firsts, exceptions, fields }
 }
 
 // Whether a key that's read may be one that's written differently.
@@ -69,8 +71,7 @@ fn Constants.follow_sources(edit self, id: Size) -> List<Set<Size>> {
   if not @followed.has(id) {
     @followed[id] = []
     for source in copy @all[id].constant.sources {
-      reached =
-        @follow([Spelling { use: source.read.use, file: @all[id].file }], source.read.keys).reached
+      reached = @follow(@spellings_of(source.read, @all[id].file), source.read.keys).reached
       @followed[id].push(reached)
     }
   }
@@ -106,10 +107,39 @@ fn Spelling.followed_by(self, keys: [Key]) -> Spelling? {
   Spelling { ..self, rest }
 }
 
-fn Placed.spellings_for(self, key: Key) -> List<Spelling> {
-  @constant.sources.filter(source => supplies(source, key)).filter_map(source => {
-    Spelling { use: source.read.use, file: @file }.followed_by(source.read.keys)
+fn spelling_of(class: ClassId, use: Use, take rest: List<Text> = []) -> Spelling {
+  Spelling { use: Use { ..use, targets: [:own(class.1)] }, file: class.0, rest }
+}
+
+// An object is read as its class is. What any other call returns isn't known.
+fn Constants.spellings_of(self, read: Read, file: Size) -> List<Spelling> {
+  if not read.is_called { return [Spelling { use: read.use, file }] }
+  class = @classes.find(read.use, file) else return []
+  [spelling_of(class, read.use)]
+}
+
+fn Constants.spellings_for(self, holder: Placed, key: Key) -> List<Spelling> {
+  holder.constant.sources.filter(source => supplies(source, key)).flat_map(source => {
+    @spellings_of(source.read, holder.file).filter_map(each => each.followed_by(source.read.keys))
   })
+}
+
+fn Constants.names_class(self, spellings: [Spelling]) -> Bool {
+  spellings.any(each => @classes.find(each.use, each.file, each.rest) is not none)
+}
+
+// Whether the constant is an object of one of the tool's classes, or a second name for one.
+fn Constants.has_class(self, holder: Placed, key: Key) -> Bool {
+  @names_class(@spellings_for(holder, key))
+}
+
+// Whether the key may find one of an object's arguments in place of its class's text, as it does
+// in Page(title="Orders").title. The arguments are the object's only parts.
+fn Constants.may_be_argument(self, key: Key, holder: Placed) -> Bool {
+  key is :attribute(name)
+    and @fields.has(name)
+    and not holder.constant.parts.is_empty()
+    and @has_class(holder, key)
 }
 
 fn Constants.find_all(self, spellings: [Spelling]) -> List<Size> {
@@ -133,17 +163,24 @@ fn Constants.follow(
   for key in keys {
     ids = @with_sources(reached, key)
     holders = ids.map(id => @all[id])
-    spellings += holders.flat_map(holder => holder.spellings_for(key))
+    spellings += holders.flat_map(holder => @spellings_for(holder, key))
     spellings = spellings.filter_map(each => each.followed_by([key]))
     reached = Set.of(holders.flat_map(holder => holder.parts_named(key)) + @find_all(spellings))
     if reached.is_empty() and (is_sure or key is not :literal(_)) {
-      // An attribute, such as an Enum's value, may also be the whole.
+      if holders.is_empty() or @names_class(spellings) { continue }
       reached.extend(holders.flat_map(holder => holder.parts_where(_ => true)))
-      if key is :attribute(_) { reached.extend(holders.map(holder => holder.id)) }
-      if not holders.is_empty() { is_sure = false }
+
+      // An attribute, such as an Enum's value, may also be the whole. But texts.other.LATE isn't
+      // texts.LATE.
+      if key is :attribute(_) and not holders.any(holder => @has_class(holder, key)) {
+        reached.extend(holders.map(holder => holder.id))
+      }
+
+      is_sure = false
       continue
     }
 
+    if holders.any(holder => @may_be_argument(key, holder)) { is_sure = false }
     for holder in holders {
       if not is_sure and holder.parts_named(key).is_empty() {
         reached.extend(holder.parts_where(written => may_equal(key, written)))
@@ -158,16 +195,10 @@ fn Constants.follow(
 
 // Returns the constants whose messages a read gives, in its method's subclasses too.
 fn Constants.read_by(edit self, read: Read, file: Size) -> List<Size> {
-  found = @follow([Spelling { use: read.use, file }], read.keys).narrowed.keys()
+  found = @follow(@spellings_of(read, file), read.keys).narrowed.keys()
   attribute = read.of_self else return found
-  overrides = @classes.below([(file, attribute.owner)]).map(((its_file, class)) => {
-    Spelling {
-      use: Use { ..read.use, targets: [:own(class)] },
-      file: its_file,
-      rest: [attribute.name],
-    }
-  })
-
+  overrides = @classes.below([(file, attribute.owner)])
+    .map(class => spelling_of(class, read.use, [attribute.name]))
   found + @follow(overrides, read.keys, is_sure: false).narrowed.keys()
 }
 

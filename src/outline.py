@@ -34,7 +34,8 @@ def outline(source: bytes) -> Outline:
     constants, class_constants = constants_in(reader.module, reader.classes, reader.messages)
     classes = [scope.as_class(constant) for scope, constant in zip(reader.classes, class_constants)]
     raised = [use for scope in [reader.module, *reader.functions] for use in raised_in(scope.mentions)]
-    return Outline(functions, constants, reader.aliases(), reader.second_names(), classes, raised, reader.module.body)
+    aliases, second_names, fields = reader.aliases(), reader.second_names(), sorted(reader.fields)
+    return Outline(functions, constants, aliases, second_names, classes, raised, fields, reader.module.body)
 
 
 class Reader:
@@ -45,6 +46,7 @@ class Reader:
         self.functions = []
         self.classes = []
         self.messages = {}
+        self.fields = set()
         self.headers = {}
         pending = [(child, self.module) for child in reversed(read_docstring(self.module))]
         while pending:
@@ -85,6 +87,8 @@ class Reader:
 
         if name := identifier(node):
             scope.body.names.append(Name(name, node.lineno))
+        if name := field_in(node, scope):
+            self.fields.add(name)
         keys = keys_in(node)
         scope.body.names.extend(Name(text, key.lineno) for key, text in keys.items())
         return [child for child in ast.iter_child_nodes(node) if child not in keys]
@@ -106,4 +110,13 @@ class Reader:
 def identifier(node):
     match node:
         case ast.Name(id=name) | ast.Attribute(attr=name) | ast.arg(arg=name) | ast.keyword(arg=name):
+            return name
+
+
+def field_in(node, scope):
+    """Returns the name of an attribute that the node may give an object a value of its own for."""
+    match node:
+        case ast.Attribute(attr=name, ctx=ast.Store()) | ast.keyword(arg=name):
+            return name
+        case ast.AnnAssign(target=ast.Name(id=name)) if isinstance(scope.node, ast.ClassDef):
             return name

@@ -38,7 +38,12 @@ pub type Key =
   | unknown
 
 // A name that may be a constant or lead to one, and the keys that follow it.
-pub data Read { use: Use, keys: List<Key>, of_self: Attribute? }
+pub data Read {
+  use: Use,
+  keys: List<Key>,
+  of_self: Attribute?,
+  is_called: Bool,  // the keys follow a call of the name, as in Texts().LATE
+}
 
 // The `text` of self.text or cls.text, which a subclass of the method's class may set.
 pub data Attribute { owner: Text, name: Text }
@@ -91,7 +96,8 @@ pub data Outline {
   second_names: List<Alias>,  // as in `Base = faults.Refusal`
   classes: List<Class>,
   raised: List<Use>,
-  outside: Body,  // what isn't in any function
+  fields: List<Text>,  // attributes that are assigned, annotated in a class, or passed by keyword
+  outside: Body,       // what isn't in any function
 }
 
 pub data Unparsable { why: Text }

@@ -59,6 +59,12 @@ for ticket in ["".join(tracebacks), "".join(json.dumps({"exc": each}) + "\n" for
     found = listed(ticket + '"Invoice A-7 failed check 4200 of the totals"')
     assert found[:3] == ["1. step_19 (part7.py:98)", "2. step_19 (part8.py:98)", "3. step_0 (part42.py:3)"], found
 
+# A generated form makes thousands of objects in one variable.
+with open("tool/common.py", "w") as file:
+    file.write('class Cell:\n    EMPTY = "The trail is empty"\ndef log(form):\n')
+    file.writelines(f"    cell = Cell({row})\n    form.add(cell.EMPTY)\n" for row in range(5000))
+assert listed('"The trail is empty"') == ["1. log (common.py:3)"]
+
 # The helper's message is now behind thousands of other constants.
 with open("tool/common.py", "w") as file:
     file.write('def log(key):\n    print(TEXT_20000)\nTEXT_0 = frozen("The trail is full")\n')

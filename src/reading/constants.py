@@ -36,8 +36,8 @@ class Table:
         return [
             Source(read, replaced.get(node, []))
             for node in nodes
-            if node in self.reads
-            for read in first_reads([(node, self.reads[node])])
+            if (scope := self.reads.get(node) or self.reads.get(getattr(node, "func", None)))
+            for read in first_reads([(node, scope)])
         ]
 
     def has_content(self, values):
@@ -84,7 +84,7 @@ def imports_of(name, scope):
     """What a scope defines may only be for when its import of that name fails."""
     if name not in scope.imports:
         return []
-    return [Source(Read(Use([Target.imported(scope.imports[name])], 1), [], None), [])]
+    return [Source(Read(Use([Target.imported(scope.imports[name])], 1), [], None, False), [])]
 
 
 def take_apart(values):

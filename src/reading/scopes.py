@@ -117,6 +117,9 @@ class Scope:
                     self.note_assignment(target, node.value)
             case ast.AnnAssign() | ast.AugAssign() if node.value:
                 self.note_assignment(node.target, node.value)
+            case ast.NamedExpr(target=target, value=value) | ast.withitem(optional_vars=target, context_expr=value):
+                if not self.has_constants:
+                    self.note_assignment(target, value)
             case ast.Import():
                 for alias in node.names:
                     module = alias.name if alias.asname else alias.name.partition(".")[0]
@@ -150,7 +153,7 @@ class Scope:
                     self.read_before_bound.update(each for each in ast.walk(value) if dotted(each) == [name])
                 self.assignments.setdefault(name, []).append(value)
             case ast.Name() | ast.Attribute(), _ if not self.has_constants and dotted(target)[0] != "?":
-                self.local_values.setdefault(tuple(dotted(target)), []).append(value)
+                self.local_values.setdefault(tuple(dotted(target)), {}).update(dict.fromkeys(names_for(value)))
             case ast.Tuple(elts=targets), ast.Tuple(elts=values) if len(targets) == len(values):
                 for pair in zip(targets, values):
                     self.note_assignment(*pair)
@@ -161,29 +164,29 @@ class Scope:
             self.mentions.reads[node] = self
             self.mentions.inside_reads.update(part for part, _ in lookups_in(node))
 
-    def origins(self, node):
-        """Yields the node and each expression that a function may have got its value from, with the
-        scope of each. Call it after the walk."""
-        pending, followed = [(node, self)], set()
-        for origin, scope in pending:
-            yield origin, scope
-            pending += [(choice, scope) for choice in choices_in(origin)]
-            names = tuple(dotted(origin))
+    def origins(self, variable):
+        """Yields each name that a function's variable may have its value from, with the name's scope
+        and whether it's called. Call it after the walk."""
+        pending, followed = [(self, variable)], set()
+        for scope, names in pending:
             for holder in scope.outwards():
                 if names in holder.local_values and (holder, names) not in followed:
                     followed.add((holder, names))
-                    pending += [(value, holder) for value in holder.local_values[names]]
+                    for origin, is_called in holder.local_values[names]:
+                        yield holder, origin, is_called
+                        if not is_called:
+                            pending.append((holder, origin))
                 if names[0] in holder.variables:
                     break
 
-    def as_read(self, head, keys, line):
-        names, of_self = [head], None
-        if head in SELF_NAMES and keys and keys[0] != Key.unknown:
+    def as_read(self, names, keys, is_called, line):
+        head, of_self = names[0], None
+        if head in SELF_NAMES and not is_called and keys and keys[0] != Key.unknown:
             names, keys = [head, text_of(keys[0])], keys[1:]
             if head != "super()" and (owner := self.owner()):
                 of_self = Attribute(".".join(owner.path), names[1])
         if targets := self.targets(names, guess_members=False):
-            return Read(Use(targets, line), list(keys), of_self)
+            return Read(Use(targets, line), list(keys), of_self, is_called)
 
     def targets(self, names, guess_members=True):
         head, *rest = names
@@ -245,9 +248,12 @@ def first_calls(callees):
 
 
 def raised_in(mentions):
-    """Returns the names that are raised, or called for what's raised."""
-    origins = (origin for node, scope in mentions.raised for origin in scope.origins(node))
-    return first_calls((node.func if isinstance(node, ast.Call) else node, scope) for node, scope in origins)
+    """Yields the names that are raised, or called for what's raised."""
+    for node, scope in mentions.raised:
+        for names, is_called in names_for(node):
+            for holder, origin, _ in [(scope, names, is_called), *scope.origins(names)]:
+                if targets := holder.targets(origin, guess_members=False):
+                    yield Use(targets, node.lineno)
 
 
 def first_reads(reads):
@@ -255,11 +261,34 @@ def first_reads(reads):
     first_lines = {}
     for node, scope in reads:
         for part, keys in lookups_in(node):
-            if isinstance(part, (ast.Name, ast.Call)):
-                seen_from = scope.parent if part in scope.read_before_bound else scope
-                first_lines.setdefault((seen_from, *dotted(part), keys), part.lineno)
-    found = (scope.as_read(head, keys, line) for (scope, head, keys), line in first_lines.items())
+            for seen_from, *read in reads_at(part, keys, scope):
+                first_lines.setdefault((seen_from, *read), part.lineno)
+    found = (scope.as_read(*read, line) for (scope, *read), line in first_lines.items())
     return [read for read in found if read is not None]
+
+
+def reads_at(part, keys, scope):
+    """Yields each name that the keys after a part may be read from, as its scope, the name, the keys
+    and whether it's called. A function's variable is followed only if it may hold an object."""
+    if isinstance(part, (ast.Name, ast.Call)):
+        yield scope.parent if part in scope.read_before_bound else scope, tuple(dotted(part)), keys, False
+    if isinstance(part, ast.Call):
+        yield scope, tuple(dotted(part.func)), keys, True
+    elif keys and isinstance(keys[0], Key.attribute):
+        for holder, names, is_called in scope.origins(tuple(dotted(part))):
+            if is_called:
+                yield holder, names, keys, True
+            else:
+                yield holder, names[:1], (*map(Key.attribute, names[1:]), *keys), False
+
+
+def names_for(node):
+    """Yields each name that an expression's value may be, or be a call of, and whether it's called."""
+    pending = [node]
+    for choice in pending:
+        pending += choices_in(choice)
+        is_called = isinstance(choice, ast.Call)
+        yield tuple(dotted(choice.func if is_called else choice)), is_called
 
 
 def dotted(node):
