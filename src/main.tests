@@ -1148,3 +1148,50 @@ test "a class's message is found when it's read through an object" with scenario
     expect run_command("tool", input: `It says "The parcel is late"`) == CommandResult { stdout }
   })
 }
+
+test "a message in a JSON log is a quote with its colors" with scenarios {
+  ticket = `{"log":"\u001b[31mScale is not ready\u001b[0m\n"}`
+  expect_answer(counter, ticket, """
+    1. weigh (a.py:5)  score 210
+       +100  quoted message "Scale is not ready" (line 6)
+        +22  word "scale" in a message (line 6, in 2 functions)
+        +22  word "ready" in a message (line 6, in 2 functions)
+        +66  for a quote, to put it above every function without one
+
+    2. scale_ready (a.py:7)  score 66
+        +33  word "scale" in its name as scale_ready (in 2 functions)
+        +33  word "ready" in its name as scale_ready (in 2 functions)
+
+    Searched 4 functions in 1 file.
+
+    """)
+}
+
+test "a colored traceback has its crash" with scenarios {
+  ticket = """
+    Traceback (most recent call last):
+      File \u{1b}[35m"/srv/a.py"\u{1b}[0m, line \u{1b}[35m2\u{1b}[0m, in \u{1b}[35mprint_label\u{1b}[0m
+        \u{1b}[1;31mrefund(parcel)\u{1b}[0m
+    \u{1b}[1;35mOSError\u{1b}[0m: \u{1b}[35mScale is not ready\u{1b}[0m
+
+    """
+  expect_answer(counter, ticket, """
+    1. print_label (a.py:1)  score 410
+       +200  crashed here (traceback, line 2)
+       +210  for a crash, to put it above every function without one
+
+    2. weigh (a.py:5)  score 210
+       +100  quoted message "Scale is not ready" (line 6)
+        +22  word "scale" in a message (line 6, in 2 functions)
+        +22  word "ready" in a message (line 6, in 2 functions)
+        +66  for a quote, to put it above every function without one
+
+    3. scale_ready (a.py:7)  score 66
+        +33  word "scale" in its name as scale_ready (in 2 functions)
+        +33  word "ready" in its name as scale_ready (in 2 functions)
+
+    Matched 1 of 1 traceback frame.
+    Searched 4 functions in 1 file.
+
+    """)
+}
