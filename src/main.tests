@@ -1195,3 +1195,44 @@ test "a colored traceback has its crash" with scenarios {
 
     """)
 }
+
+table Color | code: Str {
+  red       | "\u{1b}[31m"
+  reset     | "\u{1b}[m"
+  bright    | "\u{1b}[1;38;5;208m"
+  escaped   | `\u001b[0m`
+  capital   | `\u001B[1;35m`
+}
+
+const full_ticket = """
+  The café's label isn't printing, and logging in says "Scale is not ready"
+  \{"log": "File \\"a.py\\", line 2, in print_label\\nAssertionError"}
+    File "/srv/a.py", line 4, in refund
+      scale_ready()
+  OSError: 'service'\r
+  Kind regards,
+  Team: Customer Service
+  """
+
+test "colors make no difference, wherever they are" (colors: List<(u16, Color)>) with scenarios {
+  // A color may even land inside an earlier one.
+  var chars = full_ticket.char_list()
+  for (position, color) in colors {
+    at = Int(position) % (chars.size + 1)
+    chars = chars[..at] + color.code.char_list() + chars[at..]
+  }
+
+  code = each(Color.all).code
+  scenarios.run(main, autostart: false, files: [("tool/a.py", counter)], () => {
+    expected = run_command("tool", input: full_ticket)
+    expect run_command("tool", input: chars.map(c => "{c}").join("")) == expected
+    expect run_command("tool", input: chars.map(c => "{c}{code}").join("")) == expected
+  })
+}
+
+test "a message that spells out a color is still quoted exactly" with scenarios {
+  with_tool(() => {
+    write_file("tool/a.py", `def hint(): print(r"Type \u001b[31m for red")`)
+    expect run_command(`tool '"Type \u001b[31m for red"'`).stdout.contains("quoted message")
+  })
+}
