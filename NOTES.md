@@ -19,6 +19,7 @@
 8. Reading tracebacks makes no difference to a ticket with no frame and no error line.
 9. No function is listed, or lifted, merely for sharing words with my signature.
 10. Leaving out signatures makes no difference to a ticket that has none.
+11. A ticket with colors gets exactly the answer that it gets without them.
 
 ## Other rules
 Source
@@ -36,6 +37,9 @@ Source
 
 Words
 - A ticket is UTF-8, or UTF-16 with its byte-order mark. Any other byte is read as Windows-1252.
+- A color is the escape character, raw or as `\u001b` in any case, then `[`, any digits and semicolons, and `m`.
+  Colors are taken out of a ticket before anything else is read, and out of the source's messages. Other
+  codes and spellings stay, such as `ESC[K` or a ticket's `\033[31m`.
 - Filler such as "please" or "not", single letters and numbers under three digits match nothing.
 - English endings are ignored, as are case and accents. That's done by rule, so a few different words meet,
   such as "state" and "statement". There are no synonyms, and no mending of typos.
@@ -96,7 +100,7 @@ Quotes
 - A reason's "from" names the constant or entry where the text is written, down to the last key that
   narrowed it. It leaves out a list's positions, and keys that are worked out.
 - Placeholders are those of f-strings, `%` and `str.format`, a Template's `$name` in lower case, and the
-  values in a `+` or a `print`. A terminal's colors are ignored.
+  values in a `+` or a `print`.
 - Bytes that are UTF-8 are read as a string is, and other bytes are no message.
 - A docstring isn't a message, and nor is a key such as the one in `row["total"]`.
 

@@ -5,6 +5,7 @@
 import cli
 import io
 import system
+import ./colors
 import ./encoding
 import ./ranking { Limit }
 import ./report
@@ -54,7 +55,7 @@ fn run(options: Options) -> u8 {
 
   ticket =
     encoding.decode(options.ticket.map(text => system.raw_name_bytes(text)) else io.read_stdin())
-  results = search(found.codebase, ticket, options.top)
+  results = search(found.codebase, colors.removed(ticket), options.top)
   io.write_stdout(report.answer(found.codebase, results, found.skipped.size, found.tests_left_out))
   if found.skipped.is_empty() { 0 } else { 1 }
 }

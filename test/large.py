@@ -39,6 +39,9 @@ for ticket in [noisy_log, f"```\n{noisy_log}\n```", f'Ann wrote: "see `{noisy_lo
     found = listed(ticket)
     assert found[0] == "1. step_0 (part42.py:3)", found
 
+colored_log = "".join(f"\x1b[1;31m{word}\\u001b[0m " for word in noisy_log.split(" "))
+assert listed(colored_log)[0] == "1. step_0 (part42.py:3)"
+
 # Every function but the helper shares words with this signature.
 mail = "The audit trail is empty\n" * 30_000 + "Regards,\n" + "Dana checks invoice totals\n--\n" * 30_000
 assert listed(mail, "Left out the signature, from line 30001.\n") == ["1. log (common.py:1)"]

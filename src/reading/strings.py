@@ -11,8 +11,9 @@ PLACEHOLDER = re.compile(
     r"|\$[a-z]\w*"
 )
 
-# A terminal's colors, which nobody sees as text.
-COLOR = re.compile(r"\x1b\[[\d;]*m")
+# A terminal's colors, which nobody sees as text. A ticket loses those in JSON's spelling too, so a
+# message has to, or it couldn't be quoted exactly.
+COLOR = re.compile(r"(?:\x1b|(?i:\\u001b))\[[\d;]*m")
 
 
 def is_string(node):
