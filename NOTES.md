@@ -1,25 +1,29 @@
 # Notes
 
 ## Open questions about the spec
-- Should a quote or a traceback in a signature count? The signature is to be left out, but rules 1 and 7 hold
-  for the whole ticket, and a P.S. or an older reply may have the only message or traceback. So they count,
-  and only the signature's words are left out. The price is that a disclaimer which is one of the tool's own
-  messages, even without quotation marks, is still a quote and comes first.
+- Should `log in` match a name such as `is_logged_in` as a pair? `logged in` always has, and the ending is to
+  make no difference, so either every form does or none does. Every form does, so that no function is lost. The
+  reason then shows the source's spelling, "loggedin".
 
 ## Rules that must always hold
 1. A function that contains a message I quoted always ranks above those that merely share my words,
-   and is never cut from the list to make room for one of them. README.md says which quotes count.
+   and is never cut from the list to make room for one of them. README.md says which quotes count, and its
+   "Limits" has the messages and quotes that aren't found.
 2. Each score is the sum of the reasons listed under it.
 3. If nothing in my ticket matches, I'm told so, and get no guesses.
 4. A helper that everything uses doesn't rise, or lift its callers, just because everything uses it.
-5. If part of the source couldn't be searched, I'm told which part.
+   But one that looks up a table of texts by any key has all of those texts as its own.
+5. If part of the source couldn't be searched, I'm told which part. The files that "Source" below leaves out
+   silently aren't counted as part of it.
 6. The source is only read. It's never run or changed.
 7. A function that crashed ranks above every one that didn't, and is never cut from the list to make room
    for one.
 8. Reading tracebacks makes no difference to a ticket with no frame and no error line.
-9. No function is listed, or lifted, merely for sharing words with my signature.
+9. No function is listed, or lifted, merely for sharing words with my signature. That's one whose sign-off is
+   found, and it doesn't cover words that are taken for a quote, even by stray marks around them.
 10. Leaving out signatures makes no difference to a ticket that has none.
 11. A ticket with colors gets exactly the answer that it gets without them.
+12. A quote or a traceback counts wherever it is, even in my signature.
 
 ## Other rules
 Source
@@ -42,14 +46,14 @@ Words
   codes and spellings stay, such as `ESC[K` or a ticket's `\033[31m`.
 - Filler such as "please" or "not", single letters and numbers under three digits match nothing.
 - English endings are ignored, as are case and accents. That's done by rule, so a few different words meet,
-  such as "state" and "statement". There are no synonyms, and no mending of typos.
+  such as "state" and "statement", and a few forms don't. There are no synonyms, and no mending of typos.
 - A word before `in`, `out`, `on`, `off`, `up`, `down` or `back` also matches the two run together, whatever its
   ending, unless it's filler. So `log in`, `logging in` and `logged in` each give the word "login". Each also
   gives "loggedin" to a function that has `logged_in` and no `login`. The pair counts once for a function.
 - A word counts once for a function, and for less in the body of a long one.
 - An abbreviation is a word's beginning, its first letter and some consonants, or some words' initials,
   within two lines of a comment that has them. A function's own meaning wins, then its file's, and then
-  the commonest.
+  the commonest. That's a guess, and so is splitting a run-together name.
 - Functions with the same score are listed by path, and then by line.
 
 Signatures
@@ -57,7 +61,7 @@ Signatures
   `Best regards`. Those five may end in one comma, full stop or exclamation mark. Case, CRLF and spaces around
   the line, even no-break ones, make no difference. Nothing else is a sign-off.
 - The signature starts at the first sign-off with a line anywhere above it that isn't blank, and runs to the
-  ticket's end. It gives no words, even in a quote or an error line. Quotes and frames count wherever they are.
+  ticket's end. It gives no words, even in a quote or an error line.
 - If there's a signature, the answer's last line gives the sign-off's line, counting every line from 1. A line
   ends at LF or CRLF, and not at a JSON string's `\n`.
 
@@ -76,7 +80,8 @@ Quotes
   the reading with the fullest match doesn't count by the other, unless it's the whole quote there.
 - A tag such as `<br>` or `<td>` parts the words around it. One such as `<b>` or `<span>` may or may not.
 - A message in a constant belongs to each function that uses the constant. A constant that's assigned
-  twice has both values, and has what's added to it outside any function. One that's built from other
+  twice has both values. It has what its own file adds outside any function, by a key, `update`, `append`,
+  `extend` or an operator such as `+=`, and nothing that's added another way. One that's built from other
   constants has only its own text, and not theirs. But one that holds another in a dict, a list or a
   tuple, or is a second name for it, has its messages, at any depth and through imports.
 - A function that reads a dict by a literal key, or by one in capitals such as `Code.LATE`, has just that
@@ -143,6 +148,7 @@ Error lines
 Calls and constants
 - A name is followed through the modules that import it and the classes that inherit it. An import
   matches any module whose path ends the same way, so a library's `mail.send` may be taken for the tool's.
+  A method or a single attribute is looked for in all of a first base's ancestors before a second base.
 - If the source is a package that imports from its own `__init__.py` by name, give it by that name, and
   not as `.`.
 - A method of an object whose class isn't known is linked only if one class has it, in the whole source

@@ -39,21 +39,24 @@ answer, even an empty one, with 1 if part of the source couldn't be searched, wh
 standard error, and with 2 if there's no answer.
 
 The source is indexed afresh on each run, so an answer is never stale. That takes a second or two
-for 30,000 lines, and about 25 seconds for Python's own library of 21,000 functions. A pasted log of
-thousands of lines can add as much again, if they have different quotes or errors.
+for 30,000 lines, and about 25 seconds for Python's own library of 21,000 functions. A pasted log can
+add minutes, if its lines have different quotes or errors. Against that library, 5,000 lines of JSON
+took four to seven minutes, and against 2,400 functions, half a minute.
 
 ## How it scores
 - **Words.** A word is worth more the fewer functions have it, and most in a function's name. Names
-  are split into their words, and abbreviations are learned from the comments near them.
+  are split into their words, and abbreviations are guessed from the comments near them. Endings are
+  ignored, so "logging in" finds `login` as "log in" does.
 - **Quotes.** A quoted message earns 25 points a word, and the best score of any function with neither a
-  quote nor a crash.
+  quote nor a crash. A function's messages include the constants that it reads, from a class or an object of
+  one too, and those of the exceptions that it raises.
 - **Tracebacks.** The function that crashed earns 200 points, and the best score of any that didn't, in
   place of a quote's lead. Each function further out earns half as much as the one before.
 - **Calls.** 30% of what a function matches by itself crosses each call, up and down, divided by how
   many callers the called function has. A function keeps its three strongest links.
 
-NOTES.md has the details. Python's `ast` and `tokenize` read the source (src/outline.py), in a
-sandbox with no access to your files. The rest is in Stet, starting at src/search.stet.
+A ticket's color codes are ignored. NOTES.md has the details. Python's `ast` and `tokenize` read the source
+(src/outline.py), in a sandbox with no access to your files. The rest is in Stet, starting at src/search.stet.
 
 ## Signatures
     $ tmp/main sample -n 1 <<'END'
@@ -118,7 +121,9 @@ A frame has to end its line, so a traceback that's been run together on one line
 
 What follows the colon of an error line is a quote, so `ValueError: Declined` quotes `Declined`. That holds
 for a traceback's error line, and for any line or quote that starts with a name such as `ValueError`. A lone
-word in single marks there, as in `KeyError: 'name'`, is a value and no quote.
+word in single marks there, as in `KeyError: 'name'`, is a value and no quote. An error with no text, such as
+`AssertionError`, ends its traceback too, and gives only words. A line below the sign-off is never the error
+line of a frame above it.
 
 ## What counts as a quote
 Case, accents and whatever is between the words are ignored, though "e-mail" is two words and "email" is
@@ -149,11 +154,47 @@ A message then gives way if another has the same words of the quote as its own, 
 it's the whole quote, and has two own words or more that make up at least half of it. One without quotation
 marks counts whatever else is quoted. What isn't a quote still counts as words, unless it's in the signature.
 
+## Limits
+REVIEWS.md has examples of most of these.
+
+**Words**
+- Abbreviations are guesses. One chance likeness in a comment can teach the whole source a wrong one, and
+  some, such as `usr` and `db`, aren't learned.
+- Splitting a run-together name is a guess too. `getinvoice` isn't split, and nor is `sendinvoice` if a comment
+  or a message mentions it.
+- A module's or a class's docstring isn't searched, and nor is a comment with a blank line between it and the `def`.
+
+**Messages that are missed, or given to the wrong function**
+- One that a script's top level prints, or that's added to a table by another file, a loop, `setdefault`,
+  `insert`, `add` or `Texts.LATE = …`.
+- One that's reached by `Err(code).value`, `Err[code].value`, `_(TEXT)`, `TABLE.copy()`, `MappingProxyType` or
+  `[A, B] = …`, or through an object that's passed in, returned by a call or made in another method.
+- One after a color that's filled in, as in `\033[{RED}m`, or after `\033[K`. So is one with Rich's `[red]`,
+  Qt's `&` or `% d` in it, or that's cut off in the middle of a word.
+- With two bases that share a parent, `self.text` may get a text that's been overridden.
+- A helper such as `tr("late")` has all the texts in its table, so it comes first, and the right caller scores no
+  more than the others.
+- An import may be taken for a nearer module of the same name.
+
+**Tickets**
+- A stray apostrophe, as in `'24`, can hide a later quote, or make one of the words up to the next apostrophe.
+- Whatever is taken for a quote counts in a signature too. That may be one word in quotation marks, or a short
+  message such as `Help Desk` if the whole mail is in quotation marks or a code fence.
+- A traceback isn't followed in a Python string's single marks, in JSON inside JSON, or with CSV's doubled marks.
+  An error line behind a prefix, such as a log's time or `web |`, isn't recognized.
+- A raw mail isn't decoded, so `&quot;` quotes nothing and an attachment's letters count as words. A file's name,
+  given in place of the ticket, is searched as the complaint.
+
+**Calls**
+- A link may be false or missing if a method comes from a library's class or from two bases, if a function is
+  defined twice or replaces an import, or if classes in two files have a method of the same name. That can also
+  give a helper too few callers, and so too little discount.
+
 ## What's proved, and what's tested
-The proofs start from what Python found in each file, and none of those functions or their messages is
-lost. Finding them, following constants and calls, decoding the ticket, splitting text into words, and all
-printing are only tested. So a proof about quotes or crashes covers those that were found, and doesn't say
-that the right ones were. REVIEWS.md has tickets where they aren't.
+The proofs start from what Python found in each file, and none of those functions or their messages is lost.
+Finding them, following constants, exceptions, objects and calls, decoding the ticket, taking out its colors,
+splitting text into words, and all printing are only tested. So a proof about quotes or crashes covers those
+that were found, and doesn't say that the right ones were. "Limits" above has cases where they aren't.
 
 **Crashes come first.**
 - Proved: each function listed as a crash comes before each one that isn't, and has a higher score.
@@ -184,7 +225,7 @@ that the right ones were. REVIEWS.md has tickets where they aren't.
   Quotes and frames come from the whole ticket.
 - Not proved, and not always true: that a signature's words never lift a function. Words there that are taken
   for a quote, even one word in quotation marks, can put a function first.
-- Only tested: which lines are sign-offs.
+- Only tested: which lines are sign-offs, and that no line below one is the error line of a frame above it.
 
 **Scores add up.**
 - Proved: each score is the sum of its reasons, and a listed function has all the reasons that were found for
@@ -208,7 +249,8 @@ that the right ones were. REVIEWS.md has tickets where they aren't.
   from hidden files and tests that weren't asked for. All that's skipped is passed on to be printed, and
   the exit code is then not 0.
 - Not named: hidden files and folders, virtual environments, site-packages, node_modules, and files that
-  don't end in .py or .pyw. Those are left out with no warning.
+  don't end in .py or .pyw in lower case. Any folder with a pyvenv.cfg is taken for a virtual environment.
+  Those are left out with no warning.
 - Only tested: which folders the walk enters, that a linked or unreadable folder is counted as skipped, and
   the count of test files that were left out.
 

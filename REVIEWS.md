@@ -1,4 +1,6 @@
 # Reviews
+Bugs 1 and 3 of the first review, and 1 to 3 of the second, have been fixed. The owner accepts the other findings,
+and README.md gives them as limits.
 
 ## 2027-01-09, of d87fc18: five bugs
 
