@@ -54,7 +54,8 @@ fn ticket_words(ticket: Str) -> List<Text> {
 
 const particles = words.split("in out on off up down back")
 
-// What "log in", "logging in", "login" and `logged_in` have in common.
+// A word and the particle after it, which is what "log in", "logging in", "login" and
+// `logged_in` have in common.
 pub data Phrasal { root: Text, particle: Text }
 
 // Returns the phrasal that a word may be, run together.

@@ -167,6 +167,7 @@ fn Constants.follow(
     spellings = spellings.filter_map(each => each.followed_by([key]))
     reached = Set.of(holders.flat_map(holder => holder.parts_named(key)) + @find_all(spellings))
     if reached.is_empty() and (is_sure or key is not :literal(_)) {
+      // A class is no part of what holds it, and is followed by its spelling alone.
       if holders.is_empty() or @names_class(spellings) { continue }
       reached.extend(holders.flat_map(holder => holder.parts_where(_ => true)))
 
