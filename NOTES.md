@@ -1,72 +1,55 @@
 # Notes
 
-## Open questions about the spec
-- Should `log in` match a name such as `is_logged_in` as a pair? `logged in` always has, and the ending is to
-  make no difference, so either every form does or none does. Every form does, so that no function is lost. The
-  reason then shows the source's spelling, "loggedin".
-
 ## Rules that must always hold
-1. A function that contains a message I quoted always ranks above those that merely share my words,
-   and is never cut from the list to make room for one of them. README.md says which quotes count, and its
-   "Limits" has the messages and quotes that aren't found.
+1. A function that crashed ranks above every one that didn't, and one with a message that I quoted ranks above
+   those that merely share my words. Neither is ever cut from the list to make room for one that belongs below it.
+   A traceback or a quote counts wherever it is, even in my signature. README.md says which quotes count, and
+   its "Limits" has the messages, quotes and tracebacks that aren't found.
 2. Each score is the sum of the reasons listed under it.
 3. If nothing in my ticket matches, I'm told so, and get no guesses.
 4. A helper that everything uses doesn't rise, or lift its callers, just because everything uses it.
    But one that looks up a table of texts by any key has all of those texts as its own.
-5. If part of the source couldn't be searched, I'm told which part. The files that "Source" below leaves out
-   silently aren't counted as part of it.
+5. If part of the source couldn't be searched, I'm told which part. What README.md says is left out with no
+   warning isn't counted as part of it.
 6. The source is only read. It's never run or changed.
-7. A function that crashed ranks above every one that didn't, and is never cut from the list to make room
-   for one.
-8. Reading tracebacks makes no difference to a ticket with no frame and no error line.
-9. No function is listed, or lifted, merely for sharing words with my signature. That's one whose sign-off is
+7. No function is listed, or lifted, merely for sharing words with my signature. That's one whose sign-off is
    found, and it doesn't cover words that are taken for a quote, even by stray marks around them.
-10. Leaving out signatures makes no difference to a ticket that has none.
-11. A ticket with colors gets exactly the answer that it gets without them.
-12. A quote or a traceback counts wherever it is, even in my signature.
+8. A ticket with colors gets exactly the answer that it gets without them.
 
 ## Other rules
 Source
-- In a folder, only files that end in .py are searched. Any other, such as a script with no extension,
-  is searched only when it's named as the source.
-- A .pyw file is treated as a .py file in every way. If there's an a.py and an a.pyw, an import means a.py.
-- Test files need `--tests`. They are test_*.py, *_test.py, tests.py and conftest.py, whatever is in them.
-  The line after "Searched" counts those left out. If there's no answer, it goes to standard error.
-- Hidden files and folders, virtual environments, site-packages and node_modules are left out silently.
+- A .pyw file is treated as a .py file in every way, though an import means a.py if there's an a.pyw too. Any
+  other file, such as a script with no extension, is searched only when it's named as the source.
+- Test files are test_*.py, *_test.py, tests.py and conftest.py, whatever is in them. Their count is on the line
+  after "Searched", or on standard error if there's no answer.
 - Links aren't followed. Each is reported as skipped, unless it gives a relative path to a file in the
   source, and its own name doesn't end in .py. So one that leaves the source is always reported.
 - A file is parsed by the Python that the program was built with. Newer syntax gets it skipped.
-- A lambda is part of the function around it. A nested function is listed by itself.
-- Code outside functions isn't listed, so a message that only a script's top level prints isn't found.
+- Only functions are listed. A lambda is part of the function around it, and a nested function is listed by itself.
+- Functions with the same score are listed by path, and then by line.
 
-Words
+Tickets
 - A ticket is UTF-8, or UTF-16 with its byte-order mark. Any other byte is read as Windows-1252.
 - A color is the escape character, raw or as `\u001b` in any case, then `[`, any digits and semicolons, and `m`.
   Colors are taken out of a ticket before anything else is read, and out of the source's messages. Other
   codes and spellings stay, such as `ESC[K` or a ticket's `\033[31m`.
+- CRLF and spaces around a sign-off, even no-break ones, make no difference. Its line is counted from 1, with
+  every line of the ticket. A line ends at LF or CRLF, and not at a JSON string's `\n`.
+- A signature gives no words even in a quote or an error line.
+
+Words
 - Filler such as "please" or "not", single letters and numbers under three digits match nothing.
-- English endings are ignored, as are case and accents. That's done by rule, so a few different words meet,
-  such as "state" and "statement", and a few forms don't. There are no synonyms, and no mending of typos.
+- Case and accents are ignored. Endings are taken off by rule, so a few different words meet, such as "state" and
+  "statement", and a few forms don't. There are no synonyms, and no mending of typos.
 - A word before `in`, `out`, `on`, `off`, `up`, `down` or `back` also matches the two run together, whatever its
   ending, unless it's filler. So `log in`, `logging in` and `logged in` each give the word "login". Each also
-  gives "loggedin" to a function that has `logged_in` and no `login`. The pair counts once for a function.
-- A word counts once for a function, and for less in the body of a long one.
+  gives "loggedin" to a function that has `logged_in` and no `login`.
+- A word or such a pair counts once for a function, and for less in the body of a long one.
 - An abbreviation is a word's beginning, its first letter and some consonants, or some words' initials,
   within two lines of a comment that has them. A function's own meaning wins, then its file's, and then
-  the commonest. That's a guess, and so is splitting a run-together name.
-- Functions with the same score are listed by path, and then by line.
-
-Signatures
-- A sign-off is a line that holds only `--`, or only `Thanks`, `Thank you`, `Regards`, `Kind regards` or
-  `Best regards`. Those five may end in one comma, full stop or exclamation mark. Case, CRLF and spaces around
-  the line, even no-break ones, make no difference. Nothing else is a sign-off.
-- The signature starts at the first sign-off with a line anywhere above it that isn't blank, and runs to the
-  ticket's end. It gives no words, even in a quote or an error line.
-- If there's a signature, the answer's last line gives the sign-off's line, counting every line from 1. A line
-  ends at LF or CRLF, and not at a JSON string's `\n`.
+  the commonest.
 
 Quotes
-- Quotes ignore case, spacing and punctuation.
 - These marks quote, even if doubled: `" “ ” „ « » 「 」 『 』`, `' ‘ ’ ‚`, `‹ ›` and backticks. A quote has to
   be closed, by any mark of its group. Those in `users' page`, `5" label` and `Home » Orders` start none.
 - Between two letters, each of ``' ’ ‘ ´ ` ʼ ′ ＇`` is an apostrophe, and starts no quote.
@@ -78,74 +61,39 @@ Quotes
   quote if the message is `Unknown field {x}`, but is one if it's `Unknown field <b>{x}</b>`.
 - A quote with JSON's escapes is read with all of them undone, and with none. A message that gives way in
   the reading with the fullest match doesn't count by the other, unless it's the whole quote there.
+
+Messages
+- Placeholders are those of f-strings, `%` and `str.format`, a Template's `$name` in lower case, and the
+  values in a `+` or a `print`.
+- Bytes that are UTF-8 are read as a string is, and other bytes are no message.
+- A docstring isn't a message, and nor is a key such as the one in `row["total"]`.
 - A tag such as `<br>` or `<td>` parts the words around it. One such as `<b>` or `<span>` may or may not.
-- A message in a constant belongs to each function that uses the constant. A constant that's assigned
-  twice has both values. It has what its own file adds outside any function, by a key, `update`, `append`,
-  `extend` or an operator such as `+=`, and nothing that's added another way. One that's built from other
-  constants has only its own text, and not theirs. But one that holds another in a dict, a list or a
+
+Constants
+- A constant that's assigned twice has both values. It has what its own file adds outside any function, by a key,
+  `update`, `append`, `extend` or an operator such as `+=`, and nothing that's added another way. One that's built
+  from other constants has only its own text, and not theirs. But one that holds another in a dict, a list or a
   tuple, or is a second name for it, has its messages, at any depth and through imports.
 - A function that reads a dict by a literal key, or by one in capitals such as `Code.LATE`, has just that
   entry. With any other key, and with a list, it has all of the messages. A later key narrows them again,
   so `TEXTS[language]["late"]` has each language's "late" entry, and no other. What's built by a call,
   other than `dict`, isn't narrowed, except to an attribute of its class.
 - A method that reads `self.text` or `cls.text` also has the `text` of each of its class's subclasses,
-  even one that a subclass inherits from another base.
+  even one that a subclass inherits from another base. But `self.text = "…"` in a method sets no constant. That
+  message belongs to the method that sets it, and not to one that prints `self.text`.
 - An object is read as its class is, if the class is called in the function that reads it or one around that, or
-  in a constant. One that's passed in, returned by a call or made in another method isn't followed. A constant
-  such as `Page("Orders")` also gives its arguments for an attribute that they may set. That's one which the
-  source anywhere assigns, annotates in a class or passes by keyword.
+  in a constant. A constant such as `Page("Orders")` also gives its arguments for an attribute that they may set.
+  That's one which the source anywhere assigns, annotates in a class or passes by keyword.
 - A function that names an exception class, to raise it or otherwise, has the messages of the class's variables,
   and of those that it inherits, in Python's order, and doesn't replace with a variable or a method. They are
   "from" the class that sets them.
 - A class is an exception if it or an ancestor is named by a `raise`, derives from one of Python's own
   exceptions, or has a name that ends in `Error` or `Exception`. So one below a library's `NotFound` isn't, if
   it's only raised out of a table or by a factory.
-- `self.text = "…"` in a method sets no constant. That message belongs to the method that sets it, and not
-  to one that prints `self.text`.
 - A reason's "from" names the constant or entry where the text is written, down to the last key that
   narrowed it. It leaves out a list's positions, and keys that are worked out.
-- Placeholders are those of f-strings, `%` and `str.format`, a Template's `$name` in lower case, and the
-  values in a `+` or a `print`.
-- Bytes that are UTF-8 are read as a string is, and other bytes are no message.
-- A docstring isn't a message, and nor is a key such as the one in `row["total"]`.
 
-Tracebacks
-- A frame is `File "PATH", line N, in NAME`. A traceback's frames run until its error line or the next
-  heading, and it needs no heading of its own. Its error line is the first after a frame that's indented no
-  more than that frame, and starts with a name, perhaps dotted, a colon and a space. Or it holds only such a
-  name, whose last part starts with a capital letter, and then it gives words and no quote.
-- A line below the sign-off is never the error line of a frame above it. So it doesn't end that traceback, and
-  any frames further down with no heading are part of it.
-- Text may come before a frame or a stock line, such as a log's time, and only punctuation after it. So
-  `File "a.csv", line 3, in column B` is no frame, and nor are those of a traceback that's run together on one line.
-- A mail's `>` marks, curly quotation marks and CRLF make no difference. A tab is eight spaces. Only `>` is a
-  margin, so behind any other, such as `web |`, the code under a frame still gives words and quotes.
-- A traceback in a JSON string is read with its escapes undone. The string's other lines are still a quote.
-  A string is only read that way if it has a frame, or a line that's just a heading or other stock text.
-- Headings, frames, the deeper lines straight under a frame, and Python's lines that join tracebacks or count
-  repeats give no words and no quotes. A blank line ends the code under a frame.
-- A file fits a frame if it has PATH's file name, and its last folder too unless either path has none. Of
-  several, the one that shares the most final folders is taken, then the one with the fewest folders, and
-  none if that ties. Case counts. A drive, `.` and `..` aren't folders, and nor is the source's own name.
-- Of the file's functions called NAME, a frame names the last whose `def` is at or before line N, or else the
-  first. `<module>` names none, and any other NAME in angle brackets the innermost function around line N.
-- The last function that a traceback names is its crash, and earns 200. Going outward and passing over
-  repeats, each further one earns half as much, rounded down but at least 1. A function keeps its highest
-  such reason, or the earliest of equals. It's listed first, and crosses calls as words and quotes do.
-- A crash is given the best score of any function that isn't one, in place of the lead for a quote. That lead
-  is the best score with neither a quote nor a crash.
-- If the ticket has frames, the line before "Searched" says how many of them named a function.
-
-Error lines
-- An error line gives words, and what follows its colon is a quote. Quotes inside it count as they do
-  elsewhere, but a lone word in single marks is a value and no quote. It may be part of a longer message,
-  but `'user_id'` doesn't quote `User ID`.
-- Every lone word in single marks there is a value, as both are in `'Cart' object has no attribute 'user_id'`.
-  A word runs from space to space.
-- Any line or quote is treated alike if it starts with a name that ends in `Error` after other letters, and a
-  colon. `csv.Error:` and `S3Error:` do, and `Error:` doesn't.
-
-Calls and constants
+Names and calls
 - A name is followed through the modules that import it and the classes that inherit it. An import
   matches any module whose path ends the same way, so a library's `mail.send` may be taken for the tool's.
   A method or a single attribute is looked for in all of a first base's ancestors before a second base.
@@ -153,3 +101,33 @@ Calls and constants
   not as `.`.
 - A method of an object whose class isn't known is linked only if one class has it, in the whole source
   or else in the caller's file. A function that's passed along and not called isn't linked.
+
+Tracebacks
+- A frame is `File "PATH", line N, in NAME`. A traceback's frames run until its error line or the next
+  heading. Its error line is the first after a frame that's indented no more than that frame, and starts with a
+  name, perhaps dotted, a colon and a space. Or it holds only such a name, whose last part starts with a capital.
+- If the sign-off comes before a traceback has ended, any frames further down with no heading are part of it.
+- Text may come before a frame or a stock line, such as a log's time, and only punctuation after it. So
+  `File "a.csv", line 3, in column B` is no frame.
+- Curly quotation marks and CRLF make no difference. A tab is eight spaces. Only a mail's `>` is a margin, so
+  behind any other, such as `web |`, the code under a frame still gives words and quotes.
+- A JSON string is read as lines, with its escapes undone, only if it has a frame, or a line that's just a
+  heading or other stock text. Its other lines are still a quote.
+- Headings, and Python's lines that join tracebacks or count repeats, give no words and no quotes. The code under
+  a frame is the deeper lines straight under it, as far as a blank line.
+- A file fits a frame if it has PATH's file name, and its last folder too unless either path has none. Of
+  several, the one that shares the most final folders is taken, then the one with the fewest folders, and
+  none if that ties. Case counts. A drive, `.` and `..` aren't folders, and nor is the source's own name.
+- Of the file's functions called NAME, a frame names the last whose `def` is at or before line N, or else the
+  first. `<module>` names none, and any other NAME in angle brackets the innermost function around line N.
+- The halving of points outward from a crash passes over repeats, and rounds down, but not below 1. A function
+  keeps its highest such reason, or the earliest of equals. It's listed first, and crosses calls as words and
+  quotes do.
+- If the ticket has frames, the line before "Searched" says how many of them named a function.
+
+Error lines
+- Outside a traceback, a line or a quote is an error line if it starts with a name that ends in `Error` after
+  other letters, and a colon. `csv.Error:` and `S3Error:` do, and `Error:` doesn't.
+- An error line gives words too, and quotes inside it count as they do elsewhere.
+- Every lone word in single marks there is a value, as both are in `'Cart' object has no attribute 'user_id'`.
+  A word runs from space to space. A value may be part of a longer message, but `'user_id'` doesn't quote `User ID`.

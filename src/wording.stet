@@ -52,7 +52,7 @@ spec fn prints(parts: [Part], part_count: Int, phrase: [Text], word_count: Int) 
 spec fn own_count(parts: [Part]) -> Int { parts.count(part => part is not :gap) }
 
 // The phrase is the whole message, word for word. If it has values, then the message's own words
-// are at least three, and at least half of it. These are the quotes that rule 1 is proved for.
+// are at least three, and at least half of it. README.md calls this an exact quote.
 pub spec fn is_exact(phrase: [Text], pattern: Pattern) -> Bool {
   opaque
   own = own_count(pattern.parts)
