@@ -11,8 +11,22 @@ const billing = """
       pass  # Voids the invoice.
   """
 
-fn with_tool(scene: fn()) {
-  scenarios.run(main, autostart: false, files: [("tool/billing.py", billing)], scene)
+// Runs the scene on a disk that has these paths and sources.
+fn with_files(files: [(Str, Str)], scene: fn()) {
+  on_disk = files.map(((path, source)) => (path, source.bytes))
+  scenarios.run(main, autostart: false, files: on_disk, scene)
+}
+
+fn with_tool(scene: fn()) { with_files([("tool/billing.py", billing)], scene) }
+
+fn expect_answer_from(files: [(Str, Str)], ticket: Str, stdout: Str, command: Str = "tool") {
+  with_files(files, () => {
+    expect run_command(command, input: ticket) == CommandResult { stdout }
+  })
+}
+
+fn expect_answer(source: Str, ticket: Str, stdout: Str) {
+  expect_answer_from([("tool/a.py", source)], ticket, stdout)
 }
 
 const voiding_answer = """
@@ -247,12 +261,6 @@ test "with nothing to search there's no answer" with scenarios {
   })
 }
 
-fn expect_answer(source: Str, ticket: Str, stdout: Str) {
-  scenarios.run(main, autostart: false, files: [("tool/a.py", source)], () => {
-    expect run_command("tool", input: ticket) == CommandResult { stdout }
-  })
-}
-
 test "a time in a quote doesn't make a false one" with scenarios {
   source = """
     def label(u, n):
@@ -420,9 +428,7 @@ test "the answer says that a test file was left out" with scenarios {
     Left out 1 test file (see --tests).
 
     """
-  scenarios.run(main, autostart: false, files: files.map(x => (x.0, x.1.bytes)), () => {
-    expect run_command("tool", input: `"The tray is jammed"`) == CommandResult { stdout }
-  })
+  expect_answer_from(files, `"The tray is jammed"`, stdout)
 }
 
 table Extra  | path: Str                 | is_test: Bool {
@@ -581,14 +587,8 @@ test "a frame's file is chosen by its folders, and its function by its line" wit
     Searched 4 functions in 2 files.
 
     """
-  scenarios.run(
-    main,
-    autostart: false,
-    files: [("tool/src/shop/models.py", shop), ("tool/src/depot/models.py", depot)],
-    () => {
-      expect run_command("tool", input: ticket) == CommandResult { stdout }
-    },
-  )
+  files = [("tool/src/shop/models.py", shop), ("tool/src/depot/models.py", depot)]
+  expect_answer_from(files, ticket, stdout)
 }
 
 test "each of two joined tracebacks has its crash" with scenarios {
@@ -750,9 +750,7 @@ test "a traceback leads to its crash, and neither its paths nor its value are qu
     Searched 3 functions in 1 file.
 
     """
-  scenarios.run(main, autostart: false, files: [("tool/stock.py", source)], () => {
-    expect run_command("tool", input: ticket) == CommandResult { stdout }
-  })
+  expect_answer_from([("tool/stock.py", source)], ticket, stdout)
 }
 
 test "a traceback in a JSON string has its crash" with scenarios {
@@ -776,9 +774,7 @@ test "a traceback in a JSON string has its crash" with scenarios {
     Searched 2 functions in 1 file.
 
     """
-  scenarios.run(main, autostart: false, files: [("tool/a.py", source)], () => {
-    expect run_command("tool -n 1", input: ticket) == CommandResult { stdout }
-  })
+  expect_answer_from([("tool/a.py", source)], ticket, stdout, command: "tool -n 1")
 }
 
 const parcels = """
@@ -894,10 +890,8 @@ test "the signature's line is the ticket's own, whatever a traceback leaves out"
     Left out the signature, from line 6.
 
     """
-  scenarios.run(main, autostart: false, files: [("tool/a.py", parcels)], () => {
-    write_file("tool/test_a.py", "def test_it():\n    pass\n")
-    expect run_command("tool -n 1", input: ticket) == CommandResult { stdout }
-  })
+  files = [("tool/a.py", parcels), ("tool/test_a.py", "def test_it():\n    pass\n")]
+  expect_answer_from(files, ticket, stdout, command: "tool -n 1")
 }
 
 test "the signature's line comes last, even after a warning about skipped files" with scenarios {
@@ -1005,7 +999,8 @@ test "a function that raises an exception has that class's message" with scenari
   )
 }
 
-test "it doesn't have a parent's message that the class replaces" with scenarios {
+test "a function that raises an exception lacks a parent's message that the class replaces"
+    with scenarios {
   expect_answer(
     refusals,
     `It says "The order was refused"`,
@@ -1143,10 +1138,8 @@ test "a class's message is found when it's read through an object" with scenario
     Searched 3 functions in 2 files.
 
     """
-  scenarios.run(main, autostart: false, files: [("tool/a.py", source)], () => {
-    write_file("tool/wording.py", wording)
-    expect run_command("tool", input: `It says "The parcel is late"`) == CommandResult { stdout }
-  })
+  files = [("tool/a.py", source), ("tool/wording.py", wording)]
+  expect_answer_from(files, `It says "The parcel is late"`, stdout)
 }
 
 test "a message in a JSON log is a quote with its colors" with scenarios {
@@ -1223,7 +1216,7 @@ test "colors make no difference, wherever they are" (colors: List<(u16, Color)>)
   }
 
   code = each(Color.all).code
-  scenarios.run(main, autostart: false, files: [("tool/a.py", counter)], () => {
+  with_files([("tool/a.py", counter)], () => {
     expected = run_command("tool", input: full_ticket)
     expect run_command("tool", input: chars.map(c => "{c}").join("")) == expected
     expect run_command("tool", input: chars.map(c => "{c}{code}").join("")) == expected
