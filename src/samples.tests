@@ -26,3 +26,16 @@ pub const quotation_marks: List<(Text, Text)> = [
   ("`", "`"),
   ("```", "```"),
 ]
+
+// A shop counter's tool, whose messages a signature or a colored log may repeat.
+pub const counter = """
+  def print_label(parcel):
+      pass
+  def refund(order):
+      print("Please contact customer service for a refund")
+  def weigh(parcel):
+      print("\\x1b[31mScale is not ready\\x1b[0m")
+  def scale_ready():
+      pass
+
+  """
