@@ -118,6 +118,23 @@ test "a file that can't be parsed is named, and the rest are searched" with scen
   })
 }
 
+test "a function is still listed beside a file that can't be parsed" with scenarios {
+  files = [("tool/a.py", "def refund(order):\n    pass\n"), ("tool/old.py", "def refund_all(:\n")]
+  stdout = """
+    1. refund (a.py:1)  score 21
+        +21  word "refund" in its name (in 1 function)
+
+    Searched 1 function in 1 file.
+    This answer may be incomplete: 1 file or folder couldn't be searched.
+
+    """
+  stderr = "ticketfinder: skipped old.py: line 1: invalid syntax\n"
+  with_files(files, () => {
+    expect run_command("tool 'Where is my refund?'")
+      == CommandResult { exit_code: 1, stdout, stderr }
+  })
+}
+
 test "each file and folder that can't be read is named, and the rest are searched" with scenarios {
   with_tool(() => {
     write_file("tool/payroll.py", "def void(): pass")
@@ -179,6 +196,27 @@ test "tests, hidden files and installed packages are left out" with scenarios {
   })
 }
 
+test "asking for tests brings in no hidden folder or virtual environment" with scenarios {
+  files = [
+    ("tool/a.py", "def refund():\n    pass\n"),
+    ("tool/test_a.py", "def test_refund():\n    pass\n"),
+    ("tool/.old/a.py", "def refund():\n    pass\n"),
+    ("tool/env/pyvenv.cfg", ""),
+    ("tool/env/b.py", "def refund():\n    pass\n"),
+  ]
+  stdout = """
+    1. refund (a.py:1)  score 21
+        +21  word "refund" in its name (in 2 functions)
+
+    2. test_refund (test_a.py:1)  score 21
+        +21  word "refund" in its name as test_refund (in 2 functions)
+
+    Searched 2 functions in 2 files.
+
+    """
+  expect_answer_from(files, "", stdout, command: "tool refund --tests")
+}
+
 test "the answer says that a test file was left out" with scenarios {
   files = [
     ("tool/scan.pyw", "def feed():\n    print(\"The tray is jammed\")\n"),
@@ -236,5 +274,12 @@ test "if every file is a test, the error says that they were left out" with scen
       stderr: "ticketfinder: checks has no Python file that can be searched\n"
         + "ticketfinder: Left out 1 test file (see --tests).\n",
     }
+  })
+}
+
+test "a test file that matches gives no answer unless it's asked for" with scenarios {
+  with_files([("tool/test_a.py", "def test_refund():\n    pass\n")], () => {
+    run = run_command("tool refund")
+    expect run.exit_code == 2 and run.stdout == "" and run.stderr.contains("--tests")
   })
 }

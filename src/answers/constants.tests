@@ -154,3 +154,53 @@ test "a function that raises an exception lacks a parent's message that the clas
       """,
   )
 }
+
+test "a text that an object is made with is quoted from that object" with scenarios {
+  source = """
+    class Page:
+        title = "Untitled"
+    page = Page(title="Your orders")
+    def show():
+        print(page.title)
+    def list_orders():
+        pass
+    """
+  stdout = """
+    1. show (a.py:4)  score 85
+        +50  quoted message "Your orders" (line 5, from page)
+        +14  word "orders" in a message (line 5, in 2 functions)
+        +21  for a quote, to put it above every function without one
+
+    2. list_orders (a.py:6)  score 21
+        +21  word "orders" in its name as list_orders (in 2 functions)
+
+    Searched 2 functions in 1 file.
+
+    """
+  expect_answer(source, `It says "Your orders"`, stdout)
+}
+
+test "an exception has its second base's message, and not one that it overrides" with scenarios {
+  source = """
+    class Shop(Exception):
+        message = "Something went wrong"
+    class Logged(Shop):
+        pass
+    class Card(Shop):
+        message = "The card was declined"
+    class Pay(Logged, Card):
+        pass
+    def charge():
+        raise Pay()
+    """
+  stdout = """
+    1. charge (a.py:9)  score 128
+       +100  quoted message "The card was declined" (line 10, from Card)
+        +14  word "card" in a message (line 10, in 1 function)
+        +14  word "declined" in a message (line 10, in 1 function)
+
+    Searched 1 function in 1 file.
+
+    """
+  expect_answer(source, `It says "The card was declined", not "Something went wrong"`, stdout)
+}

@@ -209,3 +209,33 @@ test "a line of the signature isn't the error of a traceback that's cut short" w
 
     """)
 }
+
+test "a quote in a postscript is first when the source is one file" with scenarios {
+  source = """
+    def print_label(parcel):
+        pass
+    def weigh(parcel):
+        raise ValueError("The scale is not ready")
+    """
+  ticket = """
+    The label is blank.
+    Thanks,
+    Dana, Parcel Desk
+    P.S. It says "The scale is not ready"
+
+    """
+  stdout = """
+    1. weigh (a.py:3)  score 158
+       +125  quoted message "The scale is not ready" (line 4)
+        +33  for a quote, to put it above every function without one
+
+    2. print_label (a.py:1)  score 33
+        +33  word "label" in its name as print_label (in 1 function)
+
+    Searched 2 functions in 1 file.
+    Left out the signature, from line 2.
+
+    """
+  files = [("tool/a.py", source), ("tool/b.py", "def label():\n    pass\n")]
+  expect_answer_from(files, ticket, stdout, command: "tool/a.py")
+}

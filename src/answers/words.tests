@@ -1,6 +1,6 @@
 // Whole answers to tickets that share words with the source.
 import server/scenarios { CommandResult, run_command, write_file }
-import ../main { expect_answer, with_tool }
+import ../main { expect_answer, expect_answer_from, with_tool }
 
 test "a ticket with no matching words gets an empty answer" with scenarios {
   with_tool(() => {
@@ -67,4 +67,52 @@ test "a function is listed for a call, with the link that it came by" with scena
 
       """
   })
+}
+
+test "a helper's share of each caller's words is divided among its callers" with scenarios {
+  source = """
+    def reserve(qty):
+        # Checks the quantity first.
+        audit(qty)
+    def set_qty():
+        audit(0)
+    def audit(entry):
+        pass
+    """
+  stdout = """
+    1. set_qty (stock.py:4)  score 22
+        +22  word "quantity" in its name as set_qty (in 2 functions), short for "quantity" by stock.py:2
+
+    2. reserve (stock.py:1)  score 17
+        +17  word "quantity" in a comment (line 2, in 2 functions)
+
+    3. audit (stock.py:6)  score 5
+         +3  called by set_qty (stock.py:4), divided among 2 callers
+         +2  called by reserve (stock.py:1), divided among 2 callers
+
+    Searched 3 functions in 1 file.
+
+    """
+  expect_answer_from([("tool/stock.py", source)], "The quantity is wrong", stdout)
+}
+
+test "a plain pair also matches a name that has it with an ending" with scenarios {
+  source = """
+    def login():
+        pass
+    def is_logged_in():
+        pass
+    """
+  stdout = """
+    1. is_logged_in (a.py:3)  score 66
+        +33  word "log" in its name as is_logged_in (in 1 function)
+        +33  word "loggedin" in its name as is_logged_in (in 1 function)
+
+    2. login (a.py:1)  score 33
+        +33  word "login" in its name (in 1 function)
+
+    Searched 2 functions in 1 file.
+
+    """
+  expect_answer(source, "I cannot log in", stdout)
 }
