@@ -7,7 +7,7 @@ fn function_of(codebase: Codebase, frame: Frame) -> Size? {
 
 // Returns the one of the files that the path is taken for.
 fn chosen(files: [Text], path: Str) -> Text? {
-  codebase = codebase_of(files.map(file => (file[..], "def save(): pass"[..])))
+  codebase = codebase_of(files.map(file => (copy file, "def save(): pass")))
   files[try function_of(codebase, Frame { path, line: 1, name: "save" })]
 }
 

@@ -89,7 +89,7 @@ test "a quoted message is first, wherever it is in the source and the ticket, an
   (start, end) = quotation_marks[marks % quotation_marks.size]
   quote = " {start}{head.upper_ascii()} {value} {tail}{end},"
   ticket = spelled(prose, " ") + quotes.place(quote, at => " \"Button {at}\",")
-  codebase = codebase_of(named.map(((path, source)) => (path[..], source[..])))
+  codebase = codebase_of(named)
   printed = report.answer(codebase, search(codebase, ticket, limit), 0)
   expect printed.starts_with("1. planted ")
   expect printed.lines()[1].contains("quoted message") and printed.count("quoted message") == 1
