@@ -1,11 +1,15 @@
 import ./reasons { total }
+
 import ./samples { one_file, quotation_marks }
 
 fn quoted_texts(ticket: Str) -> List<Text> { quotes_in(Ticket(ticket)).map(quote => quote.text) }
 
-fn quoted(codebase: Codebase, ticket: Str) -> List<List<Reason>> {
-  quoted_messages(codebase, Ticket(ticket))
+fn quoted(source: Str, ticket: Str) -> List<List<Reason>> {
+  quoted_messages(one_file(source), Ticket(ticket))
 }
+
+// Returns what each function earns for its quotes.
+fn points(source: Str, ticket: Str) -> List<Int> { quoted(source, ticket).map(it => total(it)) }
 
 test "any kind of quotation mark makes a quote" {
   (start, end) = each(quotation_marks)
@@ -68,26 +72,23 @@ test "any text can be searched for quotes" (ticket: Text) {
   for text in quoted_texts(ticket) { expect ticket.contains(text) }
 }
 
-const source = """
+const payments = """
   def pay(e): log(f"Payment failed: \{e}"); log("Payment failed")
   def charge(): log("The card was declined")
   def label(): log("card was")
   def retry(): log("Payment failed: no reply")
   """
 
-fn points(ticket: Str) -> List<Int> { quoted(one_file(source), ticket).map(found => total(found)) }
-
 test "a message that's built by two functions credits both, but not a scrap of it" {
-  expect points(`"Payment failed: the card was declined"`) == [50, 100, 0, 0]
+  expect points(payments, `"Payment failed: the card was declined"`) == [50, 100, 0, 0]
 }
 
 test "every function that could have printed the quote is credited" {
-  expect points(`"Payment failed: no reply"`) == [50, 0, 0, 100]
+  expect points(payments, `"Payment failed: no reply"`) == [50, 0, 0, 100]
 }
 
 test "a quote may have an accent for its apostrophe" {
-  found = quoted(one_file(`def f(): log("Can't print")`), `It says "Can´t print"`)
-  expect total(found[0]) == 50
+  expect points(`def f(): log("Can't print")`, `It says "Can´t print"`)[0] == 50
 }
 
 test "it makes no difference which apostrophe the ticket has, or the message" {
@@ -95,17 +96,19 @@ test "it makes no difference which apostrophe the ticket has, or the message" {
   (typed, written) = (each(apostrophes), each(apostrophes))
   (quote, message) =
     each(("Can't print", "Can't print"), ("Ann's order is late", "\{x}'s order is late"))
-  codebase = one_file("def f(x): log(f\"{message.replace("'", "{written}")}\")")
+  source = "def f(x): log(f\"{message.replace("'", "{written}")}\")"
   ticket = "I don't know why it says \"{quote}\", it's new".replace("'", "{typed}")
-  expect total(quoted(codebase, ticket)[0]) == if quote.starts_with("Can") { 50 } else { 75 }
+  expect points(source, ticket)[0] == if quote.starts_with("Can") { 50 } else { 75 }
 }
 
 test "quoting a message twice counts once" {
-  expect points(`"The card was declined" and again "the card was declined!"`) == [0, 100, 0, 0]
+  expect points(payments, `"The card was declined" and again "the card was declined!"`)
+    == [0, 100, 0, 0]
 }
 
 test "a message counts once, even if it's quoted with different values" {
-  expect points(`"Payment failed: code 7", then "Payment failed: code 8"`) == [50, 0, 0, 0]
+  expect points(payments, `"Payment failed: code 7", then "Payment failed: code 8"`)
+    == [50, 0, 0, 0]
 }
 
 table Retelling | text: Str                                     | points: Int {
@@ -118,21 +121,20 @@ table Retelling | text: Str                                     | points: Int {
 test "a message is worth its fullest quote, however often it's quoted" (retold: List<Retelling>) {
   var ticket = ""
   for at, each in retold { ticket += "\"{each.text.replace("VALUE", "{at}")}\", " }
-  found = quoted(one_file("def f(x): log(f'Order \{x} failed to ship on time')"), ticket)[0]
+  found = quoted("def f(x): log(f'Order \{x} failed to ship on time')", ticket)[0]
   expect found.size <= 1
   expect total(found) == (retold.map(each => each.points).max() else 0)
 }
 
 test "a quoted value doesn't hide the pasted message that it's in" {
-  codebase = one_file("def a(name): log(f'The field \{name!r} is required')\ndef b(): ask('email')")
+  source = "def a(name): log(f'The field \{name!r} is required')\ndef b(): ask('email')"
   (start, expected) = each(("Error", [100, 25]), ("ValueError", [100, 0]))
-  found = quoted(codebase, "{start}: The field 'email' is required")
-  expect found.map(reasons => total(reasons)) == expected
+  expect points(source, "{start}: The field 'email' is required") == expected
 }
 
 test "a message needs no quotation marks, even if another one has them" {
-  expect points(`I click "Buy" and get: The card was declined`) == [0, 100, 0, 0]
-  expect points(`The card was declined, I think. It says "no reply"`) == [0, 100, 0, 50]
+  expect points(payments, `I click "Buy" and get: The card was declined`) == [0, 100, 0, 0]
+  expect points(payments, `The card was declined, I think. It says "no reply"`) == [0, 100, 0, 50]
 }
 
 const form = """
@@ -143,15 +145,11 @@ const form = """
   def refuse(why): log(f"Refused: \{why}")
   """
 
-fn form_points(ticket: Str) -> List<Int> {
-  quoted(one_file(form), ticket).map(found => total(found))
-}
-
 test "a message is found in a quote inside another" {
-  expect form_points(`Ann wrote: "it says 'Declined' when I pay"`) == [25, 0, 0, 0, 0]
-  expect form_points(`"I click Save order and get 'Declined'"`) == [25, 50, 0, 0, 0]
-  expect form_points(`"It says Declined", I mean "It says 'Declined'"`) == [25, 0, 0, 0, 0]
-  expect form_points(`Since the '90s it says "Declined" on the users' page`) == [25, 0, 0, 0, 0]
+  expect points(form, `Ann wrote: "it says 'Declined' when I pay"`) == [25, 0, 0, 0, 0]
+  expect points(form, `"I click Save order and get 'Declined'"`) == [25, 50, 0, 0, 0]
+  expect points(form, `"It says Declined", I mean "It says 'Declined'"`) == [25, 0, 0, 0, 0]
+  expect points(form, `Since the '90s it says "Declined" on the users' page`) == [25, 0, 0, 0, 0]
 }
 
 test "an inner quote adds nothing if it's a value in a message, or was found already" {
@@ -161,24 +159,24 @@ test "an inner quote adds nothing if it's a value in a message, or was found alr
     `"ValueError: 'email' is required (line 7)"`,
     `Ann wrote: "it says 'Unknown field post code' again"`,
   )
-  expect form_points(ticket) == [0, 0, 50, 0, 0]
+  expect points(form, ticket) == [0, 0, 50, 0, 0]
 }
 
 test "a quote isn't lost because it's also there without its colon" {
-  expect form_points(`"Refused, no such card", I mean "Refused: no such card"`)[4] == 25
-  expect form_points(`"Refused: no such card", or "Refused, no such card"`)[4] == 25
+  expect points(form, `"Refused, no such card", I mean "Refused: no such card"`)[4] == 25
+  expect points(form, `"Refused: no such card", or "Refused, no such card"`)[4] == 25
 }
 
 test "a function gets a reason for each quote, from its message that fits best" {
-  expect form_points(`"Unknown field zip" and "zip is required"`)[2] == 100
-  codebase = one_file("def a(e): log(f'Payment failed: \{e}'); log('Payment failed: no reply')")
-  expect total(quoted(codebase, `"Payment failed: no reply"`)[0]) == 100
+  expect points(form, `"Unknown field zip" and "zip is required"`)[2] == 100
+  source = "def a(e): log(f'Payment failed: \{e}'); log('Payment failed: no reply')"
+  expect points(source, `"Payment failed: no reply"`)[0] == 100
 }
 
 test "a message gives way to a closer one once its values are over half of the quote" {
-  codebase = one_file("def a(e): log(f'Cannot open \{e}')\ndef b(e): log(f'Cannot open file \{e}')")
+  source = "def a(e): log(f'Cannot open \{e}')\ndef b(e): log(f'Cannot open file \{e}')"
   (ticket, expected) = each((`"Cannot open file a"`, [50, 75]), (`"Cannot open file a b"`, [0, 75]))
-  expect quoted(codebase, ticket).map(found => total(found)) == expected
+  expect points(source, ticket) == expected
 }
 
 // Ways to write the same two words.
@@ -195,7 +193,7 @@ test "one own word will do just if some quote has a colon that isn't between dig
   joints: List<Joint>,
 ) {
   ticket = joints.map(joint => "\"Refused{joint.text}for the card\"").join(", ")
-  expect form_points(ticket)[4] == if joints.any(joint => joint.is_label) { 25 } else { 0 }
+  expect points(form, ticket)[4] == if joints.any(joint => joint.is_label) { 25 } else { 0 }
 }
 
 // What else a ticket may quote. The last two have the pasted message's words in them.
@@ -223,7 +221,7 @@ test "a message counts just if it's pasted, whatever else is quoted" (
 ) {
   message = "The card was declined"
   ticket = "{quoting(before)} {if is_pasted { message } else { "" }} {quoting(after)}"
-  found = quoted(one_file(checkout), ticket)[0]
+  found = quoted(checkout, ticket)[0]
   expect found.any(reason => reason.why is :quote(had) and had.text() == message) == is_pasted
 }
 
@@ -248,22 +246,22 @@ test "a short message counts whenever its values are two words at most, and not 
   message = each("Missing A B", "No such A B", "A missing B", "A B, no such", "A missing=B")
   code = "def f(): log('{message.replace("A", "%s").replace("B", "%s")}')"
   quote = message.replace("B", second).replace("A", first)
-  expect quoted(one_file(code), "It says \"{quote}\"")[0].size == 1
+  expect quoted(code, "It says \"{quote}\"")[0].size == 1
 }
 
 test "a short message of filler counts with no other values" (before: Values, after: Values) {
-  codebase = one_file("def f(): log('%s no such %s')")
-  found = quoted(codebase, "It says \"{spaced(before)} no such {spaced(after)}\"")[0]
+  source = "def f(): log('%s no such %s')"
+  found = quoted(source, "It says \"{spaced(before)} no such {spaced(after)}\"")[0]
   values = before + after
   expect found.is_empty() == (values.size > 2 or values.any(value => value.is_filler))
 }
 
 test "a short message only counts if nothing else fits, and hides no inner quote" {
-  codebase = one_file("""
+  source = """
     def check(x): log(f"Missing \{x}")
     def post(): log("Missing post code or town")
     def ask(): prompt("email")
-    """)
+    """
   (ticket, expected) = each(
     (`"Missing house number"`, [25, 0, 0]),
     (`"Missing - house number!"`, [25, 0, 0]),
@@ -276,7 +274,7 @@ test "a short message only counts if nothing else fits, and hides no inner quote
     (`"Missing post code" and "Missing house number"`, [25, 75, 0]),
     (`"Missing field 'email'"`, [25, 0, 25]),
   )
-  expect quoted(codebase, ticket).map(found => total(found)) == expected
+  expect points(source, ticket) == expected
 }
 
 // What a page's source may have, and what its reader then sees.
@@ -304,7 +302,7 @@ test "a page is quoted by what's seen of it, and earns points for just that" (pa
 
   // Without quotation marks, values may be half of the words at most, and HP4 is two.
   is_quote = ticket.has('"') or 2 * page.count(each => each == :value) <= own_words
-  expect quoted(one_file("def f(): return '{written}'"), ticket)[0]
+  expect quoted("def f(): return '{written}'", ticket)[0]
     == if is_quote { [Reason { points: 25 * own_words, why: :quote(message) }] } else { [] }
 }
 
@@ -317,13 +315,12 @@ test "a page is quoted with its tags as text, or as spaces" {
     ("<b>Total</b> <limit", "Total <limit", 50),
     ("Total <limit", "Total", 0),
   )
-  expect total(quoted(one_file("def f(): log('{written}')"), "\"{quote}\"")[0]) == expected
+  expect points("def f(): log('{written}')", "\"{quote}\"")[0] == expected
 }
 
 test "a page is quoted without hiding an inner quote" {
-  codebase = one_file("def show(e): log(f'<b>Error:</b> \{e}')\ndef pay(): log('Declined')")
-  found = quoted(codebase, `"Error: the bank says 'Declined'"`)
-  expect found.map(reasons => total(reasons)) == [25, 25]
+  source = "def show(e): log(f'<b>Error:</b> \{e}')\ndef pay(): log('Declined')"
+  expect points(source, `"Error: the bank says 'Declined'"`) == [25, 25]
 }
 
 // Some text as Python's source has it, and as JSON does.
@@ -347,21 +344,21 @@ test "a message has all its words despite JSON's escapes" (first: Escaped, other
     ("", `{"detail":"TEXT","code":7}`),
     ("Shop is closed for ", "detail=TEXT code=7"),
   )
-  codebase = one_file("def f(): log('{start}{parts.map(part => part.source).join(" ")}')")
-  message = codebase.entries[0].function.body.messages[0]
+  source = "def f(): log('{start}{parts.map(part => part.source).join(" ")}')"
+  message = one_file(source).entries[0].function.body.messages[0]
   logged = ticket.replace("TEXT", start + parts.map(part => part.json).join(" "))
-  expect total(quoted(codebase, logged)[0]) == 25 * Phrase(message.text()).words.size
+  expect points(source, logged)[0] == 25 * Phrase(message.text()).words.size
 }
 
 test "a quote matches with or without JSON's escapes, and lesser messages give way in both" {
-  codebase = one_file("""
+  source = """
     def fixed(): log(r"Cannot open C:\\new folder")
     def any_path(x): log(f"Cannot open \{x}")
     def shut(): log("Shop is closed\\nTry later")
     def sign(): log("Shop is closed")
     def check(x): log(f"Missing \{x}")
     def menu(): log("Missing café menu")
-    """)
+    """
   (ticket, expected) = each(
     (`"Cannot open C:\new folder"`, [125, 0, 0, 0, 0, 0]),
     (`"Cannot open C:\\new folder"`, [125, 0, 0, 0, 0, 0]),
@@ -372,7 +369,7 @@ test "a quote matches with or without JSON's escapes, and lesser messages give w
     (`"Ann saw \u201cMissing postcode\u201d again"`, [0, 0, 0, 0, 25, 0]),
     (`"Ann saw \"Missing postcode\" again"`, [0, 0, 0, 0, 25, 0]),
   )
-  expect quoted(codebase, ticket).map(found => total(found)) == expected
+  expect points(source, ticket) == expected
 }
 
 // The places where an error may be, with ERROR standing for it.
@@ -403,24 +400,24 @@ test "what follows the colon is a quote, if the name ends in Error after other l
     ("bank.Refusal: ", false),
   )
   ticket = each(Setting.all).text.replace("ERROR", "{start}Declined")
-  expect form_points(ticket) == [if is_error { 25 } else { 0 }, 0, 0, 0, 0]
+  expect points(form, ticket) == [if is_error { 25 } else { 0 }, 0, 0, 0, 0]
 }
 
 const frame = "  File \"a.py\", line 1, in pay\n"
 
 test "a traceback's error line may have any name, but only the first one does" {
-  expect form_points("{frame}Refusal: Declined\nNote: email") == [25, 0, 0, 0, 0]
-  expect form_points("{frame}    ValueError: Declined") == [0, 0, 0, 0, 0]
+  expect points(form, "{frame}Refusal: Declined\nNote: email") == [25, 0, 0, 0, 0]
+  expect points(form, "{frame}    ValueError: Declined") == [0, 0, 0, 0, 0]
 }
 
 test "an error keeps the quotes that are in it, and the one that it's in" {
-  expect form_points(`ValueError: the bank said "Declined" to 'Save order'`) == [25, 50, 0, 0, 0]
-  codebase = one_file("def f(x): log(f'ConfigError: \{x} is unset')")
-  expect total(quoted(codebase, `"ConfigError: HOME is unset"`)[0]) == 75
+  expect points(form, `ValueError: the bank said "Declined" to 'Save order'`) == [25, 50, 0, 0, 0]
+  source = "def f(x): log(f'ConfigError: \{x} is unset')"
+  expect points(source, `"ConfigError: HOME is unset"`)[0] == 75
 }
 
 test "an error isn't cut short at an escaped mark" {
-  expect form_points(`{"error": "ValueError: Declined \"cards\" are listed"}`) == [0, 0, 0, 0, 0]
+  expect points(form, `{"error": "ValueError: Declined \"cards\" are listed"}`) == [0, 0, 0, 0, 0]
 }
 
 const fields = """
@@ -431,10 +428,6 @@ const fields = """
   def check(x): log(f"Unknown field \{x!r}")
   def fixed(): log("Missing 'name' column")
   """
-
-fn field_points(ticket: Str) -> List<Int> {
-  quoted(one_file(fields), ticket).map(found => total(found))
-}
 
 test "a lone word in single marks is no quote in an error" {
   detail = each(
@@ -449,7 +442,7 @@ test "a lone word in single marks is no quote in an error" {
     "'name' object has no attribute 'user_id'",
   )
   ticket = each(Setting.all).text.replace("ERROR", "KeyError: {detail}")
-  expect field_points(ticket) == [0, 0, 0, 0, 0, 0]
+  expect points(fields, ticket) == [0, 0, 0, 0, 0, 0]
 }
 
 test "a value is no quote in a traceback's error line, or with its marks escaped" {
@@ -458,7 +451,7 @@ test "a value is no quote in a traceback's error line, or with its marks escaped
     "```\n12:00 started\n{frame}bank.Refusal: no 'name' or 'user_id'\n```",
     `{"error": "KeyError: \u0027name\u0027"}`,
   )
-  expect field_points(ticket) == [0, 0, 0, 0, 0, 0]
+  expect points(fields, ticket) == [0, 0, 0, 0, 0, 0]
 }
 
 test "what only looks like a value is still a quote" {
@@ -472,7 +465,7 @@ test "what only looks like a value is still a quote" {
     ("KeyError: bad user id for 'user_id' here", [0, 50, 0, 0, 0, 0]),
     ("KeyError: bad 'user_id' for user id here", [0, 50, 0, 0, 0, 0]),
   )
-  expect field_points(ticket) == expected
+  expect points(fields, ticket) == expected
 }
 
 test "a value may be a part of a message" {
@@ -482,12 +475,12 @@ test "a value may be a part of a message" {
     ("Row 7, missing 'name' column", [0, 0, 0, 0, 0, 75]),
   )
   ticket = each(Setting.all).text.replace("ERROR", "KeyError: {detail}")
-  expect field_points(ticket) == expected
+  expect points(fields, ticket) == expected
 }
 
 test "a JSON string with a traceback has its error, and its other lines and neighbors are quotes" {
   string =
     `Save\norder\n  File \"a.py\", line 1, in pay\n    ask(\"email\")\nRefusal: D\u00e9clined`
   ticket = `{"exc": "STRING", "why": "Unknown field zip"}`.replace("STRING", string)
-  expect form_points(ticket) == [25, 50, 50, 0, 0]
+  expect points(form, ticket) == [25, 50, 50, 0, 0]
 }
