@@ -1,6 +1,8 @@
 #!/usr/bin/env python3
 """Searches a large tool with a very long function, and with a long chain of constants."""
-from large_tool import listed
+from large_tool import listed, write_tool
+
+write_tool()
 
 # A generated form makes thousands of objects in one variable.
 with open("tool/common.py", "w") as file:

@@ -2,7 +2,9 @@
 """Searches a large tool with a long signature, a JSON log and many tracebacks."""
 import json
 
-from large_tool import listed
+from large_tool import listed, write_tool
+
+write_tool()
 
 # Every function but the helper shares words with this signature.
 mail = "The audit trail is empty\n" * 30_000 + "Regards,\n" + "Dana checks invoice totals\n--\n" * 30_000

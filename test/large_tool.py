@@ -1,20 +1,24 @@
-"""Writes a tool of 10,000 functions that all use one helper, for the scripts that search it."""
+"""A tool of 10,000 functions that all use one helper, for the scripts that search it."""
 import os
 import subprocess
 
-os.mkdir("tool")
-with open("tool/common.py", "w") as file:
-    file.write('def log(text):\n    """Writes a line to the audit trail."""\n')
-for module in range(100):
-    with open(f"tool/part{module}.py", "w") as file:
-        file.write("from common import log\n")
-        for step in range(100):
-            file.write(f"""
+STEP = """
 def step_{step}(inv):
     # Checks the invoice and its totals.
-    log(f"Invoice {{inv}} failed check {module * 100 + step} of the totals", "error")
-    return step_{(step + 1) % 100}(inv)
-""")
+    log(f"Invoice {{inv}} failed check {check} of the totals", "error")
+    return step_{next_step}(inv)
+"""
+
+
+def write_tool():
+    os.mkdir("tool")
+    with open("tool/common.py", "w") as file:
+        file.write('def log(text):\n    """Writes a line to the audit trail."""\n')
+    for module in range(100):
+        with open(f"tool/part{module}.py", "w") as file:
+            file.write("from common import log\n")
+            for step in range(100):
+                file.write(STEP.format(step=step, check=module * 100 + step, next_step=(step + 1) % 100))
 
 
 def listed(ticket, last_line=""):

@@ -1,6 +1,8 @@
 #!/usr/bin/env python3
 """Searches a large tool with a short ticket and with pasted logs."""
-from large_tool import listed
+from large_tool import listed, write_tool
+
+write_tool()
 
 assert listed("The audit trail is empty") == ["1. log (common.py:1)"]
 
