@@ -1,59 +1,24 @@
 // Works out which constants' messages a function can read.
 import ./classes { ClassId, Classes }
 import ./codebase { File }
-import ./directory { Directory }
-import ./outline { Constant, Key, Message, Read, Source, Use }
+import ./holders { Holder, Holders }
+import ./outline { Key, Message, Read, Source, Use }
 import ./words
 
-// A constant's id is its position among those of all the files. `first` is the file's first id.
-type Placed { constant: read Constant, id: Size, file: Size, first: Size }
-
-fn Placed.parts_where(self, is_wanted: fn(Key) -> Bool) -> List<Size> {
-  @constant.parts.filter_map(part => if is_wanted(part.key) {
-    @first + part.constant
-  } else {
-    none
-  })
-}
-
-fn Placed.parts_named(self, key: Key) -> List<Size> {
-  text = key.text() else return []
-  @parts_where(written => written.text() == text)
-}
-
 pub type Constants {
-  directory: Directory,
+  holders: Holders,
   classes: Classes,
-  all: List<Placed>,
-  firsts: List<Size>,  // each file's first id
-  exceptions: Map<Size, ClassId>,  // the constants that are classes
   fields: Set<Text>,  // the attributes that an object may have its own value for
-  followed: Map<Size, List<Set<Size>>> = Map(),  // what each of a constant's sources leads to
+  followed: Map<Size, List<Set<Size>>> = Map(),  // what each of a holder's sources leads to
 }
 
 pub fn Constants.new(files: [File], package: Str) -> Constants {
   classes = Classes(files, package)
-  exception_ids = classes.exceptions(files)
-  fields = Set.of(files.flat_map(file => file.fields))
-  var directory = Directory(files, package), all = List<Placed>()
-  var firsts = List<Size>(), exceptions = Map<Size, ClassId>()
-  for at, file in files {
-    first = all.size
-    firsts.push(first)
-    for constant in file.constants {
-      if constant.is_named { directory.add(at, constant.name, all.size) }
-      all.push(Placed { constant, id: all.size, file: at, first })
-    }
-
-    for class in file.classes {
-      if not exception_ids.has((at, class.name)) { continue }
-      exceptions[all.size] = (at, class.name)
-      directory.add(at, class.name, all.size)
-      all.push(Placed { constant: class.constant, id: all.size, file: at, first })
-    }
+  Constants {
+    holders: Holders(files, package, classes.exceptions(files)),
+    classes,
+    fields: Set.of(files.flat_map(file => file.fields)),
   }
-
-  Constants { directory, classes, all, firsts, exceptions, fields }
 }
 
 // Whether a key that's read may be one that's written differently.
@@ -70,8 +35,8 @@ fn may_equal(key: Key, written: Key) -> Bool {
 fn Constants.follow_sources(edit self, id: Size) -> List<Set<Size>> {
   if not @followed.has(id) {
     @followed[id] = []
-    for source in copy @all[id].constant.sources {
-      reached = @follow(@spellings_of(source.read, @all[id].file), source.read.keys).reached
+    for source in copy @holders.all[id].constant.sources {
+      reached = @follow(@spellings_of(source.read, @holders.all[id].file), source.read.keys).reached
       @followed[id].push(reached)
     }
   }
@@ -90,15 +55,15 @@ fn Constants.with_sources(edit self, ids: Set<Size>, key: Key) -> Set<Size> {
     if found.has(id) { continue }
     found.add(id)
     for at, reached in @follow_sources(id) {
-      if supplies(@all[id].constant.sources[at], key) { pending += reached.keys() }
+      if supplies(@holders.all[id].constant.sources[at], key) { pending += reached.keys() }
     }
   }
 
   found
 }
 
-// A name, and those that have followed it so far. A module isn't a constant, and nor is a class
-// unless it's an exception, so the constants in one are only found this way.
+// A name, and those that have followed it so far. A module isn't a holder, and nor are most
+// classes, so the constants in one are only found this way.
 type Spelling { use: Use, file: Size, rest: List<Text> = [] }
 
 fn Spelling.followed_by(self, keys: [Key]) -> Spelling? {
@@ -118,7 +83,7 @@ fn Constants.spellings_of(self, read: Read, file: Size) -> List<Spelling> {
   [spelling_of(class, read.use)]
 }
 
-fn Constants.spellings_for(self, holder: Placed, key: Key) -> List<Spelling> {
+fn Constants.spellings_for(self, holder: Holder, key: Key) -> List<Spelling> {
   holder.constant.sources.filter(source => supplies(source, key)).flat_map(source => {
     @spellings_of(source.read, holder.file).filter_map(each => each.followed_by(source.read.keys))
   })
@@ -129,13 +94,13 @@ fn Constants.names_class(self, spellings: [Spelling]) -> Bool {
 }
 
 // Whether the constant is an object of one of the tool's classes, or a second name for one.
-fn Constants.has_class(self, holder: Placed, key: Key) -> Bool {
+fn Constants.has_class(self, holder: Holder, key: Key) -> Bool {
   @names_class(@spellings_for(holder, key))
 }
 
 // Whether the key may find one of an object's arguments in place of its class's text, as it does
 // in Page(title="Orders").title. The arguments are the object's only parts.
-fn Constants.may_be_argument(self, key: Key, holder: Placed) -> Bool {
+fn Constants.may_be_argument(self, key: Key, holder: Holder) -> Bool {
   key is :attribute(name)
     and @fields.has(name)
     and not holder.constant.parts.is_empty()
@@ -143,7 +108,7 @@ fn Constants.may_be_argument(self, key: Key, holder: Placed) -> Bool {
 }
 
 fn Constants.find_all(self, spellings: [Spelling]) -> List<Size> {
-  spellings.filter_map(each => @directory.find(each.use, each.file, each.rest))
+  spellings.filter_map(each => @holders.find(each.use, each.file, each.rest))
 }
 
 // The constants that a read may give, and those that it had come to at the last key that ruled any
@@ -162,14 +127,14 @@ fn Constants.follow(
   var narrowed = copy reached
   for key in keys {
     ids = @with_sources(reached, key)
-    holders = ids.map(id => @all[id])
+    holders = ids.map(id => @holders.all[id])
     spellings += holders.flat_map(holder => @spellings_for(holder, key))
     spellings = spellings.filter_map(each => each.followed_by([key]))
     reached = Set.of(holders.flat_map(holder => holder.parts_named(key)) + @find_all(spellings))
     if reached.is_empty() and (is_sure or key is not :literal(_)) {
       // A class is no part of what holds it, and is followed by its spelling alone.
       if holders.is_empty() or @names_class(spellings) { continue }
-      reached.extend(holders.flat_map(holder => holder.parts_where(_ => true)))
+      reached.extend(holders.flat_map(holder => holder.all_parts()))
 
       // An attribute, such as an Enum's value, may also be the whole. But texts.other.LATE isn't
       // texts.LATE.
@@ -207,17 +172,23 @@ fn Constants.read_by(edit self, read: Read, file: Size) -> List<Size> {
 // messages come with the whole's, and it's only visited for its sources.
 type Visit { id: Size, origin: Text? }
 
-fn Constants.as_whole(self, id: Size) -> Visit { Visit { id, origin: @all[id].constant.name } }
+fn Constants.as_whole(self, id: Size) -> Visit {
+  Visit { id, origin: @holders.all[id].constant.name }
+}
 
 // An exception has no messages but its variables', which are from the classes that set them.
-fn Constants.inside(edit self, id: Size) -> List<Visit> {
-  class = @exceptions.get(id)
-    else return @all[id].parts_where(_ => true).map(part => Visit { id: part, origin: none })
-
-  @classes.variables(class).map(variable => {
+fn Constants.variables_of(edit self, exception: ClassId) -> List<Visit> {
+  @classes.variables(exception).map(variable => {
     (file, name) = variable.owner
-    Visit { id: @firsts[file] + variable.constant, origin: name }
+    Visit { id: @holders.id_of(file, variable.constant), origin: name }
   })
+}
+
+fn Constants.inside(edit self, holder: Holder) -> List<Visit> {
+  match holder.kind {
+    :constant => holder.all_parts().map(part => Visit { id: part, origin: none })
+    :exception(class) => @variables_of(class)
+  }
 }
 
 // Returns the messages that a function's reads lead to, each at the first that does.
@@ -229,9 +200,9 @@ pub fn Constants.messages_for(edit self, reads: [Read], file: Size) -> List<Mess
       if seen.has(id) { continue }
       seen.add(id)
       pending += @follow_sources(id).flat_map(ids => ids.map(each => @as_whole(each))).reversed()
-      pending += @inside(id).reversed()
+      pending += @inside(@holders.all[id]).reversed()
       if origin is none { continue }
-      for message in @all[id].constant.messages {
+      for message in @holders.all[id].constant.messages {
         messages.push(Message { ..message, line: read.use.line, constant: origin })
       }
     }
