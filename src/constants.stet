@@ -1,9 +1,12 @@
 // Works out which constants' messages a function can read.
 import ./classes { ClassId, Classes }
+
 import ./codebase { File }
+
 import ./holders { Holder, Holders }
+
+import ./key_rules { KeyRule }
 import ./outline { Key, Message, Read, Source, Use }
-import ./words
 
 pub type Constants {
   holders: Holders,
@@ -18,15 +21,6 @@ pub fn Constants.new(files: [File], package: Str) -> Constants {
     holders: Holders(files, package, classes.exceptions(files)),
     classes,
     fields: Set.of(files.flat_map(file => file.fields)),
-  }
-}
-
-// Whether a key that's read may be one that's written differently.
-fn may_equal(key: Key, written: Key) -> Bool {
-  match (key, written) {
-    (:literal(_), :literal(_)) | (:named(_), :named(_)) | (_, :attribute(_)) => false
-    (:literal(text), :position) => words.is_number(text)
-    else => true
   }
 }
 
@@ -111,64 +105,76 @@ fn Constants.find_all(self, spellings: [Spelling]) -> List<Size> {
   spellings.filter_map(each => @holders.find(each.use, each.file, each.rest))
 }
 
-// The constants that a read may give, and those that it had come to at the last key that ruled any
-// out. Messages are taken from the latter, so that ERRORS[code] has them "from ERRORS".
-type Reach { reached: Set<Size>, narrowed: Set<Size> }
+// How far a read has got through its keys.
+type Walk {
+  spellings: List<Spelling>,
+  reached: Set<Size>,  // the holders that it may give
 
-// Follows some names through the keys after them. While it `is_sure` which constant is being read,
-// that must have the key, so one that isn't written there may be any of its parts.
+  // Those that it had come to at the last key that ruled any out. Messages are taken from these, so
+  // that ERRORS[code] has them "from ERRORS".
+  narrowed: Set<Size>,
+
+  // Whether `reached` has several values for one that's really read. Then a literal key that none
+  // of them has finds nothing. Before that, the key must be there, so it may be any entry.
+  has_guessed: Bool,
+}
+
+// Chooses the rule for a key, once the walk has reached all that's written with that key.
+fn Constants.rule_for(self, key: Key, holders: [Holder], walk: Walk) -> KeyRule {
+  if walk.has_guessed and key is :literal(_) { return :after_guess }
+  if not walk.reached.is_empty() {
+    if walk.has_guessed { return :after_guess }
+    return if holders.any(holder => @may_be_argument(key, holder)) { :argument } else { :entry }
+  }
+
+  if holders.is_empty() or @names_class(walk.spellings) { return :namespace }
+
+  // An object's attribute isn't the object, or texts.other.LATE would be texts.LATE.
+  if key is :attribute(_) and not holders.any(holder => @has_class(holder, key)) {
+    return :member_value
+  }
+
+  :any_entry
+}
+
+fn Constants.step(edit self, edit walk: Walk, key: Key) {
+  ids = @with_sources(walk.reached, key)
+  holders = ids.map(id => @holders.all[id])
+  walk.spellings += holders.flat_map(holder => @spellings_for(holder, key))
+  walk.spellings = walk.spellings.filter_map(each => each.followed_by([key]))
+  walk.reached =
+    Set.of(holders.flat_map(holder => holder.parts_named(key)) + @find_all(walk.spellings))
+
+  rule = @rule_for(key, holders, walk)
+  walk.reached.extend(rule.fallback(key, holders))
+  if rule.narrows { walk.narrowed = walk.reached }
+  if rule.is_guess { walk.has_guessed = true }
+}
+
+// Follows some names through the keys after them.
 fn Constants.follow(
   edit self,
   take spellings: List<Spelling>,
   keys: [Key],
-  take is_sure: Bool = true,
-) -> Reach {
-  var reached = Set.of(@find_all(spellings))
-  var narrowed = copy reached
-  for key in keys {
-    ids = @with_sources(reached, key)
-    holders = ids.map(id => @holders.all[id])
-    spellings += holders.flat_map(holder => @spellings_for(holder, key))
-    spellings = spellings.filter_map(each => each.followed_by([key]))
-    reached = Set.of(holders.flat_map(holder => holder.parts_named(key)) + @find_all(spellings))
-    if reached.is_empty() and (is_sure or key is not :literal(_)) {
-      // A class is no part of what holds it, and is followed by its spelling alone.
-      if holders.is_empty() or @names_class(spellings) { continue }
-      reached.extend(holders.flat_map(holder => holder.all_parts()))
-
-      // An attribute, such as an Enum's value, may also be the whole. But texts.other.LATE isn't
-      // texts.LATE.
-      if key is :attribute(_) and not holders.any(holder => @has_class(holder, key)) {
-        reached.extend(holders.map(holder => holder.id))
-      }
-
-      is_sure = false
-      continue
-    }
-
-    if holders.any(holder => @may_be_argument(key, holder)) { is_sure = false }
-    for holder in holders {
-      if not is_sure and holder.parts_named(key).is_empty() {
-        reached.extend(holder.parts_where(written => may_equal(key, written)))
-      }
-    }
-
-    narrowed = reached
-  }
-
-  Reach { reached, narrowed }
+  has_guessed: Bool = false,
+) -> Walk {
+  reached = Set.of(@find_all(spellings))
+  var walk = Walk { spellings, reached, narrowed: reached, has_guessed }
+  for key in keys { @step(edit walk, key) }
+  walk
 }
 
-// Returns the constants whose messages a read gives, in its method's subclasses too.
+// Returns the holders whose messages a read gives. For self.text, which subclass `self` belongs to
+// is a guess.
 fn Constants.read_by(edit self, read: Read, file: Size) -> List<Size> {
   found = @follow(@spellings_of(read, file), read.keys).narrowed.keys()
   attribute = read.of_self else return found
   overrides = @classes.below([(file, attribute.owner)])
     .map(class => spelling_of(class, read.use, [attribute.name]))
-  found + @follow(overrides, read.keys, is_sure: false).narrowed.keys()
+  found + @follow(overrides, read.keys, has_guessed: true).narrowed.keys()
 }
 
-// A constant to visit, and the name that its messages are "from". A part has none, since its
+// A holder to visit, and the name that its messages are "from". A part has none, since its
 // messages come with the whole's, and it's only visited for its sources.
 type Visit { id: Size, origin: Text? }
 
