@@ -1,4 +1,10 @@
 // Works out which classes derive from which, and what an exception inherits.
+//
+// Inheritance is worked out in two ways. All that an exception has comes from its `lineage`, in
+// Python's order. A single name, as in self.message, is found by `Directory`, depth first. They
+// differ if two bases share a parent. Say that Logged and Card derive from Shop, and Card replaces
+// Shop's message. For `class Pay(Logged, Card)`, `raise Pay()` then has Card's message, and
+// `Pay.message` has Shop's. README.md gives that as a limit.
 import ./codebase { File }
 import ./directory { Directory }
 import ./outline { Class, Use }

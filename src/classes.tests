@@ -132,6 +132,22 @@ test "an exception inherits from each of its bases, in Python's order" {
   expect origins_in([("app.py", source.replace("BASES", bases))]).join("; ") == expected
 }
 
+test "if two bases share a parent, one name is found depth first, and a whole exception isn't" {
+  source = """
+    class Shop(Exception): message = "Wrong"
+    class Logged(Shop): pass
+    class Card(Shop): message = "Declined"
+    class Pay(Logged, Card):
+        def f(self):
+    """
+  (statement, expected) = each(
+    ("raise Pay()", "Declined from Card"),
+    ("return Pay.message", "Wrong from Shop.message"),
+    ("return self.message", "Wrong from Shop.message"),
+  )
+  expect origins_in([("app.py", "{source} {statement}")]) == [expected]
+}
+
 test "an exception needn't be raised by its name, and its other relatives have no messages" {
   source = """
     class Polite: hint = "Sorry"

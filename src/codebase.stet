@@ -6,7 +6,8 @@ import ./outline { Alias, Body, Class, Constant, Function, Message, Outline, Use
 pub data File {
   path: Text,
   constants: List<Constant>,
-  aliases: List<Alias>,
+  imports: List<Alias>,
+  bases: List<Alias>,
   second_names: List<Alias>,
   classes: List<Class>,
   raised: List<Use>,
@@ -43,10 +44,30 @@ pub fn Codebase.new(take outlines: List<(Text, Outline)>, package: Str = "") -> 
 
   var files = List<File>(), entries = List<Entry>()
   for (path, outline) in take outlines {
-    Outline { functions, constants, aliases, second_names, classes, raised, fields, outside } =
-      take outline
+    Outline {
+      functions,
+      constants,
+      imports,
+      bases,
+      second_names,
+      classes,
+      raised,
+      fields,
+      outside,
+    } = take outline
+
     for function in take functions { entries.push(Entry { file: files.size, function }) }
-    files.push(File { path, constants, aliases, second_names, classes, raised, fields, outside })
+    files.push(File {
+      path,
+      constants,
+      imports,
+      bases,
+      second_names,
+      classes,
+      raised,
+      fields,
+      outside,
+    })
   }
 
   add_constant_messages(edit entries, files, package)

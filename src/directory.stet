@@ -1,5 +1,8 @@
 // Finds the definition that a name refers to. The code isn't run, and the folder that its imports
 // start from isn't known, so an import matches any module whose path ends the same way.
+//
+// A name that a class inherits is looked for depth first, in all of one base's ancestors before the
+// next base. That isn't Python's order, which `Classes.lineage` has, if two bases share a parent.
 import ./codebase { File }
 import ./outline { Alias, Target, Use }
 
@@ -23,7 +26,8 @@ pub fn Directory.new(files: [File], package: Str) -> Directory {
       directory.modules.get_or_insert(module[start..], []).push(at)
     }
 
-    directory.add_aliases(at, file.aliases)
+    directory.add_aliases(at, file.imports)
+    directory.add_aliases(at, file.bases)
   }
 
   directory
@@ -90,7 +94,7 @@ fn joined(name: Str, rest: [Text]) -> Text {
   }
 }
 
-// Finds what a file defines, or has imported, or what one of its classes inherits.
+// Finds what a file defines, or has imported, or what one of its classes inherits, depth first.
 fn Directory.find_own(self, name: Str, file: Size, edit followed: Followed) -> Size? {
   if @own.get((file, name)) is some(id) { return id }
   parts = split_dots(name)

@@ -34,8 +34,9 @@ def outline(source: bytes) -> Outline:
     constants, class_constants = constants_in(reader.module, reader.classes, reader.messages)
     classes = [scope.as_class(constant) for scope, constant in zip(reader.classes, class_constants)]
     raised = [use for scope in [reader.module, *reader.functions] for use in raised_in(scope.mentions)]
-    aliases, second_names, fields = reader.aliases(), reader.second_names(), sorted(reader.fields)
-    return Outline(functions, constants, aliases, second_names, classes, raised, fields, reader.module.body)
+    second_names, fields = reader.second_names(), sorted(reader.fields)
+    imports, bases = reader.imports(), reader.bases()
+    return Outline(functions, constants, imports, bases, second_names, classes, raised, fields, reader.module.body)
 
 
 class Reader:
@@ -93,10 +94,13 @@ class Reader:
         scope.body.names.extend(Name(text, key.lineno) for key, text in keys.items())
         return [child for child in ast.iter_child_nodes(node) if child not in keys]
 
-    def aliases(self):
+    def imports(self):
         imports = [Alias(name, [Target.imported(source)]) for name, source in self.module.imports.items()]
         stars = Alias("", [Target.imported(prefix) for prefix in reversed(self.module.star_imports)])
-        return [*imports, stars, *(Alias(".".join(each.path), each.inherited([])) for each in self.classes)]
+        return [*imports, stars]
+
+    def bases(self):
+        return [Alias(".".join(each.path), each.inherited([])) for each in self.classes]
 
     def second_names(self):
         return [

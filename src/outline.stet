@@ -77,13 +77,13 @@ pub data Source { read: Read, replaced: List<Key> }
 // `constant` is a position among the same file's constants.
 pub data Part { key: Key, constant: Size }
 
-// A name that leads elsewhere. An import leads to what it imports, and a class to its bases. The
-// name "" has the file's `import *` lines, whose targets end in a dot.
+// A name that leads elsewhere. The name "" has the file's `import *` lines, whose targets end in a
+// dot.
 pub data Alias { name: Text, targets: List<Target> }
 
 pub data Class {
   name: Text,
-  bases: List<Use>,
+  bases: List<Use>,            // for finding its subclasses and its lineage
   looks_like_exception: Bool,  // by its name or a base's
   constant: Constant,          // which has the class's variables as its parts, and no messages
   methods: List<Text>,
@@ -92,7 +92,8 @@ pub data Class {
 pub data Outline {
   functions: List<Function>,  // in the order that they start
   constants: List<Constant>,
-  aliases: List<Alias>,
+  imports: List<Alias>,
+  bases: List<Alias>,         // from each class to its bases, for finding a name that it inherits
   second_names: List<Alias>,  // as in `Base = faults.Refusal`
   classes: List<Class>,
   raised: List<Use>,
