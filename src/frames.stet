@@ -1,8 +1,9 @@
 // Works out which functions a ticket's tracebacks name, and what that's worth.
 import ./codebase { Codebase }
+import ./line_kinds { Frame }
 import ./ranking { is_crash }
 import ./reasons { Reason }
-import ./tracebacks { Frame, Traceback }
+import ./tracebacks { Traceback }
 
 const crash_points = 200
 

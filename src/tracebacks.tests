@@ -1,4 +1,6 @@
 import json
+import ./line_kinds { heading }
+import ./words
 
 // Returns the names in each traceback.
 fn names(ticket: Str) -> List<Text> {
