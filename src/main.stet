@@ -5,12 +5,11 @@
 import cli
 import io
 import system
-import ./colors
-import ./encoding
 import ./ranking { Limit }
 import ./report
 import ./search { search }
 import ./sources
+import ./tickets { Ticket }
 
 // The source is only read. It's never run or changed.
 claim never uses files except [files.read]
@@ -53,9 +52,8 @@ fn run(options: Options) -> u8 {
     return 2
   }
 
-  ticket =
-    encoding.decode(options.ticket.map(text => system.raw_name_bytes(text)) else io.read_stdin())
-  results = search(found.codebase, colors.removed(ticket), options.top)
+  ticket = Ticket(options.ticket.map(text => system.raw_name_bytes(text)) else io.read_stdin())
+  results = search(found.codebase, ticket, options.top)
   io.write_stdout(report.answer(found.codebase, results, found.skipped.size, found.tests_left_out))
   if found.skipped.is_empty() { 0 } else { 1 }
 }

@@ -7,7 +7,7 @@ import ./outline { Message }
 import ./pages
 import ./ranking { is_quoted }
 import ./reasons { Reason }
-import ./tracebacks { Ticket }
+import ./tickets { Ticket }
 import ./wording { Fit, Pattern, Phrase, is_exact }
 import ./words
 
@@ -36,13 +36,14 @@ fn texts_at(spans: [Span], passage: Passage, is_value: [Bool]) -> List<Text> {
 // part of it, and an error's value is no quote.
 pub fn quotes_in(ticket: Ticket) -> List<Quote> {
   // A string of JSON is cut short at a \", unless that's blotted out.
-  blotted = escapes.without_escaped_marks(ticket.text).char_list()
-  details = ticket.details + errors.details_in(blotted, marks.pairs_in(blotted))
-  passage = Passage(ticket.text, details)
+  blotted = escapes.without_escaped_marks(ticket.whole.text).char_list()
+  details = ticket.whole.details + errors.details_in(blotted, marks.pairs_in(blotted))
+  passage = Passage(ticket.whole.text, details)
   strings = spans_in(blotted).filter(((span, _)) => span.text_in(passage.chars).contains(`\"`))
   is_value = passage.values()
-  spans =
-    spans_in(passage.chars) + strings + (ticket.logged + details).map(span => (span, List<Span>()))
+  spans = spans_in(passage.chars)
+    + strings
+    + (ticket.whole.logged + details).map(span => (span, List<Span>()))
   spans
     .filter(((span, _)) => not is_value[span.start])
     .map(((span, inner)) => Quote(passage.inside(span), texts_at(inner, passage, is_value)))
@@ -388,7 +389,7 @@ pub fn quoted_messages(codebase: Codebase, ticket: Ticket) -> List<List<Reason>>
     unexplained.extend(readings.flat_map(reading => reading.unexplained()))
   }
 
-  credit(edit evidence, pasted_in(ticket.text, candidates))
+  credit(edit evidence, pasted_in(ticket.whole.text, candidates))
 
   // A ticket may quote a customer, who quotes the message.
   for text in unexplained {

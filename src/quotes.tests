@@ -1,3 +1,4 @@
+import ./colors
 import ./reasons { total }
 
 import ./samples { one_file, quotation_marks }
@@ -69,7 +70,7 @@ test "a quote keeps the innermost ones in it" {
 }
 
 test "any text can be searched for quotes" (ticket: Text) {
-  for text in quoted_texts(ticket) { expect ticket.contains(text) }
+  for text in quoted_texts(ticket) { expect colors.removed(ticket).contains(text) }
 }
 
 const payments = """

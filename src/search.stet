@@ -9,8 +9,7 @@ import ./pages
 import ./quotes
 import ./ranking { Finding, Limit }
 import ./reasons { Reason, points_in }
-import ./signatures
-import ./tracebacks { Ticket }
+import ./tickets { Ticket }
 import ./wording { Pattern, is_exact }
 
 // Returns each function's reasons from both lists.
@@ -114,19 +113,13 @@ pub data Results {
   signature_line: Int?,  // that of the sign-off, counting from 1
 }
 
-// Returns what's above the signature, or all of a ticket that has none.
-spec fn trimmed(text: Str) -> Text {
-  lines = text.lines()
-  if signatures.start_in(lines) is some(at) { lines[..at].join("\n") } else { text }
-}
-
-pub fn search(codebase: Codebase, text: Str, limit: Limit) -> Results {
+pub fn search(codebase: Codebase, ticket: Ticket, limit: Limit) -> Results {
   claim ranking.quotes_come_first(result.findings) and ranking.has_no_repeats(result.findings)
   claim ranking.crashes_come_first(result.findings)
 
   // The last function that a traceback names is listed as a crash, unless other crashes fill the
   // list.
-  claim if frames.follow(codebase, Ticket(text).tracebacks) returns trails {
+  claim if frames.follow(codebase, ticket.whole.tracebacks) returns trails {
     every function in 0..codebase.entries.size {
       if frames.has_crashed(function, trails) {
         ranking.keeps_crash(function, result.findings, limit)
@@ -135,7 +128,7 @@ pub fn search(codebase: Codebase, text: Str, limit: Limit) -> Results {
   }
 
   // No other function is, so nothing else can come before a quote.
-  claim if frames.follow(codebase, Ticket(text).tracebacks) returns trails {
+  claim if frames.follow(codebase, ticket.whole.tracebacks) returns trails {
     every finding in result.findings {
       if ranking.is_crash(finding.reasons) { frames.has_crashed(finding.function, trails) }
     }
@@ -143,7 +136,7 @@ pub fn search(codebase: Codebase, text: Str, limit: Limit) -> Results {
 
   // A function with an exactly quoted message is listed for it, unless others with quotes or
   // crashes fill the list.
-  claim every quote in quotes.quotes_in(Ticket(text)) {
+  claim every quote in quotes.quotes_in(ticket) {
     every function, entry in codebase.entries {
       every message in entry.function.body.messages {
         if is_exact(quote.phrase.words, Pattern(message)) {
@@ -154,7 +147,7 @@ pub fn search(codebase: Codebase, text: Str, limit: Limit) -> Results {
   }
 
   // So is one whose message is quoted exactly as it looks on a web page.
-  claim every quote in quotes.quotes_in(Ticket(text)) {
+  claim every quote in quotes.quotes_in(ticket) {
     every function, entry in codebase.entries {
       every message in entry.function.body.messages {
         every seen in pages.appearances(message) {
@@ -166,48 +159,39 @@ pub fn search(codebase: Codebase, text: Str, limit: Limit) -> Results {
     }
   }
 
-  claim result.signature_line == signatures.start_in(text.lines()).map(at => at + 1)
+  claim result.signature_line == ticket.signature_line
 
   // No function is listed with a word that's only in the signature.
-  claim if Ticket(trimmed(text)) returns above {
-    every finding in result.findings {
-      every reason in finding.reasons {
-        if reason.why is :word(shared) { compounds.says(above.text, shared.word) }
-      }
+  claim every finding in result.findings {
+    every reason in finding.reasons {
+      if reason.why is :word(shared) { compounds.says(ticket.complaint, shared.word) }
     }
   }
 
   // Quotes and frames are all that a signature can add to the evidence.
-  claim if frames.follow(codebase, Ticket(text).tracebacks) returns trails {
+  claim if frames.follow(codebase, ticket.whole.tracebacks) returns trails {
     identical(
       result.findings,
       weigh(
         frames.credit(trails, codebase.entries.size),
-        quotes.quoted_messages(codebase, Ticket(text)),
-        Index(codebase).shared_words(Ticket(trimmed(text)).text),
+        quotes.quoted_messages(codebase, ticket),
+        Index(codebase).shared_words(ticket.complaint),
         calls.callers(codebase),
         limit,
       ),
     )
   }
 
-  ticket = Ticket(text)
   quoted = quotes.quoted_messages(codebase, ticket)
-
-  // Only words stop at the signature. A quote or a crash has to come first wherever it is, and a
-  // P.S. or an older reply may have one.
-  lines = text.lines()
-  sign_off = signatures.start_in(lines)
-  complaint = if sign_off is some(at) { Ticket(lines[..at].join("\n")).text } else { ticket.text }
-  shared = Index(codebase).shared_words(complaint)
-  trails = frames.follow(codebase, ticket.tracebacks)
+  shared = Index(codebase).shared_words(ticket.complaint)
+  trails = frames.follow(codebase, ticket.whole.tracebacks)
   traced = frames.credit(trails, codebase.entries.size)
   Results {
     findings: weigh(traced, quoted, shared, calls.callers(codebase), limit),
     frames: FrameCount {
       matched: trails.sum(trail => trail.size),
-      total: ticket.tracebacks.sum(traceback => traceback.size),
+      total: ticket.whole.tracebacks.sum(traceback => traceback.size),
     },
-    signature_line: sign_off.map(at => at + 1),
+    signature_line: ticket.signature_line,
   }
 }

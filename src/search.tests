@@ -24,7 +24,7 @@ fn source_of(sketches: [Sketch]) -> Text {
 
 fn answer(source: Str, ticket: Str, limit: Limit) -> Text {
   codebase = one_file(source)
-  report.answer(codebase, search(codebase, ticket, limit), 0)
+  report.answer(codebase, search(codebase, Ticket(ticket), limit), 0)
 }
 
 test "the function with the quote is first, whatever the others share" (
@@ -90,7 +90,7 @@ test "a quoted message is first, wherever it is in the source and the ticket, an
   quote = " {start}{head.upper_ascii()} {value} {tail}{end},"
   ticket = spelled(prose, " ") + quotes.place(quote, at => " \"Button {at}\",")
   codebase = codebase_of(named)
-  printed = report.answer(codebase, search(codebase, ticket, limit), 0)
+  printed = report.answer(codebase, search(codebase, Ticket(ticket), limit), 0)
   expect printed.starts_with("1. planted ")
   expect printed.lines()[1].contains("quoted message") and printed.count("quoted message") == 1
 }
@@ -100,7 +100,8 @@ test "hundreds of quoted messages all come before a function that has all their 
   source = "def fault_{names.join("_")}(): pass\n"
     + names.map(name => "def f{name}(): log('Fault {name}')\n").join("")
   ticket = names.map(name => "\"Fault {name}\"").join(", ")
-  listed = search(one_file(source), ticket, 999).findings.map(finding => Int(finding.function))
+  listed =
+    search(one_file(source), Ticket(ticket), 999).findings.map(finding => Int(finding.function))
   expect listed == List.filled_by(300, at => at + 1) + [0]
 }
 
@@ -134,8 +135,11 @@ test "links are worth what README.md says, for quotes as well as words" (
   prose: List<Word>,
   quote: Word,
 ) {
-  findings =
-    search(one_file(source_of(sketches)), "{spelled(prose, " ")} '{quote.name}'", 99).findings
+  findings = search(
+    one_file(source_of(sketches)),
+    Ticket("{spelled(prose, " ")} '{quote.name}'"),
+    99,
+  ).findings
   functions = List.filled_by(sketches.size, at => at)
   for function in functions {
     var shares = List.filled(sketches.size, 0)

@@ -2,12 +2,12 @@
 import ./escapes
 import ./line_kinds { Frame, Origin, Position, frame_in, is_stock_line }
 import ./marks { Span }
-import ./signatures
 
 // Its frames, with the outermost first.
 pub type Traceback = List<Frame>
 
-pub data Ticket {
+// A text with its tracebacks taken out.
+pub data Sifted {
   text: Text,  // what's left to be searched for words and quotes
   tracebacks: List<Traceback> = [],
   details: List<Span> = [],  // from the colon of each error line in `text` to that line's end
@@ -109,18 +109,17 @@ fn Reader.read_with_strings(edit self, typed: Str) {
   if unread == 0 { @read(typed, :typed) } else { @read(line[unread..].trim_start(), :scrap) }
 }
 
-pub fn Ticket.new(text: Str) -> Ticket {
+// `sign_off` is the position of the line where the signature starts.
+pub fn sift(text: Str, sign_off: Size? = none) -> Sifted {
   claim if result.tracebacks.is_empty() and result.details.is_empty() { result.text == text }
 
-  lines = text.lines()
-  sign_off = signatures.start_in(lines)
   var reader = Reader {}
-  for at, line in lines {
+  for at, line in text.lines() {
     reader.read_with_strings(line)
     if at == sign_off and edit reader.open is some(open) { open.is_signed_off = true }
   }
 
-  if reader.tracebacks.is_empty() and reader.details.is_empty() { return Ticket { text } }
+  if reader.tracebacks.is_empty() and reader.details.is_empty() { return Sifted { text } }
   Reader { text: left, tracebacks, details, logged, .. } = take reader
-  Ticket { text: left, tracebacks, details, logged }
+  Sifted { text: left, tracebacks, details, logged }
 }

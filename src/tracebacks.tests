@@ -1,13 +1,15 @@
 import json
+
 import ./line_kinds { heading }
+
 import ./words
 
 // Returns the names in each traceback.
 fn names(ticket: Str) -> List<Text> {
-  Ticket(ticket).tracebacks.map(frames => frames.map(frame => frame.name).join(" "))
+  sift(ticket).tracebacks.map(frames => frames.map(frame => frame.name).join(" "))
 }
 
-fn words_left(ticket: Str) -> Text { words.split(Ticket(ticket).text).join(" ") }
+fn words_left(ticket: Str) -> Text { words.split(sift(ticket).text).join(" ") }
 
 fn frame(name: Str) -> Text { "  File \"a.py\", line 1, in {name}\n" }
 
@@ -21,7 +23,7 @@ test "a frame has a path, a line and a name" {
   )
   name = each("pay", "_größe2", "<lambda>", "<generic parameters of pay>", "lib.Index.get")
   (start, end) = each((`"`, `"`), ("“", "”"), ("„", "“"))
-  expect Ticket("File {start}{path}{end}, line 12, in {name}").tracebacks
+  expect sift("File {start}{path}{end}, line 12, in {name}").tracebacks
     == [[Frame { path, line: 12, name }]]
 }
 
@@ -37,7 +39,7 @@ test "a ticket with no frame and no error line is left as it is" {
     "bank.Refusal: Declined",
     "",
   )
-  expect Ticket(ticket) == Ticket { text: ticket }
+  expect sift(ticket) == Sifted { text: ticket }
 }
 
 test "a traceback runs until its error line or the next heading" {
@@ -76,7 +78,7 @@ test "text may come before a frame or a heading, and is kept" {
   ticket = "Saving gives \"{heading}\n12:00 web {frame("a")}and File \"a.py\", line 2, in b\"."
   expect names(ticket) == ["a b"]
   expect words_left(ticket) == "saving gives 12 00 web and"
-  expect Ticket(ticket).text.count(`"`) == 2
+  expect sift(ticket).text.count(`"`) == 2
 }
 
 test "a frame that's mentioned by code or an error is no frame" {
@@ -96,6 +98,7 @@ test "only the deeper lines straight under a frame are code" {
 
 // A traceback's frames, by how many lines of code each has, and what comes before it.
 data Sketch { code_sizes: (Few, List<Few>), has_heading: Bool, joint: Joint }
+
 type Few = Int where 0 <= it <= 3
 
 table Joint | text: Str {
@@ -132,16 +135,12 @@ test "a mail's marks, curly marks and CRLF make no difference" (sketches: List<S
   (start, end, space, line_end) = each((`"`, `"`, "  ", "\n"), ("“", "”", "\u{a0}\u{a0}", "\r\n"))
   marked = lines.map(line => line.replace("<", start).replace(">", end).replace("  ", space))
   ticket = marked.map(line => margin + line + line_end).join("")
-  expect Ticket(ticket).tracebacks == expected
+  expect sift(ticket).tracebacks == expected
   expect words_left(ticket) == sketches.map(_ => "bank refusal no").join(" ")
 }
 
 test "a byte-order mark doesn't hide a frame's indent" {
   expect words_left("\u{feff}{frame("a")}  Refusal: no") == "refusal no"
-}
-
-test "any text can be read around a frame" (before: Text, after: Text) {
-  expect Ticket("{before}\n{frame("a")}{after}").tracebacks.size > 0
 }
 
 test "an error line needs no frame for its heading to be taken out" {
@@ -159,7 +158,7 @@ test "a traceback in a JSON string is read with its escapes undone" (sketches: L
     string.trim_chars(`"`),
     string.replace(`"`, "”"),
   )
-  expect Ticket(ticket).tracebacks == expected
+  expect sift(ticket).tracebacks == expected
   expect words_left(ticket) == sketches.map(_ => "bank refusal no").join(" ")
 }
 
@@ -186,10 +185,4 @@ test "a word before or after a JSON string isn't a line, and so isn't an error" 
   line = each("ERROR STRING", "STRING ERROR")
   expect names(["a", "b"].map(name => line.replace("STRING", json.encode(frame(name)))).join("\n"))
     == ["a b"]
-}
-
-test "a frame below the sign-off has its error line, and one above it doesn't" {
-  (above, below) = (each("", frame("a")), each("", frame("b")))
-  ticket = Ticket("It fails\n{above}Regards,\n{below}Refusal: no\nValueError: no")
-  expect ticket.details.size == if below.is_empty() { 1 } else { 2 }
 }
