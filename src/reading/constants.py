@@ -4,7 +4,7 @@ import ast
 from stet import Constant, Key, Part, Read, Source, Target, Use
 
 from .keys import choices_in, key_of, text_of
-from .scopes import first_reads
+from .resolve import first_reads
 
 
 def constants_in(module, classes, messages):
