@@ -118,7 +118,8 @@ fn Glossary.vote(edit self, scope: Scope, lesson: Lesson) {
 }
 
 pub fn Glossary.new(codebase: Codebase) -> Glossary {
-  var glossary = Glossary {}, outer_names = codebase.files.map(file => copy file.outside.names)
+  var glossary = Glossary {}
+  var outer_names = codebase.files.map(file => copy file.context.outside.names)
   for id, entry in codebase.entries {
     function = entry.function
     name = Name { text: function.name, line: function.line }
@@ -131,7 +132,7 @@ pub fn Glossary.new(codebase: Codebase) -> Glossary {
   }
 
   for id, file in codebase.files {
-    for lesson in lessons_in(outer_names[id], file.outside.comments, id) {
+    for lesson in lessons_in(outer_names[id], file.context.outside.comments, id) {
       for scope in [Scope.file(id), :everywhere] { glossary.vote(scope, lesson) }
     }
   }

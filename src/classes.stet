@@ -24,8 +24,8 @@ pub type Classes {
 pub fn Classes.new(files: [File], package: Str) -> Classes {
   var classes = Classes { directory: Directory(files, package) }
   for at, file in files {
-    classes.directory.add_aliases(at, file.second_names)
-    for class in file.classes {
+    classes.directory.add_aliases(at, file.context.second_names)
+    for class in file.context.classes {
       classes.directory.add(at, class.name, classes.ids.size)
       classes.ids.push((at, class.name))
       classes.definitions.get_or_insert((at, class.name), []).push(class)
@@ -33,7 +33,7 @@ pub fn Classes.new(files: [File], package: Str) -> Classes {
   }
 
   for at, file in files {
-    for class in file.classes {
+    for class in file.context.classes {
       for base in class.bases.filter_map(use => classes.find(use, at)) {
         classes.bases.get_or_insert((at, class.name), []).push(base)
         classes.children.get_or_insert(base, []).push((at, class.name))
@@ -66,8 +66,10 @@ pub fn Classes.below(self, classes: [ClassId]) -> Set<ClassId> {
 pub fn Classes.exceptions(self, files: [File]) -> Set<ClassId> {
   var known = List<ClassId>()
   for at, file in files {
-    known += file.classes.filter(it => it.looks_like_exception).map(it => (at, copy it.name))
-    known += file.raised.filter_map(use => @find(use, at))
+    known += file.context.classes
+      .filter(it => it.looks_like_exception)
+      .map(it => (at, copy it.name))
+    known += file.context.raised.filter_map(use => @find(use, at))
   }
 
   Set.of(known).union(@below(known))

@@ -1,19 +1,9 @@
 // The outlines of all of a tool's files. Elsewhere, a function is known by its position in here.
 import ./constants { Constants }
-import ./outline { Alias, Body, Class, Constant, Function, Message, Outline, Use }
+import ./outline { Context, Function, Outline }
 
 // `path` starts at the top of the source folder, as in billing/tax.py.
-pub data File {
-  path: Text,
-  constants: List<Constant>,
-  imports: List<Alias>,
-  bases: List<Alias>,
-  second_names: List<Alias>,
-  classes: List<Class>,
-  raised: List<Use>,
-  fields: List<Text>,
-  outside: Body,
-}
+pub data File { path: Text, context: Context }
 
 pub data Entry { file: Size, function: Function }
 
@@ -44,30 +34,10 @@ pub fn Codebase.new(take outlines: List<(Text, Outline)>, package: Str = "") -> 
 
   var files = List<File>(), entries = List<Entry>()
   for (path, outline) in take outlines {
-    Outline {
-      functions,
-      constants,
-      imports,
-      bases,
-      second_names,
-      classes,
-      raised,
-      fields,
-      outside,
-    } = take outline
+    Outline { functions, context } = take outline
 
     for function in take functions { entries.push(Entry { file: files.size, function }) }
-    files.push(File {
-      path,
-      constants,
-      imports,
-      bases,
-      second_names,
-      classes,
-      raised,
-      fields,
-      outside,
-    })
+    files.push(File { path, context })
   }
 
   add_constant_messages(edit entries, files, package)

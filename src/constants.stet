@@ -1,10 +1,7 @@
 // Works out which constants' messages a function can read.
 import ./classes { ClassId, Classes }
-
 import ./codebase { File }
-
 import ./holders { Holder, Holders }
-
 import ./key_rules { KeyRule }
 import ./outline { Key, Message, Read, Source, Use }
 
@@ -20,7 +17,7 @@ pub fn Constants.new(files: [File], package: Str) -> Constants {
   Constants {
     holders: Holders(files, package, classes.exceptions(files)),
     classes,
-    fields: Set.of(files.flat_map(file => file.fields)),
+    fields: Set.of(files.flat_map(file => file.context.fields)),
   }
 }
 

@@ -26,8 +26,8 @@ pub fn Directory.new(files: [File], package: Str) -> Directory {
       directory.modules.get_or_insert(module[start..], []).push(at)
     }
 
-    directory.add_aliases(at, file.imports)
-    directory.add_aliases(at, file.bases)
+    directory.add_aliases(at, file.context.imports)
+    directory.add_aliases(at, file.context.bases)
   }
 
   directory

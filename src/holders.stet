@@ -39,12 +39,12 @@ pub fn Holders.new(files: [File], package: Str, exceptions: Set<ClassId>) -> Hol
   for at, file in files {
     first = all.size
     firsts.push(first)
-    for constant in file.constants {
+    for constant in file.context.constants {
       if constant.is_named { directory.add(at, constant.name, all.size) }
       all.push(Holder { kind: :constant, constant, id: all.size, file: at, first })
     }
 
-    for class in file.classes {
+    for class in file.context.classes {
       if not exceptions.has((at, class.name)) { continue }
       directory.add(at, class.name, all.size)
       kind = Kind.exception((at, class.name))

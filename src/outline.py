@@ -10,7 +10,7 @@ from reading.constants import constants_in
 from reading.resolve import bases_of, class_of, function_of, imports_in, raised_in, second_names_in
 from reading.strings import encodable
 from reading.walk import Walk
-from stet import Outline, Unparsable
+from stet import Context, Outline, Unparsable
 
 # The parser warns about things like "\d", which are no concern of someone who's searching.
 warnings.simplefilter("ignore")
@@ -33,8 +33,7 @@ def outline(source: bytes) -> Outline:
     module = walk.module
     share_out_comments(comments, text.split("\n"), walk.functions, module)
     constants, class_constants = constants_in(module, walk.classes, walk.messages)
-    return Outline(
-        functions=[function_of(scope) for scope in walk.functions],
+    context = Context(
         constants=constants,
         imports=imports_in(module),
         bases=[bases_of(scope) for scope in walk.classes],
@@ -44,3 +43,4 @@ def outline(source: bytes) -> Outline:
         fields=sorted(walk.fields),
         outside=module.body,
     )
+    return Outline(functions=[function_of(scope) for scope in walk.functions], context=context)

@@ -89,8 +89,8 @@ pub data Class {
   methods: List<Text>,
 }
 
-pub data Outline {
-  functions: List<Function>,  // in the order that they start
+// All that a file has besides its functions.
+pub data Context {
   constants: List<Constant>,
   imports: List<Alias>,
   bases: List<Alias>,         // from each class to its bases, for finding a name that it inherits
@@ -100,6 +100,9 @@ pub data Outline {
   fields: List<Text>,  // attributes that are assigned, annotated in a class, or passed by keyword
   outside: Body,       // what isn't in any function
 }
+
+// `functions` are in the order that they start.
+pub data Outline { functions: List<Function>, context: Context }
 
 pub data Unparsable { why: Text }
 

@@ -15,7 +15,8 @@ test "functions are found at any depth, and keep what's written in them" {
     == [("Cart.total", 3), ("Cart.total.rounded", 4)]
   expect found.functions[0].body.names.map(name => name.text)
     == ["self", "tax", "price", "self", "rate", "tax"]
-  expect found.outside.names == [Name { text: "limit", line: 1 }, Name { text: "Cart", line: 2 }]
+  expect found.context.outside.names
+    == [Name { text: "limit", line: 1 }, Name { text: "Cart", line: 2 }]
 }
 
 test "a message has a gap wherever a value is filled in" {
@@ -127,7 +128,7 @@ test "a comment belongs to the function that it's in, or directly above" {
     Comment { text: "After", line: 10, last_line: 10 },
   ]
   expect found.functions[1].body.comments.map(comment => comment.text) == ["Above second"]
-  expect found.outside.comments.map(comment => comment.text) == ["Licence", "Outside"]
+  expect found.context.outside.comments.map(comment => comment.text) == ["Licence", "Outside"]
 }
 
 test "a call says where its function may be defined" {

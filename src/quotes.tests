@@ -1,6 +1,5 @@
 import ./colors
 import ./reasons { total }
-
 import ./samples { one_file, quotation_marks }
 
 fn quoted_texts(ticket: Str) -> List<Text> { quotes_in(Ticket(ticket)).map(quote => quote.text) }

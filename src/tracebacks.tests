@@ -1,7 +1,5 @@
 import json
-
 import ./line_kinds { heading }
-
 import ./words
 
 // Returns the names in each traceback.
