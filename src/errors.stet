@@ -47,18 +47,18 @@ pub fn details_in(chars: [Char], pairs: [Span]) -> List<Span> {
   })
 }
 
-// Some text, and which of its characters are in an error's detail.
-pub type Passage { pub readonly chars: List<Char>, is_detail: List<Bool> }
+// Some of a ticket's text, and which of its characters are in an error's detail.
+pub type Excerpt { pub readonly chars: List<Char>, is_detail: List<Bool> }
 
-pub fn Passage.new(text: Str, details: [Span] = []) -> Passage {
+pub fn Excerpt.new(text: Str, details: [Span] = []) -> Excerpt {
   chars = text.char_list()
   var is_detail = List.filled(chars.size, false)
   for span in details { is_detail[span.start + 1..span.end].fill(true) }
-  Passage { chars, is_detail }
+  Excerpt { chars, is_detail }
 }
 
-pub fn Passage.inside(self, span: Span) -> Passage {
-  Passage {
+pub fn Excerpt.inside(self, span: Span) -> Excerpt {
+  Excerpt {
     chars: @chars[span.start + 1..span.end],
     is_detail: @is_detail[span.start + 1..span.end],
   }
@@ -75,8 +75,8 @@ fn pieces(chars: [Char], flags: [Bool]) -> List<(Text, Bool)> {
   found
 }
 
-pub fn Passage.unescaped(self) -> Passage {
-  var plain = Passage("")
+pub fn Excerpt.unescaped(self) -> Excerpt {
+  var plain = Excerpt("")
   for (text, is_detail) in pieces(@chars, @is_detail) {
     plain.chars += escapes.undo(text).char_list()
     plain.is_detail.grow_to(plain.chars.size, is_detail)
@@ -86,7 +86,7 @@ pub fn Passage.unescaped(self) -> Passage {
 }
 
 // Returns which characters are in a value, which is a detail's lone word in single marks.
-pub fn Passage.values(self) -> List<Bool> {
+pub fn Excerpt.values(self) -> List<Bool> {
   var is_value = List.filled(@chars.size, false)
   if not @is_detail.has(true) { return is_value }
   for pair in marks.pairs_in(@chars) {
@@ -100,8 +100,8 @@ pub fn Passage.values(self) -> List<Bool> {
   is_value
 }
 
-// Returns the positions, among the passage's words, of those that are in a value.
-pub fn Passage.value_words(self) -> Set<Size> {
+// Returns the positions, among the excerpt's words, of those that are in a value.
+pub fn Excerpt.value_words(self) -> Set<Size> {
   var positions = Set<Size>(), start = 0
   if not @is_detail.has(true) { return positions }
   for (text, is_value) in pieces(@chars, @values()) {

@@ -1,6 +1,6 @@
 // Finds the messages that a ticket quotes, and the functions that contain them.
 import ./codebase { Codebase }
-import ./errors { Passage }
+import ./errors { Excerpt }
 import ./escapes
 import ./marks { Span, spans_in, text_of }
 import ./outline { Message }
@@ -14,22 +14,22 @@ import ./words
 const points_per_word = 25
 
 pub data Quote {
-  passage: Passage,
+  excerpt: Excerpt,
   text: Text,
   phrase: Phrase,
   inner: List<Text>,  // the innermost quotes in the text
   values: Set<Size>,  // the positions of the phrase's words that are an error's values
 }
 
-fn Quote.new(take passage: Passage, take inner: List<Text> = []) -> Quote {
-  text = text_of(passage.chars)
-  Quote { text, phrase: Phrase(text), inner, values: passage.value_words(), passage }
+fn Quote.new(take excerpt: Excerpt, take inner: List<Text> = []) -> Quote {
+  text = text_of(excerpt.chars)
+  Quote { text, phrase: Phrase(text), inner, values: excerpt.value_words(), excerpt }
 }
 
 fn Quote.has_only_values(self) -> Bool { 0 < @values.size == @phrase.words.size }
 
-fn texts_at(spans: [Span], passage: Passage, is_value: [Bool]) -> List<Text> {
-  spans.filter(span => not is_value[span.start]).map(span => span.text_in(passage.chars))
+fn texts_at(spans: [Span], excerpt: Excerpt, is_value: [Bool]) -> List<Text> {
+  spans.filter(span => not is_value[span.start]).map(span => span.text_in(excerpt.chars))
 }
 
 // Returns what's in quotation marks, and each error's detail. A quote inside another is left as
@@ -38,22 +38,22 @@ pub fn quotes_in(ticket: Ticket) -> List<Quote> {
   // A string of JSON is cut short at a \", unless that's blotted out.
   blotted = escapes.without_escaped_marks(ticket.whole.text).char_list()
   details = ticket.whole.details + errors.details_in(blotted, marks.pairs_in(blotted))
-  passage = Passage(ticket.whole.text, details)
-  strings = spans_in(blotted).filter(((span, _)) => span.text_in(passage.chars).contains(`\"`))
-  is_value = passage.values()
-  spans = spans_in(passage.chars)
+  excerpt = Excerpt(ticket.whole.text, details)
+  strings = spans_in(blotted).filter(((span, _)) => span.text_in(excerpt.chars).contains(`\"`))
+  is_value = excerpt.values()
+  spans = spans_in(excerpt.chars)
     + strings
     + (ticket.whole.logged + details).map(span => (span, List<Span>()))
   spans
     .filter(((span, _)) => not is_value[span.start])
-    .map(((span, inner)) => Quote(passage.inside(span), texts_at(inner, passage, is_value)))
+    .map(((span, inner)) => Quote(excerpt.inside(span), texts_at(inner, excerpt, is_value)))
     .filter(quote => not quote.has_only_values())
 }
 
 // Returns the quote with JSON's escapes undone, if it has any.
 fn Quote.unescaped(self) -> Quote? {
   if escapes.undo(@text) == @text { return none }
-  plain = @passage.unescaped()
+  plain = @excerpt.unescaped()
   innermost =
     spans_in(plain.chars).flat_map(((span, inner)) => if inner.is_empty() { [span] } else { inner })
   quote = Quote(plain, texts_at(innermost, plain, plain.values()))
@@ -99,7 +99,7 @@ fn matches(candidates: [Candidate], fit_of: fn(Pattern) -> Fit?) -> List<Match> 
 }
 
 // The message could have printed the whole quote, and its gaps wouldn't hold most of it.
-fn fills(fit: Fit, phrase: Phrase) -> Bool {
+fn accounts_for_whole_quote(fit: Fit, phrase: Phrase) -> Bool {
   count = fit.supplied.size
   fit.extent == :same and count >= min(2, phrase.words.size) and count * 2 >= phrase.words.size
 }
@@ -107,19 +107,23 @@ fn fills(fit: Fit, phrase: Phrase) -> Bool {
 // An error's value may be a part of a message, but a message that's all in it isn't quoted.
 fn Quote.fit(self, fit_of: fn(Phrase) -> Fit?) -> Fit? {
   fit = try fit_of(@phrase)
-  if fills(fit, @phrase) or not fit.supplied.all(position => @values.has(position)) { return fit }
+  if accounts_for_whole_quote(fit, @phrase)
+      or not fit.supplied.all(position => @values.has(position)) {
+    return fit
+  }
+
   fit_of(@phrase.without(@values))
 }
 
 // A message that's a piece of a longer one which is also quoted only shares words with the quote.
 fn gives_way(fit: Fit, phrase: Phrase, rivals: Set<List<Size>>) -> Bool {
   count = fit.supplied.size
-  if fills(fit, phrase) { return false }
+  if accounts_for_whole_quote(fit, phrase) { return false }
   rivals.any(rival => rival.size > count and fit.supplied.all(position => rival.has(position)))
 }
 
-// Returns the matches that count as quotes.
-fn standing(phrase: Phrase, take found: List<Match>) -> List<Match> {
+// Returns the matches that count as quotes, which are those that don't give way to another.
+fn without_pieces(phrase: Phrase, take found: List<Match>) -> List<Match> {
   claim every each in old found {
     if each.fit.is_whole(phrase.words.size) { has_whole_match(result, each.function, phrase) }
   }
@@ -145,19 +149,19 @@ spec fn keeps_whole_matches(found: [Match], reading: Reading) -> Bool {
 
 // Returns the matches that count in any reading, with the best first. The reading with the fullest
 // match is likely the true one, so a piece that gives way there doesn't come back by the other.
-fn standing_in(readings: [Reading]) -> List<Match> {
+fn choose_among_readings(readings: [Reading]) -> List<Match> {
   claim every reading in readings { keeps_whole_matches(result, reading) }
 
   likeliest = readings.reversed().max_by(reading => reading.fullest()) else return []
-  kept = Set.of(standing(likeliest.quote.phrase, likeliest.found).map(each => each.key()))
+  kept = Set.of(without_pieces(likeliest.quote.phrase, likeliest.found).map(each => each.key()))
   dropped = Set.of(likeliest.found.map(each => each.key())).difference(kept)
   var found = List<Match>()
   for at, reading in readings {
     invariant every done in readings[..at] { keeps_whole_matches(found, done) }
 
     phrase = reading.quote.phrase
-    found += standing(phrase, reading.found)
-      .filter(each => fills(each.fit, phrase) or not dropped.has(each.key()))
+    found += without_pieces(phrase, reading.found)
+      .filter(each => accounts_for_whole_quote(each.fit, phrase) or not dropped.has(each.key()))
   }
 
   found.sort_by(each => -each.fit.supplied.size)
@@ -203,13 +207,16 @@ fn read_as_short(quote: Quote, candidates: [Candidate]) -> Reading {
 fn quoted_by(readings: [Reading], candidates: [Candidate]) -> List<Match> {
   claim every reading in readings { keeps_whole_matches(result, reading) }
 
-  if readings.any(reading => not reading.found.is_empty()) { return standing_in(readings) }
-  standing_in(readings.map(reading => read_as_short(reading.quote, candidates)))
+  if readings.any(reading => not reading.found.is_empty()) {
+    return choose_among_readings(readings)
+  }
+
+  choose_among_readings(readings.map(reading => read_as_short(reading.quote, candidates)))
 }
 
 // What's all inside one quote is left to that quote, where it may have given way.
 fn read_as_pasted(stretches: [Text], candidates: [Candidate]) -> Reading {
-  ticket = Quote(Passage(stretches.join(" ")))
+  ticket = Quote(Excerpt(stretches.join(" ")))
   var stretch_of = List<Size>()
   for at, stretch in stretches {
     stretch_of.grow_by(words.split_ignoring_case(stretch).size, at)
@@ -225,7 +232,7 @@ fn read_as_pasted(stretches: [Text], candidates: [Candidate]) -> Reading {
 fn pasted_in(ticket: Str, candidates: [Candidate]) -> List<Match> {
   stretches = stretches_in(ticket)
   versions = Set.of([stretches, stretches.map(stretch => escapes.undo(stretch))])
-  standing_in(versions.map(each => read_as_pasted(each, candidates)))
+  choose_among_readings(versions.map(each => read_as_pasted(each, candidates)))
 }
 
 spec fn has_only_quotes(evidence: [List<Reason>]) -> Bool {
@@ -281,7 +288,7 @@ fn explained_words(phrase: Phrase, found: [Match]) -> Set<Text> {
 
 // Returns the inner quotes, except those that may be values in a message that fits as it's written.
 fn Reading.unexplained(self) -> List<Text> {
-  found = standing(@quote.phrase, @found.filter(each => each.is_as_written))
+  found = without_pieces(@quote.phrase, @found.filter(each => each.is_as_written))
   explained = explained_words(@quote.phrase, found)
   @quote.inner.filter(text => not Phrase(text).words.all(word => explained.has(word)))
 }
@@ -395,7 +402,7 @@ pub fn quoted_messages(codebase: Codebase, ticket: Ticket) -> List<List<Reason>>
   for text in unexplained {
     invariant credits_all(evidence, quotes, candidates) and has_only_quotes(evidence)
 
-    found = quoted_by(readings_of(Quote(Passage(text)), candidates), candidates)
+    found = quoted_by(readings_of(Quote(Excerpt(text)), candidates), candidates)
     credit(edit evidence, found.filter(each => evidence[each.function].is_empty()))
   }
 
