@@ -6,6 +6,7 @@ import ./frames { FrameCount }
 import ./index { Index }
 import ./links
 import ./pages
+import ./quote_points
 import ./quotes
 import ./ranking { Finding, Limit }
 import ./reasons { Reason, points_in }
@@ -174,7 +175,7 @@ pub fn search(codebase: Codebase, ticket: Ticket, limit: Limit) -> Results {
       result.findings,
       weigh(
         frames.credit(trails, codebase.entries.size),
-        quotes.quoted_messages(codebase, ticket),
+        quote_points.quoted_messages(codebase, ticket),
         Index(codebase).shared_words(ticket.complaint),
         calls.callers(codebase),
         limit,
@@ -182,7 +183,7 @@ pub fn search(codebase: Codebase, ticket: Ticket, limit: Limit) -> Results {
     )
   }
 
-  quoted = quotes.quoted_messages(codebase, ticket)
+  quoted = quote_points.quoted_messages(codebase, ticket)
   shared = Index(codebase).shared_words(ticket.complaint)
   trails = frames.follow(codebase, ticket.whole.tracebacks)
   traced = frames.credit(trails, codebase.entries.size)
