@@ -1,9 +1,11 @@
 // Which functions have each word, and what sharing a word with a ticket is worth.
 import ./abbreviations { Glossary }
 import ./codebase { Codebase, File }
-import ./compounds { Phrasal, Vocabulary }
+import ./compounds { Vocabulary }
 import ./outline { Function, Line }
+import ./phrasals { Phrasal }
 import ./reasons { Meaning, Place, Reason, SharedWord, Sighting }
+import ./terms
 import ./words
 
 // A function with more words than this is long.
@@ -113,27 +115,24 @@ pub fn Index.shared_words(self, ticket: Str) -> List<List<Reason>> {
   // Sharing a word never passes for a quote, and no word is made up.
   claim every reasons in result {
     every reason in reasons {
-      reason.why is :word(found) and compounds.says(ticket, found.word)
+      reason.why is :word(found) and terms.says(ticket, found.word)
     }
   }
 
-  var evidence = List.filled(@function_count, List<Reason>()), seen = Set<Text>()
-  var counted = Set<(Size, Phrasal)>()
-  for word in compounds.words_to_find(ticket, @by_stem.keys()) {
-    stem = words.stem(word)
-    if not words.is_meaningful(word) or seen.has(stem) { continue }
-    seen.add(stem)
+  var evidence = List.filled(@function_count, List<Reason>()), counted = Set<(Size, Phrasal)>()
+  for stem, term in terms.to_find(ticket, @by_stem.keys()) {
     postings = @by_stem.get(stem) else continue
-    phrasal = compounds.phrasal_in(word)
     for posting in postings {
       // A function may spell a phrasal in several ways, and only the first counts.
-      if phrasal is some(spelled) {
-        if counted.has((posting.function, spelled)) { continue }
-        counted.add((posting.function, spelled))
-      }
+      if term.phrasal is some(phrasal) and not counted.add((posting.function, phrasal)) { continue }
 
       points = whole_points(@rarity(postings.size) * posting.weight)
-      shared = SharedWord { word, sighting: posting.sighting, function_count: postings.size }
+      shared = SharedWord {
+        word: term.word,
+        sighting: posting.sighting,
+        function_count: postings.size,
+      }
+
       evidence[posting.function].push(Reason { points, why: :word(shared) })
     }
   }

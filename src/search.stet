@@ -1,7 +1,6 @@
 // Puts the evidence for a ticket together.
 import ./calls
 import ./codebase { Codebase }
-import ./compounds
 import ./frames { FrameCount }
 import ./index { Index }
 import ./links
@@ -10,6 +9,7 @@ import ./quote_points
 import ./quotes
 import ./ranking { Finding, Limit }
 import ./reasons { Reason, points_in }
+import ./terms
 import ./tickets { Ticket }
 import ./wording { Pattern, is_exact }
 
@@ -165,7 +165,7 @@ pub fn search(codebase: Codebase, ticket: Ticket, limit: Limit) -> Results {
   // No function is listed with a word that's only in the signature.
   claim every finding in result.findings {
     every reason in finding.reasons {
-      if reason.why is :word(shared) { compounds.says(ticket.complaint, shared.word) }
+      if reason.why is :word(shared) { terms.says(ticket.complaint, shared.word) }
     }
   }
 

@@ -78,18 +78,23 @@ pub fn split_ignoring_case(text: Str) -> List<Text> { split_at(text, at_capitals
 
 pub fn is_number(word: Str) -> Bool { word.bytes.all(byte => byte.is_digit()) }
 
-const filler = Set.of(split("""
+const plain_filler = Set.of(split("""
   a about after again all also always am an and another any anyone anything are arent as at be
   because been before being both but by can cannot cant could couldnt dear did didnt do does doesnt
   doing dont each either even ever every for from get gets getting go goes going got had has hasnt
   have havent having he hello her here hi him his how however i if im in into is isnt it its ive
-  just keeps me might more most much must my never no nor not nothing now of off on only or other
-  our out over please really regards said same say saying says seem seems self she should shouldnt
+  just me might more most much must my never no nor not nothing now of off on only or other
+  our out over please really said same say saying says seem seems self she should shouldnt
   since so some someone something still such than thank thanks that thats the their them then there
   theres these they this those though to today too tried tries try trying until up us very was wasnt
   we went were werent what whats when whenever where whether which while who why will with wont
   would wouldnt yesterday yet you your
   """))
+
+// These are filler in "it keeps failing" and "kind regards", though their plain forms aren't.
+const filler_forms = Set.of(split("keeps regards"))
+
+const filler = plain_filler.union(filler_forms)
 
 pub fn is_filler(word: Str) -> Bool { filler.has(word) }
 
@@ -104,6 +109,9 @@ pub fn is_meaningful(word: Str) -> Bool {
     and not is_single_letter(word)
     and not is_filler(word)
 }
+
+// Every form of a meaningful word may, so "keeps up" is a phrasal as "keep up" is.
+pub fn may_start_phrasal(word: Str) -> Bool { is_meaningful(word) or filler_forms.has(word) }
 
 table regular_form(word: Str) -> Str? {
   "bought"                  => "buy"
@@ -151,7 +159,8 @@ fn has_spare_letter(root: Str) -> Bool {
   root[root.size - 1] == root[root.size - 2] or root.ends_with("us") or root.ends_with("ias")
 }
 
-// Returns what the English forms of a word have in common. It needn't be a word itself.
+// Returns what the English forms of a word have in common. It needn't be a word itself. Whole
+// words are always compared by this.
 pub fn stem(word: Str) -> Text {
   if is_number(word) or not word.is_ascii() { return word }
   var root = regular_form(singular(word)) else singular(word)
@@ -164,6 +173,12 @@ pub fn stem(word: Str) -> Text {
   if without(root, "y", 3) is some(rest) { rest + "i" } else { root }
 }
 
+// Returns a word that has this stem, and that ends in the particle if the stem's own word did. Only
+// "off" has a spare letter, which "signoff" loses.
+pub fn word_with_stem(stemmed: Str) -> Text {
+  if stemmed.ends_with("of") { stemmed + "f" } else { stemmed }
+}
+
 // Forms whose endings `stem` leaves on, since they look like "speed", "shed" and "thing".
 table unclear_form(word: Str) -> Str? {
   "aged" or "aging" => "age"
@@ -174,9 +189,10 @@ table unclear_form(word: Str) -> Str? {
   else              => none
 }
 
-// Like `stem`, but a word of one syllable keeps its silent e. So "timing" gives "time", and "late"
-// isn't taken for the start of "latin".
-pub fn strict_stem(word: Str) -> Text {
+// Does the job of `stem` for the first half of a phrasal, and for nothing else. Cutting a particle
+// off a word leaves many false halves, so here a word of one syllable keeps its silent e. "timing"
+// gives "time", and "late in" isn't taken for "latin".
+pub fn phrasal_root(word: Str) -> Text {
   form = unclear_form(word) else regular_form(singular(word)) else word
   root = stem(form)
   is_short = root.find_in(vowels) == root.size - 2 and not "aeiouwxy".contains(root.last_bytes(1))

@@ -1,0 +1,9 @@
+test "each stem is looked for once, and a pair by the source's spellings" {
+  found = to_find("Signing off, I signed", ["signedof", "signup", "signof"]).values()
+  pair = Phrasal { root: "sign", particle: "off" }
+  expect found == [
+    Term { word: "signing", phrasal: none },
+    Term { word: "signoff", phrasal: pair },
+    Term { word: "signedoff", phrasal: pair },
+  ]
+}
