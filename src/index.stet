@@ -120,8 +120,8 @@ pub fn Index.shared_words(self, ticket: Str) -> List<List<Reason>> {
   }
 
   var evidence = List.filled(@function_count, List<Reason>()), counted = Set<(Size, Phrasal)>()
-  for stem, term in terms.to_find(ticket, @by_stem.keys()) {
-    postings = @by_stem.get(stem) else continue
+  for stem, term in terms.to_find(ticket, Set.of(@by_stem.keys())) {
+    postings = @by_stem[stem]
     for posting in postings {
       // A function may spell a phrasal in several ways, and only the first counts.
       if term.phrasal is some(phrasal) and not counted.add((posting.function, phrasal)) { continue }

@@ -126,29 +126,32 @@ fn starts_with_label(body: Str) -> Bool {
     and detail.starts_with(" ")
 }
 
-// Returns what a line is, unless it has a frame or Python's stock text.
-fn plain_kind(body: Str, position: Position, origin: Origin) -> Kind {
+// Returns the kind of a line that's code or an error with text, and so may only mention a frame.
+fn code_or_error(body: Str, position: Position) -> Kind? {
   match position {
     :under_frame => :code
     :after_frames if starts_with_label(body) => :last_error
-    :after_frames if origin != :scrap and errors.is_bare_error(body) => :bare_error
     _ if errors.starts_with_error(body.char_list()) => :stray_error
-    else => :prose
+    else => none
   }
 }
 
 // `body` is the line without its margin. Code and errors may mention a frame, and code a heading,
 // but they don't start with one.
 pub fn kind_of(body: Str, position: Position, origin: Origin) -> Kind {
-  plain = plain_kind(body, position, origin)
-  if frame_in(body) is some((frame, around))
-      and (around.before.is_empty() or plain is not :code | :last_error | :stray_error) {
+  known = code_or_error(body, position)
+  if frame_in(body) is some((frame, around)) and (around.before.is_empty() or known is none) {
     return :frame(frame, around)
   }
 
-  if heading_in(body) is some(around) and (around.before.is_empty() or plain is not :code) {
+  if heading_in(body) is some(around) and (around.before.is_empty() or known is not some(:code)) {
     return :heading(around)
   }
 
-  if plain is :prose and joint_in(body) is some(around) { :joint(around) } else { plain }
+  if known is some(kind) { return kind }
+  if position == :after_frames and origin != :scrap and errors.is_bare_error(body) {
+    return :bare_error
+  }
+
+  if joint_in(body) is some(around) { :joint(around) } else { :prose }
 }

@@ -22,24 +22,14 @@ pub spec fn says(ticket: Str, word: Str) -> Bool {
     or (phrasals.in_word(word) is some(phrasal) and phrasals.in_text(ticket).has(phrasal))
 }
 
-// A log repeats its words many times, and each is only read once.
-fn typed_in(ticket: Str) -> List<Term> {
-  claim every term in result { ticket_words(ticket).has(term.word) }
+// Returns the source's spellings of each phrasal, with the plain one first. Only the source can
+// tell that "timed out" is "timeout" and not "timout".
+fn spellings(wanted: Set<Phrasal>, source_stems: Set<Text>) -> List<Term> {
+  claim every term in result { phrasals.in_word(term.word) is some(it) and wanted.has(it) }
 
-  var found = List<Term>()
-  for word in Set.of(ticket_words(ticket)) { found.push(Term(word)) }
-  found
-}
-
-// Returns the source's spellings of each of the ticket's phrasals, with the plain one first. Only
-// the source can tell that "timed out" is "timeout" and not "timout".
-fn spellings(ticket: Str, source_stems: [Text]) -> List<Term> {
-  claim every term in result { says(ticket, term.word) }
-
-  wanted = Set.of(phrasals.in_text(ticket))
   var found = List<Term>()
   for stem in source_stems {
-    invariant every term in found { says(ticket, term.word) }
+    invariant every term in found { phrasals.in_word(term.word) is some(it) and wanted.has(it) }
 
     term = Term(words.word_with_stem(stem))
     if term.phrasal is some(phrasal) and wanted.has(phrasal) { found.push(term) }
@@ -49,23 +39,34 @@ fn spellings(ticket: Str, source_stems: [Text]) -> List<Term> {
   wanted.keys().flat_map(phrasal => found.filter(term => term.phrasal == phrasal))
 }
 
-// Keeps the first meaningful term with each stem.
-fn by_stem(terms: [Term]) -> Map<Text, Term> {
-  claim every _, kept in result { terms.has(kept) }
-
-  var found = Map<Text, Term>()
-  for term in terms {
-    if not words.is_meaningful(term.word) { continue }
-    stem = words.stem(term.word)
-    if not found.has(stem) { found[stem] = term }
-  }
-
-  found
+// Returns the word's stem, if it can match the source and isn't taken.
+fn new_stem(word: Str, source_stems: Set<Text>, by_stem: Map<Text, Term>) -> Text? {
+  if not words.is_meaningful(word) { return none }
+  stem = words.stem(word)
+  if source_stems.has(stem) and not by_stem.has(stem) { stem } else { none }
 }
 
-// Returns the ticket's words, and then the spellings of its phrasals, by their stems.
-pub fn to_find(ticket: Str, source_stems: [Text]) -> Map<Text, Term> {
+// Returns the ticket's words that the source has, and then the spellings of its phrasals, by their
+// stems.
+pub fn to_find(ticket: Str, source_stems: Set<Text>) -> Map<Text, Term> {
   claim every _, term in result { says(ticket, term.word) }
 
-  by_stem(typed_in(ticket) + spellings(ticket, source_stems))
+  spelled = spellings(Set.of(phrasals.in_text(ticket)), source_stems)
+  typed = ticket_words(ticket)
+  var by_stem = Map<Text, Term>()
+  for word in typed {
+    invariant every _, each in by_stem { typed.has(each.word) }
+
+    if new_stem(word, source_stems, by_stem) is some(stem) { by_stem[stem] = Term(word) }
+  }
+
+  for term in spelled {
+    invariant every _, each in by_stem {
+      typed.has(each.word) or any one in spelled { identical(one, each) }
+    }
+
+    if new_stem(term.word, source_stems, by_stem) is some(stem) { by_stem[stem] = term }
+  }
+
+  by_stem
 }
