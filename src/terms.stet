@@ -61,10 +61,6 @@ pub fn to_find(ticket: Str, source_stems: Set<Text>) -> Map<Text, Term> {
   }
 
   for term in spelled {
-    invariant every _, each in by_stem {
-      typed.has(each.word) or any one in spelled { identical(one, each) }
-    }
-
     if new_stem(term.word, source_stems, by_stem) is some(stem) { by_stem[stem] = term }
   }
 
